@@ -1,0 +1,101 @@
+// One site's visits, oldest first.
+import json { Json }
+import time
+import ./address { Address }
+
+pub type Day = time.DayNumber
+
+pub type Outcome = changed | same | moved(to: Address) | failed
+pub data Visit { day: Day, outcome: Outcome }
+pub Visit is Json
+
+// A look is a visit on which the site loaded. Only looks say anything about its pages.
+pub fn Visit.is_look(self) -> Bool {
+  claim result == (@outcome != :failed)
+
+  @outcome is not :failed
+}
+
+pub fn Visit.is_move(self) -> Bool { @outcome is :moved(_) }
+
+// Logging a day again corrects what was found that day. A move is news of another kind, so it
+// neither corrects an entry nor is corrected by one.
+pub fn Visit.corrects(self, earlier: Visit) -> Bool {
+  @day == earlier.day and not @is_move() and not earlier.is_move()
+}
+
+pub type History { pub readonly visits: List<Visit> = [] }
+  claim every i in 1..@visits.size { @visits[i - 1].day <= @visits[i].day },
+    "must be in order of date"
+
+  claim @visits.sorted((a, b) => a.day < b.day)
+
+pub History is Json
+
+pub fn History.new() -> History { History {} }
+
+// Enters a visit in its place by date, after any others from that day.
+pub fn History.log(edit self, visit: Visit) {
+  claim @visits.has(visit)
+
+  // A move keeps the whole history.
+  claim if visit.is_move() { is_permutation(@visits, old @visits + [visit]) }
+
+  // Nothing that's logged ever erases a move, or an entry for another day.
+  claim every other in old @visits {
+    if other.is_move() or other.day != visit.day { @visits.has(other) }
+  }
+
+  // Nothing is made up, and what was corrected is gone.
+  claim every other in @visits {
+    other == visit or ((old @visits).has(other) and not visit.corrects(other))
+  }
+
+  // A failed visit leaves the looks as they were, unless it corrects an entry.
+  claim if not visit.is_look() and not (old @visits).any(other => visit.corrects(other)) {
+    identical(@looks(), (old self).looks())
+  }
+
+  @visits.retain(other => not visit.corrects(other))
+  position = @visits.find_where(other => other.day > visit.day) else @visits.size
+  proof looks_around(@visits, position, visit)
+  prove if not (old @visits).any(other => visit.corrects(other)) { identical(@visits, old @visits) }
+  @visits.insert(position, visit)
+}
+
+// Wherever a failure goes among some visits, they have the same looks.
+proof fn looks_around(visits: [Visit], position: Int, added: Visit) {
+  require 0 <= position <= visits.size
+  claim added.is_look()
+    or identical(
+      (visits[..position] + [added] + visits[position..]).filter(visit => visit.is_look()),
+      visits.filter(visit => visit.is_look()),
+    )
+
+  filter_join(visits[..position], visits[position..], visit => visit.is_look())
+  prove identical(visits[..position] + visits[position..], visits)
+}
+
+// Takes out an entry that was made by mistake.
+pub fn History.strike_out(edit self, visit: Visit) {
+  claim every other in old @visits { other == visit or @visits.has(other) }
+
+  position = @visits.find_last_where(other => other == visit) else return
+  _ = @visits.remove(position)
+}
+
+// The history as it stood at the end of a day.
+pub fn History.through(self, day: Int) -> History {
+  History { visits: @visits.filter(visit => visit.day <= day) }
+}
+
+pub fn History.on(self, day: Int) -> List<Visit> { @visits.filter(visit => visit.day == day) }
+
+pub fn History.looks(self) -> List<Visit> { @visits.filter(visit => visit.is_look()) }
+
+pub fn History.last_look(self) -> Day? { @looks().last()?.day }
+
+// The addresses that the site has moved to, oldest first.
+pub fn History.moves(self) -> List<Address> {
+  @visits.filter_map(visit => if visit.outcome is :moved(to) { some(to) } else { none })
+}

@@ -1,0 +1,35 @@
+import json
+import ./histories { entries, history_of }
+
+const move = Outcome.moved("https://new.example")
+
+test "a visit that's logged late goes in its place" {
+  history = history_of([(9, :same), (2, :changed), (5, :failed)])
+  expect entries(history) == [(2, :changed), (5, :failed), (9, :same)]
+}
+
+test "logging a day again corrects it" {
+  history = history_of([(1, :same), (2, :same), (2, :failed)])
+  expect entries(history) == [(1, :same), (2, :failed)]
+  expect history.last_look() == 1
+}
+
+test "a move shares its day with what was found, in either order" {
+  expect entries(history_of([(2, :changed), (2, move)])) == [(2, :changed), (2, move)]
+  expect entries(history_of([(2, move), (2, :same), (2, :changed)])) == [(2, move), (2, :changed)]
+}
+
+test "striking out a move takes back its address, and nothing else" {
+  var history = history_of([(1, :same), (2, move), (3, :same)])
+  expect history.moves() == ["https://new.example"]
+  history.strike_out(Visit { day: 2, outcome: move })
+  history.strike_out(Visit { day: 3, outcome: :changed })
+  expect history.moves().is_empty()
+  expect entries(history) == [(1, :same), (3, :same)]
+}
+
+test "a saved history that's out of order isn't read" {
+  saved = json.encode(history_of([(1, :same), (2, move)]))
+  expect json.try_decode<History>(saved) == history_of([(1, :same), (2, move)])
+  expect json.try_decode<History>(saved.replace("1", "3")) is none
+}
