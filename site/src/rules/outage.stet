@@ -1,0 +1,87 @@
+// What to do about a site that won't load: when to try it again, and when to give it up.
+import ./history { Day, History, Visit }
+
+pub const week = 7
+pub const strikes_until_gone = 4
+
+// An unbroken run of failed visits, up to the latest one. The first failure is a strike, and so is
+// each that comes at least a week after the strike before it.
+pub data Outage { since: Day, last_try: Day, strikes: List<Day> }
+
+// The visits since the site last loaded, all of which failed.
+fn failures_at_end(visits: [Visit]) -> [Visit] {
+  claim result.size <= visits.size and result == visits[visits.size - result.size..]
+  claim every visit in result { visit.outcome == :failed }
+  claim result.size == visits.size or visits[visits.size - result.size - 1].outcome != :failed
+
+  last_look = visits.find_last_where(visit => visit.is_look()) else return visits
+  visits[last_look + 1..]
+}
+
+fn strikes_among(failures: [Visit]) -> List<Day> {
+  claim every i in 1..result.size { result[i] - result[i - 1] >= week }
+  claim every strike in result { failures.any(failure => failure.day == strike) }
+
+  var strikes = List<Day>()
+  for failure in failures {
+    if strikes.last() is some(previous) and failure.day - previous < week { continue }
+    strikes.push(failure.day)
+  }
+
+  strikes
+}
+
+// It's none unless the latest visit failed.
+pub fn current(history: History) -> Outage? {
+  claim (result is not none) == (history.visits.last()?.outcome == some(:failed))
+
+  failures = failures_at_end(history.visits)
+  Outage {
+    since: (try failures.first()).day,
+    last_try: (try failures.last()).day,
+    strikes: strikes_among(failures),
+  }
+}
+
+// Each wait is a day longer than the outage had lasted, so they go 1, 2, 4 and then 7 days.
+pub fn Outage.retry_day(self) -> Int {
+  // A site that won't load is never asked for twice in a day, nor left for over a week.
+  claim @last_try < result <= @last_try + 7
+  claim if @last_try - @since >= 6 { result == @last_try + 7 }
+
+  @last_try + (@last_try - @since + 1).clamp(1, week)
+}
+
+// The day of the strike that made the site gone.
+pub fn Outage.gone_on(self) -> Day? { @strikes.get(strikes_until_gone - 1) }
+
+pub fn is_gone(history: History) -> Bool {
+  // It takes four failures, each a week or more after the one before, and no look since the first.
+  claim if result {
+    any first in 0..history.visits.size {
+      (every visit in history.visits[first..] { visit.outcome == :failed })
+        and has_four_weekly(history.visits[first..])
+    }
+  }
+
+  // A site that loaded in the three weeks before its latest visit isn't gone.
+  claim if result {
+    every visit in history.visits {
+      visit.outcome == :failed or history.visits.any(later => later.day - visit.day >= 21)
+    }
+  }
+
+  current(history)?.gone_on() is not none
+}
+
+spec fn has_four_weekly(visits: [Visit]) -> Bool {
+  any a in visits {
+    any b in visits {
+      any c in visits {
+        any d in visits {
+          a.day + 7 <= b.day and b.day + 7 <= c.day and c.day + 7 <= d.day
+        }
+      }
+    }
+  }
+}
