@@ -1,0 +1,116 @@
+// How often a site changes.
+//
+// Updates are taken to come at random, at a steady rate. A visit only shows whether there was at
+// least one since the last look, so dividing the changes seen by the days watched would come out
+// too low. The estimate is instead the rate that makes the whole record most likely.
+import ./history { History, Visit }
+
+// Every estimate starts from a third of an update in ten days. That's once a month, held so
+// loosely that a few visits outweigh it, and it keeps the rate from being zero or infinite.
+const assumed_updates = 1.0 / 3.0
+const assumed_days = 10.0
+
+// No history can give a rate outside these, in updates a day.
+const slowest = 1.0e-12
+const fastest = 100.0
+
+// A rate is plausible if its log-likelihood is within this of the best, which is about a 90% range.
+const plausible_drop = 1.353
+
+// The days from one look to the next, and whether the site changed in them.
+pub data Stretch { days: Int, has_changed: Bool }
+
+// The stretches are all the evidence that there is. One runs straight across any failed visits.
+pub fn stretches(history: History) -> List<Stretch> { stretches_between(history.looks()) }
+
+// A move says nothing of the pages, so a stretch that ends in one only counts if the keeper also
+// logged what he found that day.
+fn stretches_between(looks: [Visit]) -> List<Stretch> {
+  proved require every look in looks { look.outcome != :failed }
+
+  // A stretch only counts as unchanged if the keeper saw the site and said so.
+  claim result.count(stretch => not stretch.has_changed)
+    <= looks.count(look => look.outcome == :same)
+  claim result.count(stretch => stretch.has_changed)
+    <= looks.count(look => look.outcome == :changed)
+  claim every stretch in result { stretch.days >= 1 }
+
+  var found = List<Stretch>()
+  for i, look in looks {
+    if look.is_move() { continue }
+    previous = looks[..i].last_where(earlier => earlier.day < look.day) else continue
+    found.push(Stretch { days: look.day - previous.day, has_changed: look.outcome is :changed })
+  }
+
+  found
+}
+
+pub data Pace { updates_a_day: F64 }
+
+pub fn estimate(evidence: [Stretch]) -> Pace {
+  watched = assumed_days + F64(evidence.sum(stretch => stretch.days))
+
+  // At the likeliest rate, the updates that it implies, spread over the days, give that rate back.
+  crossing(slowest, fastest, pace => {
+    assumed_updates + pace.updates_behind(evidence) > pace.updates_a_day * watched
+  })
+}
+
+// Failed visits make no difference to the estimate, however many there are and wherever they fall.
+pub proof fn failures_are_not_evidence(one: History, other: History) {
+  require identical(
+    one.visits.filter(visit => visit.outcome != :failed),
+    other.visits.filter(visit => visit.outcome != :failed),
+  )
+  claim identical(estimate(stretches(one)), estimate(stretches(other)))
+}
+
+// The slowest and the fastest pace that the evidence leaves plausible.
+pub fn plausible_range(evidence: [Stretch]) -> (Pace, Pace) {
+  best = estimate(evidence)
+  least = best.log_likelihood(evidence) - plausible_drop
+  (
+    crossing(slowest, best.updates_a_day, pace => pace.log_likelihood(evidence) < least),
+    crossing(best.updates_a_day, fastest, pace => pace.log_likelihood(evidence) > least),
+  )
+}
+
+// Finds where `is_too_slow` stops being true, by halving the range on a logarithmic scale.
+fn crossing(from: F64, to: F64, is_too_slow: fn(Pace) -> Bool) -> Pace {
+  var low = from, high = to
+  for _ in 0..24 {
+    middle = (low * high).sqrt()
+    if is_too_slow(Pace { updates_a_day: middle }) { low = middle } else { high = middle }
+  }
+
+  Pace { updates_a_day: (low * high).sqrt() }
+}
+
+pub fn Pace.days_between_updates(self) -> F64 { 1.0 / @updates_a_day }
+
+pub fn Pace.chance_of_change(self, days: Int) -> F64 { -(-@updates_a_day * F64(days)).expm1() }
+
+// How many updates there probably were, counting those that hid behind another.
+pub fn Pace.updates_behind(self, evidence: [Stretch]) -> F64 {
+  var updates = 0.0
+  for stretch in evidence {
+    if stretch.has_changed {
+      updates += @updates_a_day * F64(stretch.days) / @chance_of_change(stretch.days)
+    }
+  }
+
+  updates
+}
+
+fn Pace.log_likelihood(self, evidence: [Stretch]) -> F64 {
+  var total = assumed_updates * @updates_a_day.ln() - assumed_days * @updates_a_day
+  for stretch in evidence {
+    total += if stretch.has_changed {
+      @chance_of_change(stretch.days).ln()
+    } else {
+      -@updates_a_day * F64(stretch.days)
+    }
+  }
+
+  total
+}

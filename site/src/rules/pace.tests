@@ -1,0 +1,77 @@
+// The exact figures here come from a separate search of 400,000 rates for the likeliest one.
+import random
+import ./histories { history_of }
+import ./history { Outcome }
+
+const move = Outcome.moved("https://new.example")
+
+fn changed(days: Int) -> Stretch { Stretch { days, has_changed: true } }
+fn quiet(days: Int) -> Stretch { Stretch { days, has_changed: false } }
+
+fn days_between(evidence: [Stretch]) -> Text {
+  estimate(evidence).days_between_updates().to_fixed(1)
+}
+
+test "the first look only starts the clock" {
+  expect stretches(history_of([(3, :changed)])).is_empty()
+  expect days_between([]) == "30.0"
+}
+
+test "a stretch runs across failures, and failures at the end add nothing" {
+  history = history_of([(0, :same), (4, :failed), (5, :failed), (9, :changed), (30, :failed)])
+  expect stretches(history) == [changed(9)]
+}
+
+test "the evidence from before a move still counts" {
+  history = history_of([(0, :same), (4, :changed), (10, move), (12, :same)])
+  expect stretches(history) == [changed(4), quiet(2)]
+}
+
+test "what was found on the day of a move counts once, in either order" {
+  expect stretches(history_of([(0, :same), (6, move), (6, :changed)])) == [changed(6)]
+  expect stretches(history_of([(0, :same), (6, :changed), (6, move)])) == [changed(6)]
+}
+
+test "six changes in eight weekly visits mean more than six updates" {
+  evidence = List.filled(6, changed(7)) + List.filled(2, quiet(7))
+  expect days_between(evidence) == "6.5"
+  expect estimate(evidence).updates_behind(evidence).to_fixed(1) == "9.8"
+
+  (slow, fast) = plausible_range(evidence)
+  expect fast.days_between_updates().to_fixed(1) == "3.5"
+  expect slow.days_between_updates().to_fixed(1) == "13.9"
+}
+
+test "uneven gaps, a site that always changes and one that never does" {
+  expect days_between([changed(2), quiet(30), changed(5), changed(60)]) == "17.7"
+  expect days_between(List.filled(8, changed(7))) == "3.5"
+  expect days_between(List.filled(9, quiet(10))) == "300.0"
+}
+
+fn simulated(true_rate: F64, visits: Int, seed: Int) -> List<Stretch> {
+  var rng = random.new(seed), evidence = List<Stretch>()
+  for _ in 0..visits {
+    days = 1 + rng.below(14)
+    first_update = -(1.0 - rng.float()).ln() / true_rate
+    evidence.push(Stretch { days, has_changed: first_update < F64(days) })
+  }
+
+  evidence
+}
+
+test "the estimate finds the true rate from visits that miss most updates" {
+  true_rate = each(0.02, 0.1, 0.4)
+  found = estimate(simulated(true_rate, 50_000, 7))
+  expect found.updates_a_day.is_near(true_rate, true_rate * 0.04)
+}
+
+test "a change never slows the estimate, and a quiet visit never quickens it" (
+  history: History,
+  gap: u8,
+) {
+  evidence = stretches(history)
+  before = estimate(evidence).updates_a_day
+  expect slowest * 2.0 < before < fastest / 2.0
+  expect estimate(evidence + [changed(Int(gap) + 1)]).updates_a_day >= before
+  expect estimate(evidence + [quiet(Int(gap) + 1)]).updates_a_day <= before
+}
