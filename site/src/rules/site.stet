@@ -1,0 +1,38 @@
+// A site in the book, and the keeper's own settings.
+import json { Json }
+import ./address { Address }
+import ./history { Day, History, Visit }
+
+pub type Minutes = Int where 1 <= it <= 60, "A visit can take from 1 to 60 minutes."
+pub type Evening = Int where 5 <= it <= 180, "An evening can have from 5 to 180 minutes."
+
+// It's at least a week, so that waiting for a retry never leaves a site untried for longer.
+pub type MaxGap = Int where 7 <= it <= 365, "The maximum gap can be from 7 to 365 days."
+
+pub data Settings { evening: Evening = 30, max_gap: MaxGap = 45 }
+pub Settings is Json
+
+// A site is known by its id and not by its address, so it's still the same site after a move.
+pub data Site {
+  key id: Text,
+  name: Text,
+  first_address: Address,
+  added: Day,
+  minutes: Minutes = 3,
+  note: Text = "",
+  history: History = History(),
+}
+
+pub Site is Json
+
+// Every address that the site has had, oldest first.
+pub fn Site.addresses(self) -> List<Address> { [@first_address] + @history.moves() }
+
+pub fn Site.address(self) -> Address { @history.moves().last() else @first_address }
+
+pub fn Site.has_had(self, wanted: Str) -> Bool {
+  @addresses().any(known => address.key(known) == address.key(wanted))
+}
+
+// A visit may be logged for a day before the site was added.
+pub fn Site.first_day(self) -> Day { min(@added, @history.visits.first()?.day else @added) }
