@@ -7,6 +7,8 @@ import ./site { MaxGap, Minutes, Site }
 // Below this chance of a change, a site isn't worth a visit, even if there's time to spare.
 pub const least_chance = 0.1
 
+pub type Chance = F64 where 0.0 <= it <= 1.0
+
 // The rows are in the order that a round takes them.
 pub table Status | is_wanted: Bool {
   overdue        | true
@@ -24,7 +26,7 @@ pub data Standing {
   // The days since the site last loaded, or since it was added if it never has.
   gap: Int,
   // The chance that the index is out of date, which is certain for a site that was never seen.
-  chance: F64,
+  chance: Chance,
   is_done: Bool = false,
 }
 

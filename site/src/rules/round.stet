@@ -1,0 +1,104 @@
+// Which sites to visit this evening, and in what order.
+import ./site { Evening }
+import ./standing { Standing }
+
+// The round has whatever has been visited today, and then as much of the rest as there's time for.
+pub fn plan(standings: [Standing], evening: Evening) -> List<Standing> {
+  // The round fits the evening, unless the visits already made have overrun it by themselves.
+  claim minutes_of(result) <= max(evening, minutes_spent(standings))
+
+  // Overdue sites come first.
+  claim has_overdue_first(result)
+
+  // An overdue site never loses its place to one that could have waited.
+  claim every one in standings {
+    if one.status == :overdue {
+      result.has(one) or minutes_committed(result) + one.minutes > evening
+    }
+  }
+
+  // A site that's worth a visit is only left out if there's no time left for it.
+  claim every one in standings {
+    if one.status.is_wanted {
+      result.has(one) or minutes_of(result) + one.minutes > evening
+    }
+  }
+
+  // Nobody is sent to a site that's gone, or that's waiting for its retry.
+  claim every stop in result {
+    standings.has(stop) and (stop.is_done or stop.status is not (:gone | :waiting))
+  }
+
+  ranked = standings.sorted_by(one => (Int(one.status), -urgency(one)))
+  prove minutes_spent(ranked) == minutes_spent(standings)
+  fill(ranked, evening)
+}
+
+// Among sites with the same status, an overdue one goes by its gap, and any other by its chance
+// of a change for each minute that it takes.
+fn urgency(one: Standing) -> Int {
+  if one.status is :overdue { return max(one.gap, 0) }
+  (one.chance / F64(one.minutes) * 1.0e9).to_int_clamped(0, 1_000_000_000)
+}
+
+// A site that's too long for the time that's left is passed over, since a shorter one may fit.
+fn fill(ranked: [Standing], evening: Evening) -> List<Standing> {
+  proved require has_overdue_first(ranked)
+  claim minutes_of(result) <= max(evening, minutes_spent(ranked))
+  claim has_overdue_first(result)
+  claim every one in ranked { is_fair_to(one, result, evening) }
+  claim every stop in result { ranked.has(stop) and (stop.is_done or stop.status.is_wanted) }
+
+  var stops = List<Standing>(), minutes_left = evening - minutes_spent(ranked)
+  for at, one in ranked {
+    invariant minutes_left == evening - minutes_of(stops) - minutes_spent(ranked[at..])
+    invariant minutes_left >= min(0, evening - minutes_spent(ranked))
+    invariant has_overdue_first(stops)
+    invariant every stop in stops {
+      ranked[..at].has(stop) and (stop.is_done or stop.status.is_wanted)
+    }
+
+    invariant every passed in ranked[..at] {
+      is_fair_to(passed, stops, evening - minutes_spent(ranked[at..]))
+    }
+
+    invariant if at < ranked.size and ranked[at].status == :overdue {
+      (every stop in stops { stop.status == :overdue })
+        and minutes_committed(stops) == minutes_of(stops)
+    }
+
+    if one.is_done {
+      stops.push(one)
+    } else if one.status.is_wanted and one.minutes <= minutes_left {
+      stops.push(one)
+      minutes_left -= one.minutes
+    }
+  }
+
+  stops
+}
+
+pub fn minutes_of(stops: [Standing]) -> Int { stops.sum(stop => Int(stop.minutes)) }
+
+pub fn minutes_spent(stops: [Standing]) -> Int {
+  stops.sum(stop => if stop.is_done { Int(stop.minutes) } else { 0 })
+}
+
+spec fn minutes_committed(stops: [Standing]) -> Int {
+  stops.sum(stop => if stop.is_done or stop.status == :overdue { Int(stop.minutes) } else { 0 })
+}
+
+spec fn has_overdue_first(stops: [Standing]) -> Bool {
+  every later in 0..stops.size {
+    every earlier in 0..later {
+      if stops[later].status == :overdue { stops[earlier].status == :overdue }
+    }
+  }
+}
+
+spec fn is_fair_to(one: Standing, stops: [Standing], minutes: Int) -> Bool {
+  stops.has(one)
+    or (not one.is_done
+      and (if one.status.is_wanted { minutes_of(stops) + one.minutes > minutes })
+      and (if one.status == :overdue { minutes_committed(stops) + one.minutes > minutes }))
+}
