@@ -1,0 +1,27 @@
+// The book, which is saved in the browser. Other files change it only through the functions here.
+import page
+import storage
+import unicode
+import ./rules/history { Day, Visit }
+import ./rules/intake { Newcomer }
+import ./rules/site { Minutes, Settings, Site }
+import ./today
+
+// Each site is a record of its own, so two tabs that log different sites can't undo each other.
+live records = storage.records<Site>("sites")
+live saved_settings = storage.slot("settings", Settings {})
+
+pub live is_loading = @records.is_loading
+pub live settings = @saved_settings.value
+
+// The order is fixed, so that ties in the round fall the same way after a reload.
+pub live sites = @records.all.values().sorted_by(site => (unicode.lower(site.name), site.id[..]))
+
+// Knowing when the sites were last read makes the first visit to each count as evidence.
+pub fn add(newcomers: [Newcomer], minutes: Minutes, last_read: Day?) {
+  for Newcomer { address, name } in newcomers {
+    var site = Site { id: page.uuid(), name, first_address: address, added: today.day, minutes }
+    if last_read is some(day) { site.history.log(Visit { day, outcome: :same }) }
+    @records.set(site.id, copy site)
+  }
+}

@@ -1,0 +1,102 @@
+// The button and the dialog for adding sites, one at a time or by the hundred.
+import icons { Icon }
+import time
+import widgets/dialog
+import widgets/toasts
+import ../book
+import ../rules/address
+import ../rules/intake { Intake }
+import ../rules/site { Minutes }
+import ../today
+import ../words
+
+const most_previewed = 4
+
+// It's kept out here so that a stray click, which closes the dialog, doesn't lose a long list.
+var pasted = ""
+var is_open = false
+
+pub view AddSitesButton(...button) {
+  <button on.click={@is_open = true} ...><Icon name={icons.plus}/>"Add sites"</button>
+}
+
+pub view AddSitesDialog() {
+  if @is_open {
+    <dialog.Dialog aria-label="Add sites to the book" on.close={@is_open = false}>
+      <Form/>
+    </dialog.Dialog>
+  }
+}
+
+view Form() {
+  var minutes: Minutes? = 3
+  var last_read: time.Date? = none
+  live found = intake.read(@pasted, book.sites)
+
+  // Lines that couldn't be read stay in the field, to be mended.
+  fn add() {
+    Intake { newcomers, unreadable, .. } = copy @found
+    book.add(newcomers, @minutes else return, @last_read?.day_number())
+    toasts.show("Added {newcomers.size.with_noun("site", "sites")}.", kind: :success)
+    @pasted = unreadable.join("\n")
+    @is_open = not unreadable.is_empty()
+  }
+
+  <form on.submit={add()}>
+    <h2>"Add sites"</h2>
+    <label>
+      "Addresses"
+      <textarea
+        rows="5"
+        autofocus
+        spellcheck="false"
+        value={edit @pasted}
+        placeholder="moss.example Moss & Fern\nhttps://tilde.example/~ann"
+      ></textarea>
+    </label>
+    <Preview found={@found}/>
+    <div class="pair">
+      <label>
+        "Minutes for a visit" <input inputmode="numeric" required value={edit @minutes}/>
+      </label>
+      <label>
+        "Last read on (if you know)"
+        <input type="date" max="{words.date_of(today.day)}" value={edit @last_read}/>
+      </label>
+    </div>
+    <footer>
+      <button type="button" on.click={@is_open = false}>"Cancel"</button>
+      <button class="primary" disabled={@found.newcomers.is_empty()}>
+        "Add {@found.newcomers.size.with_noun("site", "sites")}"
+      </button>
+    </footer>
+  </form>
+}
+
+view Preview(found: Intake) {
+  live shown = found.newcomers[..min(most_previewed, found.newcomers.size)].map(it => it)
+
+  <ul class="preview" aria-live="polite">
+    if found == Intake {} {
+      <li class="muted">"One to a line, with its name beside it if you like."</li>
+    }
+    for newcomer in @shown key newcomer.address {
+      <li>"{newcomer.name} " <span class="muted">{newcomer.address}</span></li>
+    }
+    if found.newcomers.size > @shown.size {
+      <li class="muted">"and {found.newcomers.size - @shown.size} more"</li>
+    }
+    if found.known.first() is some(first) {
+      <li class="warning">
+        "Already listed: {address.short(first)}{and_others(found.known.size)}"
+      </li>
+    }
+    if found.unreadable.first() is some(first) {
+      <li class="danger">"No web address in “{first}”{and_others(found.unreadable.size)}"</li>
+    }
+  </ul>
+}
+
+fn and_others(count: Int) -> Text {
+  if count > 1 { " and {(count - 1).with_noun("other", "others")}" } else { "" }
+}

@@ -1,0 +1,29 @@
+// The frame around every screen.
+import icons { Icon }
+import router
+import widgets/dialog
+import widgets/toasts
+import ../book
+import ./add_sites { AddSitesDialog }
+
+pub view Layout(children: view()) {
+  live section: Text = router.segments().first() else ""
+
+  <div class="shell">
+    <header>
+      <a class="brand" href="/"><Icon name={icons.book_open}/>"Small Web Visiting Book"</a>
+      <nav>
+        <a href="/sites" aria-current={if @section == "sites" { "page" }}>
+          <Icon name={icons.house}/>
+          "Sites"
+        </a>
+      </nav>
+    </header>
+    <main class="flow">
+      if book.is_loading { <p class="muted">"Opening the book…"</p> } else { children() }
+    </main>
+    <AddSitesDialog/>
+    <toasts.ToastList/>
+    <dialog.ConfirmDialog/>
+  </div>
+}

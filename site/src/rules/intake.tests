@@ -1,0 +1,29 @@
+import ./histories { site_with }
+
+fn newcomers(pasted: Str) -> List<Text> {
+  read(pasted, []).newcomers.map(found => "{found.name} at {found.address}")
+}
+
+test "a name may come before its address, after it or not at all" {
+  expect newcomers(
+    "moss.example\tMoss & Fern\r\n\nAnn on Node.js, http://ann.example\nwww.bo.example/"
+  )
+    == [
+      "Moss & Fern at https://moss.example",
+      "Ann on Node.js at http://ann.example",
+      "bo.example at https://www.bo.example/",
+    ]
+}
+
+test "a line of nothing but addresses is several sites" {
+  expect newcomers("a.example, b.example")
+    == ["a.example at https://a.example", "b.example at https://b.example"]
+}
+
+test "a site isn't added again under another spelling, or under an address that it has left" {
+  moved = site_with("old", [(1, :moved("https://new.example"))])
+  intake = read("http://old.example/\nnew.example\nbo.example\nwww.bo.example\nno address", [moved])
+  expect intake.newcomers.map(found => found.name) == ["bo.example"]
+  expect intake.known == ["http://old.example/", "https://new.example", "https://www.bo.example"]
+  expect intake.unreadable == ["no address"]
+}

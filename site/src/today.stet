@@ -1,0 +1,21 @@
+// The book's own calendar.
+import locale
+import time
+import ./rules/history { Day }
+
+// A round that runs past midnight still belongs to the evening on which it began.
+const day_starts_at = 4h
+
+pub var day: Day = current_day()
+
+task follow_the_clock {
+  loop {
+    await sleep(1m)
+    @day = current_day()
+  }
+}
+
+fn current_day() -> Day {
+  moment = Clock.now() - day_starts_at
+  (locale.local_date(moment) else time.date(moment)).day_number()
+}
