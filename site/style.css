@@ -8,7 +8,18 @@
   --radius: 8px;
   --background: light-dark(#fbf8f1, #16161d);
   --card: light-dark(#fffefb, #1e1e27);
+
+  --changed: light-dark(#a35a00, #f5b955);
+  --same: light-dark(#34705c, #79c4a8);
+  --moved: light-dark(#6a4bb5, #b6a1f5);
+  --failed: light-dark(#b3322e, #f58a80);
 }
+
+/* Each outcome has one color, wherever it's shown. */
+[data-outcome="changed"] { --outcome: var(--changed) }
+[data-outcome="same"] { --outcome: var(--same) }
+[data-outcome="moved"] { --outcome: var(--moved) }
+[data-outcome="failed"] { --outcome: var(--failed) }
 
 .brand { font-family: var(--font-heading); font-size: 1.15rem }
 main.flow { max-width: 74rem }
@@ -17,3 +28,12 @@ h2 { font-size: 1.3rem }
 
 /* Two fields side by side. */
 .pair { display: grid; grid-template-columns: repeat(auto-fit, minmax(11rem, 1fr)); gap: 1rem }
+
+/* A main column, with cards beside it that drop below on a narrow screen. */
+.with-aside { display: grid; grid-template-columns: minmax(0, 1fr) 17.5rem; align-items: start; gap: 1.75rem }
+.with-aside > aside { display: grid; grid-template-columns: minmax(0, 1fr); gap: 1rem }
+.with-aside > aside h2 { font-size: 1.1rem }
+
+@media (width < 64rem) {
+  .with-aside { grid-template-columns: minmax(0, 1fr) }
+}

@@ -3,6 +3,7 @@
 import calls { CallError }
 import ./parts/layout { Layout }
 import ./screens/sites
+import ./screens/tonight
 
 view NotFound(error: CallError) at else in Layout {
   <title>"Not found · Visiting Book"</title>

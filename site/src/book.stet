@@ -4,7 +4,9 @@ import storage
 import unicode
 import ./rules/history { Day, Visit }
 import ./rules/intake { Newcomer }
-import ./rules/site { Minutes, Settings, Site }
+import ./rules/round
+import ./rules/site { Evening, MaxGap, Minutes, Settings, Site }
+import ./rules/standing
 import ./today
 
 // Each site is a record of its own, so two tabs that log different sites can't undo each other.
@@ -16,6 +18,21 @@ pub live settings = @saved_settings.value
 
 // The order is fixed, so that ties in the round fall the same way after a reload.
 pub live sites = @records.all.values().sorted_by(site => (unicode.lower(site.name), site.id[..]))
+
+pub live standings = @sites.map(site => standing.at_start_of(today.day, site, @settings.max_gap))
+pub live stops = round.plan(@standings, @settings.evening)
+
+pub fn find(id: Str) -> Site? { @records.all.get(id) }
+
+pub fn set_evening(minutes: Evening) { @saved_settings.change(it => it.evening = minutes) }
+
+pub fn set_max_gap(days: MaxGap) { @saved_settings.change(it => it.max_gap = days) }
+
+pub fn log(id: Str, visit: Visit) { @records.change(id, site => site.history.log(visit)) }
+
+pub fn strike_out(id: Str, visit: Visit) {
+  @records.change(id, site => site.history.strike_out(visit))
+}
 
 // Knowing when the sites were last read makes the first visit to each count as evidence.
 pub fn add(newcomers: [Newcomer], minutes: Minutes, last_read: Day?) {

@@ -8,6 +8,12 @@ pub fn date_of(day: Day) -> time.Date { time.Date.from_day_number(day) }
 
 pub fn date(day: Day) -> Text { locale.date(date_of(day)) }
 
+pub fn short_date(day: Day) -> Text { locale.date(date_of(day), :month_and_day) }
+
+pub fn days_ahead(days: Int) -> Text {
+  if days <= 0 { "tonight" } else if days == 1 { "tomorrow" } else { "in {days} days" }
+}
+
 pub fn days_ago(days: Int) -> Text {
   match days {
     0 => "today"

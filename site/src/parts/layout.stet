@@ -3,6 +3,7 @@ import icons { Icon }
 import router
 import widgets/dialog
 import widgets/toasts
+import widgets/tooltips
 import ../book
 import ./add_sites { AddSitesDialog }
 
@@ -13,6 +14,9 @@ pub view Layout(children: view()) {
     <header>
       <a class="brand" href="/"><Icon name={icons.book_open}/>"Small Web Visiting Book"</a>
       <nav>
+        <a href="/" aria-current={if @section == "" { "page" }}>
+          <Icon name={icons.moon}/>"Tonight"
+        </a>
         <a href="/sites" aria-current={if @section == "sites" { "page" }}>
           <Icon name={icons.house}/>
           "Sites"
@@ -23,6 +27,7 @@ pub view Layout(children: view()) {
       if book.is_loading { <p class="muted">"Opening the book…"</p> } else { children() }
     </main>
     <AddSitesDialog/>
+    <tooltips.Tooltips/>
     <toasts.ToastList/>
     <dialog.ConfirmDialog/>
   </div>

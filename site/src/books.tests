@@ -1,0 +1,50 @@
+// Opens the page on a book that a test has written. A test's clock starts on March 1, 2027.
+import json
+import test_tabs { BrowserTab, css, open_tab }
+import ./rules/histories { history_of }
+import ./rules/history { Outcome }
+import ./rules/site { Minutes, Site }
+
+pub const march_1 = 20_878
+
+// Each visit is given as the number of days before March 1 that it was made.
+pub fn site_named(name: Str, visits: [(Int, Outcome)], minutes: Minutes = 3) -> Site {
+  id = name.lower_ascii()
+  Site {
+    id,
+    name,
+    first_address: "https://{id}.example",
+    added: march_1 - (visits.first()?.0 else 0),
+    minutes,
+    history: history_of(visits.map(((ago, outcome)) => (march_1 - ago, outcome))),
+  }
+}
+
+// The figures in the comments were worked out apart from the page.
+pub fn neighbors() -> List<Site> {
+  [
+    // It changes every 9.9 days, so has a 33% chance after four.
+    site_named("Ann", [(25, :same), (18, :changed), (11, :changed), (4, :same)], minutes: 2),
+    // It changes every 150 days, so has a 28% chance after fifty.
+    site_named("Bo", [(90, :same), (50, :same)], minutes: 10),
+    // With no evidence it's taken to change every 30 days, so has a 49% chance after twenty.
+    site_named("Cy", [(20, :same)], minutes: 5),
+    // Its retry is due today, and it has a 28% chance after ten days.
+    site_named("Di", [(10, :same), (1, :failed)]),
+    // Its retry is in three days.
+    site_named("Ed", [(60, :same), (4, :failed), (1, :failed)]),
+    site_named("Flo", [(70, :same), (40, :failed), (33, :failed), (26, :failed), (19, :failed)]),
+    site_named("Gus", [(1, :same)]),
+  ]
+}
+
+pub fn open_book(sites: [Site], at: Str = "/") -> BrowserTab {
+  tab = open_tab(at)
+  for site in sites { tab.store_file("sites/{site.id}", json.encode(site).bytes) }
+  tab.reload()
+  tab
+}
+
+pub fn round_names(tab: BrowserTab) -> List<Text> { tab.texts(css(".stop .name")) }
+
+pub fn pressed(tab: BrowserTab) -> List<Text> { tab.texts(css(".outcome[aria-pressed=true]")) }

@@ -1,0 +1,20 @@
+.log-buttons { display: flex; align-items: center; gap: 0.3rem }
+
+.outcome { padding-inline: 0.6rem; background: var(--card); transition: rotate 120ms, background 120ms }
+.outcome :global(svg) { color: var(--outcome) }
+
+/* A logged outcome looks like a rubber stamp. */
+.outcome[aria-pressed="true"] {
+  border-color: var(--outcome);
+  background: color-mix(in srgb, var(--outcome) 13%, var(--card));
+  box-shadow: inset 0 0 0 1px var(--outcome);
+  color: var(--outcome);
+  rotate: -2deg;
+}
+
+.undo:disabled { visibility: hidden }
+
+@media (width < 40rem) {
+  .log-buttons { gap: 0.25rem }
+  .outcome { flex: 1; flex-direction: column; gap: 0.1rem; height: auto; padding: 0.4rem 0; font-size: 0.85rem }
+}

@@ -1,0 +1,56 @@
+// The buttons that log what a visit found. They stay in place once one is pressed, so a second
+// click does no harm, and pressing another corrects the entry.
+import icons { Icon }
+import ../book
+import ../rules/history { Day, Outcome, Visit }
+import ../rules/site { Site }
+
+pub view LogButtons(site: Site, day: Day) {
+  live logged = site.history.on(day)
+
+  <div class="log-buttons" role="group" aria-label="What you found at {site.name}">
+    <OutcomeButton site={site} day={day} outcome={:changed}>
+      <Icon name={icons.sparkles}/>"Changed"
+    </OutcomeButton>
+    <OutcomeButton site={site} day={day} outcome={:same}>
+      <Icon name={icons.equal}/>"Same"
+    </OutcomeButton>
+    <OutcomeButton site={site} day={day} outcome={:failed}>
+      <Icon name={icons.unplug}/>"Failed"
+    </OutcomeButton>
+    <button
+      class="ghost icon undo"
+      aria-label="Undo"
+      data-tip="Take this entry back"
+      disabled={@logged.is_empty()}
+      on.click={take_back(site.id, day)}
+    >
+      <Icon name={icons.undo_2}/>
+    </button>
+  </div>
+}
+
+view OutcomeButton(site: Site, day: Day, outcome: Outcome, children: view()) {
+  live visit = Visit { day, outcome }
+
+  <button
+    class="outcome"
+    data-outcome={class_of(outcome)}
+    aria-pressed={site.history.visits.has(@visit)}
+    on.click={book.log(site.id, @visit)}
+  >
+    children()
+  </button>
+}
+
+// Strikes out the latest entry for that day.
+pub fn take_back(id: Str, day: Day) {
+  book.strike_out(id, book.find(id)?.history.on(day).last() else return)
+}
+
+pub table class_of(outcome: Outcome) -> Literal {
+  :changed  => "changed"
+  :same     => "same"
+  :moved(_) => "moved"
+  :failed   => "failed"
+}

@@ -1,0 +1,26 @@
+.stop {
+  display: flex;
+  flex-wrap: wrap;
+  align-items: center;
+  gap: 0.5rem 0.9rem;
+  margin: 0;
+  padding: 0.7rem 0.5rem 0.7rem 1rem;
+  border-bottom: 1px solid var(--border);
+}
+.stop:last-child { border-bottom: 0 }
+
+.about { flex: 1 1 14rem; min-width: 0 }
+.done .about { opacity: 0.65 }
+
+.title { display: flex; flex-wrap: wrap; align-items: baseline; column-gap: 0.6rem }
+.name { font: 600 1.15rem var(--font-heading); color: inherit; text-decoration: none; overflow-wrap: anywhere }
+.name:hover { text-decoration: underline }
+
+.why, .note { margin: 0.15rem 0 0; color: var(--muted-foreground); font-size: 0.88rem }
+.note { font-style: italic; overflow-wrap: anywhere }
+.badge { margin-inline-end: 0.15rem }
+
+@media (width < 40rem) {
+  .stop { padding-inline: 0.75rem }
+  .stop > :global(.log-buttons) { flex-basis: 100% }
+}

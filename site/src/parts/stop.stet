@@ -1,0 +1,32 @@
+// One line of the round: a site, why it's there, and the buttons that log the visit.
+import ../rules/outage
+import ../rules/site { Site }
+import ../rules/standing { Standing }
+import ../today
+import ../words
+import ./log_buttons { LogButtons }
+import ./site_link { SiteLink }
+
+pub view Stop(site: Site, standing: Standing, ...li) {
+  live past = site.history.through(today.day - 1)
+
+  <li class="stop" class.done={standing.is_done} ...>
+    <div class="about">
+      <div class="title">
+        <a class="name" href="/sites/{site.id}">{site.name}</a><SiteLink site={site}/>
+      </div>
+      <p class="why">
+        if standing.status is :overdue { <span class="badge warning">"Overdue"</span> " " }
+        if outage.current(@past) is not none { <span class="badge danger">"Retry"</span> " " }
+        if @past.last_look() is none {
+          "Never seen"
+        } else {
+          "{words.percent(standing.chance)} likely changed · seen {words.days_ago(standing.gap)}"
+        }
+        " · {site.minutes} min"
+      </p>
+      if not site.note.is_empty() { <p class="note">{site.note}</p> }
+    </div>
+    <LogButtons site={site} day={today.day}/>
+  </li>
+}

@@ -1,0 +1,76 @@
+// The evening's round.
+import locale
+import ../book
+import ../parts/add_sites { AddSitesButton }
+import ../parts/layout { Layout }
+import ../parts/stop { Stop }
+import ../rules/round
+import ../today
+import ../words
+
+pub view Tonight() at "/" in Layout {
+  <title>"Tonight · Visiting Book"</title>
+  <header>
+    <hgroup>
+      <h1>"Tonight’s round"</h1>
+      <p>{locale.date(words.date_of(today.day), :full)}</p>
+    </hgroup>
+    <AddSitesButton/>
+  </header>
+  <div class="with-aside">
+    <Round/>
+    <aside><EveningCard/></aside>
+  </div>
+}
+
+view Round() {
+  live to_go = book.stops.filter(stop => not stop.is_done)
+
+  <section aria-label="The round">
+    if book.stops.is_empty() {
+      <p class="empty">"No site needs a visit tonight, or none that does fits the evening."</p>
+    } else {
+      <h2 class="progress" role="status">
+        if @to_go.is_empty() {
+          "That’s the round done"
+        } else {
+          "{@to_go.size.with_noun("call", "calls")} to pay, about {round.minutes_of(@to_go).with_noun("minute", "minutes")}"
+        }
+      </h2>
+      <ol class="stops">
+        for stop in book.stops {
+          site = book.find(stop.id) else continue
+          <Stop site={site} standing={stop}/>
+        }
+      </ol>
+    }
+  </section>
+}
+
+view EveningCard() {
+  <section class="card stack">
+    <h2>"Your evening"</h2>
+    <label>
+      <span>"Time to spend: " <b>"{book.settings.evening} minutes"</b></span>
+      <input
+        type="range"
+        aria-label="Time to spend"
+        min="5"
+        max="180"
+        step="5"
+        value={book.settings.evening}
+        on.input={book.set_evening(value)}
+      />
+    </label>
+    <label>
+      "Maximum gap, in days"
+      <input
+        inputmode="numeric"
+        aria-label="Maximum gap, in days"
+        value={book.settings.max_gap}
+        on.change={book.set_max_gap(value)}
+      />
+      <small>"A site that’s gone unseen for longer comes first."</small>
+    </label>
+  </section>
+}

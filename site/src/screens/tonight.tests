@@ -1,0 +1,72 @@
+import test_tabs { css, in_row, open_tab, wait }
+import ../books { neighbors, open_book, pressed, round_names, site_named }
+
+with test_tabs
+
+test "the round is in order, and says why each site is in it" {
+  tab = open_book(neighbors())
+  expect tab.is_visible("Monday, March 1, 2027")
+  expect round_names(tab) == ["Bo", "Di", "Ann", "Cy"]
+  expect tab.texts(css(".why")) == [
+    "Overdue 28% likely changed · seen 50 days ago · 10 min",
+    "Retry 28% likely changed · seen 10 days ago · 3 min",
+    "33% likely changed · seen 4 days ago · 2 min",
+    "49% likely changed · seen 20 days ago · 5 min",
+  ]
+  expect tab.is_visible("4 calls to pay, about 20 minutes")
+  expect tab.attribute("bo.example", "href") == "https://bo.example"
+}
+
+test "the round follows the evening and the maximum gap, which are remembered" {
+  tab = open_book(neighbors())
+  tab.type("Time to spend", "15")
+  expect round_names(tab) == ["Bo", "Di", "Ann"]
+  tab.type("Maximum gap, in days", "19")
+  tab.press("enter")
+  expect round_names(tab) == ["Bo", "Cy"]
+
+  tab.type("Maximum gap, in days", "2")
+  tab.press("enter")
+  tab.reload()
+  expect round_names(tab) == ["Bo", "Cy"] and tab.value("Maximum gap, in days") == "19"
+}
+
+test "a visit is logged once however often it's clicked, and can be corrected or taken back" {
+  tab = open_book(neighbors())
+  tab.double_click(in_row("Bo", "Same"))
+  expect pressed(tab) == ["Same"] and round_names(tab) == ["Bo", "Di", "Ann", "Cy"]
+  expect tab.is_visible("3 calls to pay, about 10 minutes")
+
+  tab.click(in_row("Bo", "Failed"))
+  tab.reload()
+  expect pressed(tab) == ["Failed"]
+  tab.click(in_row("Bo", "Undo"))
+  expect pressed(tab).is_empty() and tab.is_visible("4 calls to pay, about 20 minutes")
+}
+
+test "a round lasts past midnight, and the next day's is planned from it" {
+  tab = open_book([site_named("Bo", [(50, :same)]), site_named("Cy", [(60, :same)])])
+  tab.click(in_row("Bo", "Same"))
+  tab.click(in_row("Cy", "Failed"))
+  wait(18h)
+  expect tab.is_visible("That’s the round done")
+
+  wait(2h)
+  expect round_names(tab) == ["Cy"] and pressed(tab).is_empty()
+  expect tab.texts(css(".why")) == ["Overdue Retry 87% likely changed · seen 61 days ago · 3 min"]
+}
+
+test "two tabs share one round" {
+  one = open_book(neighbors())
+  other = open_tab("/")
+  one.click(in_row("Bo", "Changed"))
+  other.click(in_row("Di", "Same"))
+  one.click(in_row("Ann", "Failed"))
+  wait(1s)
+  expect pressed(one) == ["Changed", "Same", "Failed"] and pressed(other) == pressed(one)
+}
+
+test "an evening with nothing to do says so" {
+  tab = open_book([site_named("Gus", [(1, :same)])])
+  expect round_names(tab).is_empty() and tab.has_text(css(".empty"), "No site needs a visit")
+}
