@@ -6,6 +6,7 @@ import widgets/toasts
 import widgets/tooltips
 import ../book
 import ./add_sites { AddSitesDialog }
+import ./move_dialog { MoveDialog }
 
 pub view Layout(children: view()) {
   live section: Text = router.segments().first() else ""
@@ -27,6 +28,7 @@ pub view Layout(children: view()) {
       if book.is_loading { <p class="muted">"Opening the book…"</p> } else { children() }
     </main>
     <AddSitesDialog/>
+    <MoveDialog/>
     <tooltips.Tooltips/>
     <toasts.ToastList/>
     <dialog.ConfirmDialog/>

@@ -4,6 +4,7 @@ import icons { Icon }
 import ../book
 import ../rules/history { Day, Outcome, Visit }
 import ../rules/site { Site }
+import ./move_dialog { ask_where_it_moved }
 
 pub view LogButtons(site: Site, day: Day) {
   live logged = site.history.on(day)
@@ -15,6 +16,14 @@ pub view LogButtons(site: Site, day: Day) {
     <OutcomeButton site={site} day={day} outcome={:same}>
       <Icon name={icons.equal}/>"Same"
     </OutcomeButton>
+    <button
+      class="outcome"
+      data-outcome="moved"
+      aria-pressed={@logged.any(visit => visit.is_move())}
+      on.click={ask_where_it_moved(site.id, day)}
+    >
+      <Icon name={icons.truck}/>"Moved"
+    </button>
     <OutcomeButton site={site} day={day} outcome={:failed}>
       <Icon name={icons.unplug}/>"Failed"
     </OutcomeButton>
@@ -35,7 +44,7 @@ view OutcomeButton(site: Site, day: Day, outcome: Outcome, children: view()) {
 
   <button
     class="outcome"
-    data-outcome={class_of(outcome)}
+    data-outcome={kind_of(outcome)}
     aria-pressed={site.history.visits.has(@visit)}
     on.click={book.log(site.id, @visit)}
   >
@@ -48,7 +57,7 @@ pub fn take_back(id: Str, day: Day) {
   book.strike_out(id, book.find(id)?.history.on(day).last() else return)
 }
 
-pub table class_of(outcome: Outcome) -> Literal {
+pub table kind_of(outcome: Outcome) -> Literal {
   :changed  => "changed"
   :same     => "same"
   :moved(_) => "moved"

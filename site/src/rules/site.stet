@@ -30,6 +30,10 @@ pub fn Site.addresses(self) -> List<Address> { [@first_address] + @history.moves
 
 pub fn Site.address(self) -> Address { @history.moves().last() else @first_address }
 
+pub fn Site.address_on(self, day: Day) -> Address {
+  @history.through(day).moves().last() else @first_address
+}
+
 pub fn Site.has_had(self, wanted: Str) -> Bool {
   @addresses().any(known => address.key(known) == address.key(wanted))
 }

@@ -1,0 +1,58 @@
+// Asks where a site has moved to.
+import widgets/dialog
+import ../book
+import ../rules/address
+import ../rules/history { Day, Visit }
+import ../rules/moving
+import ../rules/site { Site }
+
+var asking_about: (Text, Day)? = none
+
+pub fn ask_where_it_moved(id: Str, day: Day) { @asking_about = (id, day) }
+
+pub view MoveDialog() {
+  if @asking_about is some((id, day)) and book.find(id) is some(site) {
+    <dialog.Dialog aria-label="Log a move" on.close={@asking_about = none}>
+      <Form site={site} day={day}/>
+    </dialog.Dialog>
+  }
+}
+
+view Form(site: Site, day: Day) {
+  var typed = ""
+  var problem: Text? = none
+
+  fn log_move() {
+    to = moving.destination(@typed, site, day, book.sites) catch refusal {
+      @problem = refusal.explain()
+      return
+    }
+
+    book.log(site.id, Visit { day, outcome: :moved(to) })
+    @asking_about = none
+  }
+
+  <form on.submit={log_move()}>
+    <h2>"Where has {site.name} moved?"</h2>
+    <p class="muted">
+      "It was at {address.short(site.address_on(day))}, and its history goes with it. "
+      "If you can tell whether its pages had changed too, log that afterward."
+    </p>
+    <label>
+      "New address"
+      <input
+        autofocus
+        inputmode="url"
+        autocapitalize="off"
+        spellcheck="false"
+        value={edit @typed}
+        on.input={@problem = none}
+      />
+    </label>
+    if @problem is some(message) { <p class="danger" role="alert">{message}</p> }
+    <footer>
+      <button type="button" on.click={@asking_about = none}>"Cancel"</button>
+      <button class="primary">"Log the move"</button>
+    </footer>
+  </form>
+}

@@ -1,0 +1,34 @@
+import test_tabs { css, in_row, role, wait }
+import ../books { neighbors, open_book, pressed, round_names }
+
+with test_tabs
+
+test "a move changes the link, can share its day with a finding, and can be taken back" {
+  tab = open_book(neighbors())
+  tab.click(in_row("Ann", "Moved"))
+  tab.type("New address", "annex.example/home")
+  tab.press("enter")
+  tab.click(in_row("Ann", "Changed"))
+  expect pressed(tab) == ["Changed", "Moved"] and round_names(tab) == ["Bo", "Di", "Ann", "Cy"]
+  expect tab.attribute("annex.example/home", "href") == "https://annex.example/home"
+
+  tab.click(in_row("Ann", "Undo"))
+  expect pressed(tab) == ["Moved"]
+  tab.click(in_row("Ann", "Undo"))
+  expect pressed(tab).is_empty() and tab.is_visible("ann.example")
+}
+
+test "a move that's refused or abandoned logs nothing" {
+  tab = open_book(neighbors())
+  tab.click(in_row("Ann", "Moved"))
+  tab.click("Log the move")
+  expect tab.texts(role(:alert)) == ["That isn’t a web address."]
+  tab.type("New address", "www.bo.example")
+  tab.click("Log the move")
+  expect tab.texts(role(:alert)) == ["That address belongs to Bo, which is already in the book."]
+  tab.press("escape")
+  expect pressed(tab).is_empty()
+
+  tab.click(in_row("Cy", "Moved"))
+  expect tab.value("New address") == "" and tab.is_visible("Where has Cy moved?")
+}
