@@ -5,6 +5,7 @@ import unicode
 import ./rules/history { Day, Visit }
 import ./rules/intake { Newcomer }
 import ./rules/round
+import ./rules/sample
 import ./rules/site { Evening, MaxGap, Minutes, Settings, Site }
 import ./rules/standing
 import ./today
@@ -41,4 +42,14 @@ pub fn add(newcomers: [Newcomer], minutes: Minutes, last_read: Day?) {
     if last_read is some(day) { site.history.log(Visit { day, outcome: :same }) }
     @records.set(site.id, copy site)
   }
+}
+
+pub live has_sample = @sites.any(site => sample.is_sample(site))
+
+pub fn add_sample() {
+  for site in sample.sites(today.day) { @records.set(site.id, site) }
+}
+
+pub fn remove_sample() {
+  for site in @sites.filter(site => sample.is_sample(site)) { @records.remove(site.id) }
 }

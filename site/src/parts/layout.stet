@@ -7,6 +7,7 @@ import widgets/tooltips
 import ../book
 import ./add_sites { AddSitesDialog }
 import ./move_dialog { MoveDialog }
+import ./welcome { SampleNote }
 
 pub view Layout(children: view()) {
   live section: Text = router.segments().first() else ""
@@ -26,6 +27,7 @@ pub view Layout(children: view()) {
     </header>
     <main class="flow">
       if book.is_loading { <p class="muted">"Opening the book…"</p> } else { children() }
+      <SampleNote/>
     </main>
     <AddSitesDialog/>
     <MoveDialog/>

@@ -4,12 +4,17 @@ import ../book
 import ../parts/add_sites { AddSitesButton }
 import ../parts/layout { Layout }
 import ../parts/stop { Stop }
+import ../parts/welcome { Welcome }
 import ../rules/round
 import ../today
 import ../words
 
 pub view Tonight() at "/" in Layout {
   <title>"Tonight · Visiting Book"</title>
+  if book.sites.is_empty() { <Welcome/> } else { <Evening/> }
+}
+
+view Evening() {
   <header>
     <hgroup>
       <h1>"Tonight’s round"</h1>

@@ -1,0 +1,40 @@
+// What an empty book shows, and the note that goes over the sample.
+import ../book
+import ./add_sites { AddSitesButton }
+
+pub view Welcome() {
+  <div class="welcome">
+    <h1>"Call on the small web, a few doors each evening"</h1>
+    <p class="lead">
+      "Keep a book of the personal sites that you look in on. It learns how often each one changes, "
+      "and tells you whose light is most likely to be on tonight."
+    </p>
+    <div class="row">
+      <AddSitesButton class="primary"/>
+      <button on.click={book.add_sample()}>"Try a sample book"</button>
+    </div>
+    <ol>
+      <li>
+        <h2>"Take your round"</h2>
+        "It fits the time that you have, and starts with the sites that you’ve left too long."
+      </li>
+      <li>
+        <h2>"Note what you find"</h2>
+        "Changed, the same, moved or failed to load. It’s one press for each visit."
+      </li>
+      <li>
+        <h2>"Watch it freshen"</h2>
+        "A chart shows how much of your index is probably up to date. It all stays in this browser."
+      </li>
+    </ol>
+  </div>
+}
+
+pub view SampleNote() {
+  if book.has_sample {
+    <p class="sample-note">
+      "The sample’s sites are made up, so their links lead nowhere. "
+      <button class="link" on.click={book.remove_sample()}>"Remove the sample"</button>
+    </p>
+  }
+}

@@ -1,0 +1,17 @@
+import test_tabs { css, open_tab }
+import ../books { round_names }
+
+with test_tabs
+
+test "the sample can be tried, and removing it leaves the keeper's own sites" {
+  tab = open_tab("/")
+  tab.click("Try a sample book")
+  expect round_names(tab).size > 5
+
+  tab.click("Add sites")
+  tab.type("Addresses", "mine.example Mine")
+  tab.click("Add 1 site")
+  tab.click("Remove the sample")
+  expect round_names(tab) == ["Mine"] and not tab.is_visible("Remove the sample")
+  expect tab.texts(css(".why")) == ["Never seen · 3 min"]
+}
