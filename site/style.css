@@ -22,9 +22,9 @@
 [data-outcome="failed"] { --outcome: var(--failed) }
 
 .brand { font-family: var(--font-heading); font-size: 1.15rem }
-main.flow { max-width: 74rem }
+main.flow { max-width: 76rem }
 h1 { font-size: 2.1rem; letter-spacing: -0.01em }
-h2 { font-size: 1.3rem }
+h2 { font-family: var(--font-heading); font-size: 1.3rem }
 
 /* Two fields side by side. */
 .pair { display: grid; grid-template-columns: repeat(auto-fit, minmax(11rem, 1fr)); gap: 1rem }

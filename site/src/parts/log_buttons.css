@@ -1,6 +1,7 @@
 .log-buttons { display: flex; align-items: center; gap: 0.3rem }
 
-.outcome { padding-inline: 0.6rem; background: var(--card); transition: rotate 120ms, background 120ms }
+.outcome { gap: 0.3rem; padding-inline: 0.5rem; border: 1px solid var(--border); background: var(--card); font-size: 0.9rem; transition: rotate 120ms, background 120ms }
+.outcome:hover { border-color: var(--outcome) }
 .outcome :global(svg) { color: var(--outcome) }
 
 /* A logged outcome looks like a rubber stamp. */

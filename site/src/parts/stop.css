@@ -9,16 +9,19 @@
 }
 .stop:last-child { border-bottom: 0 }
 
+.portrait { flex: none; width: 1.8rem; margin-top: -0.4rem }
 .about { flex: 1 1 14rem; min-width: 0 }
-.done .about { opacity: 0.65 }
+.done { background: var(--background) }
+.done .name { color: var(--muted-foreground) }
 
-.title { display: flex; flex-wrap: wrap; align-items: baseline; column-gap: 0.6rem }
+.title { display: flex; align-items: baseline; column-gap: 0.6rem }
+.title > :global(.site-link) { flex: 1; min-width: 3rem }
 .name { font: 600 1.15rem var(--font-heading); color: inherit; text-decoration: none; overflow-wrap: anywhere }
 .name:hover { text-decoration: underline }
 
 .why, .note { margin: 0.15rem 0 0; color: var(--muted-foreground); font-size: 0.88rem }
 .note { font-style: italic; overflow-wrap: anywhere }
-.badge { margin-inline-end: 0.15rem }
+.badge { padding-block: 0; font-size: 0.78rem; vertical-align: baseline; margin-inline-end: 0.15rem }
 
 @media (width < 40rem) {
   .stop { padding-inline: 0.75rem }

@@ -4,6 +4,7 @@ import ../rules/site { Site }
 import ../rules/standing { Standing }
 import ../today
 import ../words
+import ./house { House }
 import ./log_buttons { LogButtons }
 import ./site_link { SiteLink }
 
@@ -11,6 +12,7 @@ pub view Stop(site: Site, standing: Standing, ...li) {
   live past = site.history.through(today.day - 1)
 
   <li class="stop" class.done={standing.is_done} ...>
+    <House id={site.id} chance={standing.chance} class="portrait"/>
     <div class="about">
       <div class="title">
         <a class="name" href="/sites/{site.id}">{site.name}</a><SiteLink site={site}/>

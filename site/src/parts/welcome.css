@@ -1,5 +1,6 @@
 .welcome { display: grid; grid-template-columns: minmax(0, 1fr); justify-items: center; gap: 1.2rem; text-align: center }
-h1 { margin-top: 0.8rem; font-size: clamp(1.8rem, 4.5vw, 2.7rem); line-height: 1.15; text-wrap: balance }
+h1 { margin: 1.5rem auto; text-align: center; font-size: clamp(1.8rem, 4.5vw, 2.7rem); line-height: 1.15 }
+h1 span { display: block }
 .lead { max-width: 38rem; margin: 0; color: var(--muted-foreground); font-size: 1.1rem }
 
 ol {
@@ -13,8 +14,8 @@ ol {
   color: var(--muted-foreground);
   list-style: none;
 }
-li { margin: 0 }
+li { margin: 0; text-wrap: balance }
 h2 { margin-bottom: 0.3rem; color: var(--foreground); font-size: 1.2rem }
 
-.sample-note { padding: 0.5rem; border-radius: var(--radius); background: var(--selected); font-size: 0.88rem; text-align: center }
+.sample-note { max-width: none; padding: 0.5rem; border-radius: var(--radius); background: var(--selected); font-size: 0.88rem; text-align: center }
 .sample-note button { font-size: inherit }

@@ -1,10 +1,19 @@
 // What an empty book shows, and the note that goes over the sample.
 import ../book
 import ./add_sites { AddSitesButton }
+import ./street { Plot, Street }
+
+const showcase = List.filled_by(13, i => Plot {
+  id: "house {i}",
+  name: "Someone’s home page",
+  chance: F64(1 + i * 7 % 9) / 10.0,
+})
 
 pub view Welcome() {
+  <Street plots={showcase} keeper_at={3}>
+    <h1>"Call on the small web, " <span>"a few doors each evening"</span></h1>
+  </Street>
   <div class="welcome">
-    <h1>"Call on the small web, a few doors each evening"</h1>
     <p class="lead">
       "Keep a book of the personal sites that you look in on. It learns how often each one changes, "
       "and tells you whose light is most likely to be on tonight."

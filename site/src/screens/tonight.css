@@ -9,3 +9,7 @@
   list-style: none;
   overflow: hidden;
 }
+
+header { display: flex; align-items: start; justify-content: space-between; gap: 1rem }
+hgroup p { color: #d5d2ea }
+header > :global(button) { flex: none; background: #ffffff22 }

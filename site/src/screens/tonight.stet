@@ -4,8 +4,10 @@ import ../book
 import ../parts/add_sites { AddSitesButton }
 import ../parts/layout { Layout }
 import ../parts/stop { Stop }
+import ../parts/street { Plot, Street }
 import ../parts/welcome { Welcome }
 import ../rules/round
+import ../rules/standing { Standing }
 import ../today
 import ../words
 
@@ -15,17 +17,31 @@ pub view Tonight() at "/" in Layout {
 }
 
 view Evening() {
-  <header>
-    <hgroup>
-      <h1>"Tonight’s round"</h1>
-      <p>{locale.date(words.date_of(today.day), :full)}</p>
-    </hgroup>
-    <AddSitesButton/>
-  </header>
+  live next = book.stops.find_where(stop => not stop.is_done) else book.stops.size
+
+  <Street
+    plots={book.stops.filter_map(stop => plot_for(stop))}
+    keeper_at={@next}
+    on.pick={Window.scroll_into_view("stop-{value}")}
+  >
+    <header>
+      <hgroup>
+        <h1>"Tonight’s round"</h1>
+        <p>{locale.date(words.date_of(today.day), :full)}</p>
+      </hgroup>
+      <AddSitesButton/>
+    </header>
+  </Street>
   <div class="with-aside">
     <Round/>
     <aside><EveningCard/></aside>
   </div>
+}
+
+fn plot_for(stop: Standing) -> Plot? {
+  site = try book.find(stop.id)
+  found = site.history.on(today.day).last()?.outcome
+  Plot { id: site.id, name: site.name, chance: stop.chance, found }
 }
 
 view Round() {
@@ -39,13 +55,13 @@ view Round() {
         if @to_go.is_empty() {
           "That’s the round done"
         } else {
-          "{@to_go.size.with_noun("call", "calls")} to pay, about {round.minutes_of(@to_go).with_noun("minute", "minutes")}"
+          "{@to_go.size.with_noun("visit", "visits")} to go, about {round.minutes_of(@to_go).with_noun("minute", "minutes")}"
         }
       </h2>
       <ol class="stops">
         for stop in book.stops {
           site = book.find(stop.id) else continue
-          <Stop site={site} standing={stop}/>
+          <Stop id="stop-{site.id}" site={site} standing={stop}/>
         }
       </ol>
     }

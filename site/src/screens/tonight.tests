@@ -13,7 +13,7 @@ test "the round is in order, and says why each site is in it" {
     "33% likely changed · seen 4 days ago · 2 min",
     "49% likely changed · seen 20 days ago · 5 min",
   ]
-  expect tab.is_visible("4 calls to pay, about 20 minutes")
+  expect tab.is_visible("4 visits to go, about 20 minutes")
   expect tab.attribute("bo.example", "href") == "https://bo.example"
 }
 
@@ -35,13 +35,13 @@ test "a visit is logged once however often it's clicked, and can be corrected or
   tab = open_book(neighbors())
   tab.double_click(in_row("Bo", "Same"))
   expect pressed(tab) == ["Same"] and round_names(tab) == ["Bo", "Di", "Ann", "Cy"]
-  expect tab.is_visible("3 calls to pay, about 10 minutes")
+  expect tab.is_visible("3 visits to go, about 10 minutes")
 
   tab.click(in_row("Bo", "Failed"))
   tab.reload()
   expect pressed(tab) == ["Failed"]
   tab.click(in_row("Bo", "Undo"))
-  expect pressed(tab).is_empty() and tab.is_visible("4 calls to pay, about 20 minutes")
+  expect pressed(tab).is_empty() and tab.is_visible("4 visits to go, about 20 minutes")
 }
 
 test "a round lasts past midnight, and the next day's is planned from it" {

@@ -1,0 +1,20 @@
+import test_tabs { BrowserTab, css, in_row }
+import ../books { neighbors, open_book }
+
+with test_tabs
+
+fn lit_windows(tab: BrowserTab) -> List<Int> {
+  List.filled_by(tab.count(css(".plot")), i => tab.count(css(".plot:nth-child({i + 1}) .lit")))
+}
+
+test "a house is lit by its chance of a change, and then by what was found" {
+  tab = open_book(neighbors())
+  expect lit_windows(tab) == [1, 1, 2, 2]
+  expect tab.attribute(css(".plot:nth-child(3)"), "data-tip") == "Ann: 33% likely changed"
+
+  tab.click(in_row("Bo", "Changed"))
+  tab.click(in_row("Di", "Failed"))
+  tab.click(in_row("Cy", "Same"))
+  expect lit_windows(tab) == [5, 1, 2, 0]
+  expect tab.attribute(css(".keeper"), "style") == "left: 50%;"
+}
