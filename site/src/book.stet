@@ -2,8 +2,10 @@
 import page
 import storage
 import unicode
+import widgets/toasts
 import ./rules/history { Day, Visit }
 import ./rules/intake { Newcomer }
+import ./rules/profile
 import ./rules/round
 import ./rules/sample
 import ./rules/site { Evening, MaxGap, Minutes, Settings, Site }
@@ -20,6 +22,7 @@ pub live settings = @saved_settings.value
 // The order is fixed, so that ties in the round fall the same way after a reload.
 pub live sites = @records.all.values().sorted_by(site => (unicode.lower(site.name), site.id[..]))
 
+pub live profiles = @sites.map(site => profile.of(site, today.day, @settings.max_gap))
 pub live standings = @sites.map(site => standing.at_start_of(today.day, site, @settings.max_gap))
 pub live stops = round.plan(@standings, @settings.evening)
 
@@ -41,6 +44,17 @@ pub fn add(newcomers: [Newcomer], minutes: Minutes, last_read: Day?) {
     var site = Site { id: page.uuid(), name, first_address: address, added: today.day, minutes }
     if last_read is some(day) { site.history.log(Visit { day, outcome: :same }) }
     @records.set(site.id, copy site)
+  }
+}
+
+pub action remove(ids: List<Text>) {
+  overlap if running
+
+  removed = ids.filter_map(id => find(id))
+  for site in removed { @records.remove(site.id) }
+  what = if removed is [only] { only.name } else { removed.size.with_noun("site", "sites") }
+  if await toasts.show_with_button("Removed {what}.", "Undo") {
+    for site in removed { @records.set(site.id, site) }
   }
 }
 

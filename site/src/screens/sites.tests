@@ -1,0 +1,54 @@
+import test_tabs { BrowserTab, css, in_row, role }
+import ../books { neighbors, open_book, site_named }
+
+with test_tabs
+
+fn names(tab: BrowserTab) -> List<Text> { tab.texts(css(".row-link")) }
+
+test "each site's row has its figures" {
+  tab = open_book(neighbors() + [site_named("Hal", [])], at: "/sites")
+  expect tab.texts(css("tbody tr")) == [
+    "Ann ann.example Probably fresh every 10 days 4 days ago 33% 4",
+    "Bo bo.example Overdue every 5 months 50 days ago 28% 2",
+    "Cy cy.example Probably fresh not known yet 20 days ago 49% 1",
+    "Di di.example Unreachable not known yet 10 days ago 28% 2",
+    "Ed ed.example Unreachable not known yet 60 days ago 86% 3",
+    "Flo flo.example Gone not known yet 70 days ago – 5",
+    "Gus gus.example Probably fresh not known yet yesterday 3% 1",
+    "Hal hal.example Never seen not known yet never – 0",
+  ]
+}
+
+test "sites sort by their figures, and are found by an address that they've left" {
+  tab = open_book(
+    neighbors() + [site_named("Ivy", [(30, :moved("https://new.example"))])],
+    at: "/sites",
+  )
+  tab.click(role(:button, "Last seen"))
+  expect names(tab) == ["Gus", "Ann", "Di", "Cy", "Ivy", "Bo", "Ed", "Flo"]
+  tab.type(css("input[type=search]"), "ivy.example")
+  expect tab.texts(css("tbody tr"))
+    == ["Ivy new.example Probably changed not known yet 30 days ago 63% 1"]
+}
+
+test "removed sites can be put back, with their visits" {
+  tab = open_book(neighbors(), at: "/sites")
+  before = tab.texts(css("tbody tr"))
+  tab.click(in_row("Ann", role(:checkbox)))
+  tab.click(in_row("Flo", role(:checkbox)))
+  tab.click("Remove 2 sites")
+  expect names(tab) == ["Bo", "Cy", "Di", "Ed", "Gus"]
+  tab.click("Undo")
+  expect tab.texts(css("tbody tr")) == before
+}
+
+test "a site that's added with the day it was last read starts its clock from then" {
+  tab = open_book([], at: "/sites")
+  expect tab.is_visible("There are no sites in the book yet.")
+  tab.click("Add sites")
+  tab.type("Addresses", "moss.example Moss")
+  tab.type("Last read on (if you know)", "2027-02-09")
+  tab.click("Add 1 site")
+  expect tab.texts(css("tbody tr"))
+    == ["Moss moss.example Probably fresh not known yet 20 days ago 49% 1"]
+}
