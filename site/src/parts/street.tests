@@ -12,9 +12,9 @@ test "a house is lit by its chance of a change, and then by what was found" {
   expect lit_windows(tab) == [1, 1, 2, 2]
   expect tab.attribute(css(".plot:nth-child(3)"), "data-tip") == "Ann: 33% likely changed"
 
-  tab.click(in_row("Bo", "Changed"))
-  tab.click(in_row("Di", "Failed"))
-  tab.click(in_row("Cy", "Same"))
+  tab.click(in_row("bo.example", "Changed"))
+  tab.click(in_row("di.example", "Failed"))
+  tab.click(in_row("cy.example", "Same"))
   expect lit_windows(tab) == [5, 1, 2, 0]
   expect tab.attribute(css(".keeper"), "style") == "left: 50%;"
 }

@@ -78,6 +78,11 @@ fn fill(ranked: [Standing], evening: Evening) -> List<Standing> {
   stops
 }
 
+pub fn overdue_left_out(standings: [Standing], stops: [Standing]) -> List<Standing> {
+  planned = Set.of(stops.map(stop => stop.id))
+  standings.filter(one => one.status is :overdue and not planned.has(one.id))
+}
+
 pub fn minutes_of(stops: [Standing]) -> Int { stops.sum(stop => Int(stop.minutes)) }
 
 pub fn minutes_spent(stops: [Standing]) -> Int {

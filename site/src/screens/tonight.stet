@@ -2,7 +2,9 @@
 import locale
 import ../book
 import ../parts/add_sites { AddSitesButton }
+import ../parts/findings { FindingsCard }
 import ../parts/layout { Layout }
+import ../parts/loose_ends { OverdueNote, UnreachableCard }
 import ../parts/stop { Stop }
 import ../parts/street { Plot, Street }
 import ../parts/welcome { Welcome }
@@ -34,7 +36,11 @@ view Evening() {
   </Street>
   <div class="with-aside">
     <Round/>
-    <aside><EveningCard/></aside>
+    <aside>
+      <EveningCard/>
+      <FindingsCard/>
+      <UnreachableCard/>
+    </aside>
   </div>
 }
 
@@ -65,6 +71,7 @@ view Round() {
         }
       </ol>
     }
+    <OverdueNote/>
   </section>
 }
 

@@ -33,21 +33,21 @@ test "the round follows the evening and the maximum gap, which are remembered" {
 
 test "a visit is logged once however often it's clicked, and can be corrected or taken back" {
   tab = open_book(neighbors())
-  tab.double_click(in_row("Bo", "Same"))
+  tab.double_click(in_row("bo.example", "Same"))
   expect pressed(tab) == ["Same"] and round_names(tab) == ["Bo", "Di", "Ann", "Cy"]
   expect tab.is_visible("3 visits to go, about 10 minutes")
 
-  tab.click(in_row("Bo", "Failed"))
+  tab.click(in_row("bo.example", "Failed"))
   tab.reload()
   expect pressed(tab) == ["Failed"]
-  tab.click(in_row("Bo", "Undo"))
+  tab.click(in_row("bo.example", "Undo"))
   expect pressed(tab).is_empty() and tab.is_visible("4 visits to go, about 20 minutes")
 }
 
 test "a round lasts past midnight, and the next day's is planned from it" {
   tab = open_book([site_named("Bo", [(50, :same)]), site_named("Cy", [(60, :same)])])
-  tab.click(in_row("Bo", "Same"))
-  tab.click(in_row("Cy", "Failed"))
+  tab.click(in_row("bo.example", "Same"))
+  tab.click(in_row("cy.example", "Failed"))
   wait(18h)
   expect tab.is_visible("That’s the round done")
 
@@ -59,9 +59,9 @@ test "a round lasts past midnight, and the next day's is planned from it" {
 test "two tabs share one round" {
   one = open_book(neighbors())
   other = open_tab("/")
-  one.click(in_row("Bo", "Changed"))
-  other.click(in_row("Di", "Same"))
-  one.click(in_row("Ann", "Failed"))
+  one.click(in_row("bo.example", "Changed"))
+  other.click(in_row("di.example", "Same"))
+  one.click(in_row("ann.example", "Failed"))
   wait(1s)
   expect pressed(one) == ["Changed", "Same", "Failed"] and pressed(other) == pressed(one)
 }

@@ -1,0 +1,3 @@
+.alert { max-width: none; margin-top: 1rem }
+.list { max-height: 20rem; overflow-y: auto }
+.list a { color: inherit; overflow-wrap: anywhere }
