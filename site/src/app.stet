@@ -2,6 +2,7 @@
 // round for the evening. The rules are in rules/, and what's saved is in book.stet.
 import calls { CallError }
 import ./parts/layout { Layout }
+import ./screens/index_freshness
 import ./screens/sites
 import ./screens/tonight
 

@@ -3,6 +3,7 @@ import page
 import storage
 import unicode
 import widgets/toasts
+import ./rules/freshness
 import ./rules/history { Day, Visit }
 import ./rules/intake { Newcomer }
 import ./rules/profile
@@ -25,6 +26,7 @@ pub live sites = @records.all.values().sorted_by(site => (unicode.lower(site.nam
 pub live profiles = @sites.map(site => profile.of(site, today.day, @settings.max_gap))
 pub live standings = @sites.map(site => standing.at_start_of(today.day, site, @settings.max_gap))
 pub live stops = round.plan(@standings, @settings.evening)
+pub live fresh_now = freshness.on(today.day, @profiles)
 
 pub fn find(id: Str) -> Site? { @records.all.get(id) }
 

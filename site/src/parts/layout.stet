@@ -23,6 +23,9 @@ pub view Layout(children: view()) {
           <Icon name={icons.house}/>
           "Sites"
         </a>
+        <a href="/freshness" aria-current={if @section == "freshness" { "page" }}>
+          <Icon name={icons.chart_line}/>"Freshness"
+        </a>
       </nav>
     </header>
     <main class="flow">

@@ -13,3 +13,8 @@
 header { display: flex; align-items: start; justify-content: space-between; gap: 1rem }
 hgroup p { color: #d5d2ea }
 header > :global(button) { flex: none; background: #ffffff22 }
+
+.freshness { display: grid; grid-template-columns: auto 1fr; align-items: center; gap: 0.6rem 0.8rem; color: inherit; text-decoration: none }
+.fresh-now { font: 600 2.3rem / 1 var(--font-heading) }
+.gauge { grid-column: 1 / -1; height: 0.4rem; border-radius: 1rem; background: var(--accent); overflow: hidden }
+.gauge span { display: block; height: 100%; background: var(--same); transition: width 500ms }

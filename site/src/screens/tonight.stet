@@ -37,6 +37,7 @@ view Evening() {
   <div class="with-aside">
     <Round/>
     <aside>
+      <FreshnessCard/>
       <EveningCard/>
       <FindingsCard/>
       <UnreachableCard/>
@@ -73,6 +74,16 @@ view Round() {
     }
     <OverdueNote/>
   </section>
+}
+
+view FreshnessCard() {
+  if book.fresh_now is some(fresh) {
+    <a class="card freshness" href="/freshness">
+      <b class="fresh-now">{words.percent(fresh)}</b>
+      <span>"of your index is probably fresh"</span>
+      <span class="gauge"><span style.width="{100.0 * fresh}%"></span></span>
+    </a>
+  }
 }
 
 view EveningCard() {

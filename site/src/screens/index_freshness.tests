@@ -1,0 +1,55 @@
+// A site with one look is taken to change every 30 days, so after n days it's e^(-n/30) fresh.
+import test_tabs { BrowserTab, css, in_row, open_tab }
+import ../books { open_book, site_named }
+
+with test_tabs
+
+fn open_pair(at: Str) -> BrowserTab {
+  open_book(
+    [site_named("Bo", [(30, :same)], minutes: 25), site_named("Cy", [(6, :same)], minutes: 25)],
+    at: at,
+  )
+}
+
+fn path(tab: BrowserTab, line: Str) -> Text { tab.attribute(css("path.{line}"), "d") else "" }
+
+// With time for one a night, each is seen every fourth day: Bo last on day 12, and Cy on day 13.
+test "the figures are those of the index now, and in two weeks" {
+  tab = open_pair("/freshness")
+  expect tab.texts(css(".stats dd")) == ["59%", "95%", "37%", "2 min a day"]
+}
+
+test "each line is drawn from its own figures" {
+  tab = open_pair("/freshness")
+  expect path(tab, "so-far").starts_with("M60,0.0 61,3.3 ")
+    and path(tab, "so-far").ends_with(" 90,40.7")
+  expect path(tab, "if-stopped").starts_with("M90,40.7 ")
+    and path(tab, "if-stopped").ends_with(" 104,62.8")
+  expect path(tab, "if-kept").starts_with("M90,9.1 91,1.6 ")
+  tab.click("30 days")
+  expect path(tab, "so-far").starts_with("M0,0.0 1,3.3 ")
+}
+
+test "a day can be read off the chart with the pointer or the keys" {
+  tab = open_pair("/freshness")
+  expect tab.texts(css(".readout")) == ["Mar 1, 2027: 59% fresh"]
+  tab.click("30 days")
+  tab.point_at(css(".plot-area svg"), 15.0, 50.0)
+  expect tab.texts(css(".readout")) == ["Feb 14, 2027: 61% fresh"]
+  tab.point_at(css(".plot-area svg"), 30.0, 50.0)
+  tab.press_in(css(".plot-area"), "right")
+  expect tab.texts(css(".readout")) == ["Mar 2, 2027: 98% with your rounds, 57% without"]
+}
+
+test "a look freshens the index, and a failure doesn't" {
+  tab = open_pair("/")
+  expect tab.texts(css(".fresh-now")) == ["59%"]
+  tab.click(in_row("bo.example", "Failed"))
+  expect tab.texts(css(".fresh-now")) == ["59%"]
+  tab.click(in_row("bo.example", "Changed"))
+  expect tab.texts(css(".fresh-now")) == ["91%"]
+}
+
+test "an empty book has no chart" {
+  expect open_tab("/freshness").has_text(css(".empty"), "There’s nothing to chart")
+}
