@@ -24,3 +24,5 @@
 }
 .legend .if-kept::before { border-top-style: dashed }
 .legend .if-stopped::before { border-top-style: dotted }
+
+.slider { flex: 0 1 16rem }

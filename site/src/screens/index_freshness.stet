@@ -1,7 +1,9 @@
 // How fresh the index has been, and how fresh it's likely to be.
 import ../book
 import ../parts/chart { Area, Chart, Line, Span }
+import ../parts/evening_slider { EveningSlider }
 import ../parts/layout { Layout }
+import ../parts/town { Town }
 import ../rules/freshness { Reading }
 import ../rules/history { Day }
 import ../today
@@ -22,9 +24,11 @@ pub view Freshness() at "/freshness" in Layout {
       <h1>"Freshness"</h1>
       <p>"The share of your sites that probably haven’t changed since you last saw them"</p>
     </hgroup>
+    <div class="slider"><EveningSlider/></div>
   </header>
   if book.fresh_now is some(now) {
     <Outlook now={now}/>
+    <Town/>
   } else {
     <p class="empty">"There’s nothing to chart until the book has a site that isn’t gone."</p>
   }

@@ -53,3 +53,9 @@ test "a look freshens the index, and a failure doesn't" {
 test "an empty book has no chart" {
   expect open_tab("/freshness").has_text(css(".empty"), "There’s nothing to chart")
 }
+
+test "the forecast follows the length of the evening" {
+  tab = open_pair("/freshness")
+  tab.type("Time to spend", "20")
+  expect tab.texts(css(".stats dd")) == ["59%", "37%", "37%", "2 min a day"]
+}

@@ -2,6 +2,7 @@
 import locale
 import ../book
 import ../parts/add_sites { AddSitesButton }
+import ../parts/evening_slider { EveningSlider }
 import ../parts/findings { FindingsCard }
 import ../parts/layout { Layout }
 import ../parts/loose_ends { OverdueNote, UnreachableCard }
@@ -89,18 +90,7 @@ view FreshnessCard() {
 view EveningCard() {
   <section class="card stack">
     <h2>"Your evening"</h2>
-    <label>
-      <span>"Time to spend: " <b>"{book.settings.evening} minutes"</b></span>
-      <input
-        type="range"
-        aria-label="Time to spend"
-        min="5"
-        max="180"
-        step="5"
-        value={book.settings.evening}
-        on.input={book.set_evening(value)}
-      />
-    </label>
+    <EveningSlider/>
     <label>
       "Maximum gap, in days"
       <input
