@@ -26,6 +26,15 @@ main.flow { max-width: 76rem }
 h1 { font-size: 2.1rem; letter-spacing: -0.01em }
 h2 { font-family: var(--font-heading); font-size: 1.3rem }
 
+/* Each has a shape too, for those who can't tell the colors apart. */
+.visit-mark { display: inline-block; flex: none; width: 0.7rem; height: 0.7rem; background: var(--outcome) }
+.visit-mark[data-outcome="changed"] { border-radius: 50% }
+.visit-mark[data-outcome="same"] { border: 2px solid var(--outcome); border-radius: 50%; background: none }
+.visit-mark[data-outcome="moved"] { clip-path: polygon(0 0, 100% 50%, 0 100%) }
+.visit-mark[data-outcome="failed"] {
+  clip-path: polygon(20% 0, 50% 30%, 80% 0, 100% 20%, 70% 50%, 100% 80%, 80% 100%, 50% 70%, 20% 100%, 0 80%, 30% 50%, 0 20%);
+}
+
 /* Two fields side by side. */
 .pair { display: grid; grid-template-columns: repeat(auto-fit, minmax(11rem, 1fr)); gap: 1rem }
 

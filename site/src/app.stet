@@ -3,6 +3,7 @@
 import calls { CallError }
 import ./parts/layout { Layout }
 import ./screens/index_freshness
+import ./screens/one_site
 import ./screens/sites
 import ./screens/tonight
 

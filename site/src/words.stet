@@ -1,6 +1,7 @@
 // How the page words its figures.
 import locale
 import time
+import ./rules/freshness { Reading }
 import ./rules/history { Day }
 import ./rules/pace { Pace }
 
@@ -26,6 +27,10 @@ pub fn days_ago(days: Int) -> Text {
 pub fn percent(fraction: F64) -> Text {
   most = if fraction < 1.0 { 99 } else { 100 }
   "{(fraction * 100.0).round().to_int_clamped(0, most)}%"
+}
+
+pub fn percent_on(day: Int, readings: [Reading]) -> Text {
+  percent(readings.first_where(reading => reading.day == day)?.fresh else return "–")
 }
 
 // As in "every 12 days". The longer the time, the coarser the unit.

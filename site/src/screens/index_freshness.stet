@@ -43,11 +43,11 @@ view Outlook(now: F64) {
     <div><dt>"Fresh now"</dt><dd>{words.percent(now)}</dd></div>
     <div>
       <dt>"In two weeks, with your rounds"</dt>
-      <dd>{percent_on(today.day + days_ahead, @if_kept)}</dd>
+      <dd>{words.percent_on(today.day + days_ahead, @if_kept)}</dd>
     </div>
     <div>
       <dt>"In two weeks, if you stop"</dt>
-      <dd>{percent_on(today.day + days_ahead, @if_stopped)}</dd>
+      <dd>{words.percent_on(today.day + days_ahead, @if_stopped)}</dd>
     </div>
     <div>
       <dt>"To see them all every {book.settings.max_gap} days"</dt>
@@ -69,9 +69,9 @@ view FreshnessChart(if_kept: [Reading], if_stopped: [Reading]) {
       <p class="readout" role="status">
         <b>"{words.date(@day)}: "</b>
         if @day <= today.day {
-          "{percent_on(@day, @past)} fresh"
+          "{words.percent_on(@day, @past)} fresh"
         } else {
-          "{percent_on(@day, if_kept)} with your rounds, {percent_on(@day, if_stopped)} without"
+          "{words.percent_on(@day, if_kept)} with your rounds, {words.percent_on(@day, if_stopped)} without"
         }
       </p>
       <div class="segmented end" role="group" aria-label="How far back">
@@ -97,8 +97,4 @@ view FreshnessChart(if_kept: [Reading], if_stopped: [Reading]) {
       <span class="if-stopped">"If you stop"</span>
     </div>
   </section>
-}
-
-fn percent_on(day: Int, readings: [Reading]) -> Text {
-  words.percent(readings.first_where(reading => reading.day == day)?.fresh else return "–")
 }

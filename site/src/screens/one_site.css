@@ -1,0 +1,8 @@
+.nameplate { display: flex; align-items: center; gap: 1.1rem; min-width: 0 }
+.nameplate > div { min-width: 0 }
+.portrait { flex: none; width: 3.4rem }
+h1 { margin-bottom: 0.3rem; overflow-wrap: anywhere }
+.note { margin-top: 0.4rem; color: var(--muted-foreground); font-style: italic; overflow-wrap: anywhere }
+
+.outage { display: flex; align-items: center; gap: 0.8rem }
+.outage p { max-width: none; margin: 0 }

@@ -1,0 +1,105 @@
+// All that the book knows of one site.
+import ../book
+import ../parts/condition_badge { ConditionBadge }
+import ../parts/house { House }
+import ../parts/layout { Layout }
+import ../parts/site_link { SiteLink }
+import ../parts/strikes { Strikes }
+import ../parts/timeline { Timeline }
+import ../rules/outage { Outage }
+import ../rules/pace
+import ../rules/profile { Profile }
+import ../today
+import ../words
+
+pub view OneSite(id: Text) at "/sites/{id}" in Layout {
+  if book.profiles.first_where(profile => profile.site.id == id) is some(profile) {
+    <title>"{profile.site.name} · Visiting Book"</title>
+    <Heading profile={profile}/>
+    if profile.outage is some(outage) { <OutageNote outage={outage}/> }
+    <Figures profile={profile}/>
+    <Timeline profile={profile}/>
+  } else {
+    <title>"Not found · Visiting Book"</title>
+    <div class="empty">
+      <h1>"That site isn’t in the book"</h1><a href="/sites">"See all sites"</a>
+    </div>
+  }
+}
+
+view Heading(profile: Profile) {
+  site = profile.site
+
+  <header>
+    <div class="nameplate">
+      <House
+        id={site.id}
+        chance={if profile.condition() is :gone { 0.0 } else { profile.standing.chance }}
+        class="portrait"
+      />
+      <div>
+        <h1>{site.name}</h1>
+        <div class="row">
+          <ConditionBadge condition={profile.condition()}/><SiteLink site={site}/>
+        </div>
+        if not site.note.is_empty() { <p class="note">{site.note}</p> }
+      </div>
+    </div>
+  </header>
+}
+
+view OutageNote(outage: Outage) {
+  <div class="alert danger outage">
+    <Strikes outage={outage}/>
+    <p>
+      "It has failed every visit since {words.date(outage.since)}"
+      if outage.gone_on() is some(day) {
+        ", and was called gone on {words.date(day)}. It’s out of your rounds until you log a visit on which it loads."
+      } else {
+        ". A retry is due {words.days_ahead(outage.retry_day() - today.day)}."
+      }
+    </p>
+  </div>
+}
+
+view Figures(profile: Profile) {
+  live range = pace.plausible_range(profile.evidence)
+  live is_seen = profile.past.last_look() is not none
+
+  <dl class="stats">
+    <div>
+      <dt>"Changes about"</dt>
+      if profile.evidence.is_empty() {
+        <dd>"not known yet"</dd>
+        <dd>"Taken as monthly until two visits can be compared"</dd>
+      } else {
+        <dd>{words.how_often(profile.pace)}</dd>
+        <dd>
+          if profile.changes_seen() == 0 {
+            "No change seen, so {words.how_often(@range.1)} at most"
+          } else {
+            "Plausibly {words.how_often(@range.1)} to {words.how_often(@range.0)}"
+          }
+        </dd>
+      }
+    </div>
+    <div>
+      <dt>"Changes you’ve seen"</dt>
+      <dd>"{profile.changes_seen()}"</dd>
+      if profile.changes_seen() > 0 {
+        <dd>
+          "From about {profile.pace.updates_behind(profile.evidence).to_fixed(1)} updates, as some hide behind others"
+        </dd>
+      }
+    </div>
+    <div>
+      <dt>"Last seen"</dt>
+      <dd>
+        if @is_seen { {words.days_ago(profile.standing.gap)} } else { "never" }
+      </dd>
+      if @is_seen and profile.condition() != :gone {
+        <dd>"{words.percent(profile.standing.chance)} likely to have changed since"</dd>
+      }
+    </div>
+  </dl>
+}

@@ -1,0 +1,56 @@
+import test_tabs { BrowserTab, css }
+import ../books { neighbors, open_book, site_named }
+import ../rules/site { Site }
+
+with test_tabs
+
+// Six changes in eight weekly visits, which is the case that pace.tests has figures for.
+fn busy() -> Site {
+  site_named("Busy", [
+    (59, :same), (52, :changed), (45, :changed), (40, :failed), (38, :same), (31, :changed),
+    (24, :changed), (17, :same), (10, :changed), (3, :changed),
+  ])
+}
+
+fn figures(tab: BrowserTab) -> List<Text> { tab.texts(css(".stats dd")) }
+
+test "a site's figures allow for hidden updates" {
+  tab = open_book([busy()], at: "/sites/busy")
+  expect figures(tab) == [
+    "every 7 days",
+    "Plausibly every 3 days to every 14 days",
+    "6",
+    "From about 9.8 updates, as some hide behind others",
+    "3 days ago",
+    "37% likely to have changed since",
+  ]
+}
+
+test "the timeline has a mark for each visit, and its line runs on through a failure" {
+  tab = open_book(
+    [site_named("Di", [(40, :same), (30, :failed), (10, :moved("https://d.example"))])],
+    at: "/sites/di",
+  )
+  expect tab.attribute(css(".timeline [data-outcome=failed]"), "style") == "left: 25%;"
+  expect tab.attribute(css(".timeline [data-outcome=moved]"), "style") == "left: 75%;"
+  line = tab.attribute(css("path.line"), "d") else ""
+  expect line.contains(" 9,25.9 10,28.3 11,30.7 ") and line.contains(" 29,62.0 30,0.0 ")
+  for _ in 0..30 { tab.press_in(css(".plot-area"), "left") }
+  expect tab.texts(css(".readout")) == ["Jan 30, 2027: 72%, failed"]
+}
+
+test "a site that won't load says what happens next" {
+  tab = open_book(neighbors(), at: "/sites/ed")
+  expect tab.texts(css(".outage"))
+    == ["It has failed every visit since Feb 25, 2027. A retry is due in 3 days."]
+  tab.visit("/sites/flo")
+  expect tab.has_text(css(".outage"), "since Jan 20, 2027, and was called gone on Feb 10, 2027.")
+}
+
+test "a site that was never seen claims no figures, and one that isn't there says so" {
+  tab = open_book([site_named("Hal", [])], at: "/sites/hal")
+  expect figures(tab)
+    == ["not known yet", "Taken as monthly until two visits can be compared", "0", "never"]
+  tab.visit("/sites/nobody")
+  expect tab.is_visible("That site isn’t in the book")
+}
