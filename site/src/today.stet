@@ -6,6 +6,9 @@ import ./rules/history { Day }
 // A round that runs past midnight still belongs to the evening on which it began.
 const day_starts_at = 4h
 
+// There were no sites to visit before this, so an earlier date is a slip.
+pub const earliest_visit = time.Date { year: 1991, month: 1, day: 1 }
+
 pub var day: Day = current_day()
 
 task follow_the_clock {

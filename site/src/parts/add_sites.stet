@@ -61,7 +61,12 @@ view Form() {
       </label>
       <label>
         "Last read on (if you know)"
-        <input type="date" max="{words.date_of(today.day)}" value={edit @last_read}/>
+        <input
+          type="date"
+          min="{today.earliest_visit}"
+          max="{words.date_of(today.day)}"
+          value={edit @last_read}
+        />
       </label>
     </div>
     <footer>

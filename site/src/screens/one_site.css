@@ -6,3 +6,10 @@ h1 { margin-bottom: 0.3rem; overflow-wrap: anywhere }
 
 .outage { display: flex; align-items: center; gap: 0.8rem }
 .outage p { max-width: none; margin: 0 }
+
+.addresses { overflow-wrap: anywhere }
+
+/* On a phone, logging a visit comes before the long list of old ones. */
+@media (width < 64rem) {
+  aside { order: -1 }
+}

@@ -3,12 +3,16 @@ import ../book
 import ../parts/condition_badge { ConditionBadge }
 import ../parts/house { House }
 import ../parts/layout { Layout }
+import ../parts/ledger { Ledger }
+import ../parts/log_card { LogCard }
 import ../parts/site_link { SiteLink }
 import ../parts/strikes { Strikes }
 import ../parts/timeline { Timeline }
+import ../rules/address
 import ../rules/outage { Outage }
 import ../rules/pace
 import ../rules/profile { Profile }
+import ../rules/site { Site }
 import ../today
 import ../words
 
@@ -19,6 +23,13 @@ pub view OneSite(id: Text) at "/sites/{id}" in Layout {
     if profile.outage is some(outage) { <OutageNote outage={outage}/> }
     <Figures profile={profile}/>
     <Timeline profile={profile}/>
+    <div class="with-aside">
+      <Ledger site={profile.site}/>
+      <aside>
+        <LogCard site={profile.site} key={today.day}/>
+        if not profile.site.history.moves().is_empty() { <AddressesCard site={profile.site}/> }
+      </aside>
+    </div>
   } else {
     <title>"Not found · Visiting Book"</title>
     <div class="empty">
@@ -102,4 +113,15 @@ view Figures(profile: Profile) {
       }
     </div>
   </dl>
+}
+
+view AddressesCard(site: Site) {
+  <section class="card stack">
+    <h2>"Where it has lived"</h2>
+    <ol class="list addresses">
+      for i, known in site.addresses().reversed() key i {
+        <li class.muted={i > 0}>{address.short(known)}</li>
+      }
+    </ol>
+  </section>
 }

@@ -1,0 +1,66 @@
+// A site's visits, newest first, each with what the book made of it.
+import icons { Icon }
+import widgets/toasts
+import ../book
+import ../rules/address
+import ../rules/history { Visit }
+import ../rules/site { Site }
+import ../today
+import ../words
+import ./log_buttons { kind_of }
+
+pub view Ledger(site: Site) {
+  <section aria-label="Visits" tabindex="-1">
+    <h2>{site.history.visits.size.with_noun("visit", "visits")}</h2>
+    if site.history.visits.is_empty() {
+      <p class="muted">"The first one will start this site’s clock."</p>
+    }
+    <ol class="ledger">
+      for i, visit in site.history.visits.reversed() key i {
+        <li data-outcome={kind_of(visit.outcome)}>
+          <span class="day">{words.date(visit.day)}</span>
+          <b>
+            <span class="visit-mark" data-outcome={kind_of(visit.outcome)}></span>
+            {kind_of(visit.outcome)}
+          </b>
+          <span class="remark">{remark(visit, site)}</span>
+          // The next entry slides under the pointer, so the second half of a double click is
+          // ignored.
+          <button
+            class="ghost icon small"
+            aria-label="Strike out"
+            data-tip="Strike out"
+            on.click={if event.click_count <= 1 { strike_out(site.id, visit) }}
+          >
+            <Icon name={icons.eraser}/>
+          </button>
+        </li>
+      }
+    </ol>
+  </section>
+}
+
+fn remark(visit: Visit, site: Site) -> Text {
+  if visit.day > today.day { return "dated after today, so it doesn’t count yet" }
+  match visit.outcome {
+    :failed => "says nothing about changes"
+    :moved(to) => "to {address.short(to)}"
+    :changed | :same => {
+      previous = site.history.through(visit.day - 1).last_look()
+        else return "the first look, which starts the clock"
+      "after {(visit.day - previous).with_noun("day", "days")}"
+    }
+  }
+}
+
+action strike_out(id: Text, visit: Visit) {
+  overlap if running
+
+  book.strike_out(id, visit)
+  if await toasts.show_with_button(
+    "Struck out the entry for {words.date(visit.day)}.",
+    "Put it back",
+  ) {
+    book.log(id, visit)
+  }
+}

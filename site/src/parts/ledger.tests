@@ -1,0 +1,58 @@
+import test_tabs { BrowserTab, css, in_row, role }
+import ../books { neighbors, open_book, round_names }
+
+with test_tabs
+
+fn ledger(tab: BrowserTab) -> List<Text> { tab.texts(css(".ledger li")) }
+
+const anns_visits: List<Text> = [
+  "Feb 25, 2027 same after 7 days",
+  "Feb 18, 2027 changed after 7 days",
+  "Feb 11, 2027 changed after 7 days",
+  "Feb 4, 2027 same the first look, which starts the clock",
+]
+
+test "a move keeps every visit and the estimate" {
+  tab = open_book(neighbors(), at: "/sites/ann")
+  expect ledger(tab) == anns_visits and tab.is_visible("every 10 days")
+  tab.click("Moved")
+  tab.type("New address", "annex.example")
+  tab.press("enter")
+  expect ledger(tab) == ["Mar 1, 2027 moved to annex.example"] + anns_visits
+  expect tab.is_visible("every 10 days") and tab.address() == "/sites/ann"
+  expect tab.texts(css(".addresses li")) == ["annex.example", "ann.example"]
+}
+
+test "a failure that's logged for an earlier day goes in its place, and changes no figure" {
+  tab = open_book(neighbors(), at: "/sites/ann")
+  before = tab.texts(css(".stats dd"))
+  tab.type("Day of the visit", "2027-02-20")
+  tab.click("Failed")
+  expect ledger(tab)[..2] == [anns_visits[0], "Feb 20, 2027 failed says nothing about changes"]
+  expect tab.texts(css(".stats dd")) == before
+}
+
+test "a visit can't be logged for a day that's missing, to come or mistyped" {
+  tab = open_book(neighbors(), at: "/sites/ann")
+  expect tab.is_visible("Changed")
+  tab.type("Day of the visit", each("", "2027-03-02", "0027-02-20"))
+  expect tab.is_visible(role(:alert)) and not tab.is_visible("Changed")
+}
+
+test "a double click strikes out one entry, which can be put back" {
+  tab = open_book(neighbors(), at: "/sites/ann")
+  tab.double_click(in_row("Feb 18, 2027", "Strike out"))
+  expect ledger(tab) == ["Feb 25, 2027 same after 14 days", anns_visits[2], anns_visits[3]]
+  tab.click("Put it back")
+  expect ledger(tab) == anns_visits
+}
+
+test "a gone site comes back when it loads" {
+  tab = open_book(neighbors(), at: "/sites/flo")
+  expect tab.is_visible("Gone")
+  tab.type("Day of the visit", "2027-02-15")
+  tab.click("Changed")
+  expect not tab.is_visible("Gone")
+  tab.click("Tonight")
+  expect round_names(tab).has("Flo")
+}
