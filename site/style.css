@@ -39,7 +39,7 @@ h2 { font-family: var(--font-heading); font-size: 1.3rem }
 .pair { display: grid; grid-template-columns: repeat(auto-fit, minmax(11rem, 1fr)); gap: 1rem }
 
 /* A main column, with cards beside it that drop below on a narrow screen. */
-.with-aside { display: grid; grid-template-columns: minmax(0, 1fr) 17.5rem; align-items: start; gap: 1.75rem }
+.with-aside { display: grid; grid-template-columns: minmax(0, 1fr) 17.5rem; align-items: start; gap: 1.75rem; padding-block: 0.5rem }
 .with-aside > aside { display: grid; grid-template-columns: minmax(0, 1fr); gap: 1rem }
 .with-aside > aside h2 { font-size: 1.1rem }
 

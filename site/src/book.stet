@@ -3,6 +3,7 @@ import page
 import storage
 import unicode
 import widgets/toasts
+import ./rules/address { Address }
 import ./rules/freshness
 import ./rules/history { Day, Visit }
 import ./rules/intake { Newcomer }
@@ -47,6 +48,10 @@ pub fn add(newcomers: [Newcomer], minutes: Minutes, last_read: Day?) {
     if last_read is some(day) { site.history.log(Visit { day, outcome: :same }) }
     @records.set(site.id, copy site)
   }
+}
+
+pub fn describe(id: Str, name: Str, first_address: Address, minutes: Minutes, note: Str) {
+  @records.change(id, site => site = Site { ..site, name, first_address, minutes, note })
 }
 
 pub action remove(ids: List<Text>) {

@@ -1,4 +1,4 @@
-.nameplate { display: flex; align-items: center; gap: 1.1rem; min-width: 0 }
+.nameplate { flex: 1 1 20rem; display: flex; align-items: center; gap: 1.1rem; min-width: 0 }
 .nameplate > div { min-width: 0 }
 .portrait { flex: none; width: 3.4rem }
 h1 { margin-bottom: 0.3rem; overflow-wrap: anywhere }

@@ -1,6 +1,9 @@
 // All that the book knows of one site.
+import icons { Icon }
+import router
 import ../book
 import ../parts/condition_badge { ConditionBadge }
+import ../parts/edit_site { EditSite }
 import ../parts/house { House }
 import ../parts/layout { Layout }
 import ../parts/ledger { Ledger }
@@ -39,6 +42,13 @@ pub view OneSite(id: Text) at "/sites/{id}" in Layout {
 }
 
 view Heading(profile: Profile) {
+  var is_editing = false
+
+  fn remove() {
+    book.remove([profile.site.id])
+    router.replace("/sites")
+  }
+
   site = profile.site
 
   <header>
@@ -56,7 +66,14 @@ view Heading(profile: Profile) {
         if not site.note.is_empty() { <p class="note">{site.note}</p> }
       </div>
     </div>
+    <div class="row">
+      <button on.click={@is_editing = true}><Icon name={icons.pencil}/>"Edit"</button>
+      <button class="ghost" on.click={remove()}><Icon name={icons.trash}/>"Remove"</button>
+    </div>
   </header>
+  if @is_editing {
+    <EditSite key={site.id} site={site} on.close={@is_editing = false}/>
+  }
 }
 
 view OutageNote(outage: Outage) {

@@ -1,0 +1,56 @@
+// The dialog for a site's name, address, length of visit and note.
+import unicode
+import widgets/dialog
+import ../book
+import ../rules/address
+import ../rules/moving
+import ../rules/site { Minutes, Site }
+
+pub view EditSite(site: Site, on.close) {
+  var name = site.name
+  var typed_address: Text = site.first_address
+  var minutes: Minutes? = site.minutes
+  var note = site.note
+  var problem: Text? = none
+
+  fn save() {
+    first_address = moving.unclaimed_address(@typed_address, site.id, book.sites) catch refusal {
+      @problem = refusal.explain()
+      return
+    }
+
+    typed_name = unicode.trim(@name)
+    shown_name: Text = if typed_name.is_empty() { address.short(first_address) } else { typed_name }
+    book.describe(site.id, shown_name, first_address, @minutes else return, unicode.trim(@note))
+    on.close()
+  }
+
+  <dialog.AlertDialog aria-label="Edit this site" on.close={on.close()}>
+    <form on.submit={save()}>
+      <h2>"Edit this site"</h2>
+      <label>"Name" <input autofocus value={edit @name}/></label>
+      <label>
+        if site.history.moves().is_empty() { "Address" } else { "First address" }
+        <input
+          name="address"
+          inputmode="url"
+          spellcheck="false"
+          value={edit @typed_address}
+          on.input={@problem = none}
+        />
+        <small>
+          "Change this only to mend a typing mistake. If the site has moved, log a move."
+        </small>
+      </label>
+      if @problem is some(message) { <p class="danger" role="alert">{message}</p> }
+      <label>
+        "Minutes for a visit" <input inputmode="numeric" required value={edit @minutes}/>
+      </label>
+      <label>"Note" <textarea rows="2" value={edit @note}></textarea></label>
+      <footer>
+        <button type="button" on.click={on.close()}>"Cancel"</button>
+        <button class="primary">"Save"</button>
+      </footer>
+    </form>
+  </dialog.AlertDialog>
+}

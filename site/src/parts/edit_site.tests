@@ -1,0 +1,41 @@
+import test_tabs { css, in_row, open_tab, role, wait }
+import ../books { neighbors, open_book, round_names }
+
+with test_tabs
+
+test "an edit shows in the round, and keeps a visit that another tab logged meanwhile" {
+  tab = open_book(neighbors(), at: "/sites/cy")
+  tab.click("Edit")
+  tab.type("Name", " Cyril ")
+  tab.type(css("[name=address]"), "cyril.example")
+  tab.type("Minutes for a visit", "1")
+  tab.type("Note", "See /now")
+  open_tab("/").click(in_row("cy.example", "Changed"))
+  wait(1s)
+  tab.click("Save")
+  expect tab.is_visible("2 visits")
+
+  tab.click("Tonight")
+  expect round_names(tab) == ["Bo", "Di", "Cyril", "Ann"]
+  expect tab.is_visible("cyril.example") and tab.is_visible("See /now")
+}
+
+test "an edit that's refused and then canceled changes nothing" {
+  tab = open_book(neighbors(), at: "/sites/cy")
+  tab.click("Edit")
+  tab.type("Name", "Cyril")
+  tab.type(css("[name=address]"), "bo.example")
+  tab.click("Save")
+  expect tab.has_text(role(:alert), "belongs to Bo")
+  tab.click("Cancel")
+  tab.click("Edit")
+  expect tab.value("Name") == "Cy" and tab.value(css("[name=address]")) == "https://cy.example"
+}
+
+test "a site can be removed from its own page, and put back" {
+  tab = open_book(neighbors(), at: "/sites/cy")
+  tab.click("Remove")
+  expect tab.is_visible("6 sites in the book") and tab.is_visible("Removed Cy.")
+  tab.click("Undo")
+  expect tab.is_visible("7 sites in the book")
+}
