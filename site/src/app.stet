@@ -1,11 +1,17 @@
 // A log of visits to personal websites, which estimates how often each one changes and plans a
 // round for the evening. The rules are in rules/, and what's saved is in book.stet.
 import calls { CallError }
+import widgets/dialog
+import ./book
 import ./parts/layout { Layout }
+import ./screens/about
 import ./screens/index_freshness
 import ./screens/one_site
 import ./screens/sites
 import ./screens/tonight
+
+// Restoring a backup can't be undone, so the page only does it after a yes.
+claim before book.replace_with(_) { dialog.confirm returned true }
 
 view NotFound(error: CallError) at else in Layout {
   <title>"Not found · Visiting Book"</title>

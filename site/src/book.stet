@@ -4,6 +4,7 @@ import storage
 import unicode
 import widgets/toasts
 import ./rules/address { Address }
+import ./rules/backup { Backup }
 import ./rules/freshness
 import ./rules/history { Day, Visit }
 import ./rules/intake { Newcomer }
@@ -19,6 +20,8 @@ live records = storage.records<Site>("sites")
 live saved_settings = storage.slot("settings", Settings {})
 
 pub live is_loading = @records.is_loading
+pub live is_unavailable = @records.is_unavailable
+pub live unreadable_count = @records.unreadable.size
 pub live settings = @saved_settings.value
 
 // The order is fixed, so that ties in the round fall the same way after a reload.
@@ -63,6 +66,12 @@ pub action remove(ids: List<Text>) {
   if await toasts.show_with_button("Removed {what}.", "Undo") {
     for site in removed { @records.set(site.id, site) }
   }
+}
+
+pub fn replace_with(backup: Backup) {
+  for id in @records.all.keys() { @records.remove(id) }
+  for site in backup.sites { @records.set(site.id, site) }
+  @saved_settings.set(backup.settings)
 }
 
 pub live has_sample = @sites.any(site => sample.is_sample(site))

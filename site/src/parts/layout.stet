@@ -26,9 +26,13 @@ pub view Layout(children: view()) {
         <a href="/freshness" aria-current={if @section == "freshness" { "page" }}>
           <Icon name={icons.chart_line}/>"Freshness"
         </a>
+        <a href="/about" aria-current={if @section == "about" { "page" }}>
+          <Icon name={icons.book_marked}/>"Guide & backup"
+        </a>
       </nav>
     </header>
     <main class="flow">
+      <StorageTrouble/>
       if book.is_loading { <p class="muted">"Opening the book…"</p> } else { children() }
       <SampleNote/>
     </main>
@@ -38,4 +42,17 @@ pub view Layout(children: view()) {
     <toasts.ToastList/>
     <dialog.ConfirmDialog/>
   </div>
+}
+
+view StorageTrouble() {
+  if book.is_unavailable {
+    <p class="alert danger" role="alert">
+      "This browser won’t open its storage, so the book can’t be read or saved."
+    </p>
+  }
+  if book.unreadable_count > 0 {
+    <p class="alert warning" role="alert">
+      "{book.unreadable_count.with_noun("saved site", "saved sites")} couldn’t be read, and won’t be in the round or in a backup."
+    </p>
+  }
 }

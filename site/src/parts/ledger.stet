@@ -7,7 +7,6 @@ import ../rules/history { Visit }
 import ../rules/site { Site }
 import ../today
 import ../words
-import ./log_buttons { kind_of }
 
 pub view Ledger(site: Site) {
   <section aria-label="Visits" tabindex="-1">
@@ -17,11 +16,11 @@ pub view Ledger(site: Site) {
     }
     <ol class="ledger">
       for i, visit in site.history.visits.reversed() key i {
-        <li data-outcome={kind_of(visit.outcome)}>
+        <li data-outcome={visit.outcome.word()}>
           <span class="day">{words.date(visit.day)}</span>
           <b>
-            <span class="visit-mark" data-outcome={kind_of(visit.outcome)}></span>
-            {kind_of(visit.outcome)}
+            <span class="visit-mark" data-outcome={visit.outcome.word()}></span>
+            {visit.outcome.word()}
           </b>
           <span class="remark">{remark(visit, site)}</span>
           // The next entry slides under the pointer, so the second half of a double click is

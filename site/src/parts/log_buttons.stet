@@ -44,7 +44,7 @@ view OutcomeButton(site: Site, day: Day, outcome: Outcome, children: view()) {
 
   <button
     class="outcome"
-    data-outcome={kind_of(outcome)}
+    data-outcome={outcome.word()}
     aria-pressed={site.history.visits.has(@visit)}
     on.click={book.log(site.id, @visit)}
   >
@@ -55,11 +55,4 @@ view OutcomeButton(site: Site, day: Day, outcome: Outcome, children: view()) {
 // Strikes out the latest entry for that day.
 pub fn take_back(id: Str, day: Day) {
   book.strike_out(id, book.find(id)?.history.on(day).last() else return)
-}
-
-pub table kind_of(outcome: Outcome) -> Literal {
-  :changed  => "changed"
-  :same     => "same"
-  :moved(_) => "moved"
-  :failed   => "failed"
 }

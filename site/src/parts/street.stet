@@ -2,7 +2,6 @@
 import ../rules/history { Outcome }
 import ../words
 import ./house { House }
-import ./log_buttons { kind_of }
 
 pub data Plot { key id: Text, name: Text, chance: F64, found: Outcome? = none }
 
@@ -15,7 +14,7 @@ pub view Street(plots: [Plot], keeper_at: Int?, on.pick: Text, children: view())
       for plot in plots {
         <div class="plot" data-tip={plot.tip()} on.click={on.pick(plot.id)}>
           <House id={plot.id} chance={plot.light()}/>
-          <span class="doorstep" data-outcome={plot.found.map(outcome => kind_of(outcome))}></span>
+          <span class="doorstep" data-outcome={plot.found.map(outcome => outcome.word())}></span>
         </div>
       }
       if keeper_at is some(position) {
@@ -35,7 +34,7 @@ table light_after(found: Outcome?, chance: F64) -> F64 {
 fn Plot.light(self) -> F64 { light_after(@found, @chance) }
 
 fn Plot.tip(self) -> Text {
-  if @found is some(outcome) { return "{@name}: {kind_of(outcome)}" }
+  if @found is some(outcome) { return "{@name}: {outcome.word()}" }
   "{@name}: {words.percent(@chance)} likely changed"
 }
 

@@ -5,7 +5,6 @@ import ../rules/profile { Profile }
 import ../today
 import ../words
 import ./chart { Area, Chart, Line, Span }
-import ./log_buttons { kind_of }
 
 pub view Timeline(profile: Profile) {
   var pointed: Day? = none
@@ -22,7 +21,7 @@ pub view Timeline(profile: Profile) {
     <p class="readout" role="status">
       <b>"{words.date(@day)}: "</b>
       {words.percent_on(@day, @readings)}
-      for i, visit in profile.past.on(@day) key i { ", {kind_of(visit.outcome)}" }
+      for i, visit in profile.past.on(@day) key i { ", {visit.outcome.word()}" }
     </p>
     <Chart span={@span} label="This site’s freshness, day by day" pointed={edit @pointed}>
       view lines() {
@@ -33,7 +32,7 @@ pub view Timeline(profile: Profile) {
         if visit.day < @span.from { continue }
         <span
           class="visit-mark"
-          data-outcome={kind_of(visit.outcome)}
+          data-outcome={visit.outcome.word()}
           style.left="{@span.place(visit.day)}%"
         ></span>
       }

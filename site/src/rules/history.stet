@@ -9,6 +9,15 @@ pub type Outcome = changed | same | moved(to: Address) | failed
 pub data Visit { day: Day, outcome: Outcome }
 pub Visit is Json
 
+pub fn Outcome.word(self) -> Literal {
+  match self {
+    :changed => "changed"
+    :same => "same"
+    :moved(_) => "moved"
+    :failed => "failed"
+  }
+}
+
 // A look is a visit on which the site loaded. Only looks say anything about its pages.
 pub fn Visit.is_look(self) -> Bool {
   claim result == (@outcome != :failed)

@@ -1,0 +1,68 @@
+// Takes the book out of this browser, or brings one in.
+import browser
+import icons { Icon }
+import uploads
+import widgets/dialog
+import widgets/toasts
+import ../book
+import ../rules/backup { Backup }
+import ../rules/site { Site }
+import ../today
+import ../words
+
+fn download_backup() {
+  text = backup.write(Backup { settings: book.settings, sites: book.sites })
+  Files.download(File([text], "visiting-book-{words.date_of(today.day)}.json"))
+}
+
+fn download_visits() {
+  Files.download(File([backup.visits_as_csv(book.sites)], "visits-{words.date_of(today.day)}.csv"))
+}
+
+action restore(file: File) {
+  skip if running
+
+  text = (await Files.read_text(file)) else ""
+  found = backup.read(text) else {
+    toasts.show(
+      "That file isn’t a backup of this book, or it’s damaged. Nothing was changed.",
+      kind: :error,
+    )
+    return
+  }
+
+  detail =
+    "The backup has {contents(found.sites)}. They’ll replace the {contents(book.sites)} here."
+  if await dialog.confirm(
+    "Restore this backup?",
+    detail: detail,
+    accept: "Restore",
+    is_destructive: true,
+  ) {
+    book.replace_with(found)
+    toasts.show("The book has been restored.", kind: :success)
+  }
+}
+
+fn contents(sites: [Site]) -> Text {
+  visits = sites.sum(site => site.history.visits.size)
+  "{sites.size.with_noun("site", "sites")} and {visits.with_noun("visit", "visits")}"
+}
+
+pub view BackupCard() {
+  <section class="card stack">
+    <h2>"Keep a copy"</h2>
+    <p>"Your book is only in this browser, and clearing its data would erase it."</p>
+    <button class="primary" on.click={download_backup()}>
+      <Icon name={icons.download}/>"Download a backup"
+    </button>
+    <uploads.FileButton
+      accept=".json,application/json"
+      multiple={false}
+      on.files={for file in value { restore(file) }}
+    >
+      <Icon name={icons.upload}/>"Restore a backup"
+    </uploads.FileButton>
+    <button on.click={download_visits()}><Icon name={icons.sheet}/>"Download visits as CSV"</button>
+  </section>
+}

@@ -1,0 +1,56 @@
+import test_tabs { BrowserTab, css, open_tab, role }
+import ../books { neighbors, open_book, round_names, site_named }
+
+with test_tabs
+
+fn choose_backup(tab: BrowserTab, contents: [u8]) {
+  tab.add_file("backup.json", "application/json", contents)
+  tab.click("Restore a backup")
+  tab.type(css("input[type=file]"), "backup.json")
+}
+
+test "a backup takes the sites and the settings to another browser" {
+  tab = open_book(neighbors())
+  tab.type("Time to spend", "15")
+  tab.click("Guide & backup")
+  tab.click("Download a backup")
+  tab.click("Download visits as CSV")
+  expect tab.downloads().map(file => file.name)
+    == ["visiting-book-2027-03-01.json", "visits-2027-03-01.csv"]
+  expect tab.downloads()[1].text().lines().size == 19
+
+  phone = open_tab("/about", browser: "phone")
+  phone.click("Sites")
+  phone.click("Add sites")
+  phone.type("Addresses", "replaced.example")
+  phone.click("Add 1 site")
+  phone.back()
+  choose_backup(phone, tab.downloads()[0].body)
+  expect phone.has_text(
+    role(:dialog),
+    "has 7 sites and 18 visits. They’ll replace the 1 site and 0 visits here.",
+  )
+  phone.click("Restore")
+  phone.visit("/")
+  expect round_names(phone) == ["Bo", "Di", "Ann"]
+  phone.click("Sites")
+  expect phone.is_visible("7 sites in the book")
+}
+
+test "a file that isn't a backup, or a change of mind, leaves the book alone" {
+  tab = open_book(neighbors(), at: "/about")
+  choose_backup(tab, "hello".bytes)
+  expect tab.has_text(css(".toast"), "Nothing was changed.")
+  choose_backup(tab, `{"settings":{},"sites":[]}`.bytes)
+  tab.click("Cancel")
+  tab.click("Sites")
+  expect tab.is_visible("7 sites in the book")
+}
+
+test "a saved site that can't be read is reported, and isn't erased" {
+  tab = open_book(neighbors())
+  tab.store_file("sites/ann", "damaged".bytes)
+  tab.reload()
+  expect tab.has_text(role(:alert), "1 saved site couldn’t be read")
+  expect round_names(tab) == ["Bo", "Di", "Cy"] and tab.stored_file("sites/ann") is not none
+}
