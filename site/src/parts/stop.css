@@ -4,9 +4,11 @@
   align-items: center;
   gap: 0.5rem 0.9rem;
   margin: 0;
+  scroll-margin-block: 5rem;
   padding: 0.7rem 0.5rem 0.7rem 1rem;
   border-bottom: 1px solid var(--border);
 }
+.stop[aria-current] { box-shadow: inset 4px 0 var(--warning-mark) }
 .stop:last-child { border-bottom: 0 }
 
 .portrait { flex: none; width: 1.8rem; margin-top: -0.4rem }

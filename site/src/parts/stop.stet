@@ -3,6 +3,7 @@ import ../rules/outage
 import ../rules/site { Site }
 import ../rules/standing { Standing }
 import ../today
+import ../walk
 import ../words
 import ./house { House }
 import ./log_buttons { LogButtons }
@@ -11,11 +12,12 @@ import ./site_link { SiteLink }
 pub view Stop(site: Site, standing: Standing, ...li) {
   live past = site.history.through(today.day - 1)
 
-  <li class="stop" class.done={standing.is_done} ...>
+  <li class="stop" class.done={standing.is_done} on.pointerdown={walk.touch(site.id)} ...>
     <House id={site.id} chance={standing.chance} class="portrait"/>
     <div class="about">
       <div class="title">
-        <a class="name" href="/sites/{site.id}">{site.name}</a><SiteLink site={site}/>
+        <a class="name" href="/sites/{site.id}">{site.name}</a>
+        <SiteLink site={site} on.click={walk.touch(site.id)}/>
       </div>
       <p class="why">
         if standing.status is :overdue { <span class="badge warning">"Overdue"</span> " " }

@@ -12,7 +12,7 @@ pub view Street(plots: [Plot], keeper_at: Int?, on.pick: Text, children: view())
     children()
     <div class="street" aria-hidden="true" style.max-width="{plots.size * 70}px">
       for plot in plots {
-        <div class="plot" data-tip={plot.tip()} on.click={on.pick(plot.id)}>
+        <div class="plot" role="presentation" data-tip={plot.tip()} on.click={on.pick(plot.id)}>
           <House id={plot.id} chance={plot.light()}/>
           <span class="doorstep" data-outcome={plot.found.map(outcome => outcome.word())}></span>
         </div>

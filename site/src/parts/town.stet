@@ -25,6 +25,7 @@ pub view Town() {
         <a
           href="/sites/{profile.site.id}"
           tabindex="-1"
+          aria-label={profile.site.name}
           data-tip="{profile.site.name}: {words.percent(profile.standing.chance)}"
         >
           <House id={profile.site.id} chance={profile.standing.chance}/>

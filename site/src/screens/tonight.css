@@ -18,3 +18,6 @@ header > :global(button) { flex: none; background: #ffffff22 }
 .fresh-now { font: 600 2.3rem / 1 var(--font-heading) }
 .gauge { grid-column: 1 / -1; height: 0.4rem; border-radius: 1rem; background: var(--accent); overflow: hidden }
 .gauge span { display: block; height: 100%; background: var(--same); transition: width 500ms }
+
+.tonight { display: grid; grid-template-columns: minmax(0, 1fr); gap: 1rem }
+.keys { padding-inline: 0.5rem; color: var(--muted-foreground); font-size: 0.9rem }

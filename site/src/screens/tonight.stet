@@ -1,5 +1,6 @@
 // The evening's round.
 import locale
+import widgets/shortcuts
 import ../book
 import ../parts/add_sites { AddSitesButton }
 import ../parts/evening_slider { EveningSlider }
@@ -12,20 +13,28 @@ import ../parts/welcome { Welcome }
 import ../rules/round
 import ../rules/standing { Standing }
 import ../today
+import ../walk
 import ../words
 
 pub view Tonight() at "/" in Layout {
-  <title>"Tonight · Visiting Book"</title>
-  if book.sites.is_empty() { <Welcome/> } else { <Evening/> }
+  var listener = shortcuts.Listener()
+
+  // A key that's held down mustn't log its way through the whole round.
+  fn press(key: KeyEvent) {
+    if not key.repeat and @listener.press(key, walk.commands) is some(step) { walk.run(step) }
+  }
+
+  <div class="tonight" on.keydown={press(event)}>
+    <title>"Tonight · Visiting Book"</title>
+    if book.sites.is_empty() { <Welcome/> } else { <Evening/> }
+  </div>
 }
 
 view Evening() {
-  live next = book.stops.find_where(stop => not stop.is_done) else book.stops.size
-
   <Street
     plots={book.stops.filter_map(stop => plot_for(stop))}
-    keeper_at={@next}
-    on.pick={Window.scroll_into_view("stop-{value}")}
+    keeper_at={walk.marked else book.stops.size}
+    on.pick={go_to(value)}
   >
     <header>
       <hgroup>
@@ -42,8 +51,16 @@ view Evening() {
       <EveningCard/>
       <FindingsCard/>
       <UnreachableCard/>
+      <details class="keys wide-only">
+        <summary>"Take the round by keyboard"</summary><shortcuts.Sheet commands={walk.commands}/>
+      </details>
     </aside>
   </div>
+}
+
+fn go_to(id: Str) {
+  walk.touch(id)
+  Window.scroll_into_view("stop-{id}")
 }
 
 fn plot_for(stop: Standing) -> Plot? {
@@ -67,9 +84,14 @@ view Round() {
         }
       </h2>
       <ol class="stops">
-        for stop in book.stops {
+        for i, stop in book.stops {
           site = book.find(stop.id) else continue
-          <Stop id="stop-{site.id}" site={site} standing={stop}/>
+          <Stop
+            id="stop-{site.id}"
+            site={site}
+            standing={stop}
+            aria-current={if walk.marked == i { "step" }}
+          />
         }
       </ol>
     }
