@@ -6,8 +6,8 @@
   --font-heading: "Iowan Old Style", "Palatino Linotype", Palatino, Georgia, "Liberation Serif", serif;
   --font-size: 15px;
   --radius: 8px;
-  --background: light-dark(#fbf8f1, #16161d);
-  --card: light-dark(#fffefb, #1e1e27);
+  --background: light-dark(#fbf8f1, #181716);
+  --card: light-dark(#fffefb, #211f1d);
 
   --changed: light-dark(#a35a00, #f5b955);
   --same: light-dark(#34705c, #79c4a8);
@@ -23,7 +23,7 @@
 
 .brand { font-family: var(--font-heading); font-size: 1.15rem }
 main.flow { max-width: 76rem }
-h1 { font-size: 2.1rem; letter-spacing: -0.01em }
+h1 { font-size: clamp(1.6rem, 5vw, 2.1rem); letter-spacing: -0.01em }
 h2 { font-family: var(--font-heading); font-size: 1.3rem }
 
 /* Each has a shape too, for those who can't tell the colors apart. */
@@ -41,8 +41,14 @@ h2 { font-family: var(--font-heading); font-size: 1.3rem }
 /* A main column, with cards beside it that drop below on a narrow screen. */
 .with-aside { display: grid; grid-template-columns: minmax(0, 1fr) 17.5rem; align-items: start; gap: 1.75rem; padding-block: 0.5rem }
 .with-aside > aside { display: grid; grid-template-columns: minmax(0, 1fr); gap: 1rem }
+.with-aside > aside .card { --gap: 0.7rem }
+.with-aside > aside .card > button { width: 100% }
 .with-aside > aside h2 { font-size: 1.1rem }
 
 @media (width < 64rem) {
   .with-aside { grid-template-columns: minmax(0, 1fr) }
+}
+
+@media (width < 40rem) {
+  .stats dt + dd { font-size: 1.5rem }
 }

@@ -81,5 +81,5 @@ pub fn add_sample() {
 }
 
 pub fn remove_sample() {
-  for site in @sites.filter(site => sample.is_sample(site)) { @records.remove(site.id) }
+  remove(@sites.filter(site => sample.is_sample(site)).map(site => site.id))
 }

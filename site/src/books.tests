@@ -48,3 +48,9 @@ pub fn open_book(sites: [Site], at: Str = "/") -> BrowserTab {
 pub fn round_names(tab: BrowserTab) -> List<Text> { tab.texts(css(".stop .name")) }
 
 pub fn pressed(tab: BrowserTab) -> List<Text> { tab.texts(css(".outcome[aria-pressed=true]")) }
+
+pub fn choose_backup(tab: BrowserTab, contents: [u8]) {
+  tab.add_file("backup.json", "application/json", contents)
+  tab.click("Restore a backup")
+  tab.type(css("input[type=file]"), "backup.json")
+}

@@ -1,13 +1,7 @@
 import test_tabs { BrowserTab, css, open_tab, role }
-import ../books { neighbors, open_book, round_names, site_named }
+import ../books { choose_backup, neighbors, open_book, round_names, site_named }
 
 with test_tabs
-
-fn choose_backup(tab: BrowserTab, contents: [u8]) {
-  tab.add_file("backup.json", "application/json", contents)
-  tab.click("Restore a backup")
-  tab.type(css("input[type=file]"), "backup.json")
-}
 
 test "a backup takes the sites and the settings to another browser" {
   tab = open_book(neighbors())

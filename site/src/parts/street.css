@@ -54,7 +54,7 @@
 }
 
 @media (width < 40rem) {
-  .night { min-height: 12rem; padding-inline: 1rem }
-  .moon { top: 4.6rem; right: 8%; width: 1.6rem }
+  .night { min-height: 10rem; padding-inline: 1rem }
+  .moon { display: none }
   .keeper { width: 20px }
 }

@@ -20,7 +20,11 @@ pub view Timeline(profile: Profile) {
     <h2>"The chance that your copy is fresh"</h2>
     <p class="readout" role="status">
       <b>"{words.date(@day)}: "</b>
-      {words.percent_on(@day, @readings)}
+      if profile.outage?.gone_on() is some(gone_on) and @day >= gone_on {
+        "gone"
+      } else {
+        {words.percent_on(@day, @readings)}
+      }
       for i, visit in profile.past.on(@day) key i { ", {visit.outcome.word()}" }
     </p>
     <Chart span={@span} label="This site’s freshness, day by day" pointed={edit @pointed}>

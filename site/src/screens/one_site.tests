@@ -45,6 +45,7 @@ test "a site that won't load says what happens next" {
     == ["It has failed every visit since Feb 25, 2027. A retry is due in 3 days."]
   tab.visit("/sites/flo")
   expect tab.has_text(css(".outage"), "since Jan 20, 2027, and was called gone on Feb 10, 2027.")
+  expect tab.texts(css(".readout")) == ["Mar 1, 2027: gone"]
 }
 
 test "a site that was never seen claims no figures, and one that isn't there says so" {

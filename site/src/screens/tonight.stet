@@ -121,7 +121,7 @@ view EveningCard() {
         value={book.settings.max_gap}
         on.change={book.set_max_gap(value)}
       />
-      <small>"A site that’s gone unseen for longer comes first."</small>
+      <small>"A site that you haven’t seen for longer than this comes first."</small>
     </label>
   </section>
 }

@@ -1,0 +1,68 @@
+import test_tabs { css, open_tab }
+import ./books { choose_backup, neighbors, open_book, round_names, site_named }
+import ./rules/backup { Backup }
+import ./rules/history { Outcome }
+import ./rules/site { Settings, Site }
+
+with test_tabs
+
+test "every screen fits a phone, even with a long name and address" {
+  set_time_limit(120s)
+  long = Site {
+    ..site_named("Long", [
+      (90, :same),
+      (70, :moved("https://long.example/{"a".repeat(150)}")),
+      (1, :failed),
+    ]),
+    name: "W".repeat(80),
+    note: "n".repeat(200),
+  }
+
+  tab = open_book(neighbors() + [long])
+  tab.resize(360, 740)
+  for address in ["/", "/sites", "/sites/long", "/freshness", "/about"] {
+    tab.visit(address)
+    expect tab.count(css("h1")) == 1 and not tab.overflows_horizontally(css("html"))
+  }
+}
+
+test "clicking and typing at random breaks nothing" {
+  set_time_limit(120s)
+  open_book(neighbors(), at: each("/", "/sites/ann", "/sites")).run_random_steps(40)
+}
+
+// Each has been visited about monthly for five years.
+fn large_book(size: Int) -> List<Site> {
+  List.filled_by(
+    size,
+    n => site_named(
+      "Site-{n}",
+      List.filled_by(
+        60,
+        i => (
+          (59 - i) * 30 + 1 + n % 40,
+          if (i + n) % (2 + n % 5) == 0 { Outcome.changed } else { Outcome.same },
+        ),
+      ),
+    ),
+  )
+}
+
+test "a book of six hundred sites gives a round of ten" {
+  set_time_limit(120s)
+  tab = open_tab("/about")
+  choose_backup(tab, backup.write(Backup { settings: Settings {}, sites: large_book(600) }).bytes)
+  tab.click("Restore")
+  tab.visit("/")
+  expect round_names(tab).size == 10
+  tab.press("c")
+  expect tab.is_visible("9 visits to go, about 27 minutes")
+  tab.click("Freshness")
+  expect tab.count(css(".houses a")) == 600
+}
+
+test "an address that leads nowhere offers a way back" {
+  tab = open_tab("/nowhere")
+  tab.click("Back to tonight’s round")
+  expect tab.is_visible("Try a sample book")
+}
