@@ -95,6 +95,8 @@ pub fn History.strike_out(edit self, visit: Visit) {
 
 // The history as it stood at the end of a day.
 pub fn History.through(self, day: Int) -> History {
+  claim every visit in @visits { result.visits.has(visit) == (visit.day <= day) }
+
   History { visits: @visits.filter(visit => visit.day <= day) }
 }
 
@@ -102,7 +104,16 @@ pub fn History.on(self, day: Int) -> List<Visit> { @visits.filter(visit => visit
 
 pub fn History.looks(self) -> List<Visit> { @visits.filter(visit => visit.is_look()) }
 
-pub fn History.last_look(self) -> Day? { @looks().last()?.day }
+// A failed visit is never taken for the day on which the site was last seen.
+pub fn History.last_look(self) -> Day? {
+  claim (result is none) == @visits.all(visit => visit.outcome == :failed)
+  claim if result is some(day) {
+    @visits.any(visit => visit.day == day and visit.outcome != :failed)
+      and @visits.all(visit => visit.day <= day or visit.outcome == :failed)
+  }
+
+  @visits.last_where(visit => visit.is_look())?.day
+}
 
 // The addresses that the site has moved to, oldest first.
 pub fn History.moves(self) -> List<Address> {

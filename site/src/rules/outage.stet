@@ -34,6 +34,7 @@ fn strikes_among(failures: [Visit]) -> List<Day> {
 // It's none unless the latest visit failed.
 pub fn current(history: History) -> Outage? {
   claim (result is not none) == (history.visits.last()?.outcome == some(:failed))
+  claim if result is some(run) { run.last_try == history.visits.last()?.day }
 
   failures = failures_at_end(history.visits)
   Outage {

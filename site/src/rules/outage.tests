@@ -41,3 +41,22 @@ test "a look that's logged late breaks the run in two" {
 test "a site that was never visited has no outage" {
   expect current(History()) is none and not is_gone(History())
 }
+
+test "a site is gone just when four of its closing failures are a week or more apart" (
+  gaps: List<(u8, u8)>,
+) {
+  var history = History(), day = 0, failures = List<Int>()
+  for (gap, luck) in gaps {
+    day += 1 + gap % 9
+    history.log(Visit { day, outcome: if luck % 8 == 7 { :same } else { :failed } })
+    if luck % 8 == 7 { failures.clear() } else { failures.push(day) }
+  }
+
+  // Each pass keeps the failures that can end a chain which is one longer.
+  var ends = copy failures
+  for _ in 0..3 {
+    ends = failures.filter(later => ends.any(earlier => later - earlier >= 7))
+  }
+
+  expect is_gone(history) == not ends.is_empty()
+}

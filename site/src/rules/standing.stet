@@ -36,6 +36,13 @@ pub fn at_start_of(day: Day, site: Site, max_gap: MaxGap) -> Standing {
   claim result.id == site.id and result.minutes == site.minutes
   claim result.is_done == site.history.visits.any(visit => visit.day == day)
 
+  // A site that's past the maximum gap is overdue, unless its latest visit failed.
+  claim if day - site.added > max_gap
+      and site.history.visits.all(visit => visit.outcome == :failed or day - visit.day > max_gap) {
+    result.status == :overdue
+      or site.history.through(day - 1).visits.last()?.outcome == some(:failed)
+  }
+
   past = site.history.through(day - 1)
   Standing {
     ..judge(site, past, pace.estimate(pace.stretches(past)), day, max_gap),
