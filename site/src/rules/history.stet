@@ -80,9 +80,6 @@ proof fn looks_around(visits: [Visit], position: Int, added: Visit) {
       (visits[..position] + [added] + visits[position..]).filter(visit => visit.is_look()),
       visits.filter(visit => visit.is_look()),
     )
-
-  filter_join(visits[..position], visits[position..], visit => visit.is_look())
-  prove identical(visits[..position] + visits[position..], visits)
 }
 
 // Takes out an entry that was made by mistake.

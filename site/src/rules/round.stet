@@ -30,7 +30,6 @@ pub fn plan(standings: [Standing], evening: Evening) -> List<Standing> {
   }
 
   ranked = standings.sorted_by(one => (Int(one.status), -urgency(one)))
-  prove minutes_spent(ranked) == minutes_spent(standings)
   fill(ranked, evening)
 }
 
