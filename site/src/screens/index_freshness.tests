@@ -1,6 +1,6 @@
 // A site with one look is taken to change every 30 days, so after n days it's e^(-n/30) fresh.
 import test_tabs { BrowserTab, css, in_row, open_tab }
-import ../books { open_book, site_named }
+import ../books { neighbors, open_book, site_named }
 
 with test_tabs
 
@@ -58,4 +58,14 @@ test "the forecast follows the length of the evening" {
   tab = open_pair("/freshness")
   tab.type("Time to spend", "20")
   expect tab.texts(css(".stats dd")) == ["59%", "37%", "37%", "2 min a day"]
+}
+
+// The sites that aren't gone take 26 minutes in all, and 86 with Long.
+test "an evening that's too short to keep the maximum gap is marked" {
+  tab = open_book(neighbors() + [site_named("Long", [], minutes: 60)])
+  tab.type("Maximum gap, in days", "8")
+  tab.click("Freshness")
+  expect tab.is_visible("11 min a day") and tab.count(css("dd.danger")) == 0
+  tab.type("Time to spend", "10")
+  expect tab.texts(css("dd.danger")) == ["11 min a day"]
 }

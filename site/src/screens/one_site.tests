@@ -1,5 +1,6 @@
 import test_tabs { BrowserTab, css }
 import ../books { neighbors, open_book, site_named }
+import ../rules/history { Outcome }
 import ../rules/site { Site }
 
 with test_tabs
@@ -24,6 +25,12 @@ test "a site's figures allow for hidden updates" {
     "3 days ago",
     "37% likely to have changed since",
   ]
+}
+
+test "a site that has never changed gets a limit, and not a range" {
+  quiet = site_named("Quiet", List.filled_by(10, i => (90 - 10 * i, Outcome.same)))
+  expect figures(open_book([quiet], at: "/sites/quiet"))[..3]
+    == ["every 10 months", "No change seen, so every 43 days at most", "0"]
 }
 
 test "the timeline has a mark for each visit, and its line runs on through a failure" {
