@@ -25,7 +25,11 @@ pub fn Visit.is_look(self) -> Bool {
   @outcome is not :failed
 }
 
-pub fn Visit.is_move(self) -> Bool { @outcome is :moved(_) }
+pub fn Visit.is_move(self) -> Bool {
+  claim result == (@outcome is not (:changed | :same | :failed))
+
+  @outcome is :moved(_)
+}
 
 // Logging a day again corrects what was found that day. A move is news of another kind, so it
 // neither corrects an entry nor is corrected by one.
