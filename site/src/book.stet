@@ -40,8 +40,12 @@ pub fn set_max_gap(days: MaxGap) { @saved_settings.change(it => it.max_gap = day
 
 pub fn log(id: Str, visit: Visit) { @records.change(id, site => site.history.log(visit)) }
 
-pub fn strike_out(id: Str, visit: Visit) {
-  @records.change(id, site => site.history.strike_out(visit))
+pub fn strike_out(id: Str, position: Int, visit: Visit) {
+  @records.change(id, site => site.history.strike_out(position, visit))
+}
+
+pub fn put_back(id: Str, position: Int, visit: Visit) {
+  @records.change(id, site => site.history.put_back(position, visit))
 }
 
 // Knowing when the sites were last read makes the first visit to each count as evidence.

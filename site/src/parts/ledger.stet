@@ -16,6 +16,7 @@ pub view Ledger(site: Site) {
     }
     <ol class="ledger">
       for i, visit in site.history.visits.reversed() key i {
+        position = site.history.visits.size - 1 - i
         <li data-outcome={visit.outcome.word()}>
           <span class="day">{words.date(visit.day)}</span>
           <b>
@@ -29,7 +30,7 @@ pub view Ledger(site: Site) {
             class="ghost icon small"
             aria-label="Strike out"
             data-tip="Strike out"
-            on.click={if event.click_count <= 1 { strike_out(site.id, visit) }}
+            on.click={if event.click_count <= 1 { strike_out(site.id, position, visit) }}
           >
             <Icon name={icons.eraser}/>
           </button>
@@ -52,14 +53,14 @@ fn remark(visit: Visit, site: Site) -> Text {
   }
 }
 
-action strike_out(id: Text, visit: Visit) {
+action strike_out(id: Text, position: Int, visit: Visit) {
   overlap if running
 
-  book.strike_out(id, visit)
+  book.strike_out(id, position, visit)
   if await toasts.show_with_button(
     "Struck out the entry for {words.date(visit.day)}.",
     "Put it back",
   ) {
-    book.log(id, visit)
+    book.put_back(id, position, visit)
   }
 }

@@ -1,5 +1,5 @@
 import test_tabs { BrowserTab, css, in_row, role }
-import ../books { neighbors, open_book, round_names }
+import ../books { neighbors, open_book, round_names, site_named }
 
 with test_tabs
 
@@ -45,6 +45,18 @@ test "a double click strikes out one entry, which can be put back" {
   expect ledger(tab) == ["Feb 25, 2027 same after 14 days", anns_visits[2], anns_visits[3]]
   tab.click("Put it back")
   expect ledger(tab) == anns_visits
+}
+
+test "putting back the first of a day's two moves doesn't make it the latest" {
+  moss = site_named("Moss", [
+    (5, :moved("https://slip.example")),
+    (5, :moved("https://fern.example")),
+  ])
+  tab = open_book([moss], at: "/sites/moss")
+  tab.click(in_row("to slip.example", "Strike out"))
+  expect tab.texts(css(".addresses li")) == ["fern.example", "moss.example"]
+  tab.click("Put it back")
+  expect tab.texts(css(".addresses li")) == ["fern.example", "slip.example", "moss.example"]
 }
 
 test "a gone site comes back when it loads" {

@@ -54,5 +54,7 @@ view OutcomeButton(site: Site, day: Day, outcome: Outcome, children: view()) {
 
 // Strikes out the latest entry for that day.
 pub fn take_back(id: Str, day: Day) {
-  book.strike_out(id, book.find(id)?.history.on(day).last() else return)
+  site = book.find(id) else return
+  position = site.history.visits.find_last_where(visit => visit.day == day) else return
+  book.strike_out(id, position, site.history.visits[position])
 }

@@ -43,6 +43,12 @@ pub type History { pub readonly visits: List<Visit> = [] }
 
   claim @visits.sorted((a, b) => a.day < b.day)
 
+  // This isn't claimed of every History, since one that was restored before backups were checked
+  // for it would become unreadable.
+  claim every method {
+    if (old self).has_one_finding_a_day() { @has_one_finding_a_day() }
+  }
+
 pub History is Json
 
 pub fn History.new() -> History { History {} }
@@ -86,12 +92,56 @@ proof fn looks_around(visits: [Visit], position: Int, added: Visit) {
     )
 }
 
-// Takes out an entry that was made by mistake.
-pub fn History.strike_out(edit self, visit: Visit) {
+// Takes out an entry that was made by mistake. It goes by its position, since a day's moves can be
+// alike, and it's left alone if another entry has taken that position meanwhile.
+pub fn History.strike_out(edit self, position: Int, visit: Visit) {
+  claim if (old @visits).get(position) == visit {
+    @visits == (old @visits)[..position] + (old @visits)[position + 1..]
+  } else {
+    identical(self, old self)
+  }
+
   claim every other in old @visits { other == visit or @visits.has(other) }
 
-  position = @visits.find_last_where(other => other == visit) else return
-  _ = @visits.remove(position)
+  if @visits.get(position) == visit { _ = @visits.remove(position) }
+}
+
+// Undoes a strike. The order within a day says which move is the latest, so the entry goes back
+// just where it was. If later changes have taken that place from it, it's logged anew.
+pub fn History.put_back(edit self, position: Int, visit: Visit) {
+  claim @visits.has(visit)
+  claim every other in old @visits { visit.corrects(other) or @visits.has(other) }
+  claim every other in @visits { other == visit or (old @visits).has(other) }
+
+  if @has_place_for(position, visit) { @visits.insert(position, visit) } else { @log(visit) }
+}
+
+fn History.has_place_for(self, position: Int, visit: Visit) -> Bool {
+  0 <= position <= @visits.size
+    and (position == 0 or @visits[position - 1].day <= visit.day)
+    and (position == @visits.size or visit.day <= @visits[position].day)
+    and not @visits.any(other => visit.corrects(other))
+}
+
+// Striking out an entry and putting it back leaves the history just as it was.
+pub fn is_undone_by_putting_back(history: History, position: Int) -> Bool {
+  proved require 0 <= position < history.visits.size and history.has_one_finding_a_day()
+  claim result
+
+  var changed = copy history
+  changed.strike_out(position, history.visits[position])
+  changed.put_back(position, history.visits[position])
+  changed == history
+}
+
+pub spec fn History.has_one_finding_a_day(self) -> Bool {
+  every later in 0..@visits.size {
+    every earlier in 0..later {
+      @visits[earlier].day != @visits[later].day
+        or @visits[earlier].outcome is :moved(_)
+        or @visits[later].outcome is :moved(_)
+    }
+  }
 }
 
 // The history as it stood at the end of a day.

@@ -22,10 +22,22 @@ test "a move shares its day with what was found, in either order" {
 test "striking out a move takes back its address, and nothing else" {
   var history = history_of([(1, :same), (2, move), (3, :same)])
   expect history.moves() == ["https://new.example"]
-  history.strike_out(Visit { day: 2, outcome: move })
-  history.strike_out(Visit { day: 3, outcome: :changed })
+  history.strike_out(1, Visit { day: 2, outcome: move })
+  history.strike_out(1, Visit { day: 3, outcome: :changed })
   expect history.moves().is_empty()
   expect entries(history) == [(1, :same), (3, :same)]
+}
+
+test "of two moves that are alike, the one that's chosen is struck out" {
+  var history = history_of([(2, move), (2, :moved("https://other.example")), (2, move)])
+  history.strike_out(0, Visit { day: 2, outcome: move })
+  expect history.moves() == ["https://other.example", "https://new.example"]
+}
+
+test "an entry whose place has gone is put back by its date, as its day's one finding" {
+  var history = history_of([(1, :same), (2, :failed), (3, :same)])
+  history.put_back(each(-1, 0, 1, 2, 3, 9), Visit { day: 2, outcome: :changed })
+  expect entries(history) == [(1, :same), (2, :changed), (3, :same)]
 }
 
 test "a saved history that's out of order isn't read" {
