@@ -3,7 +3,6 @@ import page
 import storage
 import unicode
 import widgets/toasts
-import ./rules/address { Address }
 import ./rules/backup { Backup }
 import ./rules/freshness
 import ./rules/history { Day, Visit }
@@ -11,7 +10,7 @@ import ./rules/intake { Newcomer }
 import ./rules/profile
 import ./rules/round
 import ./rules/sample
-import ./rules/site { Evening, MaxGap, Minutes, Settings, Site }
+import ./rules/site { Details, Evening, MaxGap, Minutes, Settings, Site }
 import ./rules/standing
 import ./today
 
@@ -57,9 +56,7 @@ pub fn add(newcomers: [Newcomer], minutes: Minutes, last_read: Day?) {
   }
 }
 
-pub fn describe(id: Str, name: Str, first_address: Address, minutes: Minutes, note: Str) {
-  @records.change(id, site => site = Site { ..site, name, first_address, minutes, note })
-}
+pub fn describe(id: Str, details: Details) { @records.change(id, site => site.describe(details)) }
 
 pub action remove(ids: List<Text>) {
   overlap if running

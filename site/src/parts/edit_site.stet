@@ -4,7 +4,7 @@ import widgets/dialog
 import ../book
 import ../rules/address
 import ../rules/moving
-import ../rules/site { Minutes, Site }
+import ../rules/site { Details, Minutes, Site }
 
 pub view EditSite(site: Site, on.close) {
   var name = site.name
@@ -21,7 +21,13 @@ pub view EditSite(site: Site, on.close) {
 
     typed_name = unicode.trim(@name)
     shown_name: Text = if typed_name.is_empty() { address.short(first_address) } else { typed_name }
-    book.describe(site.id, shown_name, first_address, @minutes else return, unicode.trim(@note))
+    book.describe(site.id, Details {
+      name: shown_name,
+      first_address,
+      minutes: @minutes else return,
+      note: unicode.trim(@note),
+    })
+
     on.close()
   }
 

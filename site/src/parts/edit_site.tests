@@ -1,5 +1,5 @@
 import test_tabs { css, in_row, open_tab, role, wait }
-import ../books { neighbors, open_book, round_names }
+import ../books { neighbors, open_book, round_names, site_named }
 
 with test_tabs
 
@@ -18,6 +18,18 @@ test "an edit shows in the round, and keeps a visit that another tab logged mean
   tab.click("Tonight")
   expect round_names(tab) == ["Bo", "Di", "Cyril", "Ann"]
   expect tab.is_visible("cyril.example") and tab.is_visible("See /now")
+}
+
+test "mending the first address of a site that has moved keeps its visits, and its latest address" {
+  moss = site_named("Moss", [(9, :same), (6, :moved("https://fern.example")), (2, :failed)])
+  tab = open_book([moss], at: "/sites/moss")
+  visits = tab.texts(css(".ledger li"))
+  tab.click("Edit")
+  tab.type(css("[name=address]"), "mosses.example")
+  tab.click("Save")
+  expect visits.size == 3 and tab.texts(css(".ledger li")) == visits
+  expect tab.texts(css(".addresses li")) == ["fern.example", "mosses.example"]
+  expect tab.attribute(css(".site-link"), "href") == "https://fern.example"
 }
 
 test "an edit that's refused and then canceled changes nothing" {

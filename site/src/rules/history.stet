@@ -59,10 +59,20 @@ pub fn History.log(edit self, visit: Visit) {
 
   // A move keeps the whole history.
   claim if visit.is_move() { is_permutation(@visits, old @visits + [visit]) }
+  claim if visit.is_move() and (old @visits).all(other => other.day <= visit.day) {
+    @visits == old @visits + [visit]
+  }
 
   // Nothing that's logged ever erases a move, or an entry for another day.
   claim every other in old @visits {
     if other.is_move() or other.day != visit.day { @visits.has(other) }
+  }
+
+  // A move becomes the latest, unless there's one for a later day. Nothing else affects the moves.
+  claim if visit.outcome is :moved(to) {
+    (old @visits).any(other => other.is_move() and other.day > visit.day) or @moves().last() == to
+  } else {
+    @moves() == (old self).moves()
   }
 
   // Nothing is made up, and what was corrected is gone.
@@ -75,11 +85,45 @@ pub fn History.log(edit self, visit: Visit) {
     identical(@looks(), (old self).looks())
   }
 
-  @visits.retain(other => not visit.corrects(other))
+  @drop_corrected_by(visit)
   position = @visits.find_where(other => other.day > visit.day) else @visits.size
   proof looks_around(@visits, position, visit)
-  prove if not (old @visits).any(other => visit.corrects(other)) { identical(@visits, old @visits) }
+  proof moves_around(@visits, position, visit)
   @visits.insert(position, visit)
+}
+
+fn History.drop_corrected_by(edit self, visit: Visit) {
+  claim identical(@visits, (old @visits).filter(other => not visit.corrects(other)))
+  claim if not (old @visits).any(other => visit.corrects(other)) { identical(@visits, old @visits) }
+  claim @moves() == (old self).moves()
+
+  proof corrections_spare_moves(@visits, visit)
+  @visits.retain(other => not visit.corrects(other))
+}
+
+proof fn corrections_spare_moves(visits: [Visit], visit: Visit) {
+  claim moves_among(visits.filter(other => not visit.corrects(other))) == moves_among(visits)
+
+  if visits.size > 0 { corrections_spare_moves(visits[..visits.size - 1], visit) }
+}
+
+proof fn moves_around(visits: [Visit], position: Int, added: Visit) {
+  require 0 <= position <= visits.size
+
+  spec after = moves_among(visits[..position] + [added] + visits[position..])
+  claim if added.outcome is :moved(to) {
+    visits[position..].any(visit => visit.is_move()) or after.last() == to
+  } else {
+    after == moves_among(visits)
+  }
+
+  prove after
+    == moves_among(visits[..position]) + moves_among([added]) + moves_among(visits[position..])
+  prove visits == visits[..position] + visits[position..]
+}
+
+spec fn moves_among(visits: [Visit]) -> [Address] {
+  visits.filter_map(visit => if visit.outcome is :moved(to) { some(to) } else { none })
 }
 
 // Wherever a failure goes among some visits, they have the same looks.
@@ -148,6 +192,9 @@ pub spec fn History.has_one_finding_a_day(self) -> Bool {
 pub fn History.through(self, day: Int) -> History {
   claim every visit in @visits { result.visits.has(visit) == (visit.day <= day) }
 
+  // Nothing is added or reordered.
+  claim result.visits.size <= @visits.size and result.visits == @visits[..result.visits.size]
+
   History { visits: @visits.filter(visit => visit.day <= day) }
 }
 
@@ -168,5 +215,11 @@ pub fn History.last_look(self) -> Day? {
 
 // The addresses that the site has moved to, oldest first.
 pub fn History.moves(self) -> List<Address> {
+  claim result == moves_among(@visits)
+  claim every to in result { @visits.any(visit => visit.outcome == :moved(to)) }
+  claim every visit in @visits {
+    if visit.outcome is :moved(to) { result.has(to) }
+  }
+
   @visits.filter_map(visit => if visit.outcome is :moved(to) { some(to) } else { none })
 }

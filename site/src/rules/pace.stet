@@ -28,6 +28,8 @@ pub fn stretches(history: History) -> List<Stretch> { stretches_between(history.
 fn stretches_between(looks: [Visit]) -> List<Stretch> {
   proved require every look in looks { look.outcome != :failed }
 
+  claim result == stretches_ending_in(looks)
+
   // A stretch only counts as unchanged if the keeper saw the site and said so.
   claim result.count(stretch => not stretch.has_changed)
     <= looks.count(look => look.outcome == :same)
@@ -37,12 +39,27 @@ fn stretches_between(looks: [Visit]) -> List<Stretch> {
 
   var found = List<Stretch>()
   for i, look in looks {
+    invariant found == stretches_ending_in(looks[..i])
+
     if look.is_move() { continue }
     previous = looks[..i].last_where(earlier => earlier.day < look.day) else continue
     found.push(Stretch { days: look.day - previous.day, has_changed: look.outcome is :changed })
   }
 
   found
+}
+
+// Each finding ends a stretch, which began at the last look on an earlier day.
+spec fn stretches_ending_in(looks: [Visit]) -> [Stretch] {
+  latest = looks.last() else return []
+  earlier = looks[..looks.size - 1]
+  if latest.outcome is (:changed | :same)
+      and earlier.last_where(look => look.day < latest.day) is some(start) {
+    stretches_ending_in(earlier)
+      + [Stretch { days: latest.day - start.day, has_changed: latest.outcome == :changed }]
+  } else {
+    stretches_ending_in(earlier)
+  }
 }
 
 pub data Pace { updates_a_day: F64 }
@@ -63,6 +80,15 @@ pub proof fn failures_are_not_evidence(one: History, other: History) {
     other.visits.filter(visit => visit.outcome != :failed),
   )
   claim identical(estimate(stretches(one)), estimate(stretches(other)))
+}
+
+// A site that has just moved has all the evidence that it had, and so keeps its pace.
+pub proof fn a_move_keeps_the_estimate(before: History, after: History, move: Visit) {
+  require move.is_move() and after.visits == before.visits + [move]
+  claim stretches(after) == stretches(before)
+  claim identical(estimate(stretches(after)), estimate(stretches(before)))
+
+  prove after.looks() == before.looks() + [move]
 }
 
 // The slowest and the fastest pace that the evidence leaves plausible.

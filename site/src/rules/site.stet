@@ -25,13 +25,52 @@ pub data Site {
 
 pub Site is Json
 
-// Every address that the site has had, oldest first.
-pub fn Site.addresses(self) -> List<Address> { [@first_address] + @history.moves() }
+// What the keeper can edit.
+pub data Details { name: Text, first_address: Address, minutes: Minutes, note: Text }
 
-pub fn Site.address(self) -> Address { @history.moves().last() else @first_address }
+pub fn Site.describe(edit self, details: Details) {
+  // It's still the same site, with the same history.
+  claim @id == old @id and @added == old @added and identical(@history, old @history)
+  claim Details { name: @name, first_address: @first_address, minutes: @minutes, note: @note }
+    == details
+
+  Details { name, first_address, minutes, note } = details
+  self = Site { ..self, name, first_address, minutes, note }
+}
+
+// Every address that the site has had, oldest first.
+pub fn Site.addresses(self) -> List<Address> {
+  claim result.first() == @first_address
+  claim every visit in @history.visits {
+    if visit.outcome is :moved(to) { result.has(to) }
+  }
+
+  claim every known in result {
+    known == @first_address or @history.visits.any(visit => visit.outcome == :moved(known))
+  }
+
+  [@first_address] + @history.moves()
+}
+
+pub fn Site.address(self) -> Address {
+  claim is_where_moves_lead(result, @first_address, @history.visits)
+
+  @history.moves().last() else @first_address
+}
 
 pub fn Site.address_on(self, day: Day) -> Address {
+  claim is_where_moves_lead(result, @first_address, @history.through(day).visits)
+
   @history.through(day).moves().last() else @first_address
+}
+
+// A site is where its latest move took it, or at its first address if it has never moved.
+spec fn is_where_moves_lead(here: Address, first_address: Address, visits: [Visit]) -> Bool {
+  if visits.last_where(visit => visit.is_move()) is some(latest) {
+    latest.outcome == :moved(here)
+  } else {
+    here == first_address
+  }
 }
 
 pub fn Site.has_had(self, wanted: Str) -> Bool {
