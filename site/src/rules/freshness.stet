@@ -15,7 +15,7 @@ pub fn readings(profiles: [Profile], from: Day, to: Day) -> List<Reading> {
   var totals = List.filled(to - from + 1, (0.0, 0))
   for profile in profiles {
     looks = profile.past.looks()
-    gone_on: Int = outage.current(profile.past)?.gone_on() else (to + 1)
+    gone_on: Int = outage.day_gone(profile.past) else (to + 1)
     for day in max(from, profile.site.first_day())..min(gone_on, to + 1) {
       totals[day - from].0 += chance_of_fresh(profile, looks, day)
       totals[day - from].1 += 1

@@ -19,11 +19,17 @@ fn failures_at_end(visits: [Visit]) -> [Visit] {
 }
 
 fn strikes_among(failures: [Visit]) -> List<Day> {
+  proved require failures.sorted((a, b) => a.day < b.day)
   claim every i in 1..result.size { result[i] - result[i - 1] >= week }
   claim every strike in result { failures.any(failure => failure.day == strike) }
 
+  // A failure is only passed over if it comes within a week of a strike.
+  claim every failure in failures { is_in_week_of_strike(failure.day, result) }
+
   var strikes = List<Day>()
-  for failure in failures {
+  for at, failure in failures {
+    invariant every passed in failures[..at] { is_in_week_of_strike(passed.day, strikes) }
+
     if strikes.last() is some(previous) and failure.day - previous < week { continue }
     strikes.push(failure.day)
   }
@@ -31,10 +37,21 @@ fn strikes_among(failures: [Visit]) -> List<Day> {
   strikes
 }
 
+spec fn is_in_week_of_strike(day: Day, strikes: [Day]) -> Bool {
+  any strike in strikes { strike <= day < strike + 7 }
+}
+
+// Four failures that are a week or more apart fall in the weeks of four different strikes.
+proof fn four_failures_make_four_strikes(failures: [Visit], strikes: [Day]) {
+  require every failure in failures { is_in_week_of_strike(failure.day, strikes) }
+  claim if has_four_weekly(failures) { strikes.size >= 4 }
+}
+
 // It's none unless the latest visit failed.
 pub fn current(history: History) -> Outage? {
   claim (result is not none) == (history.visits.last()?.outcome == some(:failed))
   claim if result is some(run) { run.last_try == history.visits.last()?.day }
+  claim if result is some(run) { run.since == failures_at_end(history.visits).first()?.day }
 
   failures = failures_at_end(history.visits)
   Outage {
@@ -49,6 +66,7 @@ pub fn Outage.retry_day(self) -> Int {
   // A site that won't load is never asked for twice in a day, nor left for over a week.
   claim @last_try < result <= @last_try + 7
   claim if @last_try - @since >= 6 { result == @last_try + 7 }
+  claim if 0 <= @last_try - @since < 6 { result - @last_try == @last_try - @since + 1 }
 
   @last_try + (@last_try - @since + 1).clamp(1, week)
 }
@@ -56,14 +74,18 @@ pub fn Outage.retry_day(self) -> Int {
 // The day of the strike that made the site gone.
 pub fn Outage.gone_on(self) -> Day? { @strikes.get(strikes_until_gone - 1) }
 
+// The day from which the chart leaves a site out.
+pub fn day_gone(history: History) -> Day? {
+  claim (result is not none) == is_gone(history)
+
+  // By that day it had already failed for weeks, and it hasn't loaded since.
+  claim if result is some(day) { has_four_weekly_by(day, failures_at_end(history.visits)) }
+
+  current(history)?.gone_on()
+}
+
 pub fn is_gone(history: History) -> Bool {
-  // It takes four failures, each a week or more after the one before, and no look since the first.
-  claim if result {
-    any first in 0..history.visits.size {
-      (every visit in history.visits[first..] { visit.outcome == :failed })
-        and has_four_weekly(history.visits[first..])
-    }
-  }
+  claim result == has_failed_for_weeks(history.visits)
 
   // A site that loaded in the three weeks before its latest visit isn't gone.
   claim if result {
@@ -72,7 +94,19 @@ pub fn is_gone(history: History) -> Bool {
     }
   }
 
+  proof four_failures_make_four_strikes(
+    failures_at_end(history.visits),
+    strikes_among(failures_at_end(history.visits)),
+  )
   current(history)?.gone_on() is not none
+}
+
+// There are four failures, each a week or more after the one before, and no look since the first.
+pub spec fn has_failed_for_weeks(visits: [Visit]) -> Bool {
+  any first in 0..visits.size {
+    (every visit in visits[first..] { visit.outcome == :failed })
+      and has_four_weekly(visits[first..])
+  }
 }
 
 spec fn has_four_weekly(visits: [Visit]) -> Bool {
@@ -85,4 +119,15 @@ spec fn has_four_weekly(visits: [Visit]) -> Bool {
       }
     }
   }
+}
+
+// The same, where the fourth is on `day`.
+spec fn has_four_weekly_by(day: Day, visits: [Visit]) -> Bool {
+  any a in visits {
+    any b in visits {
+      any c in visits {
+        a.day + 7 <= b.day and b.day + 7 <= c.day and c.day + 7 <= day
+      }
+    }
+  } and visits.any(last => last.day == day)
 }
