@@ -57,11 +57,29 @@ pub fn forecast(profiles: [Profile], settings: Settings, today: Day, to: Day) ->
 }
 
 fn standing_at_start_of(day: Day, profile: Profile, settings: Settings) -> Standing {
-  before = profile.past.through(day - 1)
-  Standing {
-    ..standing.judge(profile.site, before, profile.pace, day, settings.max_gap),
-    is_done: before.visits.size < profile.past.visits.size,
+  claim result.follows_from(
+    profile.site,
+    profile.past.through(day - 1),
+    profile.pace,
+    day,
+    settings.max_gap,
+  )
+  claim result.is_done == profile.past.visits.any(visit => visit.day == day)
+
+  standing.at_start_with(profile.past, profile.pace, day, profile.site, settings.max_gap)
+}
+
+// The forecast starts from the round that the keeper is really shown. A site that he has visited
+// today is done in both, and any other has the same standing.
+pub proof fn forecast_starts_from_tonight(known: Profile, today: Day, settings: Settings) {
+  require known.is_as_of(today)
+
+  claim if standing_at_start_of(today, known, settings) returns imagined
+      and standing.at_start_of(today, known.site, settings.max_gap) returns real {
+    imagined.is_done == real.is_done and (real.is_done or identical(imagined, real))
   }
+
+  history.cut_short_twice(known.site.history, today)
 }
 
 // The least that it takes each day, on average, to see every site within the maximum gap.

@@ -198,6 +198,25 @@ pub fn History.through(self, day: Int) -> History {
   History { visits: @visits.filter(visit => visit.day <= day) }
 }
 
+// Today's visits make no difference to how a history stood yesterday.
+pub proof fn cut_short_twice(history: History, today: Day) {
+  spec yesterdays = history.through(today - 1)
+  claim identical(history.through(today).through(today - 1), yesterdays)
+  claim history.visits.any(visit => visit.day == today)
+    or identical(history.through(today), yesterdays)
+  claim history.through(today).visits.any(visit => visit.day == today)
+    == history.visits.any(visit => visit.day == today)
+
+  filters_merge(history.visits, today)
+}
+
+proof fn filters_merge(visits: [Visit], day: Int) {
+  claim visits.filter(visit => visit.day <= day).filter(visit => visit.day <= day - 1)
+    == visits.filter(visit => visit.day <= day - 1)
+
+  if visits.size > 0 { filters_merge(visits[..visits.size - 1], day) }
+}
+
 pub fn History.on(self, day: Int) -> List<Visit> { @visits.filter(visit => visit.day == day) }
 
 pub fn History.looks(self) -> List<Visit> { @visits.filter(visit => visit.is_look()) }

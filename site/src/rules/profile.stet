@@ -15,7 +15,17 @@ pub data Profile {
   standing: Standing,
 }
 
+pub spec fn Profile.is_as_of(self, today: Day) -> Bool {
+  identical(@past, @site.history.through(today))
+    and identical(@evidence, pace.stretches(@past))
+    and identical(@pace, pace.estimate(@evidence))
+}
+
 pub fn of(site: Site, today: Day, max_gap: MaxGap) -> Profile {
+  claim identical(result.site, site) and result.is_as_of(today)
+  claim result.outage == outage.current(result.past)
+  claim result.standing.follows_from(site, result.past, result.pace, today, max_gap)
+
   past = site.history.through(today)
   evidence = pace.stretches(past)
   its_pace = pace.estimate(evidence)
@@ -41,6 +51,8 @@ pub table Condition | label: Str         | tone: Literal {
 
 pub fn Profile.condition(self) -> Condition {
   claim (result == :gone) == (@standing.status == :gone)
+  claim (result == :unreachable) == (@standing.status != :gone and @outage is not none)
+  claim (result == :overdue) == (@standing.status == :overdue and @outage is none)
 
   if @standing.status is :gone { return :gone }
   if @outage is not none { return :unreachable }

@@ -30,35 +30,89 @@ pub data Standing {
   is_done: Bool = false,
 }
 
+// What a standing has to be on `day`, for a site that has had the visits in `past`.
+pub spec fn Standing.follows_from(
+  self,
+  site: Site,
+  past: History,
+  its_pace: Pace,
+  day: Day,
+  max_gap: MaxGap,
+) -> Bool {
+  opaque
+
+  is_gone = outage.is_gone(past)
+  is_failing = outage.current(past) is not none
+  is_waiting = not is_gone and outage.current(past) is some(run) and day < run.retry_day()
+  is_overdue = @gap > max_gap and not is_gone and not is_waiting
+  @id == site.id
+    and @minutes == site.minutes
+    and @gap == day - (past.last_look() else site.added)
+    and identical(
+      @chance,
+      if past.last_look() is none { 1.0 } else { its_pace.chance_of_change(@gap) },
+    )
+    and (@status == :gone) == is_gone
+    and (@status == :waiting) == is_waiting
+    and (@status == :overdue) == is_overdue
+    and (@status == :retry_due) == (is_failing and not (is_gone or is_waiting or is_overdue))
+    and (@status == :promising) == (not is_failing and not is_overdue and @chance >= 0.1)
+}
+
 // The standing that a site had on the morning of `day`. That day's own visits only mark it as
 // done, so the round doesn't reshuffle as the keeper works through it.
 pub fn at_start_of(day: Day, site: Site, max_gap: MaxGap) -> Standing {
-  claim result.id == site.id and result.minutes == site.minutes
-  claim result.is_done == site.history.visits.any(visit => visit.day == day)
+  spec visits = site.history.visits
+  spec past = site.history.through(day - 1)
+  claim result.follows_from(site, past, pace.estimate(pace.stretches(past)), day, max_gap)
+  claim result.is_done == visits.any(visit => visit.day == day)
 
   // A site that's past the maximum gap is overdue, unless its latest visit failed.
   claim if day - site.added > max_gap
-      and site.history.visits.all(visit => visit.outcome == :failed or day - visit.day > max_gap) {
-    result.status == :overdue
-      or site.history.through(day - 1).visits.last()?.outcome == some(:failed)
+      and visits.all(visit => visit.outcome == :failed or day - visit.day > max_gap) {
+    result.status == :overdue or past.visits.last()?.outcome == some(:failed)
   }
 
-  past = site.history.through(day - 1)
+  // A site that has loaded within the maximum gap never jumps the queue.
+  claim if visits.any(visit => visit.outcome != :failed and 0 < day - visit.day <= max_gap) {
+    result.status != :overdue
+  }
+
+  // No site is given up without weeks of failures, or within three weeks of loading.
+  claim if result.status == :gone { outage.has_failed_for_weeks(past.visits) }
+  claim if visits.any(visit => visit.outcome != :failed and 0 < day - visit.day <= 21) {
+    result.status != :gone
+  }
+
+  // No site is kept waiting unless it failed in the last week.
+  claim if result.status == :waiting {
+    visits.any(visit => visit.outcome == :failed and 0 < day - visit.day < 7)
+  }
+
+  its_pace = pace.estimate(pace.stretches(site.history.through(day - 1)))
+  at_start_with(site.history, its_pace, day, site, max_gap)
+}
+
+// The same for any history and pace, such as those that the forecast imagines.
+pub fn at_start_with(
+  history: History,
+  its_pace: Pace,
+  day: Day,
+  site: Site,
+  max_gap: MaxGap,
+) -> Standing {
+  claim result.follows_from(site, history.through(day - 1), its_pace, day, max_gap)
+  claim result.is_done == history.visits.any(visit => visit.day == day)
+
   Standing {
-    ..judge(site, past, pace.estimate(pace.stretches(past)), day, max_gap),
-    is_done: site.history.visits.any(visit => visit.day == day),
+    ..judge(site, history.through(day - 1), its_pace, day, max_gap),
+    is_done: history.visits.any(visit => visit.day == day),
   }
 }
 
 // The standing on `day` of a site that has had the visits in `past`, and changes at this pace.
 pub fn judge(site: Site, past: History, its_pace: Pace, day: Day, max_gap: MaxGap) -> Standing {
-  claim result.id == site.id and result.minutes == site.minutes
-  claim result.gap == day - (past.last_look() else site.added)
-  claim (result.status == :gone) == outage.is_gone(past)
-  claim (result.status == :waiting)
-    == (not outage.is_gone(past) and outage.current(past) is some(run) and day < run.retry_day())
-  claim (result.status == :overdue)
-    == (result.gap > max_gap and result.status is not (:gone | :waiting))
+  claim result.follows_from(site, past, its_pace, day, max_gap)
 
   // No site that's still alive can be forgotten, however slow it is or whatever has gone wrong.
   claim if day - site.added > max_gap and past.visits.all(visit => day - visit.day > max_gap) {

@@ -40,3 +40,9 @@ test "the day's own visit marks a site as done, and a later one is ignored" {
   expect at_start_of(20, site_with("moss", [(0, :same), (20, :failed)]), 30)
     == Standing { ..before, is_done: true }
 }
+
+test "a site is given up the morning after its fourth weekly failure, and no sooner" {
+  failing: List<(Int, Outcome)> = [(1, :failed), (8, :failed), (15, :failed), (22, :failed)]
+  expect [2, 9, 16, 22, 23].map(day => status_on(day, failing))
+    == [:retry_due, :waiting, :waiting, :retry_due, :gone]
+}
