@@ -223,6 +223,7 @@ pub fn History.looks(self) -> List<Visit> { @visits.filter(visit => visit.is_loo
 
 // A failed visit is never taken for the day on which the site was last seen.
 pub fn History.last_look(self) -> Day? {
+  claim result == @looks().last()?.day
   claim (result is none) == @visits.all(visit => visit.outcome == :failed)
   claim if result is some(day) {
     @visits.any(visit => visit.day == day and visit.outcome != :failed)
@@ -230,6 +231,26 @@ pub fn History.last_look(self) -> Day? {
   }
 
   @visits.last_where(visit => visit.is_look())?.day
+}
+
+// Histories that differ only in their failures had the same looks on any day.
+pub proof fn failures_hide_no_looks(one: History, other: History, day: Int) {
+  require identical(
+    one.visits.filter(visit => visit.outcome != :failed),
+    other.visits.filter(visit => visit.outcome != :failed),
+  )
+  claim identical(one.through(day).looks(), other.through(day).looks())
+  claim one.through(day).last_look() == other.through(day).last_look()
+
+  filters_commute(one.visits, day)
+  filters_commute(other.visits, day)
+}
+
+proof fn filters_commute(visits: [Visit], day: Int) {
+  claim visits.filter(visit => visit.day <= day).filter(visit => visit.is_look())
+    == visits.filter(visit => visit.outcome != :failed).filter(visit => visit.day <= day)
+
+  if visits.size > 0 { filters_commute(visits[..visits.size - 1], day) }
 }
 
 // The addresses that the site has moved to, oldest first.

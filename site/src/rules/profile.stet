@@ -39,6 +39,24 @@ pub fn of(site: Site, today: Day, max_gap: MaxGap) -> Profile {
   }
 }
 
+// Failed visits change none of the figures on a site's own page, or in the table of sites.
+pub proof fn failures_leave_the_figures_alone(
+  tried: Site,
+  untried: Site,
+  today: Day,
+  max_gap: MaxGap,
+) {
+  require tried.has_only_failures_more_than(untried)
+  claim if of(tried, today, max_gap) returns one and of(untried, today, max_gap) returns other {
+    identical(one.evidence, other.evidence)
+      and identical(one.pace, other.pace)
+      and identical(one.standing.chance, other.standing.chance)
+      and one.standing.gap == other.standing.gap
+  }
+
+  history.failures_hide_no_looks(tried.history, untried.history, today)
+}
+
 // A status, as the keeper thinks of it.
 pub table Condition | label: Str         | tone: Literal {
   overdue           | "Overdue"          | "warning"

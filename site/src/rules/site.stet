@@ -77,5 +77,20 @@ pub fn Site.has_had(self, wanted: Str) -> Bool {
   @addresses().any(known => address.key(known) == address.key(wanted))
 }
 
+// It's as if the keeper had also tried `other` on any number of days, and it had never loaded.
+pub spec fn Site.has_only_failures_more_than(self, other: Site) -> Bool {
+  @added == other.added
+    and identical(
+      @history.visits.filter(visit => visit.outcome != :failed),
+      other.history.visits.filter(visit => visit.outcome != :failed),
+    )
+    and other.history.visits.all(visit => @history.visits.has(visit))
+}
+
 // A visit may be logged for a day before the site was added.
-pub fn Site.first_day(self) -> Day { min(@added, @history.visits.first()?.day else @added) }
+pub fn Site.first_day(self) -> Day {
+  claim result <= @added and @history.visits.all(visit => result <= visit.day)
+  claim result == @added or @history.visits.any(visit => result == visit.day)
+
+  min(@added, @history.visits.first()?.day else @added)
+}

@@ -139,3 +139,19 @@ pub fn judge(site: Site, past: History, its_pace: Pace, day: Day, max_gap: MaxGa
 
   Standing { id: site.id, minutes: site.minutes, status, gap, chance }
 }
+
+// Failed visits leave a site's chance of a change alone in the round, and its gap too.
+pub proof fn failures_leave_the_chance_alone(
+  tried: Site,
+  untried: Site,
+  day: Day,
+  max_gap: MaxGap,
+) {
+  require tried.has_only_failures_more_than(untried)
+  claim if at_start_of(day, tried, max_gap) returns one
+      and at_start_of(day, untried, max_gap) returns other {
+    identical(one.chance, other.chance) and one.gap == other.gap
+  }
+
+  history.failures_hide_no_looks(tried.history, untried.history, day - 1)
+}

@@ -27,6 +27,14 @@ test "a site's figures allow for hidden updates" {
   ]
 }
 
+test "failing to load today changes none of a site's figures, or its line" {
+  tab = open_book([busy()], at: "/sites/busy")
+  (before, line) = (figures(tab), tab.attribute(css("path.line"), "d"))
+  tab.click("Failed")
+  expect tab.is_visible("Unreachable") and line is not none
+  expect figures(tab) == before and tab.attribute(css("path.line"), "d") == line
+}
+
 test "a site that has never changed gets a limit, and not a range" {
   quiet = site_named("Quiet", List.filled_by(10, i => (90 - 10 * i, Outcome.same)))
   expect figures(open_book([quiet], at: "/sites/quiet"))[..3]
