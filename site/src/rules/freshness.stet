@@ -2,39 +2,160 @@
 // seen.
 import ./history { Day, Visit }
 import ./outage
+import ./pace { Pace }
 import ./profile { Profile }
 import ./round
 import ./site { Settings }
-import ./standing { Standing }
+import ./standing { Chance, Standing }
 
-pub data Reading { day: Day, fresh: F64 }
+part lemmas/freshness
+
+pub data Reading { day: Day, fresh: Chance }
+
+// All that the chart takes from a site. Its failures only show in the days on which it counts.
+data Trace { first_day: Day, gone_on: Day?, looks: List<Visit>, pace: Pace }
+
+fn trace_of(profile: Profile) -> Trace {
+  // The chart never drops a site that hasn't been called gone.
+  claim result.gone_on == outage.day_gone(profile.past)
+
+  Trace {
+    first_day: profile.site.first_day(),
+    gone_on: outage.day_gone(profile.past),
+    looks: profile.past.looks(),
+    pace: profile.pace,
+  }
+}
 
 // The freshness at the end of each day, leaving out any day on which the book had no sites. A site
 // counts from its first day until it's called gone, and is stale until it has been seen.
 pub fn readings(profiles: [Profile], from: Day, to: Day) -> List<Reading> {
-  var totals = List.filled(to - from + 1, (0.0, 0))
-  for profile in profiles {
-    looks = profile.past.looks()
-    gone_on: Int = outage.day_gone(profile.past) else (to + 1)
-    for day in max(from, profile.site.first_day())..min(gone_on, to + 1) {
-      totals[day - from].0 += chance_of_fresh(profile, looks, day)
-      totals[day - from].1 += 1
-    }
+  claim every reading in result {
+    from <= reading.day <= to and reading.is_average_of(profiles.map(trace_of))
   }
 
+  claim every day in from..=to {
+    sites_counted(profiles.map(trace_of), day) == 0 or result.any(reading => reading.day == day)
+  }
+
+  traces = profiles.map(trace_of)
   var found = List<Reading>()
-  for offset, (fresh_sites, sites) in totals {
-    if sites > 0 {
-      found.push(Reading { day: from + offset, fresh: fresh_sites / F64(sites) })
+  for day in from..to + 1 {
+    invariant every reading in found { from <= reading.day < day and reading.is_average_of(traces) }
+    invariant every passed in from..day {
+      sites_counted(traces, passed) == 0 or found.any(reading => reading.day == passed)
     }
+
+    if reading_on(day, traces) is some(reading) { found.push(reading) }
   }
 
   found
 }
 
-fn chance_of_fresh(profile: Profile, looks: [Visit], day: Int) -> F64 {
-  latest = looks[..looks.partition_point(look => look.day <= day)].last() else return 0.0
-  1.0 - profile.pace.chance_of_change(day - latest.day)
+fn reading_on(day: Day, traces: [Trace]) -> Reading? {
+  claim (result is none) == (sites_counted(traces, day) == 0)
+  claim if result is some(reading) { reading.day == day and reading.is_average_of(traces) }
+
+  var fresh = 0.0, sites = 0
+  for at, trace in traces {
+    invariant identical(fresh, fresh_sites(traces[..at], day))
+    invariant sites == sites_counted(traces[..at], day)
+
+    if not trace.counts_on(day) { continue }
+    sites += 1
+    if latest_by(day, trace.looks) is some(seen) {
+      fresh += 1.0 - trace.pace.chance_of_change(day - seen)
+    }
+  }
+
+  if sites == 0 { return none }
+  Reading { day, fresh: fresh / F64(sites) }
+}
+
+fn Trace.counts_on(self, day: Int) -> Bool {
+  claim result == (@first_day <= day and not @is_gone_by(day))
+
+  @first_day <= day and day < (@gone_on else (day + 1))
+}
+
+fn latest_by(day: Day, looks: [Visit]) -> Day? {
+  claim if looks.sorted((a, b) => a.day < b.day) {
+    result == looks.last_where(look => look.day <= day)?.day
+  }
+
+  looks[..looks.partition_point(look => look.day <= day)].last()?.day
+}
+
+spec fn Trace.is_gone_by(self, day: Int) -> Bool { @gone_on is some(gone_on) and gone_on <= day }
+
+spec fn Reading.is_average_of(self, traces: [Trace]) -> Bool {
+  sites = sites_counted(traces, @day)
+  0 < sites <= (1 << 53) and identical(@fresh, fresh_sites(traces, @day) / F64(sites))
+}
+
+spec fn sites_counted(traces: [Trace], day: Int) -> Int {
+  traces.count(trace => trace.first_day <= day and not trace.is_gone_by(day))
+}
+
+spec fn fresh_sites(traces: [Trace], day: Day) -> F64 {
+  trace = traces.last() else return 0.0
+  others = fresh_sites(traces[..traces.size - 1], day)
+  if trace.first_day <= day
+      and not trace.is_gone_by(day)
+      and latest_by(day, trace.looks) is some(seen) {
+    others + (1.0 - trace.pace.chance_of_change(day - seen))
+  } else {
+    others
+  }
+}
+
+// Failed visits never lift the chart on any day, unless they've got a site called gone by then.
+// One that's dated before its site was added can lower it, since the site then counts for longer.
+pub proof fn failures_never_lift_the_chart(
+  tried: [Profile],
+  untried: [Profile],
+  today: Day,
+  from: Day,
+  to: Day,
+) {
+  require tried.size == untried.size
+  require every i in 0..tried.size {
+    tried[i].is_as_of(today)
+      and untried[i].is_as_of(today)
+      and tried[i].site.has_only_failures_more_than(untried[i].site)
+  }
+
+  claim if readings(tried, from, to) returns chart and readings(untried, from, to) returns other {
+    every reading in chart {
+      every without in other {
+        if reading.day == without.day and every i in 0..tried.size {
+          trace_of(tried[i]).is_gone_by(reading.day) == trace_of(untried[i]).is_gone_by(reading.day)
+        } {
+          reading.fresh <= without.fresh
+        }
+      }
+    }
+  }
+
+  if readings(tried, from, to) returns chart and readings(untried, from, to) returns other {
+    prove every i in 0..tried.size {
+      trace_of(tried[i]).may_start_before(trace_of(untried[i]))
+    } by {
+      failures_only_lengthen_a_trace(tried[i], untried[i], today)
+    }
+
+    prove every reading in chart {
+      every without in other {
+        if reading.day == without.day and every i in 0..tried.size {
+          trace_of(tried[i]).is_gone_by(reading.day) == trace_of(untried[i]).is_gone_by(reading.day)
+        } {
+          reading.fresh <= without.fresh
+        }
+      }
+    } by {
+      longer_traces_are_no_fresher(tried.map(trace_of), untried.map(trace_of), reading, without)
+    }
+  }
 }
 
 pub fn on(day: Day, profiles: [Profile]) -> F64? { readings(profiles, day, day).first()?.fresh }

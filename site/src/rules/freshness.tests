@@ -1,5 +1,6 @@
 // A site with one look is taken to change every 30 days, so after n days it's e^(-n/30) fresh.
 import ./histories { site_with }
+import ./history { Outcome }
 import ./site { Site }
 
 fn profiles_on(day: Day, sites: [Site]) -> List<Profile> {
@@ -41,4 +42,86 @@ test "the forecast doesn't spend tonight's time twice, or count on a site that w
 
   down = [site_with("down", [(0, :same), (29, :failed)])]
   expect percents(forecast(profiles_on(30, down), Settings {}, 30, 31)) == "36.8 35.6"
+}
+
+test "a failure that's dated before its site was added only lowers the chart" {
+  moss = site_with("moss", [(0, :same)])
+  late = Site { ..site_with("late", [(1, :failed)]), added: 2 }
+  expect percents(readings(profiles_on(2, [moss, late]), 0, 2)) == "100.0 48.4 46.8"
+}
+
+// Each site has the day that it was added, and the wait before each visit with what that found.
+type Story = (u8, List<(u8, u8)>)
+type Stories = List<Story> where it.size <= 4
+
+fn book_of(stories: [Story], without_failures: Bool = false) -> List<Site> {
+  outcomes: List<Outcome> = [
+    :failed, :failed, :failed, :same, :changed, :moved("https://new.example"),
+  ]
+  var sites = List<Site>()
+  for i, (added, waits) in stories {
+    var day = 0, visits = List<(Int, Outcome)>()
+    for (wait, luck) in waits {
+      day += 1 + wait % 12
+      if not (without_failures and luck % 6 < 3) { visits.push((day, outcomes[luck % 6])) }
+    }
+
+    sites.push(Site { ..site_with("site-{i}", visits), added: added % 20 })
+  }
+
+  sites
+}
+
+// Whether the failures that the history ends with had made four weekly strikes by that day.
+fn plainly_gone_by(day: Int, visits: [Visit]) -> Bool {
+  var strikes = List<Int>()
+  for visit in visits {
+    if visit.outcome != :failed {
+      strikes.clear()
+    } else if strikes.all(strike => visit.day >= strike + 7) {
+      strikes.push(visit.day)
+    }
+  }
+
+  strikes.count(strike => strike <= day) >= 4
+}
+
+test "the chart agrees with a plain average over the sites" (stories: Stories) {
+  profiles = profiles_on(60, book_of(stories))
+  chart = readings(profiles, 0, 60)
+  for day in 0..=60 {
+    var total = 0.0, sites = 0.0
+    for one in profiles {
+      visits = one.site.history.visits.filter(visit => visit.day <= 60)
+      has_begun = one.site.added <= day or visits.any(visit => visit.day <= day)
+      if not has_begun or plainly_gone_by(day, visits) { continue }
+      sites += 1.0
+      seen = visits.last_where(visit => visit.day <= day and visit.outcome != :failed) else continue
+      total += (-one.pace.updates_a_day * F64(day - seen.day)).exp()
+    }
+
+    found = chart.filter(reading => reading.day == day)
+    expect found.size == if sites == 0.0 { 0 } else { 1 }
+    expect found.all(reading => reading.fresh.is_near(total / sites, 1.0e-12))
+  }
+}
+
+test "a book in which no site is gone charts no higher than it would without its failures" (
+  stories: Stories,
+) {
+  tried = profiles_on(60, book_of(stories))
+  if tried.any(one => one.standing.status == :gone) { return }
+  for without in readings(profiles_on(60, book_of(stories, without_failures: true)), 0, 60) {
+    expect on(without.day, tried) is some(fresh) and fresh <= without.fresh
+  }
+}
+
+test "where every site loads, the rounds never forecast less than stopping does" (
+  stories: Stories,
+  settings: Settings,
+) {
+  profiles = profiles_on(60, book_of(stories, without_failures: true))
+  (if_kept, if_stopped) = (forecast(profiles, settings, 60, 67), readings(profiles, 60, 67))
+  expect if_kept.map(reading => reading.day) == if_stopped.map(reading => reading.day)
+  for i, reading in if_kept { expect reading.fresh >= if_stopped[i].fresh }
 }

@@ -219,7 +219,12 @@ proof fn filters_merge(visits: [Visit], day: Int) {
 
 pub fn History.on(self, day: Int) -> List<Visit> { @visits.filter(visit => visit.day == day) }
 
-pub fn History.looks(self) -> List<Visit> { @visits.filter(visit => visit.is_look()) }
+pub fn History.looks(self) -> List<Visit> {
+  claim every look in result { look.outcome != :failed and @visits.has(look) }
+  claim result.sorted((a, b) => a.day < b.day)
+
+  @visits.filter(visit => visit.is_look())
+}
 
 // A failed visit is never taken for the day on which the site was last seen.
 pub fn History.last_look(self) -> Day? {
