@@ -8,6 +8,7 @@ import ./rules/freshness
 import ./rules/history { Day, Visit }
 import ./rules/intake { Newcomer }
 import ./rules/profile
+import ./rules/register
 import ./rules/round
 import ./rules/sample
 import ./rules/site { Details, Evening, MaxGap, Minutes, Settings, Site }
@@ -70,6 +71,8 @@ pub action remove(ids: List<Text>) {
 }
 
 pub fn replace_with(backup: Backup) {
+  proved require register.is_sound(backup.sites)
+
   for id in @records.all.keys() { @records.remove(id) }
   for site in backup.sites { @records.set(site.id, site) }
   @saved_settings.set(backup.settings)

@@ -23,11 +23,8 @@ action restore(file: File) {
   skip if running
 
   text = (await Files.read_text(file)) else ""
-  found = backup.read(text) else {
-    toasts.show(
-      "That file isn’t a backup of this book, or it’s damaged. Nothing was changed.",
-      kind: :error,
-    )
+  found = backup.read(text) catch refusal {
+    toasts.show("{refusal.explain()} Nothing was changed.", kind: :error)
     return
   }
 

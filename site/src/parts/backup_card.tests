@@ -1,5 +1,6 @@
 import test_tabs { BrowserTab, css, open_tab, role }
 import ../books { choose_backup, neighbors, open_book, round_names, site_named }
+import ../rules/site { Settings }
 
 with test_tabs
 
@@ -37,6 +38,20 @@ test "a file that isn't a backup, or a change of mind, leaves the book alone" {
   expect tab.has_text(css(".toast"), "Nothing was changed.")
   choose_backup(tab, `{"settings":{},"sites":[]}`.bytes)
   tab.click("Cancel")
+  tab.click("Sites")
+  expect tab.is_visible("7 sites in the book")
+}
+
+test "a backup that breaks the book's rules says how, and leaves the book alone" {
+  tab = open_book(neighbors(), at: "/about")
+  sites = [site_named("Ann", [(2, :same), (1, :failed)]), site_named("Bo", [])]
+  good = backup.write(Backup { settings: Settings {}, sites })
+  (bad, why) = each(
+    (good.replace("bo.example", "ann.example"), "Ann and Bo are the same site"),
+    (good.replace("20877", "20876"), "Ann has more than one finding for 2027-02-27."),
+  )
+  choose_backup(tab, bad.bytes)
+  expect tab.has_text(css(".toast"), why) and not tab.is_visible(role(:dialog))
   tab.click("Sites")
   expect tab.is_visible("7 sites in the book")
 }

@@ -2,6 +2,7 @@
 import csv
 import json { Json }
 import time
+import ./register { Flaw }
 import ./site { Settings, Site }
 
 pub data Backup { settings: Settings, sites: List<Site> }
@@ -9,12 +10,30 @@ pub Backup is Json
 
 pub fn write(backup: Backup) -> Text { json.encode(backup) }
 
+pub type Refusal = damaged | flawed(Flaw)
+
 // A file that's damaged anywhere is refused whole, since restoring it replaces the book.
-pub fn read(text: Str) -> Backup? {
-  backup = try json.try_decode<Backup>(text)
-  ids = Set.of(backup.sites.map(site => site.id))
-  if ids.size < backup.sites.size or not ids.all(id => is_usable_id(id)) { return none }
+pub fn read(text: Str) -> Backup {
+  claim if succeeds { register.is_sound(result.sites) }
+
+  // It's restored just as the file has it, and a sound book is never refused.
+  claim if succeeds { json.try_decode<Backup>(text) == result }
+  claim if json.try_decode<Backup>(text) is some(backup) {
+    succeeds
+      == (register.is_sound(backup.sites) and backup.sites.all(site => is_usable_id(site.id)))
+  }
+
+  backup = json.try_decode<Backup>(text) else fail Refusal.damaged
+  if not backup.sites.all(site => is_usable_id(site.id)) { fail Refusal.damaged }
+  if register.first_flaw(backup.sites) is some(flaw) { fail Refusal.flawed(flaw) }
   backup
+}
+
+pub fn Refusal.explain(self) -> Text {
+  match self {
+    :damaged => "That file isn’t a backup of this book, or it’s damaged."
+    :flawed(flaw) => "That backup can’t be restored. {flaw.explain()}"
+  }
 }
 
 // An id goes in the address of a site's page.

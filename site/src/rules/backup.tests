@@ -13,18 +13,45 @@ test "a file that's damaged, or isn't a backup, is refused" {
     site_with("ann", [(1, :same), (2, :moved("https://new.example"))]),
     site_with("bo", []),
   ]))
-  expect read(good) is not none
+  expect read(good) succeeds
   bad = each(
     "",
     `{}`,
     good.first_bytes(90),
-    good.replace(`"bo"`, `"ann"`),
     good.replace(`"id":"bo"`, `"id":".."`),
     good.replace("https://new", "javascript:new"),
     good.replace(`"day":1`, `"day":3`),
     good.replace("50", "0"),
   )
-  expect read(bad) is none
+  expect read(bad) fails Refusal.damaged
+  expect read(good.replace(`"bo"`, `"ann"`)) fails Refusal.flawed(:shared("ann", "ann"))
+}
+
+test "a backup with several findings on a day is refused, even with a move between them" {
+  ann = site_with("ann", [
+    (1, :same), (2, :moved("https://new.example")), (3, :failed), (4, :changed),
+  ])
+  good = write(backup_of([site_with("bo", []), ann]))
+  move_shares_a_day = good.replace(`"day":2`, `"day":1`)
+  expect read(move_shares_a_day) succeeds
+
+  two = move_shares_a_day.replace(`"day":3`, `"day":1`)
+  expect read(each(two, two.replace(`"day":4`, `"day":1`))) fails Refusal.flawed(
+    :several_findings("ann", 1)
+  )
+}
+
+test "a backup in which two sites have had one address is refused, however it's spelled" {
+  ann = site_with("ann", [(1, :moved("https://new.example")), (2, :moved("https://ann.example"))])
+  expect read(write(backup_of([ann, site_with("bo", [])]))) succeeds
+
+  shared = each("https://ann.example", "http://www.ann.example/", "https://new.example#top")
+  bo = each(Site { ..site_with("bo", []), first_address: shared }, site_with("bo", [
+    (1, :moved(shared)),
+  ]))
+  expect read(write(backup_of([site_with("cy", []), ann, bo]))) fails Refusal.flawed(
+    :shared("ann", "bo")
+  )
 }
 
 test "the spreadsheet has a row for each visit, at the address of the day" {

@@ -188,6 +188,24 @@ pub spec fn History.has_one_finding_a_day(self) -> Bool {
   }
 }
 
+pub fn History.day_with_several_findings(self) -> Day? {
+  claim (result is none) == @has_one_finding_a_day()
+
+  var latest: Day? = none
+  for at, visit in @visits {
+    invariant latest == @visits[..at].last_where(earlier => not earlier.is_move())?.day
+    invariant every later in 0..at {
+      every earlier in 0..later { not @visits[later].corrects(@visits[earlier]) }
+    }
+
+    if visit.is_move() { continue }
+    if latest == visit.day { return visit.day }
+    latest = visit.day
+  }
+
+  none
+}
+
 // The history as it stood at the end of a day.
 pub fn History.through(self, day: Int) -> History {
   claim every visit in @visits { result.visits.has(visit) == (visit.day <= day) }

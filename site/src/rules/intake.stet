@@ -13,7 +13,7 @@ pub data Intake {
 
 pub fn read(pasted: Str, sites: [Site]) -> Intake {
   var intake = Intake {}
-  var seen = Set.of(sites.flat_map(site => site.addresses().map(known => address.key(known))))
+  var seen = Set.of(sites.flat_map(site => site.keys()))
   for line in pasted.lines() {
     if line.is_blank() { continue }
     found = read_line(line)

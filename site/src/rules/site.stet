@@ -73,9 +73,15 @@ spec fn is_where_moves_lead(here: Address, first_address: Address, visits: [Visi
   }
 }
 
-pub fn Site.has_had(self, wanted: Str) -> Bool {
-  @addresses().any(known => address.key(known) == address.key(wanted))
+// What its addresses are compared by.
+pub fn Site.keys(self) -> List<Text> {
+  claim every known in @addresses() { result.has(address.key(known)) }
+  claim every key in result { @addresses().any(known => address.key(known) == key) }
+
+  @addresses().map(known => address.key(known))
 }
+
+pub fn Site.has_had(self, wanted: Str) -> Bool { @keys().has(address.key(wanted)) }
 
 // It's as if the keeper had also tried `other` on any number of days, and it had never loaded.
 pub spec fn Site.has_only_failures_more_than(self, other: Site) -> Bool {
