@@ -8,7 +8,7 @@ import ./rules/freshness
 import ./rules/history { Day, Visit }
 import ./rules/intake { Newcomer }
 import ./rules/profile
-import ./rules/register
+import ./rules/register { Admission }
 import ./rules/round
 import ./rules/sample
 import ./rules/site { Details, Evening, MaxGap, Minutes, Settings, Site }
@@ -48,13 +48,23 @@ pub fn put_back(id: Str, position: Int, visit: Visit) {
   @records.change(id, site => site.history.put_back(position, visit))
 }
 
+// Every site joins the book through here. It returns those that clash with one that's there.
+fn admit(arrivals: [Site]) -> List<Site> {
+  Admission { admitted, refused } = register.admit(arrivals, @sites)
+  for site in admitted { @records.set(site.id, site) }
+  refused
+}
+
 // Knowing when the sites were last read makes the first visit to each count as evidence.
 pub fn add(newcomers: [Newcomer], minutes: Minutes, last_read: Day?) {
+  var arrivals = List<Site>()
   for Newcomer { address, name } in newcomers {
     var site = Site { id: page.uuid(), name, first_address: address, added: today.day, minutes }
     if last_read is some(day) { site.history.log(Visit { day, outcome: :same }) }
-    @records.set(site.id, copy site)
+    arrivals.push(site)
   }
+
+  _ = admit(arrivals)
 }
 
 pub fn describe(id: Str, details: Details) { @records.change(id, site => site.describe(details)) }
@@ -64,10 +74,19 @@ pub action remove(ids: List<Text>) {
 
   removed = ids.filter_map(id => find(id))
   for site in removed { @records.remove(site.id) }
-  what = if removed is [only] { only.name } else { removed.size.with_noun("site", "sites") }
-  if await toasts.show_with_button("Removed {what}.", "Undo") {
-    for site in removed { @records.set(site.id, site) }
+  if not await toasts.show_with_button("Removed {named(removed)}.", "Undo") { return }
+
+  // This is the only copy of their visits, so the keeper gets time to clear the way.
+  var refused = admit(removed)
+  while not refused.is_empty() {
+    why = "{named(refused)} couldn’t be put back, since the book would have the same site twice."
+    if not await toasts.show_with_button(why, "Try again", kind: :error, duration: 5m) { return }
+    refused = admit(refused)
   }
+}
+
+fn named(sites: [Site]) -> Text {
+  if sites is [only] { only.name } else { sites.size.with_noun("site", "sites") }
 }
 
 pub fn replace_with(backup: Backup) {
@@ -80,9 +99,7 @@ pub fn replace_with(backup: Backup) {
 
 pub live has_sample = @sites.any(site => sample.is_sample(site))
 
-pub fn add_sample() {
-  for site in sample.sites(today.day) { @records.set(site.id, site) }
-}
+pub fn add_sample() { _ = admit(sample.sites(today.day)) }
 
 pub fn remove_sample() {
   remove(@sites.filter(site => sample.is_sample(site)).map(site => site.id))

@@ -51,6 +51,47 @@ pub fn Flaw.explain(self) -> Text {
   }
 }
 
+pub data Admission { admitted: List<Site> = [], refused: List<Site> = [] }
+
+// Decides which of some sites may join the book, whether they're new or are being put back.
+pub fn admit(arrivals: [Site], sites: [Site]) -> Admission {
+  claim is_permutation(result.admitted + result.refused, arrivals)
+
+  // None takes the place or an address of a site that's there, or of another that's let in.
+  claim every site in result.admitted { is_apart_from_all(site, sites) }
+  claim every i, site in result.admitted { is_apart_from_all(site, result.admitted[..i]) }
+
+  // That's the only reason to refuse one.
+  claim every site in result.refused {
+    not is_apart_from_all(site, sites) or not is_apart_from_all(site, result.admitted)
+  }
+
+  var book = Register {}, joined = Register {}, admission = Admission {}
+  for at, site in sites {
+    invariant book.is_of(sites[..at])
+
+    book.enter(site)
+  }
+
+  for at, site in arrivals {
+    invariant joined.is_of(admission.admitted)
+    invariant is_permutation(admission.admitted + admission.refused, arrivals[..at])
+
+    if book.has_room_for(site) and joined.has_room_for(site) {
+      joined.enter(site)
+      admission.admitted.push(site)
+    } else {
+      admission.refused.push(site)
+    }
+  }
+
+  admission
+}
+
+spec fn is_apart_from_all(site: Site, others: [Site]) -> Bool {
+  every other in others { are_apart(other, site) }
+}
+
 // The ids and the addresses that are taken. It saves comparing each site with every other.
 data Register { ids: Set<Text> = Set(), keys: Set<Text> = Set() }
 

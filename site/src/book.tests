@@ -1,0 +1,56 @@
+import test_tabs { BrowserTab, css, in_row, open_tab, role, wait }
+import ./books { choose_backup, neighbors, open_book, site_named }
+
+with test_tabs
+
+fn add_site(tab: BrowserTab, line: Str) {
+  tab.click("Add sites")
+  tab.type("Addresses", line)
+  tab.click("Add 1 site")
+}
+
+fn remove_site(tab: BrowserTab, name: Str) {
+  tab.click(in_row(name, role(:checkbox)))
+  tab.click("Remove 1 site")
+}
+
+fn names(tab: BrowserTab) -> List<Text> { tab.texts(css(".row-link")) }
+
+test "a removed site isn't put back beside another at its address, but can be once that has gone" {
+  moss = site_named("Moss", [(9, :same), (5, :moved("https://fern.example"))])
+  tab = open_book([moss], at: "/sites")
+  before = tab.texts(css("tbody tr"))
+  remove_site(tab, "Moss")
+  add_site(tab, each("moss.example Twin", "www.fern.example Twin"))
+  tab.click("Undo")
+  expect names(tab) == ["Twin"] and tab.has_text(css("body"), "Moss couldn’t be put back")
+
+  remove_site(tab, "Twin")
+  tab.click("Try again")
+  expect tab.texts(css("tbody tr")) == before
+}
+
+test "an Undo puts back the sites that it can, when another tab has taken one's address" {
+  tab = open_book(neighbors()[..3], at: "/sites")
+  other = open_tab("/sites")
+  for name in ["Ann", "Bo"] { tab.click(in_row(name, role(:checkbox))) }
+  tab.click("Remove 2 sites")
+  wait(1s)
+  add_site(other, "ann.example Twin")
+  wait(1s)
+  tab.click("Undo")
+  wait(1s)
+  expect names(tab) == ["Bo", "Cy", "Twin"] and names(other) == names(tab)
+}
+
+test "an Undo doesn't overwrite a site that a backup has restored meanwhile" {
+  tab = open_book([site_named("Moss", [(9, :same)])], at: "/sites")
+  remove_site(tab, "Moss")
+  tab.click("Guide & backup")
+  restored = site_named("Moss", [(9, :same), (5, :changed)])
+  choose_backup(tab, backup.write(Backup { settings: Settings {}, sites: [restored] }).bytes)
+  tab.click("Restore")
+  tab.click("Undo")
+  tab.visit("/sites/moss")
+  expect tab.is_visible("2 visits")
+}
