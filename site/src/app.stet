@@ -4,14 +4,26 @@ import calls { CallError }
 import widgets/dialog
 import ./book
 import ./parts/layout { Layout }
+import ./rules/backup
+import ./rules/register
+import ./rules/revision
 import ./screens/about
 import ./screens/index_freshness
 import ./screens/one_site
 import ./screens/sites
 import ./screens/tonight
+import ./shelf
 
 // Restoring a backup can't be undone, so the page only does it after a yes.
 claim before book.replace_with(_) { dialog.confirm returned true }
+claim never uses shelf.clear except [book.replace_with]
+
+// No site is saved without going through one of the rules that keep the book sound.
+claim before shelf.put(site) {
+  (any revision.apply returned revised { identical(revised, site) })
+    or (any register.admit returned admission { admission.admitted.has(site) })
+    or (any backup.read returned found { found.sites.has(site) })
+}
 
 view NotFound(error: CallError) at else in Layout {
   <title>"Not found · Visiting Book"</title>

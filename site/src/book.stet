@@ -9,49 +9,55 @@ import ./rules/history { Day, Visit }
 import ./rules/intake { Newcomer }
 import ./rules/profile
 import ./rules/register { Admission }
+import ./rules/revision { Revision }
 import ./rules/round
 import ./rules/sample
 import ./rules/site { Details, Evening, MaxGap, Minutes, Settings, Site }
 import ./rules/standing
+import ./shelf
 import ./today
 
-// Each site is a record of its own, so two tabs that log different sites can't undo each other.
-live records = storage.records<Site>("sites")
 live saved_settings = storage.slot("settings", Settings {})
 
-pub live is_loading = @records.is_loading
-pub live is_unavailable = @records.is_unavailable
-pub live unreadable_count = @records.unreadable.size
 pub live settings = @saved_settings.value
 
 // The order is fixed, so that ties in the round fall the same way after a reload.
-pub live sites = @records.all.values().sorted_by(site => (unicode.lower(site.name), site.id[..]))
+pub live sites = shelf.sites.sorted_by(site => (unicode.lower(site.name), site.id[..]))
 
 pub live profiles = @sites.map(site => profile.of(site, today.day, @settings.max_gap))
 pub live standings = @sites.map(site => standing.at_start_of(today.day, site, @settings.max_gap))
 pub live stops = round.plan(@standings, @settings.evening)
 pub live fresh_now = freshness.on(today.day, @profiles)
 
-pub fn find(id: Str) -> Site? { @records.all.get(id) }
+pub fn find(id: Str) -> Site? { shelf.find(id) }
 
 pub fn set_evening(minutes: Evening) { @saved_settings.change(it => it.evening = minutes) }
 
 pub fn set_max_gap(days: MaxGap) { @saved_settings.change(it => it.max_gap = days) }
 
-pub fn log(id: Str, visit: Visit) { @records.change(id, site => site.history.log(visit)) }
+// Every change to a site goes through here.
+fn revise(id: Str, change: Revision) {
+  site = find(id) else return
+  revised = revision.apply(change, site, @sites) catch refusal {
+    toasts.show(refusal.explain(), kind: :error)
+    return
+  }
 
-pub fn strike_out(id: Str, position: Int, visit: Visit) {
-  @records.change(id, site => site.history.strike_out(position, visit))
+  shelf.put(revised)
 }
 
-pub fn put_back(id: Str, position: Int, visit: Visit) {
-  @records.change(id, site => site.history.put_back(position, visit))
-}
+pub fn log(id: Str, visit: Visit) { revise(id, :log(visit)) }
+
+pub fn strike_out(id: Str, position: Int, visit: Visit) { revise(id, :strike_out(position, visit)) }
+
+pub fn put_back(id: Str, position: Int, visit: Visit) { revise(id, :put_back(position, visit)) }
+
+pub fn describe(id: Str, details: Details) { revise(id, :describe(details)) }
 
 // Every site joins the book through here. It returns those that clash with one that's there.
 fn admit(arrivals: [Site]) -> List<Site> {
   Admission { admitted, refused } = register.admit(arrivals, @sites)
-  for site in admitted { @records.set(site.id, site) }
+  for site in admitted { shelf.put(site) }
   refused
 }
 
@@ -67,13 +73,11 @@ pub fn add(newcomers: [Newcomer], minutes: Minutes, last_read: Day?) {
   _ = admit(arrivals)
 }
 
-pub fn describe(id: Str, details: Details) { @records.change(id, site => site.describe(details)) }
-
 pub action remove(ids: List<Text>) {
   overlap if running
 
   removed = ids.filter_map(id => find(id))
-  for site in removed { @records.remove(site.id) }
+  for site in removed { shelf.remove(site.id) }
   if not await toasts.show_with_button("Removed {named(removed)}.", "Undo") { return }
 
   // This is the only copy of their visits, so the keeper gets time to clear the way.
@@ -92,8 +96,8 @@ fn named(sites: [Site]) -> Text {
 pub fn replace_with(backup: Backup) {
   proved require register.is_sound(backup.sites)
 
-  for id in @records.all.keys() { @records.remove(id) }
-  for site in backup.sites { @records.set(site.id, site) }
+  shelf.clear()
+  for site in backup.sites { shelf.put(site) }
   @saved_settings.set(backup.settings)
 }
 

@@ -54,3 +54,13 @@ test "an Undo doesn't overwrite a site that a backup has restored meanwhile" {
   tab.visit("/sites/moss")
   expect tab.is_visible("2 visits")
 }
+
+test "a move isn't put back once its address has gone to another site" {
+  tab = open_book([site_named("Moss", [(5, :moved("https://fern.example"))])], at: "/sites/moss")
+  tab.click("Strike out")
+  tab.click("Sites")
+  add_site(tab, "fern.example Fern")
+  tab.click("Put it back")
+  expect tab.texts(css("tbody small")) == ["fern.example", "moss.example"]
+  expect tab.has_text(css("body"), "That address belongs to Fern")
+}

@@ -4,7 +4,7 @@ import router
 import widgets/dialog
 import widgets/toasts
 import widgets/tooltips
-import ../book
+import ../shelf
 import ./add_sites { AddSitesDialog }
 import ./move_dialog { MoveDialog }
 import ./welcome { SampleNote }
@@ -33,7 +33,7 @@ pub view Layout(children: view()) {
     </header>
     <main class="flow">
       <StorageTrouble/>
-      if book.is_loading { <p class="muted">"Opening the book…"</p> } else { children() }
+      if shelf.is_loading { <p class="muted">"Opening the book…"</p> } else { children() }
       <SampleNote/>
     </main>
     <AddSitesDialog/>
@@ -45,14 +45,14 @@ pub view Layout(children: view()) {
 }
 
 view StorageTrouble() {
-  if book.is_unavailable {
+  if shelf.is_unavailable {
     <p class="alert danger" role="alert">
       "This browser won’t open its storage, so the book can’t be read or saved."
     </p>
   }
-  if book.unreadable_count > 0 {
+  if shelf.unreadable_count > 0 {
     <p class="alert warning" role="alert">
-      "{book.unreadable_count.with_noun("saved site", "saved sites")} couldn’t be read, and won’t be in the round or in a backup."
+      "{shelf.unreadable_count.with_noun("saved site", "saved sites")} couldn’t be read, and won’t be in the round or in a backup."
     </p>
   }
 }

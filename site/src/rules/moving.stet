@@ -11,11 +11,16 @@ pub fn unclaimed_address(typed: Str, id: Str, sites: [Site]) -> Address {
   }
 
   wanted = address.read(typed) else fail Refusal.not_an_address
+  check_unclaimed(wanted, id, sites)
+  wanted
+}
+
+pub fn check_unclaimed(wanted: Address, id: Str, sites: [Site]) {
+  claim succeeds == every other in sites { other.id == id or not other.has_had(wanted) }
+
   if sites.first_where(other => other.id != id and other.has_had(wanted)) is some(owner) {
     fail Refusal.taken(owner.name)
   }
-
-  wanted
 }
 
 // A site may move back to an old address of its own, or just from http to https.

@@ -81,7 +81,11 @@ pub fn Site.keys(self) -> List<Text> {
   @addresses().map(known => address.key(known))
 }
 
-pub fn Site.has_had(self, wanted: Str) -> Bool { @keys().has(address.key(wanted)) }
+pub fn Site.has_had(self, wanted: Str) -> Bool {
+  claim result == @addresses().any(known => address.key(known) == address.key(wanted))
+
+  @keys().has(address.key(wanted))
+}
 
 // It's as if the keeper had also tried `other` on any number of days, and it had never loaded.
 pub spec fn Site.has_only_failures_more_than(self, other: Site) -> Bool {

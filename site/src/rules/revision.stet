@@ -1,0 +1,74 @@
+// Every way that a site can change once it's in the book.
+import ./address { Address }
+import ./history { Visit }
+import ./moving { Refusal }
+import ./site { Details, Site }
+
+pub type Revision =
+  | log(Visit)
+  | strike_out(position: Int, visit: Visit)
+  | put_back(position: Int, visit: Visit)
+  | describe(Details)
+
+// The site after a revision, which is refused if it brings an address that another site has had.
+pub fn apply(revision: Revision, site: Site, sites: [Site]) -> Site {
+  // It gains no address that another site has had, and no second finding on a day.
+  claim if succeeds {
+    every known in result.addresses() {
+      site.addresses().has(known)
+        or every other in sites { other.id == site.id or not other.has_had(known) }
+    }
+  }
+
+  claim if succeeds and site.history.has_one_finding_a_day() {
+    result.history.has_one_finding_a_day()
+  }
+
+  // An edit keeps the whole history, and the others change nothing else.
+  claim if succeeds {
+    if revision is :describe(_) {
+      result.id == site.id and identical(result.history, site.history)
+    } else {
+      identical(result, Site { ..site, history: result.history })
+    }
+  }
+
+  // A visit is entered, and a move costs the site none of its visits.
+  claim if succeeds and revision is :log(visit) {
+    result.history.visits.has(visit)
+      and (if visit.is_move() {
+        is_permutation(result.history.visits, site.history.visits + [visit])
+      })
+  }
+
+  // There's no other reason to refuse, so a finding can always be logged or struck out.
+  claim if fails {
+    revision.address() is some(wanted)
+      and sites.any(other => other.id != site.id and other.has_had(wanted))
+  }
+
+  var revised = copy site
+  match revision {
+    :log(visit) => revised.history.log(visit)
+    :strike_out(position, visit) => revised.history.strike_out(position, visit)
+    :put_back(position, visit) => revised.history.put_back(position, visit)
+    :describe(details) => revised.describe(details)
+  }
+
+  (before, after) = (site.addresses(), revised.addresses())
+  prove every known in after { before.has(known) or revision.address() == known }
+  for wanted in after {
+    if not before.has(wanted) { moving.check_unclaimed(wanted, site.id, sites) }
+  }
+
+  revised
+}
+
+// The address that it gives the site.
+spec fn Revision.address(self) -> Address? {
+  match self {
+    :log(visit) | :put_back(_, visit) => if visit.outcome is :moved(to) { to } else { none }
+    :describe(details) => details.first_address
+    :strike_out(_, _) => none
+  }
+}
