@@ -24,6 +24,10 @@ pub live settings = @saved_settings.value
 // The order is fixed, so that ties in the round fall the same way after a reload.
 pub live sites = shelf.sites.sorted_by(site => (unicode.lower(site.name), site.id[..]))
 
+// Two tabs can add one address in the same moment, and an earlier version let flaws in. Such a book
+// is kept whole, for the keeper to mend.
+pub live flaw = register.first_flaw(@sites)
+
 pub live profiles = @sites.map(site => profile.of(site, today.day, @settings.max_gap))
 pub live standings = @sites.map(site => standing.at_start_of(today.day, site, @settings.max_gap))
 pub live stops = round.plan(@standings, @settings.evening)

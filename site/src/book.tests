@@ -1,5 +1,7 @@
+import json
 import test_tabs { BrowserTab, css, in_row, open_tab, role, wait }
 import ./books { choose_backup, neighbors, open_book, site_named }
+import ./rules/site { Settings, Site }
 
 with test_tabs
 
@@ -63,4 +65,56 @@ test "a move isn't put back once its address has gone to another site" {
   tab.click("Put it back")
   expect tab.texts(css("tbody small")) == ["fern.example", "moss.example"]
   expect tab.has_text(css("body"), "That address belongs to Fern")
+}
+
+test "a saved book in which two sites share an address can still be used, and says what to mend" {
+  twin = Site { ..site_named("Twin", []), first_address: "http://www.bo.example" }
+  tab = open_book([site_named("Bo", [(50, :same)]), twin])
+  tab.click(in_row("Twin", "Same"))
+  expect tab.is_visible("1 visit to go, about 3 minutes")
+  expect tab.has_text(role(:alert), "Bo and Twin are the same site")
+
+  tab.click("Sites")
+  remove_site(tab, "Twin")
+  expect not tab.is_visible(css(".alert"))
+}
+
+test "a saved site with two findings on a day is still read, and says what to mend" {
+  tab = open_tab("/sites/moss")
+  saved = json.encode(site_named("Moss", [(2, :same), (1, :failed)])).replace("20877", "20876")
+  tab.store_file("sites/moss", saved.bytes)
+  tab.reload()
+  expect tab.has_text(role(:alert), "Moss has more than one finding for 2027-02-27.")
+  tab.click(in_row("says nothing about changes", "Strike out"))
+  expect tab.is_visible("1 visit") and not tab.is_visible(css(".alert"))
+}
+
+test "of two tabs that are both about to add an address, only the first can" {
+  tabs = [open_book([], at: "/sites"), open_tab("/sites")]
+  for tab in tabs {
+    tab.click("Add sites")
+    tab.type("Addresses", "moss.example Moss")
+  }
+
+  tabs[0].click("Add 1 site")
+  expect tabs[1].is_disabled("Add 0 sites") and names(tabs[1]) == ["Moss"]
+}
+
+test "a site that another tab saved at the same moment, at the same address, is pointed out" {
+  tab = open_book([], at: "/sites")
+  add_site(tab, "moss.example Mine")
+  tab.store_file("sites/moss", json.encode(site_named("Moss", [])).bytes)
+  wait(1s)
+  expect names(tab) == ["Mine", "Moss"] and tab.has_text(role(:alert), "Mine and Moss are the same")
+}
+
+test "two tabs that log different days of one site keep each other's visits" {
+  one = open_book([site_named("Moss", [(9, :same)])], at: "/sites/moss")
+  other = open_tab("/sites/moss")
+  other.type("Day of the visit", "2027-02-27")
+  one.click("Changed")
+  other.click("Failed")
+  wait(1s)
+  expect one.texts(css(".ledger b")) == ["changed", "failed", "same"]
+  expect other.texts(css(".ledger b")) == ["changed", "failed", "same"]
 }

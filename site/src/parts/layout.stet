@@ -4,6 +4,7 @@ import router
 import widgets/dialog
 import widgets/toasts
 import widgets/tooltips
+import ../book
 import ../shelf
 import ./add_sites { AddSitesDialog }
 import ./move_dialog { MoveDialog }
@@ -48,6 +49,11 @@ view StorageTrouble() {
   if shelf.is_unavailable {
     <p class="alert danger" role="alert">
       "This browser won’t open its storage, so the book can’t be read or saved."
+    </p>
+  }
+  if book.flaw is some(flaw) {
+    <p class="alert warning" role="alert">
+      "{flaw.explain()} {flaw.remedy()} Until you do, a backup of this book can’t be restored."
     </p>
   }
   if shelf.unreadable_count > 0 {

@@ -51,6 +51,13 @@ pub fn Flaw.explain(self) -> Text {
   }
 }
 
+pub fn Flaw.remedy(self) -> Literal {
+  match self {
+    :shared(_, _) => "Remove one, edit its address or strike out its move."
+    :several_findings(_, _) => "Strike out all but one."
+  }
+}
+
 pub data Admission { admitted: List<Site> = [], refused: List<Site> = [] }
 
 // Decides which of some sites may join the book, whether they're new or are being put back.
