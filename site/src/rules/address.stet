@@ -27,4 +27,11 @@ pub fn short(address: Str) -> Text {
 
 // Two addresses with the same key lead to the same site. The path counts, since many people share
 // a host, as in tilde.example/~ann and tilde.example/~bo.
-pub fn key(address: Str) -> Text { short(address.cut('#').0) }
+pub fn key(address: Str) -> Text {
+  (scheme, rest) = address.cut('#').0.cut_text("://")
+  located = rest else return short(scheme)
+  host = located[..located.bytes.find_where(c => c is '/' | '?') else located.size]
+  usual_port = if scheme == "https" { ":443" } else { ":80" }
+  bare_host = (host.strip_suffix(usual_port) else host).lower_ascii()
+  short("{scheme}://{bare_host}{located[host.size..]}")
+}

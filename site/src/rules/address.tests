@@ -22,3 +22,11 @@ test "spellings of one site share a key, and neighbors on a host don't" {
   expect key(each("http://www.moss.example/", "https://moss.example/#top")) == "moss.example"
   expect key("https://tilde.example/~ann") != key("https://tilde.example/~bo")
 }
+
+test "a host's capitals and its usual port make no difference, but a path's and another port do" {
+  expect key(
+    each("https://WWW.Moss.example", "https://moss.example:443/", "http://moss.example:80")
+  ) == "moss.example"
+  expect key("https://Moss.example:80/~Ann?Page=2") == "moss.example:80/~Ann?Page=2"
+  expect key("https://moss.example?Page=2") == "moss.example?Page=2"
+}
