@@ -29,6 +29,21 @@ pub fn plan(standings: [Standing], evening: Evening) -> List<Standing> {
     standings.has(stop) and (stop.is_done or stop.status is not (:gone | :waiting))
   }
 
+  // The spare time isn't padded out, and a retry or a promising site is never simply forgotten.
+  claim every stop in result { stop.is_done or stop.status != :unlikely }
+  claim every one in standings {
+    if one.status is (:retry_due | :promising) {
+      result.has(one) or minutes_of(result) + one.minutes > evening
+    }
+  }
+
+  // A visit that has been made stays in the round, and no site is listed twice.
+  claim every one in standings { not one.is_done or result.has(one) }
+  claim if has_each_once(standings) { has_each_once(result) }
+
+  // The longest unseen is at the top, and retries come before the sites that are only promising.
+  claim is_in_order(result)
+
   ranked = standings.sorted_by(one => (Int(one.status), -urgency(one)))
   fill(ranked, evening)
 }
@@ -45,6 +60,8 @@ fn fill(ranked: [Standing], evening: Evening) -> List<Standing> {
   proved require has_overdue_first(ranked)
   claim minutes_of(result) <= max(evening, minutes_spent(ranked))
   claim has_overdue_first(result)
+  claim if is_in_order(ranked) { is_in_order(result) }
+  claim if has_each_once(ranked) { has_each_once(result) }
   claim every one in ranked { is_fair_to(one, result, evening) }
   claim every stop in result { ranked.has(stop) and (stop.is_done or stop.status.is_wanted) }
 
@@ -53,6 +70,8 @@ fn fill(ranked: [Standing], evening: Evening) -> List<Standing> {
     invariant minutes_left == evening - minutes_of(stops) - minutes_spent(ranked[at..])
     invariant minutes_left >= min(0, evening - minutes_spent(ranked))
     invariant has_overdue_first(stops)
+    invariant if is_in_order(ranked) { is_in_order(stops) }
+    invariant if has_each_once(ranked) { has_each_once(stops) }
     invariant every stop in stops {
       ranked[..at].has(stop) and (stop.is_done or stop.status.is_wanted)
     }
@@ -97,6 +116,23 @@ spec fn has_overdue_first(stops: [Standing]) -> Bool {
     every earlier in 0..later {
       if stops[later].status == :overdue { stops[earlier].status == :overdue }
     }
+  }
+}
+
+spec fn is_in_order(stops: [Standing]) -> Bool {
+  every later in 0..stops.size {
+    every earlier in 0..later { not belongs_before(stops[later], stops[earlier]) }
+  }
+}
+
+spec fn belongs_before(one: Standing, other: Standing) -> Bool {
+  (one.status == :overdue and other.status == :overdue and one.gap > other.gap >= 0)
+    or (one.status == :retry_due and other.status == :promising)
+}
+
+spec fn has_each_once(stops: [Standing]) -> Bool {
+  every later in 0..stops.size {
+    every earlier in 0..later { stops[earlier].id != stops[later].id }
   }
 }
 
