@@ -75,3 +75,28 @@ test "a change never slows the estimate, and a quiet visit never quickens it" (
   expect estimate(evidence + [changed(Int(gap) + 1)]).updates_a_day >= before
   expect estimate(evidence + [quiet(Int(gap) + 1)]).updates_a_day <= before
 }
+
+// Dividing the changes by the days, with the same opening guess, would miss the hidden updates.
+test "the estimate is above a plain count of the changes, and is the likeliest rate" (
+  visits: List<(u8, Bool)>,
+) {
+  evidence = visits.map(((gap, has_changed)) => Stretch { days: Int(gap) + 1, has_changed })
+  changes = evidence.count(stretch => stretch.has_changed)
+  counted = (1.0 / 3.0 + F64(changes)) / F64(10 + evidence.sum(stretch => stretch.days))
+  rate = estimate(evidence).updates_a_day
+  expect if changes == 0 { rate.is_near(counted, counted * 1.0e-5) } else { rate > counted }
+  for other in [rate * 0.99, rate * 1.01] {
+    expect plain_likelihood(other, evidence) < plain_likelihood(rate, evidence)
+  }
+}
+
+// It's a logarithm, and counts the opening guess as a third of an update in ten days.
+fn plain_likelihood(rate: F64, evidence: [Stretch]) -> F64 {
+  var total = rate.ln() / 3.0 - 10.0 * rate
+  for stretch in evidence {
+    expected = rate * F64(stretch.days)
+    total += if stretch.has_changed { (1.0 - (-expected).exp()).ln() } else { -expected }
+  }
+
+  total
+}
