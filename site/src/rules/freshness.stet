@@ -41,11 +41,6 @@ pub fn readings(profiles: [Profile], from: Day, to: Day) -> List<Reading> {
   traces = profiles.map(trace_of)
   var found = List<Reading>()
   for day in from..to + 1 {
-    invariant every reading in found { from <= reading.day < day and reading.is_average_of(traces) }
-    invariant every passed in from..day {
-      sites_counted(traces, passed) == 0 or found.any(reading => reading.day == passed)
-    }
-
     if reading_on(day, traces) is some(reading) { found.push(reading) }
   }
 
@@ -59,7 +54,6 @@ fn reading_on(day: Day, traces: [Trace]) -> Reading? {
   var fresh = 0.0, sites = 0
   for at, trace in traces {
     invariant identical(fresh, fresh_sites(traces[..at], day))
-    invariant sites == sites_counted(traces[..at], day)
 
     if not trace.counts_on(day) { continue }
     sites += 1

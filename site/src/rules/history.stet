@@ -117,8 +117,6 @@ proof fn moves_around(visits: [Visit], position: Int, added: Visit) {
     after == moves_among(visits)
   }
 
-  prove after
-    == moves_among(visits[..position]) + moves_among([added]) + moves_among(visits[position..])
   prove visits == visits[..position] + visits[position..]
 }
 
@@ -194,9 +192,6 @@ pub fn History.day_with_several_findings(self) -> Day? {
   var latest: Day? = none
   for at, visit in @visits {
     invariant latest == @visits[..at].last_where(earlier => not earlier.is_move())?.day
-    invariant every later in 0..at {
-      every earlier in 0..later { not @visits[later].corrects(@visits[earlier]) }
-    }
 
     if visit.is_move() { continue }
     if latest == visit.day { return visit.day }

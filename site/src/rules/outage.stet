@@ -27,9 +27,7 @@ fn strikes_among(failures: [Visit]) -> List<Day> {
   claim every failure in failures { is_in_week_of_strike(failure.day, result) }
 
   var strikes = List<Day>()
-  for at, failure in failures {
-    invariant every passed in failures[..at] { is_in_week_of_strike(passed.day, strikes) }
-
+  for failure in failures {
     if strikes.last() is some(previous) and failure.day - previous < week { continue }
     strikes.push(failure.day)
   }

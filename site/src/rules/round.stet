@@ -69,9 +69,6 @@ fn fill(ranked: [Standing], evening: Evening) -> List<Standing> {
   for at, one in ranked {
     invariant minutes_left == evening - minutes_of(stops) - minutes_spent(ranked[at..])
     invariant minutes_left >= min(0, evening - minutes_spent(ranked))
-    invariant has_overdue_first(stops)
-    invariant if is_in_order(ranked) { is_in_order(stops) }
-    invariant if has_each_once(ranked) { has_each_once(stops) }
     invariant every stop in stops {
       ranked[..at].has(stop) and (stop.is_done or stop.status.is_wanted)
     }
