@@ -34,6 +34,7 @@ pub fn readings(profiles: [Profile], from: Day, to: Day) -> List<Reading> {
     from <= reading.day <= to and reading.is_average_of(profiles.map(trace_of))
   }
 
+  claim every i in 1..result.size { result[i - 1].day < result[i].day }
   claim every day in from..=to {
     sites_counted(profiles.map(trace_of), day) == 0 or result.any(reading => reading.day == day)
   }

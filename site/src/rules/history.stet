@@ -3,6 +3,8 @@ import json { Json }
 import time
 import ./address { Address }
 
+part lemmas/history
+
 pub type Day = time.DayNumber
 
 pub type Outcome = changed | same | moved(to: Address) | failed
@@ -101,37 +103,8 @@ fn History.drop_corrected_by(edit self, visit: Visit) {
   @visits.retain(other => not visit.corrects(other))
 }
 
-proof fn corrections_spare_moves(visits: [Visit], visit: Visit) {
-  claim moves_among(visits.filter(other => not visit.corrects(other))) == moves_among(visits)
-
-  if visits.size > 0 { corrections_spare_moves(visits[..visits.size - 1], visit) }
-}
-
-proof fn moves_around(visits: [Visit], position: Int, added: Visit) {
-  require 0 <= position <= visits.size
-
-  spec after = moves_among(visits[..position] + [added] + visits[position..])
-  claim if added.outcome is :moved(to) {
-    visits[position..].any(visit => visit.is_move()) or after.last() == to
-  } else {
-    after == moves_among(visits)
-  }
-
-  prove visits == visits[..position] + visits[position..]
-}
-
 spec fn moves_among(visits: [Visit]) -> [Address] {
   visits.filter_map(visit => if visit.outcome is :moved(to) { some(to) } else { none })
-}
-
-// Wherever a failure goes among some visits, they have the same looks.
-proof fn looks_around(visits: [Visit], position: Int, added: Visit) {
-  require 0 <= position <= visits.size
-  claim added.is_look()
-    or identical(
-      (visits[..position] + [added] + visits[position..]).filter(visit => visit.is_look()),
-      visits.filter(visit => visit.is_look()),
-    )
 }
 
 // Takes out an entry that was made by mistake. It goes by its position, since a day's moves can be
@@ -223,13 +196,6 @@ pub proof fn cut_short_twice(history: History, today: Day) {
   filters_merge(history.visits, today)
 }
 
-proof fn filters_merge(visits: [Visit], day: Int) {
-  claim visits.filter(visit => visit.day <= day).filter(visit => visit.day <= day - 1)
-    == visits.filter(visit => visit.day <= day - 1)
-
-  if visits.size > 0 { filters_merge(visits[..visits.size - 1], day) }
-}
-
 pub fn History.on(self, day: Int) -> List<Visit> { @visits.filter(visit => visit.day == day) }
 
 pub fn History.looks(self) -> List<Visit> {
@@ -262,13 +228,6 @@ pub proof fn failures_hide_no_looks(one: History, other: History, day: Int) {
 
   filters_commute(one.visits, day)
   filters_commute(other.visits, day)
-}
-
-proof fn filters_commute(visits: [Visit], day: Int) {
-  claim visits.filter(visit => visit.day <= day).filter(visit => visit.is_look())
-    == visits.filter(visit => visit.outcome != :failed).filter(visit => visit.day <= day)
-
-  if visits.size > 0 { filters_commute(visits[..visits.size - 1], day) }
 }
 
 // The addresses that the site has moved to, oldest first.

@@ -55,13 +55,19 @@ pub fn Site.addresses(self) -> List<Address> {
 pub fn Site.address(self) -> Address {
   claim is_where_moves_lead(result, @first_address, @history.visits)
 
-  @history.moves().last() else @first_address
+  @address_after(@history)
 }
 
 pub fn Site.address_on(self, day: Day) -> Address {
   claim is_where_moves_lead(result, @first_address, @history.through(day).visits)
 
-  @history.through(day).moves().last() else @first_address
+  @address_after(@history.through(day))
+}
+
+fn Site.address_after(self, past: History) -> Address {
+  claim is_where_moves_lead(result, @first_address, past.visits)
+
+  past.moves().last() else @first_address
 }
 
 // A site is where its latest move took it, or at its first address if it has never moved.

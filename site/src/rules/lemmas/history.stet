@@ -1,0 +1,45 @@
+// Facts about lists of visits that the proofs in history.stet rest on.
+part of history
+
+proof fn corrections_spare_moves(visits: [Visit], visit: Visit) {
+  claim moves_among(visits.filter(other => not visit.corrects(other))) == moves_among(visits)
+
+  if visits.size > 0 { corrections_spare_moves(visits[..visits.size - 1], visit) }
+}
+
+proof fn moves_around(visits: [Visit], position: Int, added: Visit) {
+  require 0 <= position <= visits.size
+
+  spec after = moves_among(visits[..position] + [added] + visits[position..])
+  claim if added.outcome is :moved(to) {
+    visits[position..].any(visit => visit.is_move()) or after.last() == to
+  } else {
+    after == moves_among(visits)
+  }
+
+  prove visits == visits[..position] + visits[position..]
+}
+
+// Wherever a failure goes among some visits, they have the same looks.
+proof fn looks_around(visits: [Visit], position: Int, added: Visit) {
+  require 0 <= position <= visits.size
+  claim added.is_look()
+    or identical(
+      (visits[..position] + [added] + visits[position..]).filter(visit => visit.is_look()),
+      visits.filter(visit => visit.is_look()),
+    )
+}
+
+proof fn filters_merge(visits: [Visit], day: Int) {
+  claim visits.filter(visit => visit.day <= day).filter(visit => visit.day <= day - 1)
+    == visits.filter(visit => visit.day <= day - 1)
+
+  if visits.size > 0 { filters_merge(visits[..visits.size - 1], day) }
+}
+
+proof fn filters_commute(visits: [Visit], day: Int) {
+  claim visits.filter(visit => visit.day <= day).filter(visit => visit.is_look())
+    == visits.filter(visit => visit.outcome != :failed).filter(visit => visit.day <= day)
+
+  if visits.size > 0 { filters_commute(visits[..visits.size - 1], day) }
+}
