@@ -24,38 +24,63 @@ A host has to serve index.html for any path that isn't a file, such as /sites.
 
 ## The rules
 
-The rules are in site/src/rules. No claim covers what a view draws or which rule a button calls, so
-page tests check that. The proofs are about calls that return.
+The rules are in site/src/rules. No claim covers what a view draws, which rule a button calls or
+what it's passed, so page tests check those. The proofs are about calls that return.
 
 **A failed visit is never evidence that a site is unchanged.**
-- Proved: two histories that differ only in their failed visits get the same estimate. The day that
-  a site was last seen is never that of a failure alone, and its gap runs from that day.
-- Only tested: a failure doesn't lift the freshness chart.
+- Proved: adding failed visits to a history changes neither the estimate, nor the days since the
+  site was seen, nor its chance of a change, in the round or on its own page. They never lift the
+  freshness chart on any day, unless they've got a site called gone by then.
+- Where that stops: a failure that's logged over the same day's finding corrects it, so that finding
+  no longer counts. One that's dated before its site was added can lower the chart. The forecast
+  "with your rounds" isn't covered, since a failure changes which sites those rounds visit.
 
 **A site is called gone only after repeated failures over weeks.**
-- Proved: it takes four failures, each a week or more after the one before, with no visit since the
-  first on which the site loaded. A retry is due from one to seven days after the latest failure.
-- Only tested: four such failures are enough, and the waits go 1, 2, 4 and then 7 days.
+- Proved: a site is gone just when it has four failures, each a week or more after the one before,
+  with no visit since the first on which it loaded. That holds in the round, in the forecast's
+  rounds and on its page, and the chart doesn't drop it any sooner. The wait for a retry is a day
+  longer than the outage has lasted, up to a week.
 
 **A move keeps the whole history.**
-- Proved: logging a move adds one entry and keeps all the others. Logging anything else never
-  erases a move, or an entry for another day.
-- Only tested: the estimate survives a move, and the site's link follows it.
+- Proved: logging a move adds one entry and keeps all the others, and a move that's the newest entry
+  leaves the estimate as it was. Logging anything else never erases a move, or an entry for another
+  day. A site's address is that of its latest move. Editing a site keeps its history. Striking out
+  takes away just the chosen entry, and putting it straight back leaves the history as it was.
+- Where that stops: a move counts as seeing the site, so one that's logged between two earlier
+  visits can change the estimate.
+- Only tested: the link on the page goes to that address.
 
 **Sites past the maximum gap come first, in a round that fits the evening.**
-- Proved: a site that's past the gap is overdue, unless it's gone or waiting for a retry. Overdue
-  sites come before all others, and one is left out only if it doesn't fit beside the other overdue
-  sites and the visits already made. The round is no longer than the evening, unless those visits
-  have overrun it. A site that's worth a visit is only left out for lack of time, and you're never
-  sent to one that's gone or waiting.
-- Only tested: which sites are worth a visit, the order within each group, that no site is listed
-  twice, and that the round keeps its order as you work through it.
+- Proved: a site is overdue just when it's past the gap, and neither gone nor waiting for a retry.
+  Overdue sites come before all others, longest unseen first, and one is left out only if it doesn't
+  fit beside the other overdue sites and the visits already made. The round is no longer than the
+  evening, unless those visits have overrun it.
+- Proved: a retry that's due, or any other site that loads and has a one in ten chance, is only left
+  out for lack of time, and retries go first. You're sent to no other site, and to none twice.
+- Proved: the forecast judges sites by the same rule, and gives those that you haven't visited today
+  the very standing that they have in tonight's round.
+- Only tested: the order among retries or promising sites, and that the round keeps its order as you
+  work through it.
 
-**The estimate allows for updates that hide between visits.** This is only tested, against figures
-that were worked out separately, and on simulated sites whose true rate is known. The freshness
-chart and its forecast are only tested too.
+**No two sites share an address, past or present, and a site has one finding a day.**
+- Proved: a backup that breaks either rule is refused, and one that can be read isn't refused for
+  anything else but a bad or repeated id. A site that's added or put back by Undo is refused just
+  when it clashes with another. Logging, striking out, putting back and editing never give a site
+  another's address, or a second finding on a day.
+- Where that stops: each tab checks the book as it has it, so two that save in the same moment can
+  still clash. A book that already breaks a rule is kept as it is. It's proved that the check finds
+  any such flaw, and tested that the page then says what to mend.
+- Only tested: which spellings count as the same address.
 
-It's also proved, by Stet's experimental claims on pages, that a backup is only restored after a yes.
+**The estimate allows for updates that hide between visits.** This is only tested: against figures
+that were worked out separately, against a plain formula for the likeliest rate, and on simulated
+sites whose true rate is known. It's proved which spans between visits it's given, and that each
+point on the chart is the average over that day's sites. The formula for a chance of a change and
+the forecast's figures are only tested. That a chance is between 0 and 1 is checked at run time.
+
+Stet's experimental claims on pages also prove that a backup is only restored after a yes, and that
+every site that's saved came from one of the three checks above: a backup's, an arrival's or a
+change's. They take shelf.stet, which does the saving, on trust.
 
 ## Where the brief was silent
 
@@ -70,6 +95,12 @@ The first is the one that the owner may want otherwise.
   today's estimates.
 - A move counts as seeing the site, but as neither changed nor the same unless you log that too.
 - A site has one finding a day, so logging another corrects it. The day turns at 4 a.m.
+- A backup that breaks a rule is refused whole and not mended, since only you know which site or
+  finding is right. The refusal names the sites.
+- Undo doesn't put back a site whose address has been taken, or that's in the book again. It offers
+  to try again for five minutes, so that you can remove the other first.
+- Addresses are the same if they differ only in http or https, "www.", a closing slash, a #part, the
+  host's capitals or its usual port.
 - The forecast takes it that a site that won't load stays that way.
 
 ## Stet's parts
