@@ -1,4 +1,4 @@
-import test_tabs { BrowserTab, css }
+import test_tabs { BrowserTab, css, wait }
 import ../books { neighbors, open_book, site_named }
 import ../rules/history { Outcome }
 import ../rules/site { Site }
@@ -33,6 +33,22 @@ test "failing to load today changes none of a site's figures, or its line" {
   tab.click("Failed")
   expect tab.is_visible("Unreachable") and line is not none
   expect figures(tab) == before and tab.attribute(css("path.line"), "d") == line
+}
+
+test "a site that has moved, and won't load at its new address, hasn't been seen" {
+  tab = open_book([site_named("Bo", [(100, :same)])], at: "/sites/bo")
+  before = figures(tab)
+  tab.click("Moved")
+  tab.type("New address", "new.example")
+  tab.press("enter")
+  tab.click("Failed")
+  expect figures(tab) == before
+  expect tab.texts(css(".readout")) == ["Mar 1, 2027: 4%, moved, failed"]
+
+  // The change that he finds the next day took place in 101 days, and not in one.
+  wait(24h)
+  tab.click("Changed")
+  expect tab.texts(css(".ledger .remark")).first() == "after 101 days"
 }
 
 test "a site that has never changed gets a limit, and not a range" {
