@@ -202,6 +202,11 @@ pub fn History.looks(self) -> List<Visit> {
   claim every look in result { look.outcome != :failed and @visits.has(look) }
   claim result.sorted((a, b) => a.day < b.day)
 
+  // A site isn't taken to have been seen on a day when, in the end, it failed to load.
+  claim if @has_one_finding_a_day() {
+    every look in result { @on(look.day).last()?.outcome != some(:failed) }
+  }
+
   @visits.filter(visit => visit.is_look())
 }
 
