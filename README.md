@@ -31,13 +31,15 @@ what it's passed, so page tests check those. The proofs are about calls that ret
 - Proved: adding failed visits to a history changes neither the estimate, nor the days since the
   site was seen, nor its chance of a change, in the round or on its own page. They never lift the
   freshness chart on any day, unless they've got a site called gone by then.
-- Where that stops: a failure that's logged over the same day's finding corrects it, so that finding
-  no longer counts. One that's dated before its site was added can lower the chart. The forecast
-  "with your rounds" isn't covered, since a failure changes which sites those rounds visit.
+- Proved: a site isn't taken to have been seen on a day that ends in a failure, even if it moved.
+- Where that stops: a failure that's logged over the same day's finding, or after the same day's
+  move, takes back that sight of the site, so the figures are as if it hadn't been seen that day.
+  One that's dated before its site was added can lower the chart. The forecast "with your rounds"
+  isn't covered, since a failure changes which sites those rounds visit.
 
 **A site is called gone only after repeated failures over weeks.**
 - Proved: a site is gone just when it has four failures, each a week or more after the one before,
-  with no visit since the first on which it loaded. That holds in the round, in the forecast's
+  with nothing but failures since the first. That holds in the round, in the forecast's
   rounds and on its page, and the chart doesn't drop it any sooner. The wait for a retry is a day
   longer than the outage has lasted, up to a week.
 
@@ -93,7 +95,8 @@ The first is the one that the owner may want otherwise.
 - Updates are taken to come at random at a steady rate, starting from a loose guess of once a month.
   A site that changes its habits is judged by its whole record, and past days are charted with
   today's estimates.
-- A move counts as seeing the site, but as neither changed nor the same unless you log that too.
+- A move counts as seeing the site, but as neither changed nor the same unless you log that too. If
+  you then log Failed, the site wasn't seen, and its new address starts on its first strike.
 - A site has one finding a day, so logging another corrects it. The day turns at 4 a.m.
 - A backup that breaks a rule is refused whole and not mended, since only you know which site or
   finding is right. The refusal names the sites.

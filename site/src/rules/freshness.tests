@@ -54,7 +54,7 @@ test "a failure that's dated before its site was added only lowers the chart" {
 type Story = (u8, List<(u8, u8)>)
 type Stories = List<Story> where it.size <= 4
 
-fn book_of(stories: [Story], without_failures: Bool = false) -> List<Site> {
+fn book_of(stories: [Story], without_failures: Bool = false, least_wait: Int = 1) -> List<Site> {
   outcomes: List<Outcome> = [
     :failed, :failed, :failed, :same, :changed, :moved("https://new.example"),
   ]
@@ -62,7 +62,7 @@ fn book_of(stories: [Story], without_failures: Bool = false) -> List<Site> {
   for i, (added, waits) in stories {
     var day = 0, visits = List<(Int, Outcome)>()
     for (wait, luck) in waits {
-      day += 1 + wait % 12
+      day += least_wait + wait % 12
       if not (without_failures and luck % 6 < 3) { visits.push((day, outcomes[luck % 6])) }
     }
 
@@ -86,8 +86,12 @@ fn plainly_gone_by(day: Int, visits: [Visit]) -> Bool {
   strikes.count(strike => strike <= day) >= 4
 }
 
+fn plainly_seen_on(day: Int, visits: [Visit]) -> Bool {
+  visits.filter(visit => visit.day == day).last()?.outcome is some(:same | :changed | :moved(_))
+}
+
 test "the chart agrees with a plain average over the sites" (stories: Stories) {
-  profiles = profiles_on(60, book_of(stories))
+  profiles = profiles_on(60, book_of(stories, least_wait: each(0, 1)))
   chart = readings(profiles, 0, 60)
   for day in 0..=60 {
     var total = 0.0, sites = 0.0
@@ -96,7 +100,8 @@ test "the chart agrees with a plain average over the sites" (stories: Stories) {
       has_begun = one.site.added <= day or visits.any(visit => visit.day <= day)
       if not has_begun or plainly_gone_by(day, visits) { continue }
       sites += 1.0
-      seen = visits.last_where(visit => visit.day <= day and visit.outcome != :failed) else continue
+      seen = visits.last_where(visit => visit.day <= day and plainly_seen_on(visit.day, visits))
+        else continue
       total += (-one.pace.updates_a_day * F64(day - seen.day)).exp()
     }
 

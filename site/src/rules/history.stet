@@ -20,13 +20,6 @@ pub fn Outcome.word(self) -> Literal {
   }
 }
 
-// A look is a visit on which the site loaded. Only looks say anything about its pages.
-pub fn Visit.is_look(self) -> Bool {
-  claim result == (@outcome != :failed)
-
-  @outcome is not :failed
-}
-
 pub fn Visit.is_move(self) -> Bool {
   claim result == (@outcome is not (:changed | :same | :failed))
 
@@ -82,16 +75,18 @@ pub fn History.log(edit self, visit: Visit) {
     other == visit or ((old @visits).has(other) and not visit.corrects(other))
   }
 
-  // A failed visit leaves the looks as they were, unless it corrects an entry.
-  claim if not visit.is_look() and not (old @visits).any(other => visit.corrects(other)) {
+  // A failed visit leaves the looks as they were, unless its day already has an entry.
+  claim if visit.outcome == :failed and (old @visits).all(other => other.day != visit.day) {
     identical(@looks(), (old self).looks())
   }
 
+  spec before = self
   @drop_corrected_by(visit)
   position = @visits.find_where(other => other.day > visit.day) else @visits.size
-  proof looks_around(@visits, position, visit)
+  proof failures_around(@visits, position, visit)
   proof moves_around(@visits, position, visit)
   @visits.insert(position, visit)
+  proof failures_leave_the_looks(self, before)
 }
 
 fn History.drop_corrected_by(edit self, visit: Visit) {
@@ -198,6 +193,16 @@ pub proof fn cut_short_twice(history: History, today: Day) {
 
 pub fn History.on(self, day: Int) -> List<Visit> { @visits.filter(visit => visit.day == day) }
 
+// A look is a visit on which the site was seen. Only looks say anything about its pages. A move
+// that's followed by a failure is only word of a new address, at which the site didn't load.
+pub fn History.is_look(self, visit: Visit) -> Bool {
+  visit.outcome is not :failed and not (visit.is_move() and @ends_in_failure(visit.day))
+}
+
+fn History.ends_in_failure(self, day: Int) -> Bool {
+  @visits.last_where(visit => visit.day == day)?.outcome == some(:failed)
+}
+
 pub fn History.looks(self) -> List<Visit> {
   claim every look in result { look.outcome != :failed and @visits.has(look) }
   claim result.sorted((a, b) => a.day < b.day)
@@ -207,32 +212,60 @@ pub fn History.looks(self) -> List<Visit> {
     every look in result { @on(look.day).last()?.outcome != some(:failed) }
   }
 
-  @visits.filter(visit => visit.is_look())
+  // Only a failure on the same day stops a visit on which it loaded from counting.
+  claim every visit in @visits {
+    visit.outcome == :failed
+      or result.has(visit)
+      or @visits.has(Visit { day: visit.day, outcome: :failed })
+  }
+
+  @visits.filter(visit => @is_look(visit))
 }
 
 // A failed visit is never taken for the day on which the site was last seen.
 pub fn History.last_look(self) -> Day? {
   claim result == @looks().last()?.day
-  claim (result is none) == @visits.all(visit => visit.outcome == :failed)
+  claim (result is none) == not @visits.any(visit => @is_look(visit))
   claim if result is some(day) {
     @visits.any(visit => visit.day == day and visit.outcome != :failed)
-      and @visits.all(visit => visit.day <= day or visit.outcome == :failed)
+      and @visits.all(visit => visit.day <= day or not @is_look(visit))
   }
 
-  @visits.last_where(visit => visit.is_look())?.day
+  @visits.last_where(visit => @is_look(visit))?.day
+}
+
+// They may have failures on any days, so long as they agree on whether each move led to a site
+// that loaded.
+pub spec fn History.differs_only_in_failures(self, other: History) -> Bool {
+  identical(
+    @visits.filter(visit => visit.outcome != :failed),
+    other.visits.filter(visit => visit.outcome != :failed),
+  )
+    and every visit in @visits {
+      if visit.is_move() {
+        @ends_in_failure(visit.day) == other.ends_in_failure(visit.day)
+      }
+    }
+}
+
+pub proof fn failures_leave_the_looks(one: History, other: History) {
+  claim if one.differs_only_in_failures(other) { identical(one.looks(), other.looks()) }
+
+  if one.differs_only_in_failures(other) {
+    looks_are_among_the_rest(one.visits, one, other)
+    looks_are_among_the_rest(other.visits, other, other)
+  }
 }
 
 // Histories that differ only in their failures had the same looks on any day.
 pub proof fn failures_hide_no_looks(one: History, other: History, day: Int) {
-  require identical(
-    one.visits.filter(visit => visit.outcome != :failed),
-    other.visits.filter(visit => visit.outcome != :failed),
-  )
+  require one.differs_only_in_failures(other)
   claim identical(one.through(day).looks(), other.through(day).looks())
   claim one.through(day).last_look() == other.through(day).last_look()
 
-  filters_commute(one.visits, day)
-  filters_commute(other.visits, day)
+  failures_leave_the_looks(one, other)
+  looks_through(one, day)
+  looks_through(other, day)
 }
 
 // The addresses that the site has moved to, oldest first.

@@ -8,14 +8,14 @@ pub const strikes_until_gone = 4
 // each that comes at least a week after the strike before it.
 pub data Outage { since: Day, last_try: Day, strikes: List<Day> }
 
-// The visits since the site last loaded, all of which failed.
+// The visits since the site last loaded or moved, all of which failed.
 fn failures_at_end(visits: [Visit]) -> [Visit] {
   claim result.size <= visits.size and result == visits[visits.size - result.size..]
   claim every visit in result { visit.outcome == :failed }
   claim result.size == visits.size or visits[visits.size - result.size - 1].outcome != :failed
 
-  last_look = visits.find_last_where(visit => visit.is_look()) else return visits
-  visits[last_look + 1..]
+  last_other = visits.find_last_where(visit => visit.outcome is not :failed) else return visits
+  visits[last_other + 1..]
 }
 
 fn strikes_among(failures: [Visit]) -> List<Day> {

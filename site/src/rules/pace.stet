@@ -73,13 +73,12 @@ pub fn estimate(evidence: [Stretch]) -> Pace {
   })
 }
 
-// Failed visits make no difference to the estimate, however many there are and wherever they fall.
+// Failed visits make no difference to the estimate, however many there are.
 pub proof fn failures_are_not_evidence(one: History, other: History) {
-  require identical(
-    one.visits.filter(visit => visit.outcome != :failed),
-    other.visits.filter(visit => visit.outcome != :failed),
-  )
+  require one.differs_only_in_failures(other)
   claim identical(estimate(stretches(one)), estimate(stretches(other)))
+
+  history.failures_leave_the_looks(one, other)
 }
 
 // A site that has just moved has all the evidence that it had, and so keeps its pace.
@@ -88,7 +87,33 @@ pub proof fn a_move_keeps_the_estimate(before: History, after: History, move: Vi
   claim stretches(after) == stretches(before)
   claim identical(estimate(stretches(after)), estimate(stretches(before)))
 
-  prove after.looks() == before.looks() + [move]
+  prove every visit in before.visits {
+    after.is_look(visit) == before.is_look(visit) or (visit.is_move() and visit.day == move.day)
+  }
+
+  last_moves_are_not_evidence(before.visits, before, after, move.day)
+  prove after.looks() == before.visits.filter(visit => after.is_look(visit)) + [move]
+}
+
+// It makes no difference which of the last day's moves count as looks.
+proof fn last_moves_are_not_evidence(visits: [Visit], one: History, other: History, day: Int) {
+  require every visit in visits {
+    visit.day <= day
+      and (one.is_look(visit) == other.is_look(visit) or (visit.is_move() and visit.day == day))
+  }
+
+  spec looks = visits.filter(visit => one.is_look(visit))
+  spec others = visits.filter(visit => other.is_look(visit))
+  claim stretches_ending_in(looks) == stretches_ending_in(others)
+  claim every end: Int {
+    if end <= day {
+      looks.last_where(look => look.day < end) == others.last_where(look => look.day < end)
+    }
+  }
+
+  if visits.size > 0 {
+    last_moves_are_not_evidence(visits[..visits.size - 1], one, other, day)
+  }
 }
 
 // The slowest and the fastest pace that the evidence leaves plausible.

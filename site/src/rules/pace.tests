@@ -32,6 +32,11 @@ test "what was found on the day of a move counts once, in either order" {
   expect stretches(history_of([(0, :same), (6, :changed), (6, move)])) == [changed(6)]
 }
 
+test "a move only starts a stretch if the site then loaded" {
+  expect stretches(history_of([(0, :same), (6, move), (6, :failed), (7, :same)])) == [quiet(7)]
+  expect stretches(history_of([(0, :same), (6, :failed), (6, move), (7, :same)])) == [quiet(1)]
+}
+
 test "six changes in eight weekly visits mean more than six updates" {
   evidence = List.filled(6, changed(7)) + List.filled(2, quiet(7))
   expect days_between(evidence) == "6.5"

@@ -96,10 +96,7 @@ pub fn Site.has_had(self, wanted: Str) -> Bool {
 // It's as if the keeper had also tried `other` on any number of days, and it had never loaded.
 pub spec fn Site.has_only_failures_more_than(self, other: Site) -> Bool {
   @added == other.added
-    and identical(
-      @history.visits.filter(visit => visit.outcome != :failed),
-      other.history.visits.filter(visit => visit.outcome != :failed),
-    )
+    and @history.differs_only_in_failures(other.history)
     and other.history.visits.all(visit => @history.visits.has(visit))
 }
 

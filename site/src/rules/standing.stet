@@ -73,10 +73,8 @@ pub fn at_start_of(day: Day, site: Site, max_gap: MaxGap) -> Standing {
     result.status == :overdue or past.visits.last()?.outcome == some(:failed)
   }
 
-  // A site that has loaded within the maximum gap never jumps the queue.
-  claim if visits.any(visit => visit.outcome != :failed and 0 < day - visit.day <= max_gap) {
-    result.status != :overdue
-  }
+  // A site that has been seen within the maximum gap never jumps the queue.
+  claim if past.looks().any(look => day - look.day <= max_gap) { result.status != :overdue }
 
   // No site is given up without weeks of failures, or within three weeks of loading.
   claim if result.status == :gone { outage.has_failed_for_weeks(past.visits) }

@@ -36,7 +36,8 @@ pub view About() at "/about" in Layout {
       <h2>"A move keeps everything"</h2>
       <p>
         "The site keeps its visits, its pace and its old addresses. A move counts as having seen "
-        "it, but as neither changed nor the same, unless you log one of those for that day too."
+        "it, but as neither changed nor the same, unless you log one of those for that day too. "
+        "If you then log that it failed, it has its new address, but hasn’t been seen."
       </p>
     </article>
     <aside><BackupCard/></aside>

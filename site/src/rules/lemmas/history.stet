@@ -20,14 +20,53 @@ proof fn moves_around(visits: [Visit], position: Int, added: Visit) {
   prove visits == visits[..position] + visits[position..]
 }
 
-// Wherever a failure goes among some visits, they have the same looks.
-proof fn looks_around(visits: [Visit], position: Int, added: Visit) {
+// Wherever a failure goes among some visits, the rest are as they were, and so are the other days.
+proof fn failures_around(visits: [Visit], position: Int, added: Visit) {
   require 0 <= position <= visits.size
-  claim added.is_look()
+
+  spec after = visits[..position] + [added] + visits[position..]
+  claim added.outcome != :failed
     or identical(
-      (visits[..position] + [added] + visits[position..]).filter(visit => visit.is_look()),
-      visits.filter(visit => visit.is_look()),
+      after.filter(visit => visit.outcome != :failed),
+      visits.filter(visit => visit.outcome != :failed),
     )
+  claim every day: Int {
+    day == added.day
+      or after.last_where(visit => visit.day == day) == visits.last_where(visit => visit.day == day)
+  }
+}
+
+proof fn looks_are_among_the_rest(visits: [Visit], one: History, other: History) {
+  require every visit in visits { one.is_look(visit) == other.is_look(visit) }
+  claim visits.filter(visit => one.is_look(visit))
+    == visits.filter(visit => visit.outcome != :failed).filter(visit => other.is_look(visit))
+
+  if visits.size > 0 {
+    looks_are_among_the_rest(visits[..visits.size - 1], one, other)
+  }
+}
+
+proof fn looks_through(history: History, day: Int) {
+  claim history.through(day).looks() == history.looks().filter(look => look.day <= day)
+
+  prove every visit in history.visits {
+    if visit.day <= day {
+      history.through(day).is_look(visit) == history.is_look(visit)
+    }
+  } by {
+    days_end_alike(history.visits, day, visit.day)
+  }
+
+  filters_commute(history.visits, day, history.through(day), history)
+}
+
+proof fn days_end_alike(visits: [Visit], last_day: Int, day: Int) {
+  claim if day <= last_day {
+    visits.filter(visit => visit.day <= last_day).last_where(visit => visit.day == day)
+      == visits.last_where(visit => visit.day == day)
+  }
+
+  if visits.size > 0 { days_end_alike(visits[..visits.size - 1], last_day, day) }
 }
 
 proof fn filters_merge(visits: [Visit], day: Int) {
@@ -37,9 +76,13 @@ proof fn filters_merge(visits: [Visit], day: Int) {
   if visits.size > 0 { filters_merge(visits[..visits.size - 1], day) }
 }
 
-proof fn filters_commute(visits: [Visit], day: Int) {
-  claim visits.filter(visit => visit.day <= day).filter(visit => visit.is_look())
-    == visits.filter(visit => visit.outcome != :failed).filter(visit => visit.day <= day)
+proof fn filters_commute(visits: [Visit], day: Int, past: History, whole: History) {
+  require every visit in visits {
+    if visit.day <= day { past.is_look(visit) == whole.is_look(visit) }
+  }
 
-  if visits.size > 0 { filters_commute(visits[..visits.size - 1], day) }
+  claim visits.filter(visit => visit.day <= day).filter(visit => past.is_look(visit))
+    == visits.filter(visit => whole.is_look(visit)).filter(visit => visit.day <= day)
+
+  if visits.size > 0 { filters_commute(visits[..visits.size - 1], day, past, whole) }
 }
