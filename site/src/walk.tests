@@ -47,3 +47,17 @@ test "a key that's held down, or typed in a field, doesn't run through the round
   tab.press_in("Maximum gap, in days", "c")
   expect pressed(tab) == ["Same"]
 }
+
+test "a site that's opened again to check its entry is the one that's corrected" {
+  tab = open_book(neighbors())
+  for key in ["s", "k", "o", "c"] { tab.press(key) }
+  expect pressed(tab) == ["Changed"]
+}
+
+test "U takes back a visit that was logged with Enter, and not the one before" {
+  tab = open_book(neighbors())
+  tab.press("c")
+  tab.press_in(in_row("ann.example", "Failed"), "enter")
+  tab.press("u")
+  expect pressed(tab) == ["Changed"]
+}
