@@ -1,5 +1,6 @@
 import test_tabs { BrowserTab, css, in_row, wait }
-import ./books { neighbors, open_book, pressed }
+import ./books { march_1, neighbors, open_book, pressed }
+import ./rules/history { Visit }
 
 with test_tabs
 
@@ -60,4 +61,53 @@ test "U takes back a visit that was logged with Enter, and not the one before" {
   tab.press_in(in_row("ann.example", "Failed"), "enter")
   tab.press("u")
   expect pressed(tab) == ["Changed"]
+}
+
+// What's logged for each of the round's sites, of which Ann is the third.
+fn entries(tab: BrowserTab) -> List<Text> {
+  List.filled_by(
+    4,
+    i => tab.texts(css(".stop:nth-child({i + 1}) .outcome[aria-pressed=true]")).join(" "),
+  )
+}
+
+type Turn = row | house | link | link_by_enter | keys | keys_then_open | keys_then_no_move
+
+fn turn_to_ann(tab: BrowserTab, turn: Turn) {
+  match turn {
+    :row => tab.click(in_row("ann.example", css(".why")))
+    :house => tab.click(css(".plot:nth-child(3)"))
+    :link => tab.click("ann.example")
+    :link_by_enter => tab.press_in("ann.example", "enter")
+    :keys | :keys_then_open | :keys_then_no_move => for key in ["j", "j"] { tab.press(key) }
+  }
+
+  if turn is :keys_then_open { tab.press("o") }
+  if turn is :keys_then_no_move {
+    for key in ["m", "escape"] { tab.press(key) }
+  }
+}
+
+test "however he turns to a site, done or not, the next key logs it and moves on" {
+  set_time_limit(120s)
+  var sites = neighbors()
+  if each(false, true) { sites[0].history.log(Visit { day: march_1, outcome: :same }) }
+  tab = open_book(sites)
+  turn_to_ann(tab, each(Turn.all))
+  tab.press("c")
+  expect entries(tab) == ["", "", "Changed", ""] and at_mark(tab) == ["Cy"]
+}
+
+test "however he presses a site's button, the mark moves on, and U takes back just that entry" {
+  (key, button) = (each("", "enter", "space"), each("Changed", "Same", "Failed"))
+  tab = open_book(neighbors())
+  tab.press("s")
+  for _ in 0..each(1, 2) {
+    target = in_row("ann.example", button)
+    if key.is_empty() { tab.click(target) } else { tab.press_in(target, key) }
+  }
+
+  expect entries(tab) == ["Same", "", button, ""] and at_mark(tab) == ["Cy"]
+  tab.press("u")
+  expect entries(tab) == ["Same", "", "", ""] and at_mark(tab) == ["Ann"]
 }
