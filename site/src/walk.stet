@@ -19,8 +19,8 @@ pub const commands: List<Command<Step>> = [
   Command { id: :previous, label: "Previous site", keys: "k" },
 ]
 
-// The site that was last touched. The mark moves on once that's done, unless it was put there on
-// purpose to correct the entry.
+// The site that was last touched. The mark moves on once that's done, unless the keeper has turned
+// back to it and has yet to correct the entry.
 data Touched { id: Text, day: Int, holds_mark: Bool }
 
 var touched: Touched? = none
@@ -42,33 +42,35 @@ fn first_to_visit(from: Int) -> Int? {
   from + try book.stops[from..].find_where(stop => not stop.is_done)
 }
 
-pub fn touch(id: Str) { @touched = Touched { id, day: today.day, holds_mark: false } }
-
-fn mark(position: Int) {
-  stop = book.stops.get(position) else return
-  @touched = Touched { id: stop.id, day: today.day, holds_mark: stop.is_done }
+// Puts the mark on a site, where it stays until something is logged.
+pub fn turn_to(id: Str) {
+  is_done = book.stops.any(stop => stop.id == id and stop.is_done)
+  @touched = Touched { id, day: today.day, holds_mark: is_done }
 }
+
+pub fn move_on_from(id: Str) { @touched = Touched { id, day: today.day, holds_mark: false } }
 
 pub fn run(step: Step) {
   position = @marked else book.stops.size
   match step {
-    :next => mark(position + 1)
-    :previous => mark(position - 1)
+    :next => _ = turn_to_position(position + 1)
+    :previous => _ = turn_to_position(position - 1)
     :undo => if @touched_at is some(last) { take_back(book.stops[last].id, today.day) }
-    :open => if touch_marked() is some(id) { open(id) }
-    :move => if touch_marked() is some(id) { ask_where_it_moved(id, today.day) }
-    :log(outcome) => if touch_marked() is some(id) {
+    :open => if turn_to_position(position) is some(id) { open(id) }
+    :move => if turn_to_position(position) is some(id) { ask_where_it_moved(id, today.day) }
+    :log(outcome) => if turn_to_position(position) is some(id) {
       book.log(id, Visit { day: today.day, outcome })
+      move_on_from(id)
     }
   }
 
   if book.stops.get(@marked else return) is some(stop) { Window.scroll_into_view("stop-{stop.id}") }
 }
 
-// Returns the id of the marked site, which is about to be acted on.
-fn touch_marked() -> Text? {
-  id = copy (try book.stops.get(try @marked)).id
-  touch(id)
+// Returns the id of the site that's there, if there is one.
+fn turn_to_position(position: Int) -> Text? {
+  id = copy (try book.stops.get(position)).id
+  turn_to(id)
   id
 }
 

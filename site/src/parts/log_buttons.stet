@@ -6,10 +6,10 @@ import ../rules/history { Day, Outcome, Visit }
 import ../rules/site { Site }
 import ./move_dialog { ask_where_it_moved }
 
-pub view LogButtons(site: Site, day: Day) {
+pub view LogButtons(site: Site, day: Day, ...div) {
   live logged = site.history.on(day)
 
-  <div class="log-buttons" role="group" aria-label="What you found at {site.name}">
+  <div class="log-buttons" role="group" aria-label="What you found at {site.name}" ...>
     <OutcomeButton site={site} day={day} outcome={:changed}>
       <Icon name={icons.sparkles}/>"Changed"
     </OutcomeButton>

@@ -12,12 +12,12 @@ import ./site_link { SiteLink }
 pub view Stop(site: Site, standing: Standing, ...li) {
   live past = site.history.through(today.day - 1)
 
-  <li class="stop" class.done={standing.is_done} on.pointerdown={walk.touch(site.id)} ...>
+  <li class="stop" class.done={standing.is_done} on.pointerdown={walk.turn_to(site.id)} ...>
     <House id={site.id} chance={standing.chance} class="portrait"/>
     <div class="about">
       <div class="title">
         <a class="name" href="/sites/{site.id}">{site.name}</a>
-        <SiteLink site={site} on.click={walk.touch(site.id)}/>
+        <SiteLink site={site} on.click={walk.turn_to(site.id)}/>
       </div>
       <p class="why">
         if standing.status is :overdue { <span class="badge warning">"Overdue"</span> " " }
@@ -31,6 +31,6 @@ pub view Stop(site: Site, standing: Standing, ...li) {
       </p>
       if not site.note.is_empty() { <p class="note">{site.note}</p> }
     </div>
-    <LogButtons site={site} day={today.day}/>
+    <LogButtons site={site} day={today.day} on.click={walk.move_on_from(site.id)}/>
   </li>
 }

@@ -59,7 +59,7 @@ view Evening() {
 }
 
 fn go_to(id: Str) {
-  walk.touch(id)
+  walk.turn_to(id)
   Window.scroll_into_view("stop-{id}")
 }
 
