@@ -1,3 +1,4 @@
+import test_tabs { css, in_row }
 import test_tabs
 import ../books { open_book, pressed, site_named }
 import ../rules/site { Site }
@@ -12,4 +13,16 @@ test "a double click on Undo takes back the finding, and keeps the move" {
   tab = open_book([moved_and_changed()])
   tab.double_click("Undo")
   expect pressed(tab) == ["Moved"]
+}
+
+test "a double click on any button that changes a site's visits does what one click does" {
+  target = each("Changed", "Same", "Failed", "Undo", in_row("after 50 days", "Strike out"))
+  var ledgers = List<List<Text>>()
+  for is_double in [false, true] {
+    tab = open_book([moved_and_changed()], at: "/sites/bo")
+    if is_double { tab.double_click(target) } else { tab.click(target) }
+    ledgers.push(tab.texts(css(".ledger li")))
+  }
+
+  expect ledgers[1] == ledgers[0] and ledgers[0].has("Mar 1, 2027 moved to new.example")
 }
