@@ -27,12 +27,13 @@ pub view LogButtons(site: Site, day: Day, ...div) {
     <OutcomeButton site={site} day={day} outcome={:failed}>
       <Icon name={icons.unplug}/>"Failed"
     </OutcomeButton>
+    // A day can have several entries, so the second half of a double click is ignored.
     <button
       class="ghost icon undo"
       aria-label="Undo"
       data-tip="Take this entry back"
       disabled={@logged.is_empty()}
-      on.click={take_back(site.id, day)}
+      on.click={if event.click_count <= 1 { take_back(site.id, day) }}
     >
       <Icon name={icons.undo_2}/>
     </button>
