@@ -51,3 +51,16 @@ test "a site can be removed from its own page, and put back" {
   tab.click("Undo")
   expect tab.is_visible("7 sites in the book")
 }
+
+test "an edit doesn't erase a note that another tab wrote while its dialog was open" {
+  tab = open_book(neighbors(), at: "/sites/cy")
+  other = open_tab("/sites/cy")
+  tab.click("Edit")
+  other.click("Edit")
+  other.type("Note", "See /now")
+  other.click("Save")
+  wait(1s)
+  tab.type("Minutes for a visit", "9")
+  tab.click("Save")
+  expect tab.is_visible("See /now")
+}
