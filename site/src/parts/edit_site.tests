@@ -64,3 +64,24 @@ test "an edit doesn't erase a note that another tab wrote while its dialog was o
   tab.click("Save")
   expect tab.is_visible("See /now")
 }
+
+test "two tabs that edit any two fields keep both edits, and the later wins if it's one field" {
+  fields: List<Text> = ["Name", css("[name=address]"), "Minutes for a visit", "Note"]
+  earlier: List<Text> = ["Cyril", "https://cyril.example", "1", "See /now"]
+  later: List<Text> = ["Cyrus", "https://cyrus.example", "2", "See /log"]
+  (first, second) = (each(0..4), each(0..4))
+  tabs = [open_book(neighbors(), at: "/sites/cy"), open_tab("/sites/cy")]
+  for tab in tabs { tab.click("Edit") }
+  tabs[0].type(fields[first], earlier[first])
+  tabs[1].type(fields[second], later[second])
+  for tab in tabs {
+    tab.click("Save")
+    wait(1s)
+  }
+
+  var expected: List<Text> = ["Cy", "https://cy.example", "5", ""]
+  expected[first] = earlier[first]
+  expected[second] = later[second]
+  tabs[0].click("Edit")
+  expect fields.map(field => tabs[0].value(field)) == expected
+}
