@@ -7,6 +7,7 @@ import ../rules/moving
 import ../rules/site { Details, Minutes, Site }
 
 pub view EditSite(site: Site, on.close) {
+  var opened = site.details()
   var name = site.name
   var typed_address: Text = site.first_address
   var minutes: Minutes? = site.minutes
@@ -21,13 +22,14 @@ pub view EditSite(site: Site, on.close) {
 
     typed_name = unicode.trim(@name)
     shown_name: Text = if typed_name.is_empty() { address.short(first_address) } else { typed_name }
-    book.describe(site.id, Details {
+    typed = Details {
       name: shown_name,
       first_address,
       minutes: @minutes else return,
       note: unicode.trim(@note),
-    })
+    }
 
+    book.describe(site.id, typed.merged(@opened, site.details()))
     on.close()
   }
 

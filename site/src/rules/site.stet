@@ -28,6 +28,25 @@ pub Site is Json
 // What the keeper can edit.
 pub data Details { name: Text, first_address: Address, minutes: Minutes, note: Text }
 
+pub fn Site.details(self) -> Details {
+  Details { name: @name, first_address: @first_address, minutes: @minutes, note: @note }
+}
+
+// Another tab may have edited the site since the form was opened, so a field that the keeper left
+// alone takes the value that it has now.
+pub fn Details.merged(self, opened: Details, now: Details) -> Details {
+  Details {
+    name: if @name == opened.name { now.name } else { @name },
+    first_address: if @first_address == opened.first_address {
+      now.first_address
+    } else {
+      @first_address
+    },
+    minutes: if @minutes == opened.minutes { now.minutes } else { @minutes },
+    note: if @note == opened.note { now.note } else { @note },
+  }
+}
+
 pub fn Site.describe(edit self, details: Details) {
   // It's still the same site, with the same history.
   claim @id == old @id and @added == old @added and identical(@history, old @history)
