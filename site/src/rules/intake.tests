@@ -27,3 +27,14 @@ test "a site isn't added again under another spelling, or under an address that 
   expect intake.known == ["http://old.example/", "https://new.example", "https://www.bo.example"]
   expect intake.unreadable == ["no address"]
 }
+
+test "a line isn't given an address that it didn't mean" {
+  expect newcomers("https://moss.example/notes\u{a0}Moss") == ["Moss at https://moss.example/notes"]
+
+  unclear = each(
+    "Node.js notes moss.example",
+    "https://a.example and https://b.example",
+    "Moss (moss.example)",
+  )
+  expect read(unclear, []) == Intake { unreadable: [unclear] }
+}
