@@ -38,3 +38,22 @@ test "a line isn't given an address that it didn't mean" {
   )
   expect read(unclear, []) == Intake { unreadable: [unclear] }
 }
+
+test "a line gives the address that it meant or is left to mend, and a clear one is always read" {
+  name: Text = each("Moss", "Moss and Fern", "Node.js notes", "Fan of J.R.R. Tolkien")
+  scheme: Text = each("", "https://")
+  place: Text = each("moss.example", "tilde.example/~moss")
+  space: Text = each(" ", "\t", ", ", "\u{a0}", "\u{3000}")
+  (opening, closing) = each(("", ""), ("(", ")"), ("'", "'"), ("<", ">"), ("[", "]"))
+  written = "{opening}{scheme}{place}{closing}"
+  line = each("{name}{space}{written}", "{written}{space}{name}")
+
+  intake = read(line, [])
+  is_clear = opening.is_empty() and (not scheme.is_empty() or not name.has('.'))
+  expect intake
+    == if is_clear {
+      Intake { newcomers: [Newcomer { address: "https://{place}", name }] }
+    } else {
+      Intake { unreadable: [line] }
+    }
+}
