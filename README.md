@@ -104,6 +104,9 @@ The first is the one that the owner may want otherwise.
   to try again for five minutes, so that you can remove the other first.
 - Addresses are the same if they differ only in http or https, "www.", a closing slash, a #part, the
   host's capitals or its usual port.
+- A pasted line on which two words could be the address, as in "Node.js notes moss.example", is left
+  for you to mend, unless just one has https:// or http://. A line of nothing but such words is
+  several sites.
 - The forecast takes it that a site that won't load stays that way.
 
 ## Stet's parts

@@ -97,7 +97,8 @@ view Preview(found: Intake) {
       </li>
     }
     if found.unreadable.first() is some(first) {
-      <li class="danger">"No web address in “{first}”{and_others(found.unreadable.size)}"</li>
+      <li class="danger">"No clear address in “{first}”{and_others(found.unreadable.size)}"</li>
+      <li class="muted">"Give each line one address, and try starting it with https://."</li>
     }
   </ul>
 }

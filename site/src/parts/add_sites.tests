@@ -27,7 +27,10 @@ test "a line that isn't an address stays to be mended" {
   tab.type("Addresses", "moss.example\nann,example")
   tab.click("Add 1 site")
   expect tab.value("Addresses") == "ann,example"
-  expect tab.texts(css(".preview li")) == ["No web address in “ann,example”"]
+  expect tab.texts(css(".preview li")) == [
+    "No clear address in “ann,example”",
+    "Give each line one address, and try starting it with https://.",
+  ]
 }
 
 test "closing the dialog doesn't lose the list" {

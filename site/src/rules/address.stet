@@ -1,4 +1,5 @@
 // Web addresses, as the keeper types them and as the book keeps them.
+import unicode
 import url
 
 pub type Address = Text where is_web_address(it), "must be an http or https address"
@@ -7,7 +8,7 @@ fn is_web_address(text: Str) -> Bool { text.starts_with("https://") or text.star
 
 // Reads what someone typed or pasted. People leave out the scheme, so https is assumed.
 pub fn read(typed: Str) -> Address? {
-  trimmed = typed.trim()
+  trimmed = unicode.trim(typed)
   whole = if trimmed.contains("://") { "{trimmed}" } else { "https://{trimmed}" }
   repaired = try url.repair(whole)
   parts = try url.parse(repaired)
@@ -15,6 +16,9 @@ pub fn read(typed: Str) -> Address? {
 
   // A lone word is a name, and text with an "@" before its host is an e-mail address.
   if not host.has('.') or parts.userinfo is not none { return none }
+
+  // A URL's grammar lets a host have brackets and quotes, but no real one does.
+  if not host.bytes.all(c => c is 'a'..='z' | '0'..='9' | '.' | '-' | '_') { return none }
   Address.of(try parts.text())
 }
 

@@ -1,4 +1,5 @@
 // Reads a pasted list of sites. Each line has an address, and may have a name before or after it.
+import unicode
 import ./address { Address }
 import ./site { Site }
 
@@ -34,19 +35,30 @@ pub fn read(pasted: Str, sites: [Site]) -> Intake {
 }
 
 fn read_line(line: Str) -> List<Newcomer> {
-  words = line.words().list()
+  words = unicode.words(line)
   addresses = words.filter_map(word => read_word(word))
   if addresses.size == words.size {
     return addresses.map(found => Newcomer { address: found, name: address.short(found) })
   }
 
-  // A name may have a word such as "Node.js" in it, so a word with a scheme is the better guess.
-  position = words.find_where(word => word.contains("://"))
-    else words.find_where(word => read_word(word) is not none)
-    else return []
+  position = position_of_address(words) else return []
   found = read_word(words[position]) else return []
   name = (words[..position] + words[position + 1..]).join(" ")
   [Newcomer { address: found, name: name.strip_suffix(",") else name }]
+}
+
+// A name may have a word such as "Node.js" in it, so a word with a scheme is the better guess. If
+// two words are as likely, it's for the keeper to say.
+fn position_of_address(words: [Str]) -> Int? {
+  has_scheme = words.any(word => word.contains("://"))
+  is_likely =
+    words.map(word => if has_scheme { word.contains("://") } else { may_be_address(word) })
+  if is_likely.count(it => it) == 1 { is_likely.find(true) } else { none }
+}
+
+// One that can't be read counts too, or a word of the name could be taken in its place.
+fn may_be_address(word: Str) -> Bool {
+  read_word(word) is not none or word.cut_last('.').1?.bytes.first() is some('a'..='z' | 'A'..='Z')
 }
 
 fn read_word(word: Str) -> Address? { address.read(word.strip_suffix(",") else word) }
