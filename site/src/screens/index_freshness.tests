@@ -41,6 +41,12 @@ test "a day can be read off the chart with the pointer or the keys" {
   expect tab.texts(css(".readout")) == ["Mar 2, 2027: 98% with your rounds, 57% without"]
 }
 
+test "the left arrow goes from today to yesterday" {
+  tab = open_pair("/freshness")
+  tab.press_in(css(".plot-area"), "left")
+  expect tab.texts(css(".readout")) == ["Feb 28, 2027: 61% fresh"]
+}
+
 test "a look freshens the index, and a failure doesn't" {
   tab = open_pair("/")
   expect tab.texts(css(".fresh-now")) == ["59%"]
