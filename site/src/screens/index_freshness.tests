@@ -47,6 +47,19 @@ test "the left arrow goes from today to yesterday" {
   expect tab.texts(css(".readout")) == ["Feb 28, 2027: 61% fresh"]
 }
 
+test "on either chart, an arrow moves a day from the one that's shown, and stops at the end" {
+  (at, key, day) = each(
+    ("/sites/bo", "left", "Feb 28, 2027:"),
+    ("/sites/bo", "right", "Mar 1, 2027:"),
+    ("/freshness", "right", "Mar 2, 2027:"),
+    ("/freshness", "left", "Feb 28, 2027:"),
+  )
+  tab = open_pair(at)
+  expect tab.texts(css(".readout b")) == ["Mar 1, 2027:"]
+  tab.press_in(css(".plot-area"), key)
+  expect tab.texts(css(".readout b")) == [day]
+}
+
 test "a look freshens the index, and a failure doesn't" {
   tab = open_pair("/")
   expect tab.texts(css(".fresh-now")) == ["59%"]
