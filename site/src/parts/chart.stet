@@ -2,6 +2,7 @@
 // fit, so its labels are HTML and keep their size on any screen.
 import ../rules/freshness { Reading }
 import ../rules/history { Day }
+import ../today
 import ../words
 
 pub data Span { from: Day, to: Day } where from < to
@@ -15,10 +16,10 @@ fn Span.day_at(self, fraction: F64) -> Day {
 
 fn Span.ticks(self) -> List<Day> { List.filled_by(5, i => @day_at(F64(i) / 4.0)) }
 
-// `pointed` follows the pointer or the arrow keys. `children` is drawn over the lines.
+// `pointed` follows the pointer, or the arrow keys from today. `children` is drawn over the lines.
 pub view Chart(span: Span, label: Str, edit pointed: Day?, lines: view(), children: view()) {
   fn step(days: Int) {
-    @pointed = ((@pointed else span.to) + days).clamp(span.from, span.to)
+    @pointed = ((@pointed else today.day) + days).clamp(span.from, span.to)
   }
 
   <div class="chart">
