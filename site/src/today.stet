@@ -19,6 +19,7 @@ task follow_the_clock {
 }
 
 fn current_day() -> Day {
-  moment = Clock.now() - day_starts_at
-  (locale.local_date(moment) else time.date(moment)).day_number()
+  now = Clock.now()
+  on_the_clock = now + (locale.utc_offset(now) else 0s)
+  time.date(on_the_clock - day_starts_at).day_number()
 }
