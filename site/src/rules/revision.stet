@@ -41,6 +41,23 @@ pub fn apply(revision: Revision, site: Site, sites: [Site]) -> Site {
       })
   }
 
+  // No entry is lost, but the one that's struck out or a finding that's corrected.
+  claim if succeeds {
+    every entry in site.history.visits {
+      result.history.visits.has(entry) or revision.may_remove(entry)
+    }
+  }
+
+  claim if succeeds and revision is :strike_out(position, visit) {
+    spec before = site.history.visits
+    result.history.visits
+      == if before.get(position) == visit {
+        before[..position] + before[position + 1..]
+      } else {
+        before
+      }
+  }
+
   // There's no other reason to refuse, so a finding can always be logged or struck out.
   claim if fails {
     revision.address() is some(wanted)
@@ -62,6 +79,15 @@ pub fn apply(revision: Revision, site: Site, sites: [Site]) -> Site {
   }
 
   revised
+}
+
+spec fn Revision.may_remove(self, entry: Visit) -> Bool {
+  match self {
+    :log(visit) | :put_back(_, visit) =>
+      entry.day == visit.day and not entry.is_move() and not visit.is_move()
+    :strike_out(_, visit) => entry == visit
+    :describe(_) => false
+  }
 }
 
 // The address that it gives the site.
