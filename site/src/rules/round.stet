@@ -24,6 +24,14 @@ pub fn plan(standings: [Standing], evening: Evening) -> List<Standing> {
     }
   }
 
+  // Nor does any site lose its time to one that belongs after it, so the longest unseen can't be
+  // put off night after night.
+  claim every one in standings {
+    if one.status.is_wanted {
+      result.has(one) or minutes_ahead_of(one, result) + one.minutes > evening
+    }
+  }
+
   // Nobody is sent to a site that's gone, or that's waiting for its retry.
   claim every stop in result {
     standings.has(stop) and (stop.is_done or stop.status is not (:gone | :waiting))
@@ -63,6 +71,10 @@ fn fill(ranked: [Standing], evening: Evening) -> List<Standing> {
   claim if is_in_order(ranked) { is_in_order(result) }
   claim if has_each_once(ranked) { has_each_once(result) }
   claim every one in ranked { is_fair_to(one, result, evening) }
+  claim if is_in_order(ranked) {
+    every one in ranked { keeps_its_turn(one, result, evening) }
+  }
+
   claim every stop in result { ranked.has(stop) and (stop.is_done or stop.status.is_wanted) }
 
   var stops = List<Standing>(), minutes_left = evening - minutes_spent(ranked)
@@ -75,6 +87,12 @@ fn fill(ranked: [Standing], evening: Evening) -> List<Standing> {
 
     invariant every passed in ranked[..at] {
       is_fair_to(passed, stops, evening - minutes_spent(ranked[at..]))
+    }
+
+    invariant if is_in_order(ranked) {
+      every passed in ranked[..at] {
+        keeps_its_turn(passed, stops, evening - minutes_spent(ranked[at..]))
+      }
     }
 
     invariant if at < ranked.size and ranked[at].status == :overdue {
@@ -106,6 +124,18 @@ pub fn minutes_spent(stops: [Standing]) -> Int {
 
 spec fn minutes_committed(stops: [Standing]) -> Int {
   stops.sum(stop => if stop.is_done or stop.status == :overdue { Int(stop.minutes) } else { 0 })
+}
+
+spec fn minutes_ahead_of(one: Standing, stops: [Standing]) -> Int {
+  stops.sum(stop => if stop.is_done or not belongs_before(one, stop) {
+    Int(stop.minutes)
+  } else {
+    0
+  })
+}
+
+spec fn keeps_its_turn(one: Standing, stops: [Standing], minutes: Int) -> Bool {
+  not one.status.is_wanted or stops.has(one) or minutes_ahead_of(one, stops) + one.minutes > minutes
 }
 
 spec fn has_overdue_first(stops: [Standing]) -> Bool {
