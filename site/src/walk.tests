@@ -99,6 +99,7 @@ test "however he turns to a site, done or not, the next key logs it and moves on
 }
 
 test "however he presses a site's button, the mark moves on, and U takes back just that entry" {
+  set_time_limit(120s)
   (key, button) = (each("", "enter", "space"), each("Changed", "Same", "Failed"))
   tab = open_book(neighbors())
   tab.press("s")

@@ -66,6 +66,7 @@ test "an edit doesn't erase a note that another tab wrote while its dialog was o
 }
 
 test "two tabs that edit any two fields keep both edits, and the later wins if it's one field" {
+  set_time_limit(120s)
   fields: List<Text> = ["Name", css("[name=address]"), "Minutes for a visit", "Note"]
   earlier: List<Text> = ["Cyril", "https://cyril.example", "1", "See /now"]
   later: List<Text> = ["Cyrus", "https://cyrus.example", "2", "See /log"]

@@ -6,25 +6,28 @@ import ../rules/history { Day, Outcome, Visit }
 import ../rules/site { Site }
 import ./move_dialog { ask_where_it_moved }
 
-pub view LogButtons(site: Site, day: Day, ...div) {
+pub view LogButtons(site: Site, day: Day, on.press) {
   live logged = site.history.on(day)
 
-  <div class="log-buttons" role="group" aria-label="What you found at {site.name}" ...>
-    <OutcomeButton site={site} day={day} outcome={:changed}>
+  <div class="log-buttons" role="group" aria-label="What you found at {site.name}">
+    <OutcomeButton site={site} day={day} outcome={:changed} on.press={on.press()}>
       <Icon name={icons.sparkles}/>"Changed"
     </OutcomeButton>
-    <OutcomeButton site={site} day={day} outcome={:same}>
+    <OutcomeButton site={site} day={day} outcome={:same} on.press={on.press()}>
       <Icon name={icons.equal}/>"Same"
     </OutcomeButton>
     <button
       class="outcome"
       data-outcome="moved"
       aria-pressed={@logged.any(visit => visit.is_move())}
-      on.click={ask_where_it_moved(site.id, day)}
+      on.click={
+        ask_where_it_moved(site.id, day)
+        on.press()
+      }
     >
       <Icon name={icons.truck}/>"Moved"
     </button>
-    <OutcomeButton site={site} day={day} outcome={:failed}>
+    <OutcomeButton site={site} day={day} outcome={:failed} on.press={on.press()}>
       <Icon name={icons.unplug}/>"Failed"
     </OutcomeButton>
     // A day can have several entries, so the second half of a double click is ignored.
@@ -33,21 +36,27 @@ pub view LogButtons(site: Site, day: Day, ...div) {
       aria-label="Undo"
       data-tip="Take this entry back"
       disabled={@logged.is_empty()}
-      on.click={if event.click_count <= 1 { take_back(site.id, day) }}
+      on.click={
+        if event.click_count <= 1 { take_back(site.id, day) }
+        on.press()
+      }
     >
       <Icon name={icons.undo_2}/>
     </button>
   </div>
 }
 
-view OutcomeButton(site: Site, day: Day, outcome: Outcome, children: view()) {
+view OutcomeButton(site: Site, day: Day, outcome: Outcome, on.press, children: view()) {
   live visit = Visit { day, outcome }
 
   <button
     class="outcome"
     data-outcome={outcome.word()}
     aria-pressed={site.history.visits.has(@visit)}
-    on.click={book.log(site.id, @visit)}
+    on.click={
+      book.log(site.id, @visit)
+      on.press()
+    }
   >
     children()
   </button>

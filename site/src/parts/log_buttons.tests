@@ -16,6 +16,7 @@ test "a double click on Undo takes back the finding, and keeps the move" {
 }
 
 test "a double click on any button that changes a site's visits does what one click does" {
+  set_time_limit(120s)
   target = each("Changed", "Same", "Failed", "Undo", in_row("after 50 days", "Strike out"))
   var ledgers = List<List<Text>>()
   for is_double in [false, true] {

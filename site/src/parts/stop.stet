@@ -31,6 +31,6 @@ pub view Stop(site: Site, standing: Standing, ...li) {
       </p>
       if not site.note.is_empty() { <p class="note">{site.note}</p> }
     </div>
-    <LogButtons site={site} day={today.day} on.click={walk.move_on_from(site.id)}/>
+    <LogButtons site={site} day={today.day} on.press={walk.move_on_from(site.id)}/>
   </li>
 }
