@@ -6,6 +6,27 @@ probably is. It has no server, and never contacts the sites: you visit them, and
 
 It's written in Stet, whose pages are experimental. It has only been tried in Chromium.
 
+## Questions for the owner
+
+The brief doesn't settle these. Each says what the page does now, and what it could do instead.
+
+1. **Should a move alone count as seeing a site?** It does, so the next finding is measured from the
+   move. A change after 100 days suggests an update every 25 days, but every 8 if a move is logged
+   for day 99. Counting only Changed and Same would avoid that, but would keep a moved site in the
+   round until you logged one of them.
+2. **Should "Last read on" be an entry of its own kind?** It's logged as Same. If you then log an
+   earlier visit, the days between count as unchanged, though you never said so. And if it's today,
+   each site uses up some of tonight's round. A fifth kind of entry would change the saved format.
+3. **Should a gone site stay on the chart?** It's dropped, which lifts the line, and the forecast
+   "with your rounds" includes that lift for a site that's about to be called gone. It could count
+   as stale until you remove it.
+4. **Should an overdue site that won't load skip its wait?** It waits, or it would head every round.
+   The wait is at most a week, and the gap at least a week. A gone site is in no round.
+5. **Should the mark stay on a site after M?** It moves on, so a C that's meant for the moved site
+   goes to the next one unless you press K first. Staying would cost a J after a plain move.
+6. **Should removing a site ask first?** It doesn't, and its visits are lost once the ten seconds of
+   Undo are over.
+
 ## Using it
 
     stet run --watch    # serves it at http://127.0.0.1:8080, and needs Node 22.15 or later
@@ -31,7 +52,8 @@ what it's passed, so page tests check those. The proofs are about calls that ret
 - Proved: adding failed visits to a history changes neither the estimate, nor the days since the
   site was seen, nor its chance of a change, in the round or on its own page. They never lift the
   freshness chart on any day, unless they've got a site called gone by then.
-- Proved: a site isn't taken to have been seen on a day that ends in a failure, even if it moved.
+- Proved: a site isn't taken to have been seen on a day that ends in a failure, even if it moved,
+  so long as it has one finding a day.
 - Where that stops: a failure that's logged over the same day's finding, or after the same day's
   move, takes back that sight of the site, so the figures are as if it hadn't been seen that day.
   One that's dated before its site was added can lower the chart. The forecast "with your rounds"
@@ -47,10 +69,13 @@ what it's passed, so page tests check those. The proofs are about calls that ret
 - Proved: logging a move adds one entry and keeps all the others, and a move that's the newest entry
   leaves the estimate as it was. Logging anything else never erases a move, or an entry for another
   day. A site's address is that of its latest move. Editing a site keeps its history. Striking out
-  takes away just the chosen entry, and putting it straight back leaves the history as it was.
+  takes away just the chosen entry, and putting it straight back leaves the history as it was. No
+  change to a site loses any entry but one that's struck out, or a finding that's corrected.
 - Where that stops: a move counts as seeing the site, so one that's logged between two earlier
-  visits can change the estimate.
-- Only tested: the link on the page goes to that address.
+  visits can change the estimate. One that a wrong clock has dated after today already sets the
+  address.
+- Only tested: the link on the page goes to that address, and an edit keeps what another tab has
+  changed in the other fields.
 
 **Sites past the maximum gap come first, in a round that fits the evening.**
 - Proved: a site is overdue just when it's past the gap, and neither gone nor waiting for a retry.
@@ -59,6 +84,8 @@ what it's passed, so page tests check those. The proofs are about calls that ret
   evening, unless those visits have overrun it.
 - Proved: a retry that's due, or any other site that loads and has a one in ten chance, is only left
   out for lack of time, and retries go first. You're sent to no other site, and to none twice.
+- Proved: an overdue site is never left out to make time for one that's less overdue, nor a retry
+  for a promising site.
 - Proved: the forecast judges sites by the same rule, and gives those that you haven't visited today
   the very standing that they have in tonight's round.
 - Only tested: the order among retries or promising sites, and that the round keeps its order as you
@@ -70,15 +97,17 @@ what it's passed, so page tests check those. The proofs are about calls that ret
   when it clashes with another. Logging, striking out, putting back and editing never give a site
   another's address, or a second finding on a day.
 - Where that stops: each tab checks the book as it has it, so two that save in the same moment can
-  still clash. A book that already breaks a rule is kept as it is. It's proved that the check finds
-  any such flaw, and tested that the page then says what to mend.
+  still clash, and if both save one site, the earlier change is lost without a word. A book that
+  already breaks a rule is kept as it is. It's proved that the check finds any such flaw, and tested
+  that the page then says what to mend.
 - Only tested: which spellings count as the same address.
 
 **The estimate allows for updates that hide between visits.** This is only tested: against figures
 that were worked out separately, against a plain formula for the likeliest rate, and on simulated
 sites whose true rate is known. It's proved which spans between visits it's given, and that each
-point on the chart is the average over that day's sites. The formula for a chance of a change and
-the forecast's figures are only tested. That a chance is between 0 and 1 is checked at run time.
+point on the chart is the average over that day's sites. That the chart is given each site's own
+looks and pace is only tested, as are the formula for a chance of a change and the forecast's
+figures. That a chance is between 0 and 1 is checked at run time.
 
 Stet's experimental claims on pages also prove that a backup is only restored after a yes, and that
 every site that's saved came from one of the three checks above: a backup's, an arrival's or a
@@ -86,10 +115,6 @@ change's. They take shelf.stet, which does the saving, on trust.
 
 ## Where the brief was silent
 
-The first is the one that the owner may want otherwise.
-
-- An unreachable site waits for its retry even if it's past the maximum gap, or it would head every
-  round. The wait is at most a week, and the gap at least a week. A gone site is in no round.
 - "Most promising" is the best chance of a change for each minute. Under one in ten isn't worth a
   visit, and a site that was never seen counts as certain.
 - Updates are taken to come at random at a steady rate, starting from a loose guess of once a month.
@@ -103,7 +128,7 @@ The first is the one that the owner may want otherwise.
 - Undo doesn't put back a site whose address has been taken, or that's in the book again. It offers
   to try again for five minutes, so that you can remove the other first.
 - Addresses are the same if they differ only in http or https, "www.", a closing slash, a #part, the
-  host's capitals or its usual port.
+  host's capitals or its usual port. A host with accents has to be given in its xn-- form.
 - A pasted line on which two words could be the address, as in "Node.js notes moss.example", is left
   for you to mend, unless just one has https:// or http://. A line of nothing but such words is
   several sites.
