@@ -264,6 +264,8 @@ pub proof fn failures_hide_no_looks(one: History, other: History, day: Int) {
   claim one.through(day).last_look() == other.through(day).last_look()
 
   failures_leave_the_looks(one, other)
+
+  // Each one's looks by that day are the first of its looks in all.
   looks_through(one, day)
   looks_through(other, day)
 }

@@ -16,8 +16,6 @@ proof fn moves_around(visits: [Visit], position: Int, added: Visit) {
   } else {
     after == moves_among(visits)
   }
-
-  prove visits == visits[..position] + visits[position..]
 }
 
 // Wherever a failure goes among some visits, the rest are as they were, and so are the other days.
