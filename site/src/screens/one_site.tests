@@ -1,4 +1,4 @@
-import test_tabs { BrowserTab, css, wait }
+import test_tabs { BrowserTab, css, in_row, wait }
 import ../books { neighbors, open_book, site_named }
 import ../rules/history { Outcome }
 import ../rules/site { Site }
@@ -49,6 +49,42 @@ test "a site that has moved, and won't load at its new address, hasn't been seen
   wait(24h)
   tab.click("Changed")
   expect tab.texts(css(".ledger .remark")).first() == "after 101 days"
+}
+
+test "a site that has only moved since it was seen is as overdue, and as stale, as it was" {
+  tab = open_book([site_named("Moss", [(100, :same), (1, :moved("https://fern.example"))])])
+  expect tab.texts(css(".why")) == ["Overdue 96% likely changed · seen 100 days ago · 3 min"]
+  expect tab.attribute(css(".site-link"), "href") == "https://fern.example"
+  expect tab.texts(css(".fresh-now")) == ["4%"]
+
+  tab.click("Changed")
+  tab.click("Moss")
+  expect tab.texts(css(".ledger .remark")).first() == "after 100 days"
+  expect figures(tab).first() == "every 25 days"
+}
+
+test "the pace is the same with an old move, with a failure after it, and without it" {
+  moss = site_named("Moss", [(100, :same), (50, :moved("https://fern.example")), (0, :same)])
+  tab = open_book([moss], at: "/sites/moss")
+  expect figures(tab).first() == "every 11 months"
+  tab.type("Day of the visit", "2027-01-10")
+  tab.click("Failed")
+  expect tab.is_visible("4 visits") and figures(tab).first() == "every 11 months"
+  tab.click(in_row("to fern.example", "Strike out"))
+  expect tab.is_visible("3 visits") and figures(tab).first() == "every 11 months"
+}
+
+test "a move brings a gone site back to the round, unseen for as long as it was" {
+  tab = open_book(neighbors(), at: "/sites/flo")
+  expect tab.is_visible("Gone")
+  tab.type("Day of the visit", "2027-02-28")
+  tab.click("Moved")
+  tab.type("New address", "flow.example")
+  tab.press("enter")
+  expect not tab.is_visible("Gone")
+  tab.click("Tonight")
+  expect tab.texts(in_row("flow.example", css(".why")))
+    == ["Overdue 90% likely changed · seen 70 days ago · 3 min"]
 }
 
 test "a site that has never changed gets a limit, and not a range" {
