@@ -104,9 +104,9 @@ spec fn fresh_sites(traces: [Trace], day: Day) -> F64 {
   }
 }
 
-// Failed visits never lift the chart on any day, unless they've got a site called gone by then.
-// One that's dated before its site was added can lower it, since the site then counts for longer.
-pub proof fn failures_never_lift_the_chart(
+// Moves and failures never lift the chart on any day, unless they change which sites are gone by
+// then. One that's dated before its site was added can lower it, since the site counts for longer.
+pub proof fn moves_and_failures_never_lift_the_chart(
   tried: [Profile],
   untried: [Profile],
   today: Day,
@@ -117,7 +117,7 @@ pub proof fn failures_never_lift_the_chart(
   require every i in 0..tried.size {
     tried[i].is_as_of(today)
       and untried[i].is_as_of(today)
-      and tried[i].site.has_only_failures_more_than(untried[i].site)
+      and tried[i].site.has_only_moves_and_failures_more_than(untried[i].site)
   }
 
   claim if readings(tried, from, to) returns chart and readings(untried, from, to) returns other {
@@ -136,7 +136,7 @@ pub proof fn failures_never_lift_the_chart(
     prove every i in 0..tried.size {
       trace_of(tried[i]).may_start_before(trace_of(untried[i]))
     } by {
-      failures_only_lengthen_a_trace(tried[i], untried[i], today)
+      moves_and_failures_only_lengthen_a_trace(tried[i], untried[i], today)
     }
 
     prove every reading in chart {

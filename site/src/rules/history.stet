@@ -75,8 +75,10 @@ pub fn History.log(edit self, visit: Visit) {
     other == visit or ((old @visits).has(other) and not visit.corrects(other))
   }
 
-  // A failed visit leaves the looks as they were, unless its day already has an entry.
-  claim if visit.outcome == :failed and (old @visits).all(other => other.day != visit.day) {
+  // A move leaves the looks as they were. So does a failure, unless it corrects what was seen.
+  spec was_seen =
+    (old @visits).any(other => other.day == visit.day and other.outcome is (:changed | :same))
+  claim if visit.is_move() or (visit.outcome == :failed and not was_seen) {
     identical(@looks(), (old self).looks())
   }
 
@@ -204,7 +206,8 @@ fn History.ends_in_failure(self, day: Int) -> Bool {
 }
 
 pub fn History.looks(self) -> List<Visit> {
-  claim every look in result { look.outcome != :failed and @visits.has(look) }
+  claim identical(result, without_moves_or_failures(@visits))
+  claim every look in result { not look.is_move_or_failure() and @visits.has(look) }
   claim result.sorted((a, b) => a.day < b.day)
 
   // A site isn't taken to have been seen on a day when, in the end, it failed to load.
@@ -212,54 +215,44 @@ pub fn History.looks(self) -> List<Visit> {
     every look in result { @on(look.day).last()?.outcome != some(:failed) }
   }
 
-  // Only a failure on the same day stops a visit on which it loaded from counting.
-  claim every visit in @visits {
-    visit.outcome == :failed
-      or result.has(visit)
-      or @visits.has(Visit { day: visit.day, outcome: :failed })
-  }
-
   @visits.filter(visit => @is_look(visit))
 }
 
-// A failed visit is never taken for the day on which the site was last seen.
+// Neither a move nor a failure is ever taken for the day on which the site was last seen.
 pub fn History.last_look(self) -> Day? {
   claim result == @looks().last()?.day
-  claim (result is none) == not @visits.any(visit => @is_look(visit))
+  claim (result is none) == @visits.all(visit => visit.is_move_or_failure())
   claim if result is some(day) {
-    @visits.any(visit => visit.day == day and visit.outcome != :failed)
-      and @visits.all(visit => visit.day <= day or not @is_look(visit))
+    @visits.any(visit => visit.day == day and not visit.is_move_or_failure())
+      and @visits.all(visit => visit.day <= day or visit.is_move_or_failure())
   }
 
   @visits.last_where(visit => @is_look(visit))?.day
 }
 
-// They may have failures on any days, so long as they agree on whether each move led to a site
-// that loaded.
-pub spec fn History.differs_only_in_failures(self, other: History) -> Bool {
-  identical(
-    @visits.filter(visit => visit.outcome != :failed),
-    other.visits.filter(visit => visit.outcome != :failed),
-  )
-    and every visit in @visits {
-      if visit.is_move() {
-        @ends_in_failure(visit.day) == other.ends_in_failure(visit.day)
-      }
-    }
+pub spec fn Visit.is_move_or_failure(self) -> Bool { @outcome is (:moved(_) | :failed) }
+
+spec fn without_moves_or_failures(visits: [Visit]) -> [Visit] {
+  visits.filter(visit => not visit.is_move_or_failure())
+}
+
+// Each may have any number of them, on any days and in any order.
+pub spec fn History.differs_only_in_moves_and_failures(self, other: History) -> Bool {
+  identical(without_moves_or_failures(@visits), without_moves_or_failures(other.visits))
 }
 
 pub proof fn failures_leave_the_looks(one: History, other: History) {
-  claim if one.differs_only_in_failures(other) { identical(one.looks(), other.looks()) }
+  claim if one.differs_only_in_moves_and_failures(other) { identical(one.looks(), other.looks()) }
 
-  if one.differs_only_in_failures(other) {
+  if one.differs_only_in_moves_and_failures(other) {
     looks_are_among_the_rest(one.visits, one, other)
     looks_are_among_the_rest(other.visits, other, other)
   }
 }
 
-// Histories that differ only in their failures had the same looks on any day.
-pub proof fn failures_hide_no_looks(one: History, other: History, day: Int) {
-  require one.differs_only_in_failures(other)
+// Histories that differ only in their moves and failures had the same looks on any day.
+pub proof fn moves_and_failures_hide_no_looks(one: History, other: History, day: Int) {
+  require one.differs_only_in_moves_and_failures(other)
   claim identical(one.through(day).looks(), other.through(day).looks())
   claim one.through(day).last_look() == other.through(day).last_look()
 

@@ -73,9 +73,9 @@ pub fn estimate(evidence: [Stretch]) -> Pace {
   })
 }
 
-// Failed visits make no difference to the estimate, however many there are.
-pub proof fn failures_are_not_evidence(one: History, other: History) {
-  require one.differs_only_in_failures(other)
+// Moves and failures make no difference to the estimate, however many there are.
+pub proof fn moves_and_failures_are_not_evidence(one: History, other: History) {
+  require one.differs_only_in_moves_and_failures(other)
   claim identical(estimate(stretches(one)), estimate(stretches(other)))
 
   history.failures_leave_the_looks(one, other)

@@ -39,14 +39,14 @@ pub fn of(site: Site, today: Day, max_gap: MaxGap) -> Profile {
   }
 }
 
-// Failed visits change none of the figures on a site's own page, or in the table of sites.
-pub proof fn failures_leave_the_figures_alone(
+// Moves and failures change none of the figures on a site's own page, or in the table of sites.
+pub proof fn moves_and_failures_leave_the_figures_alone(
   tried: Site,
   untried: Site,
   today: Day,
   max_gap: MaxGap,
 ) {
-  require tried.has_only_failures_more_than(untried)
+  require tried.has_only_moves_and_failures_more_than(untried)
   claim if of(tried, today, max_gap) returns one and of(untried, today, max_gap) returns other {
     identical(one.evidence, other.evidence)
       and identical(one.pace, other.pace)
@@ -54,7 +54,7 @@ pub proof fn failures_leave_the_figures_alone(
       and one.standing.gap == other.standing.gap
   }
 
-  history.failures_hide_no_looks(tried.history, untried.history, today)
+  history.moves_and_failures_hide_no_looks(tried.history, untried.history, today)
 }
 
 // A status, as the keeper thinks of it.

@@ -112,10 +112,10 @@ pub fn Site.has_had(self, wanted: Str) -> Bool {
   @keys().has(address.key(wanted))
 }
 
-// It's as if the keeper had also tried `other` on any number of days, and it had never loaded.
-pub spec fn Site.has_only_failures_more_than(self, other: Site) -> Bool {
+// It's as if the keeper had also logged any number of moves and failures for `other`.
+pub spec fn Site.has_only_moves_and_failures_more_than(self, other: Site) -> Bool {
   @added == other.added
-    and @history.differs_only_in_failures(other.history)
+    and @history.differs_only_in_moves_and_failures(other.history)
     and other.history.visits.all(visit => @history.visits.has(visit))
 }
 

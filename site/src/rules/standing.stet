@@ -69,12 +69,14 @@ pub fn at_start_of(day: Day, site: Site, max_gap: MaxGap) -> Standing {
 
   // A site that's past the maximum gap is overdue, unless its latest visit failed.
   claim if day - site.added > max_gap
-      and visits.all(visit => visit.outcome == :failed or day - visit.day > max_gap) {
+      and visits.all(visit => visit.is_move_or_failure() or day - visit.day > max_gap) {
     result.status == :overdue or past.visits.last()?.outcome == some(:failed)
   }
 
   // A site that has been seen within the maximum gap never jumps the queue.
-  claim if past.looks().any(look => day - look.day <= max_gap) { result.status != :overdue }
+  claim if visits.any(visit => not visit.is_move_or_failure() and 0 < day - visit.day <= max_gap) {
+    result.status != :overdue
+  }
 
   // No site is given up without weeks of failures, or within three weeks of loading.
   claim if result.status == :gone { outage.has_failed_for_weeks(past.visits) }
@@ -138,18 +140,18 @@ pub fn judge(site: Site, past: History, its_pace: Pace, day: Day, max_gap: MaxGa
   Standing { id: site.id, minutes: site.minutes, status, gap, chance }
 }
 
-// Failed visits leave a site's chance of a change alone in the round, and its gap too.
-pub proof fn failures_leave_the_chance_alone(
+// Moves and failures leave a site's chance of a change alone in the round, and its gap too.
+pub proof fn moves_and_failures_leave_the_chance_alone(
   tried: Site,
   untried: Site,
   day: Day,
   max_gap: MaxGap,
 ) {
-  require tried.has_only_failures_more_than(untried)
+  require tried.has_only_moves_and_failures_more_than(untried)
   claim if at_start_of(day, tried, max_gap) returns one
       and at_start_of(day, untried, max_gap) returns other {
     identical(one.chance, other.chance) and one.gap == other.gap
   }
 
-  history.failures_hide_no_looks(tried.history, untried.history, day - 1)
+  history.moves_and_failures_hide_no_looks(tried.history, untried.history, day - 1)
 }

@@ -1,4 +1,4 @@
-// Why failures never lift the chart: they add nothing to its sum, and can only add to its count.
+// Why moves and failures never lift the chart: they add nothing to its sum, only to its count.
 part of freshness
 
 // The traces have the same looks, and any days that this one has before the other's are unseen.
@@ -10,14 +10,14 @@ spec fn Trace.may_start_before(self, other: Trace) -> Bool {
     and other.looks.sorted((a, b) => a.day < b.day)
 }
 
-proof fn failures_only_lengthen_a_trace(tried: Profile, untried: Profile, today: Day) {
+proof fn moves_and_failures_only_lengthen_a_trace(tried: Profile, untried: Profile, today: Day) {
   require tried.is_as_of(today) and untried.is_as_of(today)
-  require tried.site.has_only_failures_more_than(untried.site)
+  require tried.site.has_only_moves_and_failures_more_than(untried.site)
   claim if trace_of(tried) returns one and trace_of(untried) returns other {
     one.may_start_before(other)
   }
 
-  history.failures_hide_no_looks(tried.site.history, untried.site.history, today)
+  history.moves_and_failures_hide_no_looks(tried.site.history, untried.site.history, today)
   prove every visit in untried.past.visits { untried.site.history.visits.has(visit) }
 }
 
