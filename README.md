@@ -6,27 +6,6 @@ probably is. It has no server, and never contacts the sites: you visit them, and
 
 It's written in Stet, whose pages are experimental. It has only been tried in Chromium.
 
-## Questions for the owner
-
-The brief doesn't settle these. Each says what the page does now, and what it could do instead.
-
-1. **Should a move alone count as seeing a site?** It does, so the next finding is measured from the
-   move. A change after 100 days suggests an update every 25 days, but every 8 if a move is logged
-   for day 99. Counting only Changed and Same would avoid that, but would keep a moved site in the
-   round until you logged one of them.
-2. **Should "Last read on" be an entry of its own kind?** It's logged as Same. If you then log an
-   earlier visit, the days between count as unchanged, though you never said so. And if it's today,
-   each site uses up some of tonight's round. A fifth kind of entry would change the saved format.
-3. **Should a gone site stay on the chart?** It's dropped, which lifts the line, and the forecast
-   "with your rounds" includes that lift for a site that's about to be called gone. It could count
-   as stale until you remove it.
-4. **Should an overdue site that won't load skip its wait?** It waits, or it would head every round.
-   The wait is at most a week, and the gap at least a week. A gone site is in no round.
-5. **Should the mark stay on a site after M?** It moves on, so a C that's meant for the moved site
-   goes to the next one unless you press K first. Staying would cost a J after a plain move.
-6. **Should removing a site ask first?** It doesn't, and its visits are lost once the ten seconds of
-   Undo are over.
-
 ## Using it
 
     stet run --watch    # serves it at http://127.0.0.1:8080, and needs Node 22.15 or later
@@ -48,16 +27,14 @@ A host has to serve index.html for any path that isn't a file, such as /sites.
 The rules are in site/src/rules. No claim covers what a view draws, which rule a button calls or
 what it's passed, so page tests check those. The proofs are about calls that return.
 
-**A failed visit is never evidence that a site is unchanged.**
-- Proved: adding failed visits to a history changes neither the estimate, nor the days since the
-  site was seen, nor its chance of a change, in the round or on its own page. They never lift the
-  freshness chart on any day, unless they've got a site called gone by then.
-- Proved: a site isn't taken to have been seen on a day that ends in a failure, even if it moved,
-  so long as it has one finding a day.
-- Where that stops: a failure that's logged over the same day's finding, or after the same day's
-  move, takes back that sight of the site, so the figures are as if it hadn't been seen that day.
-  One that's dated before its site was added can lower the chart. The forecast "with your rounds"
-  isn't covered, since a failure changes which sites those rounds visit.
+**Neither a move nor a failed visit counts as seeing a site.**
+- Proved: adding moves and failed visits to a history, on any days and in any order, changes neither
+  the estimate, nor the days since the site was seen, nor its chance of a change, in the round or on
+  its own page. They never lift the freshness chart on any day, unless they change which sites are
+  gone by then.
+- Where that stops: a failure that's logged over the same day's Changed or Same corrects it, so the
+  figures are as if the site hadn't been seen that day. The forecast "with your rounds" isn't
+  covered, since a move or a failure changes which sites those rounds visit.
 
 **A site is called gone only after repeated failures over weeks.**
 - Proved: a site is gone just when it has four failures, each a week or more after the one before,
@@ -66,14 +43,11 @@ what it's passed, so page tests check those. The proofs are about calls that ret
   longer than the outage has lasted, up to a week.
 
 **A move keeps the whole history.**
-- Proved: logging a move adds one entry and keeps all the others, and a move that's the newest entry
-  leaves the estimate as it was. Logging anything else never erases a move, or an entry for another
-  day. A site's address is that of its latest move. Editing a site keeps its history. Striking out
+- Proved: logging a move adds one entry and keeps all the others. Logging anything else never erases
+  a move, or an entry for another day. A site's address is that of its latest move. Editing a site keeps its history. Striking out
   takes away just the chosen entry, and putting it straight back leaves the history as it was. No
   change to a site loses any entry but one that's struck out, or a finding that's corrected.
-- Where that stops: a move counts as seeing the site, so one that's logged between two earlier
-  visits can change the estimate. One that a wrong clock has dated after today already sets the
-  address.
+- Where that stops: a move that a wrong clock has dated after today already sets the address.
 - Only tested: the link on the page goes to that address, and an edit keeps what another tab has
   changed in the other fields.
 
@@ -97,9 +71,8 @@ what it's passed, so page tests check those. The proofs are about calls that ret
   when it clashes with another. Logging, striking out, putting back and editing never give a site
   another's address, or a second finding on a day.
 - Where that stops: each tab checks the book as it has it, so two that save in the same moment can
-  still clash, and if both save one site, the earlier change is lost without a word. A book that
-  already breaks a rule is kept as it is. It's proved that the check finds any such flaw, and tested
-  that the page then says what to mend.
+  still clash. A saved book that already breaks a rule stays readable, and is kept as it is. It's
+  proved that the check finds any such flaw, and tested that the page then says what to mend.
 - Only tested: which spellings count as the same address.
 
 **The estimate allows for updates that hide between visits.** This is only tested: against figures
@@ -120,8 +93,9 @@ change's. They take shelf.stet, which does the saving, on trust.
 - Updates are taken to come at random at a steady rate, starting from a loose guess of once a month.
   A site that changes its habits is judged by its whole record, and past days are charted with
   today's estimates.
-- A move counts as seeing the site, but as neither changed nor the same unless you log that too. If
-  you then log Failed, the site wasn't seen, and its new address starts on its first strike.
+- A move ends a run of failures, and is that evening's visit. If you then log Failed, the new
+  address starts on its first strike.
+- An unreachable site waits for its retry, even past the maximum gap, or it would head every round.
 - A site has one finding a day, so logging another corrects it. The day turns at 4 a.m.
 - A backup that breaks a rule is refused whole and not mended, since only you know which site or
   finding is right. The refusal names the sites.
@@ -133,6 +107,12 @@ change's. They take shelf.stet, which does the saving, on trust.
   for you to mend, unless just one has https:// or http://. A line of nothing but such words is
   several sites.
 - The forecast takes it that a site that won't load stays that way.
+
+## Limits
+
+- Two tabs that save one site in the same moment can lose the earlier change, without a word.
+- A failure or a move that's dated before its site was added can lower the chart, since the site
+  counts from its first entry.
 
 ## Stet's parts
 

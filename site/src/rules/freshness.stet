@@ -12,7 +12,7 @@ part lemmas/freshness
 
 pub data Reading { day: Day, fresh: Chance }
 
-// All that the chart takes from a site. Its failures only show in the days on which it counts.
+// All that the chart takes from a site. Its moves and failures only affect which days it counts on.
 data Trace { first_day: Day, gone_on: Day?, looks: List<Visit>, pace: Pace }
 
 fn trace_of(profile: Profile) -> Trace {

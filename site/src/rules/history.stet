@@ -20,6 +20,10 @@ pub fn Outcome.word(self) -> Literal {
   }
 }
 
+// A look is an entry for which the site was seen. Only looks say anything about its pages, since a
+// move is only word of a new address.
+pub fn Visit.is_look(self) -> Bool { @outcome is (:changed | :same) }
+
 pub fn Visit.is_move(self) -> Bool {
   claim result == (@outcome is not (:changed | :same | :failed))
 
@@ -82,21 +86,23 @@ pub fn History.log(edit self, visit: Visit) {
     identical(@looks(), (old self).looks())
   }
 
-  spec before = self
   @drop_corrected_by(visit)
   position = @visits.find_where(other => other.day > visit.day) else @visits.size
-  proof failures_around(@visits, position, visit)
+  proof looks_around(@visits, position, visit)
   proof moves_around(@visits, position, visit)
   @visits.insert(position, visit)
-  proof failures_leave_the_looks(self, before)
 }
 
 fn History.drop_corrected_by(edit self, visit: Visit) {
   claim identical(@visits, (old @visits).filter(other => not visit.corrects(other)))
   claim if not (old @visits).any(other => visit.corrects(other)) { identical(@visits, old @visits) }
   claim @moves() == (old self).moves()
+  claim if not (old @visits).any(other => visit.corrects(other) and other.is_look()) {
+    identical(@looks(), (old self).looks())
+  }
 
   proof corrections_spare_moves(@visits, visit)
+  proof corrections_spare_looks(@visits, visit)
   @visits.retain(other => not visit.corrects(other))
 }
 
@@ -195,16 +201,6 @@ pub proof fn cut_short_twice(history: History, today: Day) {
 
 pub fn History.on(self, day: Int) -> List<Visit> { @visits.filter(visit => visit.day == day) }
 
-// A look is a visit on which the site was seen. Only looks say anything about its pages. A move
-// that's followed by a failure is only word of a new address, at which the site didn't load.
-pub fn History.is_look(self, visit: Visit) -> Bool {
-  visit.outcome is not :failed and not (visit.is_move() and @ends_in_failure(visit.day))
-}
-
-fn History.ends_in_failure(self, day: Int) -> Bool {
-  @visits.last_where(visit => visit.day == day)?.outcome == some(:failed)
-}
-
 pub fn History.looks(self) -> List<Visit> {
   claim identical(result, without_moves_or_failures(@visits))
   claim every look in result { not look.is_move_or_failure() and @visits.has(look) }
@@ -215,7 +211,7 @@ pub fn History.looks(self) -> List<Visit> {
     every look in result { @on(look.day).last()?.outcome != some(:failed) }
   }
 
-  @visits.filter(visit => @is_look(visit))
+  @visits.filter(visit => visit.is_look())
 }
 
 // Neither a move nor a failure is ever taken for the day on which the site was last seen.
@@ -227,7 +223,7 @@ pub fn History.last_look(self) -> Day? {
       and @visits.all(visit => visit.day <= day or visit.is_move_or_failure())
   }
 
-  @visits.last_where(visit => @is_look(visit))?.day
+  @visits.last_where(visit => visit.is_look())?.day
 }
 
 pub spec fn Visit.is_move_or_failure(self) -> Bool { @outcome is (:moved(_) | :failed) }
@@ -241,26 +237,14 @@ pub spec fn History.differs_only_in_moves_and_failures(self, other: History) -> 
   identical(without_moves_or_failures(@visits), without_moves_or_failures(other.visits))
 }
 
-pub proof fn failures_leave_the_looks(one: History, other: History) {
-  claim if one.differs_only_in_moves_and_failures(other) { identical(one.looks(), other.looks()) }
-
-  if one.differs_only_in_moves_and_failures(other) {
-    looks_are_among_the_rest(one.visits, one, other)
-    looks_are_among_the_rest(other.visits, other, other)
-  }
-}
-
 // Histories that differ only in their moves and failures had the same looks on any day.
 pub proof fn moves_and_failures_hide_no_looks(one: History, other: History, day: Int) {
   require one.differs_only_in_moves_and_failures(other)
   claim identical(one.through(day).looks(), other.through(day).looks())
   claim one.through(day).last_look() == other.through(day).last_look()
 
-  failures_leave_the_looks(one, other)
-
-  // Each one's looks by that day are the first of its looks in all.
-  looks_through(one, day)
-  looks_through(other, day)
+  filters_commute(one.visits, day)
+  filters_commute(other.visits, day)
 }
 
 // The addresses that the site has moved to, oldest first.

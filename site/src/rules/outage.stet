@@ -99,7 +99,8 @@ pub fn is_gone(history: History) -> Bool {
   current(history)?.gone_on() is not none
 }
 
-// There are four failures, each a week or more after the one before, and no look since the first.
+// There are four failures, each a week or more after the one before, and nothing else since the
+// first.
 pub spec fn has_failed_for_weeks(visits: [Visit]) -> Bool {
   any first in 0..visits.size {
     (every visit in visits[first..] { visit.outcome == :failed })

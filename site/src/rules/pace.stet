@@ -20,13 +20,11 @@ const plausible_drop = 1.353
 // The days from one look to the next, and whether the site changed in them.
 pub data Stretch { days: Int, has_changed: Bool }
 
-// The stretches are all the evidence that there is. One runs straight across any failed visits.
+// The stretches are all the evidence that there is. One runs straight across any moves or failures.
 pub fn stretches(history: History) -> List<Stretch> { stretches_between(history.looks()) }
 
-// A move says nothing of the pages, so a stretch that ends in one only counts if the keeper also
-// logged what he found that day.
 fn stretches_between(looks: [Visit]) -> List<Stretch> {
-  proved require every look in looks { look.outcome != :failed }
+  proved require every look in looks { not look.is_move_or_failure() }
 
   claim result == stretches_ending_in(looks)
 
@@ -41,7 +39,6 @@ fn stretches_between(looks: [Visit]) -> List<Stretch> {
   for i, look in looks {
     invariant found == stretches_ending_in(looks[..i])
 
-    if look.is_move() { continue }
     previous = looks[..i].last_where(earlier => earlier.day < look.day) else continue
     found.push(Stretch { days: look.day - previous.day, has_changed: look.outcome is :changed })
   }
@@ -77,8 +74,6 @@ pub fn estimate(evidence: [Stretch]) -> Pace {
 pub proof fn moves_and_failures_are_not_evidence(one: History, other: History) {
   require one.differs_only_in_moves_and_failures(other)
   claim identical(estimate(stretches(one)), estimate(stretches(other)))
-
-  history.failures_leave_the_looks(one, other)
 }
 
 // A site that has just moved has all the evidence that it had, and so keeps its pace.
@@ -87,33 +82,7 @@ pub proof fn a_move_keeps_the_estimate(before: History, after: History, move: Vi
   claim stretches(after) == stretches(before)
   claim identical(estimate(stretches(after)), estimate(stretches(before)))
 
-  prove every visit in before.visits {
-    after.is_look(visit) == before.is_look(visit) or (visit.is_move() and visit.day == move.day)
-  }
-
-  last_moves_are_not_evidence(before.visits, before, after, move.day)
-  prove after.looks() == before.visits.filter(visit => after.is_look(visit)) + [move]
-}
-
-// It makes no difference which of the last day's moves count as looks.
-proof fn last_moves_are_not_evidence(visits: [Visit], one: History, other: History, day: Int) {
-  require every visit in visits {
-    visit.day <= day
-      and (one.is_look(visit) == other.is_look(visit) or (visit.is_move() and visit.day == day))
-  }
-
-  spec looks = visits.filter(visit => one.is_look(visit))
-  spec others = visits.filter(visit => other.is_look(visit))
-  claim stretches_ending_in(looks) == stretches_ending_in(others)
-  claim every end: Int {
-    if end <= day {
-      looks.last_where(look => look.day < end) == others.last_where(look => look.day < end)
-    }
-  }
-
-  if visits.size > 0 {
-    last_moves_are_not_evidence(visits[..visits.size - 1], one, other, day)
-  }
+  prove after.looks() == before.looks()
 }
 
 // The slowest and the fastest pace that the evidence leaves plausible.

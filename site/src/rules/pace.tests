@@ -24,7 +24,7 @@ test "a stretch runs across failures, and failures at the end add nothing" {
 
 test "the evidence from before a move still counts" {
   history = history_of([(0, :same), (4, :changed), (10, move), (12, :same)])
-  expect stretches(history) == [changed(4), quiet(2)]
+  expect stretches(history) == [changed(4), quiet(8)]
 }
 
 test "what was found on the day of a move counts once, in either order" {
@@ -32,9 +32,9 @@ test "what was found on the day of a move counts once, in either order" {
   expect stretches(history_of([(0, :same), (6, :changed), (6, move)])) == [changed(6)]
 }
 
-test "a move only starts a stretch if the site then loaded" {
+test "a move starts no stretch, whether a failure comes before it or after" {
   expect stretches(history_of([(0, :same), (6, move), (6, :failed), (7, :same)])) == [quiet(7)]
-  expect stretches(history_of([(0, :same), (6, :failed), (6, move), (7, :same)])) == [quiet(1)]
+  expect stretches(history_of([(0, :same), (6, :failed), (6, move), (7, :same)])) == [quiet(7)]
 }
 
 test "six changes in eight weekly visits mean more than six updates" {

@@ -23,7 +23,7 @@ pub data Standing {
   key id: Text,
   minutes: Minutes,
   status: Status,
-  // The days since the site last loaded, or since it was added if it never has.
+  // The days since the site was last seen, or since it was added if it never has been.
   gap: Int,
   // The chance that the index is out of date, which is certain for a site that was never seen.
   chance: Chance,

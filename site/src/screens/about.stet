@@ -35,9 +35,9 @@ pub view About() at "/about" in Layout {
       </p>
       <h2>"A move keeps everything"</h2>
       <p>
-        "The site keeps its visits, its pace and its old addresses. A move counts as having seen "
-        "it, but as neither changed nor the same, unless you log one of those for that day too. "
-        "If you then log that it failed, it has its new address, but hasn’t been seen."
+        "The site keeps its visits, its pace and its old addresses. A move is that evening’s visit, "
+        "and wipes any strikes, but it isn’t a sight of the site’s pages. They count as unseen "
+        "until you log Changed or Same."
       </p>
     </article>
     <aside><BackupCard/></aside>

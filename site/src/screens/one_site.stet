@@ -82,7 +82,7 @@ view OutageNote(outage: Outage) {
     <p>
       "It has failed every visit since {words.date(outage.since)}"
       if outage.gone_on() is some(day) {
-        ", and was called gone on {words.date(day)}. It’s out of your rounds until you log a visit on which it loads."
+        ", and was called gone on {words.date(day)}. It’s out of your rounds until you log a move, or a visit on which it loads."
       } else {
         ". A retry is due {words.days_ahead(outage.retry_day() - today.day)}."
       }

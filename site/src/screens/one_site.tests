@@ -93,7 +93,7 @@ test "a site that has never changed gets a limit, and not a range" {
     == ["every 10 months", "No change seen, so every 43 days at most", "0"]
 }
 
-test "the timeline has a mark for each visit, and its line runs on through a failure" {
+test "the timeline has a mark for each visit, and its line runs on through a failure or a move" {
   tab = open_book(
     [site_named("Di", [(40, :same), (30, :failed), (10, :moved("https://d.example"))])],
     at: "/sites/di",
@@ -101,7 +101,7 @@ test "the timeline has a mark for each visit, and its line runs on through a fai
   expect tab.attribute(css(".timeline [data-outcome=failed]"), "style") == "left: 25%;"
   expect tab.attribute(css(".timeline [data-outcome=moved]"), "style") == "left: 75%;"
   line = tab.attribute(css("path.line"), "d") else ""
-  expect line.contains(" 9,25.9 10,28.3 11,30.7 ") and line.contains(" 29,62.0 30,0.0 ")
+  expect line.contains(" 9,25.9 10,28.3 11,30.7 ") and line.contains(" 29,62.0 30,63.2 ")
   for _ in 0..30 { tab.press_in(css(".plot-area"), "left") }
   expect tab.texts(css(".readout")) == ["Jan 30, 2027: 72%, failed"]
 }

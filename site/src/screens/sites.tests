@@ -21,14 +21,14 @@ test "each site's row has its figures" {
 
 test "sites sort by their figures, and are found by an address that they've left" {
   tab = open_book(
-    neighbors() + [site_named("Ivy", [(30, :moved("https://new.example"))])],
+    neighbors() + [site_named("Ivy", [(30, :same), (9, :moved("https://new.example"))])],
     at: "/sites",
   )
   tab.click(role(:button, "Last seen"))
   expect names(tab) == ["Gus", "Ann", "Di", "Cy", "Ivy", "Bo", "Ed", "Flo"]
   tab.type(css("input[type=search]"), "ivy.example")
   expect tab.texts(css("tbody tr"))
-    == ["Ivy new.example Probably changed not known yet 30 days ago 63% 1"]
+    == ["Ivy new.example Probably changed not known yet 30 days ago 63% 2"]
 }
 
 test "removed sites can be put back, with their visits" {

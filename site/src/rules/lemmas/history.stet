@@ -7,6 +7,14 @@ proof fn corrections_spare_moves(visits: [Visit], visit: Visit) {
   if visits.size > 0 { corrections_spare_moves(visits[..visits.size - 1], visit) }
 }
 
+proof fn corrections_spare_looks(visits: [Visit], visit: Visit) {
+  claim visits.any(other => visit.corrects(other) and other.is_look())
+    or without_moves_or_failures(visits.filter(other => not visit.corrects(other)))
+      == without_moves_or_failures(visits)
+
+  if visits.size > 0 { corrections_spare_looks(visits[..visits.size - 1], visit) }
+}
+
 proof fn moves_around(visits: [Visit], position: Int, added: Visit) {
   require 0 <= position <= visits.size
 
@@ -18,53 +26,15 @@ proof fn moves_around(visits: [Visit], position: Int, added: Visit) {
   }
 }
 
-// Wherever a failure goes among some visits, the rest are as they were, and so are the other days.
-proof fn failures_around(visits: [Visit], position: Int, added: Visit) {
+// Wherever a move or a failure goes among some visits, they have the same looks.
+proof fn looks_around(visits: [Visit], position: Int, added: Visit) {
   require 0 <= position <= visits.size
-
-  spec after = visits[..position] + [added] + visits[position..]
-  claim added.outcome != :failed
-    or identical(
-      after.filter(visit => visit.outcome != :failed),
-      visits.filter(visit => visit.outcome != :failed),
+  claim if added.is_move_or_failure() {
+    identical(
+      without_moves_or_failures(visits[..position] + [added] + visits[position..]),
+      without_moves_or_failures(visits),
     )
-  claim every day: Int {
-    day == added.day
-      or after.last_where(visit => visit.day == day) == visits.last_where(visit => visit.day == day)
   }
-}
-
-proof fn looks_are_among_the_rest(visits: [Visit], one: History, other: History) {
-  require every visit in visits { one.is_look(visit) == other.is_look(visit) }
-  claim visits.filter(visit => one.is_look(visit))
-    == visits.filter(visit => visit.outcome != :failed).filter(visit => other.is_look(visit))
-
-  if visits.size > 0 {
-    looks_are_among_the_rest(visits[..visits.size - 1], one, other)
-  }
-}
-
-proof fn looks_through(history: History, day: Int) {
-  claim history.through(day).looks() == history.looks().filter(look => look.day <= day)
-
-  prove every visit in history.visits {
-    if visit.day <= day {
-      history.through(day).is_look(visit) == history.is_look(visit)
-    }
-  } by {
-    days_end_alike(history.visits, day, visit.day)
-  }
-
-  filters_commute(history.visits, day, history.through(day), history)
-}
-
-proof fn days_end_alike(visits: [Visit], last_day: Int, day: Int) {
-  claim if day <= last_day {
-    visits.filter(visit => visit.day <= last_day).last_where(visit => visit.day == day)
-      == visits.last_where(visit => visit.day == day)
-  }
-
-  if visits.size > 0 { days_end_alike(visits[..visits.size - 1], last_day, day) }
 }
 
 proof fn filters_merge(visits: [Visit], day: Int) {
@@ -74,13 +44,9 @@ proof fn filters_merge(visits: [Visit], day: Int) {
   if visits.size > 0 { filters_merge(visits[..visits.size - 1], day) }
 }
 
-proof fn filters_commute(visits: [Visit], day: Int, past: History, whole: History) {
-  require every visit in visits {
-    if visit.day <= day { past.is_look(visit) == whole.is_look(visit) }
-  }
+proof fn filters_commute(visits: [Visit], day: Int) {
+  claim without_moves_or_failures(visits.filter(visit => visit.day <= day))
+    == without_moves_or_failures(visits).filter(visit => visit.day <= day)
 
-  claim visits.filter(visit => visit.day <= day).filter(visit => past.is_look(visit))
-    == visits.filter(visit => whole.is_look(visit)).filter(visit => visit.day <= day)
-
-  if visits.size > 0 { filters_commute(visits[..visits.size - 1], day, past, whole) }
+  if visits.size > 0 { filters_commute(visits[..visits.size - 1], day) }
 }
