@@ -1,4 +1,5 @@
-import test_tabs { css, open_tab, role }
+import test_tabs { BrowserTab, css, open_tab, role }
+import ../books { choose_backup, open_book, round_names, site_named }
 
 with test_tabs
 
@@ -54,4 +55,56 @@ test "nothing is added with an impossible length or date" {
   tab.type(field, entry)
   tab.click("Add 1 site")
   expect tab.is_visible(role(:dialog)) and tab.is_visible("0 sites in the book")
+}
+
+fn add_as_last_read(tab: BrowserTab, lines: [Text], date: Str) {
+  tab.click("Add sites")
+  tab.type("Addresses", lines.join("\n"))
+  tab.type("Last read on (if you know)", date)
+  tab.click("Add {lines.size.with_noun("site", "sites")}")
+}
+
+test "sites that were last read today have been seen, and take none of the evening" {
+  tab = open_book([site_named("Moss", [(100, :same)])])
+  add_as_last_read(tab, List.filled_by(10, i => "new{i}.example New"), "2027-03-01")
+  expect round_names(tab) == ["Moss"] and tab.is_visible("1 visit to go, about 3 minutes")
+  expect tab.texts(css(".fresh-now")) == ["91%"]
+  tab.click("Sites")
+  expect tab.texts(css("tbody tr")).count(row => row.ends_with("not known yet today 0% 1")) == 10
+}
+
+test "the day that a site was last read says nothing of the days before, and is kept" {
+  tab = open_book([], at: "/sites")
+  add_as_last_read(tab, ["fern.example Fern"], "2027-02-20")
+  tab.click("Fern")
+  for (date, button) in [("2026-12-01", "Same"), ("2027-02-20", "Failed")] {
+    tab.type("Day of the visit", date)
+    tab.click(button)
+    expect tab.texts(css(".stats dd")) == [
+      "not known yet",
+      "Taken as monthly until two visits can be compared",
+      "0",
+      "9 days ago",
+      "26% likely to have changed since",
+    ]
+  }
+
+  tab.type("Day of the visit", "2027-03-01")
+  tab.click("Changed")
+  entries: List<Text> = [
+    "Mar 1, 2027 changed after 9 days",
+    "Feb 20, 2027 failed says nothing about changes",
+    "Feb 20, 2027 last read says nothing of the days before",
+    "Dec 1, 2026 same the first look, which starts the clock",
+  ]
+  expect tab.texts(css(".ledger li")) == entries
+
+  tab.click("Guide & backup")
+  tab.click("Download a backup")
+  phone = open_tab("/about", browser: "phone")
+  choose_backup(phone, tab.downloads()[0].body)
+  phone.click("Restore")
+  phone.click("Sites")
+  phone.click("Fern")
+  expect phone.texts(css(".ledger li")) == entries
 }
