@@ -65,16 +65,8 @@ fn admit(arrivals: [Site]) -> List<Site> {
   refused
 }
 
-// Knowing when the sites were last read makes the first visit to each count as evidence.
 pub fn add(newcomers: [Newcomer], minutes: Minutes, last_read: Day?) {
-  var arrivals = List<Site>()
-  for Newcomer { address, name } in newcomers {
-    var site = Site { id: page.uuid(), name, first_address: address, added: today.day, minutes }
-    if last_read is some(day) { site.history.log(Visit { day, outcome: :same }) }
-    arrivals.push(site)
-  }
-
-  _ = admit(arrivals)
+  _ = admit(newcomers.map(one => one.as_site(page.uuid(), today.day, minutes, last_read)))
 }
 
 pub action remove(ids: List<Text>) {

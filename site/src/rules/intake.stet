@@ -1,9 +1,24 @@
 // Reads a pasted list of sites. Each line has an address, and may have a name before or after it.
 import unicode
 import ./address { Address }
-import ./site { Site }
+import ./history { Day, Visit }
+import ./site { Minutes, Site }
 
 pub data Newcomer { address: Address, name: Text }
+
+// Knowing when a site was last read makes the first visit to it count as evidence.
+pub fn Newcomer.as_site(self, id: Text, today: Day, minutes: Minutes, last_read: Day?) -> Site {
+  claim result.history.last_look() == last_read
+
+  // Adding a site logs nothing that the keeper would have had to visit it for.
+  claim every entry in result.history.visits {
+    entry.outcome is not (:changed | :same | :moved(_) | :failed)
+  }
+
+  var site = Site { id, name: @name, first_address: @address, added: today, minutes }
+  if last_read is some(day) { site.history.log(Visit { day, outcome: :same }) }
+  site
+}
 
 pub data Intake {
   newcomers: List<Newcomer> = [],

@@ -35,6 +35,14 @@ fn stretches_between(looks: [Visit]) -> List<Stretch> {
     <= looks.count(look => look.outcome == :changed)
   claim every stretch in result { stretch.days >= 1 }
 
+  // Each runs from a day on which he saw the site to one on which he logged that very finding.
+  claim every stretch in result {
+    any end in looks {
+      end.outcome == (if stretch.has_changed { :changed } else { :same })
+        and looks.any(start => start.day == end.day - stretch.days)
+    }
+  }
+
   var found = List<Stretch>()
   for i, look in looks {
     invariant found == stretches_ending_in(looks[..i])
