@@ -36,6 +36,15 @@ what it's passed, so page tests check those. The proofs are about calls that ret
   figures are as if the site hadn't been seen that day. The forecast "with your rounds" isn't
   covered, since a move or a failure changes which sites those rounds visit.
 
+**Days count as unchanged only if you logged Same at their end.**
+- Proved: each span of days that the estimate is given runs from one sight of the site to the next,
+  and counts as unchanged only if it ends in Same. None ends on the day that a site was last read.
+- Proved: adding a site logs no visit, and the day that you give as last read is when it was last
+  seen. Nothing that you log replaces that entry. It takes no time from the evening, and a site
+  that was last read today is in the round only if you log a visit too.
+- Only tested: that it can be struck out but not undone, and that old books and backups open with
+  their Same entries as they are.
+
 **A site is called gone only after repeated failures over weeks.**
 - Proved: a site is gone just when it has four failures, each a week or more after the one before,
   with nothing but failures since the first. That holds in the round, in the forecast's
@@ -95,6 +104,9 @@ change's. They take shelf.stet, which does the saving, on trust.
   today's estimates.
 - A move ends a run of failures, and is that evening's visit. If you then log Failed, the new
   address starts on its first strike.
+- A finding for the very day that a site was last read is measured from that, so it has no days in
+  it and leaves the pace alone. "Last read" ends a run of failures, as any sight of a site does, and
+  is included where the page counts a site's visits.
 - An unreachable site waits for its retry, even past the maximum gap, or it would head every round.
 - A site has one finding a day, so logging another corrects it. The day turns at 4 a.m.
 - A backup that breaks a rule is refused whole and not mended, since only you know which site or
@@ -113,6 +125,7 @@ change's. They take shelf.stet, which does the saving, on trust.
 - Two tabs that save one site in the same moment can lose the earlier change, without a word.
 - A failure or a move that's dated before its site was added can lower the chart, since the site
   counts from its first entry.
+- A version of the page from before "last read" can't read a site or a backup that has that entry.
 
 ## Stet's parts
 

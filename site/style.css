@@ -12,6 +12,7 @@
   --changed: light-dark(#a35a00, #f5b955);
   --same: light-dark(#34705c, #79c4a8);
   --moved: light-dark(#6a4bb5, #b6a1f5);
+  --last-read: light-dark(#3f6694, #92b6e0);
   --failed: light-dark(#b3322e, #f58a80);
 }
 
@@ -20,6 +21,7 @@
 [data-outcome="same"] { --outcome: var(--same) }
 [data-outcome="moved"] { --outcome: var(--moved) }
 [data-outcome="failed"] { --outcome: var(--failed) }
+[data-outcome="last read"] { --outcome: var(--last-read) }
 
 .brand { font-family: var(--font-heading); font-size: 1.15rem }
 main.flow { max-width: 76rem }
@@ -31,6 +33,7 @@ h2 { font-family: var(--font-heading); font-size: 1.3rem }
 .visit-mark[data-outcome="changed"] { border-radius: 50% }
 .visit-mark[data-outcome="same"] { border: 2px solid var(--outcome); border-radius: 50%; background: none }
 .visit-mark[data-outcome="moved"] { clip-path: polygon(0 0, 100% 50%, 0 100%) }
+.visit-mark[data-outcome="last read"] { clip-path: polygon(50% 0, 100% 50%, 50% 100%, 0 50%) }
 .visit-mark[data-outcome="failed"] {
   clip-path: polygon(20% 0, 50% 30%, 80% 0, 100% 20%, 70% 50%, 100% 80%, 80% 100%, 50% 70%, 20% 100%, 0 80%, 30% 50%, 0 20%);
 }

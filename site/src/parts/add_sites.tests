@@ -108,3 +108,19 @@ test "the day that a site was last read says nothing of the days before, and is 
   phone.click("Fern")
   expect phone.texts(css(".ledger li")) == entries
 }
+
+test "a site that was last read today joins the round with a visit, and Undo takes back only that" {
+  tab = open_book([site_named("Fern", [(100, :same), (0, :last_read)])])
+  expect round_names(tab).is_empty() and tab.count(css(".alert")) == 0
+  tab.visit("/sites/fern")
+  tab.click(each("Changed", "Same", "Failed"))
+  expect tab.texts(css(".stats dd")).first() == "not known yet"
+  tab.click("Tonight")
+  expect tab.texts(css(".why")) == ["0% likely changed · seen today · 3 min"]
+  tab.click("Undo")
+  expect round_names(tab).is_empty()
+
+  tab.visit("/sites/fern")
+  expect tab.texts(css(".ledger b")) == ["last read", "same"]
+  expect tab.count(css(".undo:disabled")) == 1
+}

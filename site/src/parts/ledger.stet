@@ -45,9 +45,11 @@ fn remark(visit: Visit, site: Site) -> Text {
   match visit.outcome {
     :failed => "says nothing about changes"
     :moved(to) => "to {address.short(to)}"
+    :last_read => "says nothing of the days before"
     :changed | :same => {
-      previous = site.history.through(visit.day - 1).last_look()
+      previous = site.history.at_start_of(visit.day).last_look()
         else return "the first look, which starts the clock"
+      if previous == visit.day { return "on the day that it was last read" }
       "after {(visit.day - previous).with_noun("day", "days")}"
     }
   }

@@ -68,3 +68,14 @@ test "a gone site comes back when it loads" {
   tab.click("Tonight")
   expect round_names(tab).has("Flo")
 }
+
+test "a finding on the day last read is measured from it, until that's struck out" {
+  fern = site_named("Fern", [(30, :same), (9, :last_read), (9, :changed)])
+  tab = open_book([fern], at: "/sites/fern")
+  before = ledger(tab)
+  expect before[0] == "Feb 20, 2027 changed on the day that it was last read"
+  tab.click(in_row("says nothing of the days before", "Strike out"))
+  expect tab.is_visible("2 visits") and ledger(tab)[0] == "Feb 20, 2027 changed after 21 days"
+  tab.click("Put it back")
+  expect ledger(tab) == before
+}

@@ -35,7 +35,7 @@ pub view LogButtons(site: Site, day: Day, on.press) {
       class="ghost icon undo"
       aria-label="Undo"
       data-tip="Take this entry back"
-      disabled={@logged.is_empty()}
+      disabled={not site.history.has_visit_on(day)}
       on.click={
         if event.click_count <= 1 { take_back(site.id, day) }
         on.press()
@@ -62,9 +62,9 @@ view OutcomeButton(site: Site, day: Day, outcome: Outcome, on.press, children: v
   </button>
 }
 
-// Strikes out the latest entry for that day.
+// Strikes out the latest entry that was logged for that day.
 pub fn take_back(id: Str, day: Day) {
   site = book.find(id) else return
-  position = site.history.visits.find_last_where(visit => visit.day == day) else return
+  position = site.history.visits.find_last_where(visit => visit.was_logged_on(day)) else return
   book.strike_out(id, position, site.history.visits[position])
 }

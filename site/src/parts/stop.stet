@@ -10,7 +10,7 @@ import ./log_buttons { LogButtons }
 import ./site_link { SiteLink }
 
 pub view Stop(site: Site, standing: Standing, ...li) {
-  live past = site.history.through(today.day - 1)
+  live past = site.history.at_start_of(today.day)
 
   <li class="stop" class.done={standing.is_done} on.pointerdown={walk.turn_to(site.id)} ...>
     <House id={site.id} chance={standing.chance} class="portrait"/>

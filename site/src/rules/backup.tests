@@ -55,12 +55,22 @@ test "a backup in which two sites have had one address is refused, however it's 
 }
 
 test "the spreadsheet has a row for each visit, at the address of the day" {
-  ann = site_with("ann", [(0, :failed), (31, :moved("https://new.example")), (32, :changed)])
+  ann = site_with("ann", [
+    (0, :failed), (31, :moved("https://new.example")), (32, :changed), (33, :last_read),
+  ])
   expect visits_as_csv([ann]).starts_with("\u{feff}")
   expect visits_as_csv([ann]).replace("\"", "").lines() == [
     "date,site,address,outcome",
     "1970-01-01,ann,https://ann.example,failed",
     "1970-02-01,ann,https://new.example,moved",
     "1970-02-02,ann,https://new.example,changed",
+    "1970-02-03,ann,https://new.example,last read",
   ]
+}
+
+// The page wrote this when "Last read on" was saved as Same.
+test "an old backup opens with its Same entries as they are" {
+  old_backup = `{"settings":{"evening":50,"max_gap":45},"sites":[{"id":"ann","name":"ann","first_address":"https://ann.example","added":0,"minutes":3,"note":"","history":{"visits":[{"day":1,"outcome":"same"},{"day":2,"outcome":{"moved":"https://new.example"}}]}}]}`
+  expect read(old_backup)
+    == backup_of([site_with("ann", [(1, :same), (2, :moved("https://new.example"))])])
 }

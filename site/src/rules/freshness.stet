@@ -175,12 +175,12 @@ pub fn forecast(profiles: [Profile], settings: Settings, today: Day, to: Day) ->
 fn standing_at_start_of(day: Day, profile: Profile, settings: Settings) -> Standing {
   claim result.follows_from(
     profile.site,
-    profile.past.through(day - 1),
+    profile.past.at_start_of(day),
     profile.pace,
     day,
     settings.max_gap,
   )
-  claim result.is_done == profile.past.visits.any(visit => visit.day == day)
+  claim result.is_done == profile.past.has_visit_on(day)
 
   standing.at_start_with(profile.past, profile.pace, day, profile.site, settings.max_gap)
 }

@@ -56,14 +56,14 @@ type Stories = List<Story> where it.size <= 4
 
 fn book_of(stories: [Story], without_failures: Bool = false, least_wait: Int = 1) -> List<Site> {
   outcomes: List<Outcome> = [
-    :failed, :failed, :failed, :same, :changed, :moved("https://new.example"),
+    :failed, :failed, :failed, :same, :changed, :moved("https://new.example"), :last_read,
   ]
   var sites = List<Site>()
   for i, (added, waits) in stories {
     var day = 0, visits = List<(Int, Outcome)>()
     for (wait, luck) in waits {
       day += least_wait + wait % 12
-      if not (without_failures and luck % 6 < 3) { visits.push((day, outcomes[luck % 6])) }
+      if not (without_failures and luck % 7 < 3) { visits.push((day, outcomes[luck % 7])) }
     }
 
     sites.push(Site { ..site_with("site-{i}", visits), added: added % 20 })
@@ -87,7 +87,7 @@ fn plainly_gone_by(day: Int, visits: [Visit]) -> Bool {
 }
 
 fn plainly_seen_on(day: Int, visits: [Visit]) -> Bool {
-  visits.any(visit => visit.day == day and visit.outcome is (:same | :changed))
+  visits.any(visit => visit.day == day and visit.outcome is (:same | :changed | :last_read))
 }
 
 test "the chart agrees with a plain average over the sites" (stories: Stories) {

@@ -7,7 +7,9 @@ part lemmas/history
 
 pub type Day = time.DayNumber
 
-pub type Outcome = changed | same | moved(to: Address) | failed
+// `last_read` is the day that the keeper gave when he added the site. It's kept among the visits,
+// but he didn't log it, and it says nothing of the days before.
+pub type Outcome = changed | same | moved(to: Address) | failed | last_read
 pub data Visit { day: Day, outcome: Outcome }
 pub Visit is Json
 
@@ -17,29 +19,36 @@ pub fn Outcome.word(self) -> Literal {
     :same => "same"
     :moved(_) => "moved"
     :failed => "failed"
+    :last_read => "last read"
   }
 }
 
 // A look is an entry for which the site was seen. Only looks say anything about its pages, since a
 // move is only word of a new address.
-pub fn Visit.is_look(self) -> Bool { @outcome is (:changed | :same) }
+pub fn Visit.is_look(self) -> Bool { @outcome is (:changed | :same | :last_read) }
 
 pub fn Visit.is_move(self) -> Bool {
-  claim result == (@outcome is not (:changed | :same | :failed))
+  claim result == (@outcome is not (:changed | :same | :failed | :last_read))
 
   @outcome is :moved(_)
 }
 
-// Logging a day again corrects what was found that day. A move is news of another kind, so it
-// neither corrects an entry nor is corrected by one.
+pub fn Visit.is_finding(self) -> Bool {
+  claim result == (@outcome is not (:moved(_) | :last_read))
+
+  @outcome is (:changed | :same | :failed)
+}
+
+pub fn Visit.was_logged_on(self, day: Int) -> Bool { @day == day and @outcome != :last_read }
+
+// Logging a day again corrects what was found that day. The other entries are news of another
+// kind, so they neither correct one nor are corrected.
 pub fn Visit.corrects(self, earlier: Visit) -> Bool {
-  @day == earlier.day and not @is_move() and not earlier.is_move()
+  @day == earlier.day and @is_finding() and earlier.is_finding()
 }
 
 pub type History { pub readonly visits: List<Visit> = [] }
-  claim every i in 1..@visits.size { @visits[i - 1].day <= @visits[i].day },
-    "must be in order of date"
-
+  claim every i in 1..@visits.size { @visits[i - 1].day <= @visits[i].day }
   claim @visits.sorted((a, b) => a.day < b.day)
 
   // This isn't claimed of every History, since one that was restored before backups were checked
@@ -62,9 +71,9 @@ pub fn History.log(edit self, visit: Visit) {
     @visits == old @visits + [visit]
   }
 
-  // Nothing that's logged ever erases a move, or an entry for another day.
+  // Nothing that's logged ever erases a move, the day last read, or an entry for another day.
   claim every other in old @visits {
-    if other.is_move() or other.day != visit.day { @visits.has(other) }
+    if other.outcome is (:moved(_) | :last_read) or other.day != visit.day { @visits.has(other) }
   }
 
   // A move becomes the latest, unless there's one for a later day. Nothing else affects the moves.
@@ -156,8 +165,8 @@ pub spec fn History.has_one_finding_a_day(self) -> Bool {
   every later in 0..@visits.size {
     every earlier in 0..later {
       @visits[earlier].day != @visits[later].day
-        or @visits[earlier].outcome is :moved(_)
-        or @visits[later].outcome is :moved(_)
+        or @visits[earlier].outcome is (:moved(_) | :last_read)
+        or @visits[later].outcome is (:moved(_) | :last_read)
     }
   }
 }
@@ -167,9 +176,9 @@ pub fn History.day_with_several_findings(self) -> Day? {
 
   var latest: Day? = none
   for at, visit in @visits {
-    invariant latest == @visits[..at].last_where(earlier => not earlier.is_move())?.day
+    invariant latest == @visits[..at].last_where(earlier => earlier.is_finding())?.day
 
-    if visit.is_move() { continue }
+    if not visit.is_finding() { continue }
     if latest == visit.day { return visit.day }
     latest = visit.day
   }
@@ -187,28 +196,52 @@ pub fn History.through(self, day: Int) -> History {
   History { visits: @visits.filter(visit => visit.day <= day) }
 }
 
-// Today's visits make no difference to how a history stood yesterday.
+// The history before a day's visits were logged. A site that was last read that day has been seen.
+pub fn History.at_start_of(self, day: Int) -> History {
+  claim every visit in @visits {
+    result.visits.has(visit)
+      == (visit.day < day or (visit.day == day and visit.outcome == :last_read))
+  }
+
+  claim every visit in result.visits { @visits.has(visit) }
+  claim if @visits.any(visit => visit.day == day and visit.outcome == :last_read) {
+    result.last_look() == day and result.visits.last()?.outcome == some(:last_read)
+  }
+
+  History { visits: @visits.filter(visit => visit.is_known_at_start_of(day)) }
+}
+
+fn Visit.is_known_at_start_of(self, day: Int) -> Bool { @day <= day and not @was_logged_on(day) }
+
+// Entries that are dated after today make no difference to how a history stood this morning.
 pub proof fn cut_short_twice(history: History, today: Day) {
-  spec yesterdays = history.through(today - 1)
-  claim identical(history.through(today).through(today - 1), yesterdays)
-  claim history.visits.any(visit => visit.day == today)
-    or identical(history.through(today), yesterdays)
-  claim history.through(today).visits.any(visit => visit.day == today)
-    == history.visits.any(visit => visit.day == today)
+  spec mornings = history.at_start_of(today)
+  claim identical(history.through(today).at_start_of(today), mornings)
+  claim history.has_visit_on(today) or identical(history.through(today), mornings)
+  claim history.through(today).has_visit_on(today) == history.has_visit_on(today)
 
   filters_merge(history.visits, today)
 }
 
 pub fn History.on(self, day: Int) -> List<Visit> { @visits.filter(visit => visit.day == day) }
 
+pub fn History.has_visit_on(self, day: Int) -> Bool {
+  claim result == @visits.any(visit => visit.day == day and visit.outcome != :last_read)
+
+  @visits.any(visit => visit.was_logged_on(day))
+}
+
 pub fn History.looks(self) -> List<Visit> {
   claim identical(result, without_moves_or_failures(@visits))
   claim every look in result { not look.is_move_or_failure() and @visits.has(look) }
   claim result.sorted((a, b) => a.day < b.day)
 
-  // A site isn't taken to have been seen on a day when, in the end, it failed to load.
+  // A site isn't taken to have been seen on a day when, in the end, it failed to load, unless the
+  // keeper gave that as the day that he last read it.
   claim if @has_one_finding_a_day() {
-    every look in result { @on(look.day).last()?.outcome != some(:failed) }
+    every look in result {
+      look.outcome == :last_read or @on(look.day).last()?.outcome != some(:failed)
+    }
   }
 
   @visits.filter(visit => visit.is_look())
@@ -242,6 +275,8 @@ pub proof fn moves_and_failures_hide_no_looks(one: History, other: History, day:
   require one.differs_only_in_moves_and_failures(other)
   claim identical(one.through(day).looks(), other.through(day).looks())
   claim one.through(day).last_look() == other.through(day).last_look()
+  claim identical(one.at_start_of(day).looks(), other.at_start_of(day).looks())
+  claim one.at_start_of(day).last_look() == other.at_start_of(day).last_look()
 
   filters_commute(one.visits, day)
   filters_commute(other.visits, day)

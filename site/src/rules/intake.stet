@@ -16,7 +16,7 @@ pub fn Newcomer.as_site(self, id: Text, today: Day, minutes: Minutes, last_read:
   }
 
   var site = Site { id, name: @name, first_address: @address, added: today, minutes }
-  if last_read is some(day) { site.history.log(Visit { day, outcome: :same }) }
+  if last_read is some(day) { site.history.log(Visit { day, outcome: :last_read }) }
   site
 }
 

@@ -8,7 +8,7 @@ pub const strikes_until_gone = 4
 // each that comes at least a week after the strike before it.
 pub data Outage { since: Day, last_try: Day, strikes: List<Day> }
 
-// The visits since the site last loaded or moved, all of which failed.
+// The visits since the site was last seen or moved, all of which failed.
 fn failures_at_end(visits: [Visit]) -> [Visit] {
   claim result.size <= visits.size and result == visits[visits.size - result.size..]
   claim every visit in result { visit.outcome == :failed }

@@ -23,7 +23,8 @@ test "a bad week and one failure a year later isn't enough" {
 }
 
 test "any visit on which the site loads wipes the strikes" {
-  loaded = each(Outcome.same, Outcome.changed, Outcome.moved("https://new.example"))
+  loaded =
+    each(Outcome.same, Outcome.changed, Outcome.last_read, Outcome.moved("https://new.example"))
   var history = failing_on([0, 7, 14, 21])
   history.log(Visit { day: 22, outcome: loaded })
   expect current(history) is none and not is_gone(history)

@@ -25,8 +25,9 @@ pub fn stretches(history: History) -> List<Stretch> { stretches_between(history.
 
 fn stretches_between(looks: [Visit]) -> List<Stretch> {
   proved require every look in looks { not look.is_move_or_failure() }
+  proved require looks.sorted((a, b) => a.day < b.day)
 
-  claim result == stretches_ending_in(looks)
+  claim result == stretches_ending_in(looks, looks)
 
   // A stretch only counts as unchanged if the keeper saw the site and said so.
   claim result.count(stretch => not stretch.has_changed)
@@ -36,17 +37,22 @@ fn stretches_between(looks: [Visit]) -> List<Stretch> {
   claim every stretch in result { stretch.days >= 1 }
 
   // Each runs from a day on which he saw the site to one on which he logged that very finding.
+  // None takes in the days before another look, or before the day that he last read it.
   claim every stretch in result {
     any end in looks {
       end.outcome == (if stretch.has_changed { :changed } else { :same })
         and looks.any(start => start.day == end.day - stretch.days)
+        and not looks.any(other => end.day - stretch.days < other.day < end.day)
+        and not looks.has(Visit { day: end.day, outcome: :last_read })
     }
   }
 
+  days_read = looks.filter(look => look.outcome == :last_read).map(look => look.day)
   var found = List<Stretch>()
   for i, look in looks {
-    invariant found == stretches_ending_in(looks[..i])
+    invariant found == stretches_ending_in(looks[..i], looks)
 
+    if days_read.has(look.day) { continue }
     previous = looks[..i].last_where(earlier => earlier.day < look.day) else continue
     found.push(Stretch { days: look.day - previous.day, has_changed: look.outcome is :changed })
   }
@@ -54,16 +60,18 @@ fn stretches_between(looks: [Visit]) -> List<Stretch> {
   found
 }
 
-// Each finding ends a stretch, which began at the last look on an earlier day.
-spec fn stretches_ending_in(looks: [Visit]) -> [Stretch] {
+// Each finding ends a stretch, which began at the last look on an earlier day. But one that's for
+// the very day that the site was last read is measured from that, and so has no days in it.
+spec fn stretches_ending_in(looks: [Visit], all_looks: [Visit]) -> [Stretch] {
   latest = looks.last() else return []
   earlier = looks[..looks.size - 1]
   if latest.outcome is (:changed | :same)
+      and not all_looks.has(Visit { day: latest.day, outcome: :last_read })
       and earlier.last_where(look => look.day < latest.day) is some(start) {
-    stretches_ending_in(earlier)
+    stretches_ending_in(earlier, all_looks)
       + [Stretch { days: latest.day - start.day, has_changed: latest.outcome == :changed }]
   } else {
-    stretches_ending_in(earlier)
+    stretches_ending_in(earlier, all_looks)
   }
 }
 
@@ -116,7 +124,11 @@ fn crossing(from: F64, to: F64, is_too_slow: fn(Pace) -> Bool) -> Pace {
 
 pub fn Pace.days_between_updates(self) -> F64 { 1.0 / @updates_a_day }
 
-pub fn Pace.chance_of_change(self, days: Int) -> F64 { -(-@updates_a_day * F64(days)).expm1() }
+pub fn Pace.chance_of_change(self, days: Int) -> F64 {
+  claim if days == 0 and result >= 0.0 { result == 0.0 }
+
+  -(-@updates_a_day * F64(days)).expm1()
+}
 
 // How many updates there probably were, counting those that hid behind another.
 pub fn Pace.updates_behind(self, evidence: [Stretch]) -> F64 {

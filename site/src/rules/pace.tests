@@ -37,6 +37,30 @@ test "a move starts no stretch, whether a failure comes before it or after" {
   expect stretches(history_of([(0, :same), (6, :failed), (6, move), (7, :same)])) == [quiet(7)]
 }
 
+// Each entry is drawn as the wait before it and its kind, so several often share a day.
+test "the stretches agree with a plain walk through the days" (entries: List<(u8, u8)>) {
+  outcomes: List<Outcome> = [:same, :changed, :last_read, :failed, move]
+  var history = History(), last_day = 0
+  for (wait, luck) in entries {
+    last_day += wait % 3
+    history.log(Visit { day: last_day, outcome: outcomes[luck % 5] })
+  }
+
+  var expected = List<Stretch>(), seen: Int? = none
+  for day in 0..=last_day {
+    found = history.on(day).map(visit => visit.outcome)
+    if found.has(:last_read) { seen = day }
+    if not (found.has(:same) or found.has(:changed)) { continue }
+    if seen is some(since) and since < day {
+      expected.push(if found.has(:same) { quiet(day - since) } else { changed(day - since) })
+    }
+
+    seen = day
+  }
+
+  expect stretches(history) == expected
+}
+
 test "six changes in eight weekly visits mean more than six updates" {
   evidence = List.filled(6, changed(7)) + List.filled(2, quiet(7))
   expect days_between(evidence) == "6.5"

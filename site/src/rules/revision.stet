@@ -84,7 +84,7 @@ pub fn apply(revision: Revision, site: Site, sites: [Site]) -> Site {
 spec fn Revision.may_remove(self, entry: Visit) -> Bool {
   match self {
     :log(visit) | :put_back(_, visit) =>
-      entry.day == visit.day and not entry.is_move() and not visit.is_move()
+      entry.day == visit.day and entry.is_finding() and visit.is_finding()
     :strike_out(_, visit) => entry == visit
     :describe(_) => false
   }

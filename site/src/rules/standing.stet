@@ -1,5 +1,5 @@
 // Where a site stands on a given day, which is what decides its place in the round.
-import ./history { Day, History }
+import ./history { Day, History, Visit }
 import ./outage
 import ./pace { Pace }
 import ./site { MaxGap, Minutes, Site }
@@ -63,9 +63,14 @@ pub spec fn Standing.follows_from(
 // done, so the round doesn't reshuffle as the keeper works through it.
 pub fn at_start_of(day: Day, site: Site, max_gap: MaxGap) -> Standing {
   spec visits = site.history.visits
-  spec past = site.history.through(day - 1)
+  spec past = site.history.at_start_of(day)
   claim result.follows_from(site, past, pace.estimate(pace.stretches(past)), day, max_gap)
-  claim result.is_done == visits.any(visit => visit.day == day)
+
+  // The day that a site was last read counts as seeing it, and takes no time from the evening.
+  claim result.is_done == visits.any(visit => visit.day == day and visit.outcome != :last_read)
+  claim if visits.has(Visit { day, outcome: :last_read }) {
+    result.gap == 0 and not result.status.is_wanted
+  }
 
   // A site that's past the maximum gap is overdue, unless its latest visit failed.
   claim if day - site.added > max_gap
@@ -89,7 +94,7 @@ pub fn at_start_of(day: Day, site: Site, max_gap: MaxGap) -> Standing {
     visits.any(visit => visit.outcome == :failed and 0 < day - visit.day < 7)
   }
 
-  its_pace = pace.estimate(pace.stretches(site.history.through(day - 1)))
+  its_pace = pace.estimate(pace.stretches(site.history.at_start_of(day)))
   at_start_with(site.history, its_pace, day, site, max_gap)
 }
 
@@ -101,12 +106,12 @@ pub fn at_start_with(
   site: Site,
   max_gap: MaxGap,
 ) -> Standing {
-  claim result.follows_from(site, history.through(day - 1), its_pace, day, max_gap)
-  claim result.is_done == history.visits.any(visit => visit.day == day)
+  claim result.follows_from(site, history.at_start_of(day), its_pace, day, max_gap)
+  claim result.is_done == history.has_visit_on(day)
 
   Standing {
-    ..judge(site, history.through(day - 1), its_pace, day, max_gap),
-    is_done: history.visits.any(visit => visit.day == day),
+    ..judge(site, history.at_start_of(day), its_pace, day, max_gap),
+    is_done: history.has_visit_on(day),
   }
 }
 
@@ -153,5 +158,5 @@ pub proof fn moves_and_failures_leave_the_chance_alone(
     identical(one.chance, other.chance) and one.gap == other.gap
   }
 
-  history.moves_and_failures_hide_no_looks(tried.history, untried.history, day - 1)
+  history.moves_and_failures_hide_no_looks(tried.history, untried.history, day)
 }

@@ -39,6 +39,11 @@ pub view About() at "/about" in Layout {
         "and wipes any strikes, but it isn’t a sight of the site’s pages. They count as unseen "
         "until you log Changed or Same."
       </p>
+      <h2>"“Last read” starts the clock"</h2>
+      <p>
+        "If you give that day when you add a site, your next finding is measured from it. It says "
+        "nothing of the days before, and takes no time from your evening."
+      </p>
     </article>
     <aside><BackupCard/></aside>
   </div>

@@ -65,7 +65,7 @@ fn go_to(id: Str) {
 
 fn plot_for(stop: Standing) -> Plot? {
   site = try book.find(stop.id)
-  found = site.history.on(today.day).last()?.outcome
+  found = site.history.visits.last_where(visit => visit.was_logged_on(today.day))?.outcome
   Plot { id: site.id, name: site.name, chance: stop.chance, found }
 }
 

@@ -38,8 +38,11 @@ proof fn looks_around(visits: [Visit], position: Int, added: Visit) {
 }
 
 proof fn filters_merge(visits: [Visit], day: Int) {
-  claim visits.filter(visit => visit.day <= day).filter(visit => visit.day <= day - 1)
-    == visits.filter(visit => visit.day <= day - 1)
+  claim visits.filter(visit => visit.day <= day).filter(visit => visit.is_known_at_start_of(day))
+    == visits.filter(visit => visit.is_known_at_start_of(day))
+  claim visits.any(visit => visit.was_logged_on(day))
+    or visits.filter(visit => visit.day <= day)
+      == visits.filter(visit => visit.is_known_at_start_of(day))
 
   if visits.size > 0 { filters_merge(visits[..visits.size - 1], day) }
 }
@@ -47,6 +50,8 @@ proof fn filters_merge(visits: [Visit], day: Int) {
 proof fn filters_commute(visits: [Visit], day: Int) {
   claim without_moves_or_failures(visits.filter(visit => visit.day <= day))
     == without_moves_or_failures(visits).filter(visit => visit.day <= day)
+  claim without_moves_or_failures(visits.filter(visit => visit.is_known_at_start_of(day)))
+    == without_moves_or_failures(visits).filter(visit => visit.is_known_at_start_of(day))
 
   if visits.size > 0 { filters_commute(visits[..visits.size - 1], day) }
 }
