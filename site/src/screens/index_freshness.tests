@@ -19,6 +19,13 @@ test "the figures are those of the index now, and in two weeks" {
   expect tab.texts(css(".stats dd")) == ["59%", "95%", "37%", "2 min a day"]
 }
 
+// Moss is last seen on day 12, so it's 94% fresh, or 63% with no rounds. Dud is 2% either way.
+test "the forecast takes no credit for giving up on a site" {
+  dud = site_named("Dud", [(100, :same), (15, :failed), (8, :failed), (1, :failed)])
+  tab = open_book([site_named("Moss", [(0, :same)]), dud], at: "/freshness")
+  expect tab.texts(css(".stats dd"))[..3] == ["52%", "48%", "32%"]
+}
+
 test "each line is drawn from its own figures" {
   tab = open_pair("/freshness")
   expect path(tab, "so-far").starts_with("M60,0.0 61,3.3 ")
