@@ -130,3 +130,26 @@ test "where every site loads, the rounds never forecast less than stopping does"
   expect if_kept.map(reading => reading.day) == if_stopped.map(reading => reading.day)
   for i, reading in if_kept { expect reading.fresh >= if_stopped[i].fresh }
 }
+
+// At best, the rounds keep every site that loads quite fresh. They can do nothing for the others.
+test "the forecast averages over the sites that aren't gone today, whatever becomes of them" (
+  stories: Stories,
+  settings: Settings,
+) {
+  profiles = profiles_on(60, book_of(stories))
+  living = profiles.filter(one => not plainly_gone_by(60, one.past.visits))
+  if_kept = forecast(profiles, settings, 60, 90)
+  expect if_kept.size == if living.is_empty() { 0 } else { 31 }
+  for reading in if_kept {
+    var least = 0.0, most = 0.0
+    for one in living {
+      seen = one.past.visits.last_where(visit => plainly_seen_on(visit.day, one.past.visits))
+      unvisited =
+        seen.map(it => (-one.pace.updates_a_day * F64(reading.day - it.day)).exp()) else 0.0
+      least += unvisited / F64(living.size)
+      most += (if one.outage is none { 1.0 } else { unvisited }) / F64(living.size)
+    }
+
+    expect least - 1.0e-12 <= reading.fresh <= most + 1.0e-12
+  }
+}
