@@ -74,6 +74,10 @@ what it's passed, so page tests check those. The proofs are about calls that ret
 - Only tested: the order among retries or promising sites, and that the round keeps its order as you
   work through it.
 
+**The forecast takes no credit for giving up on a site.**
+- Proved: on every day, both of its lines average over just the sites that aren't gone today. The
+  chart so far drops a site from the day that it was called gone.
+
 **No two sites share an address, past or present, and a site has one finding a day.**
 - Proved: a backup that breaks either rule is refused, and one that can be read isn't refused for
   anything else but a bad or repeated id. A site that's added or put back by Undo is refused just

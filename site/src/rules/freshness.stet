@@ -39,7 +39,16 @@ pub fn readings(profiles: [Profile], from: Day, to: Day) -> List<Reading> {
     sites_counted(profiles.map(trace_of), day) == 0 or result.any(reading => reading.day == day)
   }
 
-  traces = profiles.map(trace_of)
+  readings_of(profiles.map(trace_of), from, to)
+}
+
+fn readings_of(traces: [Trace], from: Day, to: Day) -> List<Reading> {
+  claim every reading in result { from <= reading.day <= to and reading.is_average_of(traces) }
+  claim every i in 1..result.size { result[i - 1].day < result[i].day }
+  claim every day in from..=to {
+    sites_counted(traces, day) == 0 or result.any(reading => reading.day == day)
+  }
+
   var found = List<Reading>()
   for day in from..to + 1 {
     if reading_on(day, traces) is some(reading) { found.push(reading) }
@@ -155,11 +164,42 @@ pub proof fn moves_and_failures_never_lift_the_chart(
 
 pub fn on(day: Day, profiles: [Profile]) -> F64? { readings(profiles, day, day).first()?.fresh }
 
+// The freshness to expect with no more visits than these profiles have. Every day's is an average
+// over the sites that aren't gone today, so giving up on one later doesn't lift it.
+pub fn readings_ahead(profiles: [Profile], today: Day, to: Day) -> List<Reading> {
+  spec traces = profiles.map(profile => trace_ahead(profile, today))
+  claim every reading in result {
+    reading.is_average_of(traces) and every i, trace in traces {
+      trace.counts_on(reading.day) == (profiles[i].standing.status != :gone)
+    }
+  }
+
+  readings_of(profiles.map(profile => trace_ahead(profile, today)), today, to)
+}
+
+fn trace_ahead(profile: Profile, today: Day) -> Trace {
+  Trace {
+    first_day: today,
+    gone_on: if profile.standing.status is :gone { today } else { none },
+    looks: profile.past.looks(),
+    pace: profile.pace,
+  }
+}
+
 // The freshness to expect if the keeper finishes tonight's round and takes every one after it.
-// Each site keeps the pace that it has now, and one that won't load stays that way.
 pub fn forecast(profiles: [Profile], settings: Settings, today: Day, to: Day) -> List<Reading> {
+  readings_ahead(after_rounds(profiles, settings, today, to), today, to)
+}
+
+// Each site keeps the pace that it has now, and one that won't load stays that way.
+fn after_rounds(profiles: [Profile], settings: Settings, today: Day, to: Day) -> List<Profile> {
+  // Only their visits are imagined, so both of the forecast's lines count the same sites.
+  claim differ_only_in_visits(result, profiles)
+
   var imagined = profiles.map(profile => copy profile)
   for day in today..=to {
+    invariant differ_only_in_visits(imagined, profiles)
+
     standings = imagined.map(profile => standing_at_start_of(day, profile, settings))
     stops = round.plan(standings, settings.evening)
     to_visit = Set.of(stops.filter(stop => not stop.is_done).map(stop => stop.id))
@@ -169,7 +209,12 @@ pub fn forecast(profiles: [Profile], settings: Settings, today: Day, to: Day) ->
     }
   }
 
-  readings(imagined, today, to)
+  imagined
+}
+
+spec fn differ_only_in_visits(imagined: [Profile], real: [Profile]) -> Bool {
+  imagined.size == real.size
+    and every i, one in imagined { identical(one, Profile { ..real[i], past: one.past }) }
 }
 
 fn standing_at_start_of(day: Day, profile: Profile, settings: Settings) -> Standing {

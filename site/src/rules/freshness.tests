@@ -44,6 +44,14 @@ test "the forecast doesn't spend tonight's time twice, or count on a site that w
   expect percents(forecast(profiles_on(30, down), Settings {}, 30, 31)) == "36.8 35.6"
 }
 
+test "both forecast lines leave out a site that went today, and count one that's dated ahead" {
+  lost = site_with("lost", [(9, :failed), (16, :failed), (23, :failed), (30, :failed)])
+  early = Site { ..site_with("early", [], minutes: 60), added: 31 }
+  profiles = profiles_on(30, [lost, early, site_with("moss", [(30, :same)])])
+  expect percents(readings_ahead(profiles, 30, 31)) == "50.0 48.4"
+  expect percents(forecast(profiles, Settings {}, 30, 31)) == "50.0 48.4"
+}
+
 test "a failure that's dated before its site was added only lowers the chart" {
   moss = site_with("moss", [(0, :same)])
   late = Site { ..site_with("late", [(1, :failed)]), added: 2 }
@@ -126,7 +134,7 @@ test "where every site loads, the rounds never forecast less than stopping does"
   settings: Settings,
 ) {
   profiles = profiles_on(60, book_of(stories, without_failures: true))
-  (if_kept, if_stopped) = (forecast(profiles, settings, 60, 67), readings(profiles, 60, 67))
+  (if_kept, if_stopped) = (forecast(profiles, settings, 60, 67), readings_ahead(profiles, 60, 67))
   expect if_kept.map(reading => reading.day) == if_stopped.map(reading => reading.day)
   for i, reading in if_kept { expect reading.fresh >= if_stopped[i].fresh }
 }

@@ -31,7 +31,8 @@ pub view About() at "/about" in Layout {
       <p>
         "The first failure is a strike, and so is each that comes a week or more after the last "
         "strike. With four, a site is called gone, and leaves your rounds and the freshness chart. "
-        "It keeps its page, and any visit on which it loads wipes the strikes."
+        "It keeps its page, and any visit on which it loads wipes the strikes. The forecast counts "
+        "every site that isn’t gone today, even one that soon will be."
       </p>
       <h2>"A move keeps everything"</h2>
       <p>

@@ -36,7 +36,7 @@ pub view Freshness() at "/freshness" in Layout {
 
 view Outlook(now: F64) {
   live if_kept = freshness.forecast(book.profiles, book.settings, today.day, today.day + days_ahead)
-  live if_stopped = freshness.readings(book.profiles, today.day, today.day + days_ahead)
+  live if_stopped = freshness.readings_ahead(book.profiles, today.day, today.day + days_ahead)
   live needed = freshness.minutes_to_keep_up(book.profiles, book.settings)
 
   <dl class="stats">
