@@ -1,5 +1,5 @@
 import test_tabs { BrowserTab, css, in_row, wait }
-import ./books { march_1, neighbors, open_book, pressed }
+import ./books { march_1, neighbors, open_book, pressed, site_named }
 import ./rules/history { Visit }
 
 with test_tabs
@@ -111,4 +111,14 @@ test "however he presses a site's button, the mark moves on, and U takes back ju
   expect entries(tab) == ["Same", "", button, ""] and at_mark(tab) == ["Cy"]
   tab.press("u")
   expect entries(tab) == ["Same", "", "", ""] and at_mark(tab) == ["Ann"]
+}
+
+test "the finding that follows a move is logged for the site that moved" {
+  tab = open_book([site_named("Bo", [(60, :same)]), site_named("Di", [(50, :same)])])
+  tab.press("m")
+  tab.type("New address", "new.example")
+  tab.press("enter")
+  expect at_mark(tab) == ["Bo"]
+  tab.press("c")
+  expect entries(tab)[..2] == ["Changed Moved", ""] and at_mark(tab) == ["Di"]
 }
