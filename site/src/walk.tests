@@ -122,3 +122,74 @@ test "the finding that follows a move is logged for the site that moved" {
   tab.press("c")
   expect entries(tab)[..2] == ["Changed Moved", ""] and at_mark(tab) == ["Di"]
 }
+
+type Way = key | click | enter | own_page
+
+fn press_moved_for_ann(tab: BrowserTab, way: Way) {
+  match way {
+    :key => for key in ["j", "j", "m"] { tab.press(key) }
+    :click => tab.click(in_row("ann.example", "Moved"))
+    :enter => tab.press_in(in_row("ann.example", "Moved"), "enter")
+    :own_page => for target in ["Sites", "Ann", "Moved"] { tab.click(target) }
+  }
+}
+
+test "however he presses Moved and leaves its dialog, the next key logs that site, done or not" {
+  set_time_limit(120s)
+  (way, ending) = (each(Way.all), each("Log the move", "Cancel", "escape"))
+  var sites = neighbors()
+  if each(false, true) { sites[0].history.log(Visit { day: march_1, outcome: :same }) }
+  tab = open_book(sites)
+  press_moved_for_ann(tab, way)
+  tab.type("New address", "annex.example")
+  if ending == "escape" { tab.press(ending) } else { tab.click(ending) }
+  if way is :own_page {
+    tab.click("Tonight")
+    tab.focus("Add sites")
+  }
+
+  expect at_mark(tab) == ["Ann"]
+  tab.press("c")
+  logged = if ending == "Log the move" { "Changed Moved" } else { "Changed" }
+  expect entries(tab) == ["", "", logged, ""] and at_mark(tab) == ["Cy"]
+}
+
+test "after a move, only a finding or turning to another site takes the mark away" {
+  set_time_limit(120s)
+  (steps, site) = each(
+    ("j", "Cy"),
+    ("k", "Di"),
+    ("f", "Cy"),
+    ("Same", "Cy"),
+    ("Ann Same Tonight", "Cy"),
+    ("u", "Ann"),
+    ("Undo", "Ann"),
+    ("s u", "Ann"),
+    ("Same Undo", "Ann"),
+    ("Ann Tonight", "Ann"),
+  )
+  tab = open_book(neighbors())
+  press_moved_for_ann(tab, :key)
+  tab.type("New address", "annex.example")
+  tab.press("enter")
+  for step in steps.split(' ') {
+    if step.size == 1 {
+      tab.press(step)
+    } else if tab.address() == "/" {
+      tab.click(in_row("annex.example", step))
+    } else {
+      tab.click(step)
+    }
+  }
+
+  expect at_mark(tab) == [site]
+}
+
+test "the mark stays on a site whose move he undoes, though it has a finding" {
+  tab = open_book(neighbors())
+  for key in ["s", "k", "m"] { tab.press(key) }
+  tab.type("New address", "new.example")
+  tab.press("enter")
+  if each(false, true) { tab.press("u") } else { tab.click(in_row("new.example", "Undo")) }
+  expect pressed(tab) == ["Same"] and at_mark(tab) == ["Bo"]
+}
