@@ -14,7 +14,8 @@ It's written in Stet, whose pages are experimental. It has only been tried in Ch
 Paste in your addresses with **Add sites**, or press **Try a sample book**.
 
 - **Tonight** is the round. Open each site, and press Changed, Same, Moved or Failed, or use the
-  keys O, C, S, M and F. Each house is a site, and its lit windows are the chance of something new.
+  keys O, C, S, M and F. After Moved, the mark stays on that site until you log a finding or turn
+  to another. Each house is a site, and its lit windows are the chance of something new.
 - **Sites** lists them all. A site's own page has its pace, its visits and its old addresses, and
   there you can log a visit for an earlier day or strike one out.
 - **Freshness** charts the index, and the next two weeks with and without your rounds.

@@ -19,8 +19,8 @@ pub const commands: List<Command<Step>> = [
   Command { id: :previous, label: "Previous site", keys: "k" },
 ]
 
-// The site that was last touched. The mark moves on once that's done, unless the keeper has turned
-// back to it and has yet to correct the entry.
+// The site that was last touched. The mark moves on once that has a finding, which a move isn't,
+// unless the keeper has turned back to it and has yet to correct the entry.
 data Touched { id: Text, day: Int, holds_mark: Bool }
 
 var touched: Touched? = none
@@ -32,20 +32,25 @@ live touched_at = if @touched is some(it) and it.day == today.day {
 }
 
 // The position of the site that the keys act on. It's none when the round is done.
-pub live marked: Int? = if @touched?.holds_mark == true and @touched_at is some(position) {
+pub live marked: Int? = if @touched_at is some(position)
+    and (@touched?.holds_mark == true or not has_finding(book.stops[position].id)) {
   position
 } else {
   first_to_visit(@touched_at else 0) else first_to_visit(0)
+}
+
+fn has_finding(id: Str) -> Bool {
+  site = book.find(id) else return false
+  site.history.on(today.day).any(visit => visit.is_finding())
 }
 
 fn first_to_visit(from: Int) -> Int? {
   from + try book.stops[from..].find_where(stop => not stop.is_done)
 }
 
-// Puts the mark on a site, where it stays until something is logged.
+// Puts the mark on a site, where it stays until a finding is logged.
 pub fn turn_to(id: Str) {
-  is_done = book.stops.any(stop => stop.id == id and stop.is_done)
-  @touched = Touched { id, day: today.day, holds_mark: is_done }
+  @touched = Touched { id, day: today.day, holds_mark: has_finding(id) }
 }
 
 pub fn move_on_from(id: Str) { @touched = Touched { id, day: today.day, holds_mark: false } }

@@ -11,8 +11,8 @@ test "a whole round can be taken by keyboard" {
   for key in ["c", "f", "m"] { tab.press(key) }
   tab.type("New address", "scuffs.example")
   tab.press("enter")
-  expect at_mark(tab) == ["Cy"]
-  tab.press("s")
+  expect at_mark(tab) == ["Ann"]
+  for key in ["j", "s"] { tab.press(key) }
   expect pressed(tab) == ["Changed", "Failed", "Moved", "Same"] and at_mark(tab).is_empty()
 
   tab.press("c")

@@ -6,28 +6,25 @@ import ../rules/history { Day, Outcome, Visit }
 import ../rules/site { Site }
 import ./move_dialog { ask_where_it_moved }
 
-pub view LogButtons(site: Site, day: Day, on.press) {
+pub view LogButtons(site: Site, day: Day, on.finding, on.undo) {
   live logged = site.history.on(day)
 
   <div class="log-buttons" role="group" aria-label="What you found at {site.name}">
-    <OutcomeButton site={site} day={day} outcome={:changed} on.press={on.press()}>
+    <OutcomeButton site={site} day={day} outcome={:changed} on.press={on.finding()}>
       <Icon name={icons.sparkles}/>"Changed"
     </OutcomeButton>
-    <OutcomeButton site={site} day={day} outcome={:same} on.press={on.press()}>
+    <OutcomeButton site={site} day={day} outcome={:same} on.press={on.finding()}>
       <Icon name={icons.equal}/>"Same"
     </OutcomeButton>
     <button
       class="outcome"
       data-outcome="moved"
       aria-pressed={@logged.any(visit => visit.is_move())}
-      on.click={
-        ask_where_it_moved(site.id, day)
-        on.press()
-      }
+      on.click={ask_where_it_moved(site.id, day)}
     >
       <Icon name={icons.truck}/>"Moved"
     </button>
-    <OutcomeButton site={site} day={day} outcome={:failed} on.press={on.press()}>
+    <OutcomeButton site={site} day={day} outcome={:failed} on.press={on.finding()}>
       <Icon name={icons.unplug}/>"Failed"
     </OutcomeButton>
     // A day can have several entries, so the second half of a double click is ignored.
@@ -38,7 +35,7 @@ pub view LogButtons(site: Site, day: Day, on.press) {
       disabled={not site.history.has_visit_on(day)}
       on.click={
         if event.click_count <= 1 { take_back(site.id, day) }
-        on.press()
+        on.undo()
       }
     >
       <Icon name={icons.undo_2}/>

@@ -5,10 +5,16 @@ import ../rules/address
 import ../rules/history { Day, Visit }
 import ../rules/moving
 import ../rules/site { Site }
+import ../today
+import ../walk
 
 var asking_about: (Text, Day)? = none
 
-pub fn ask_where_it_moved(id: Str, day: Day) { @asking_about = (id, day) }
+// Tonight's mark waits on the site for the finding that may follow.
+pub fn ask_where_it_moved(id: Str, day: Day) {
+  if day == today.day { walk.turn_to(id) }
+  @asking_about = (id, day)
+}
 
 pub view MoveDialog() {
   if @asking_about is some((id, day)) and book.find(id) is some(site) {

@@ -31,6 +31,11 @@ pub view Stop(site: Site, standing: Standing, ...li) {
       </p>
       if not site.note.is_empty() { <p class="note">{site.note}</p> }
     </div>
-    <LogButtons site={site} day={today.day} on.press={walk.move_on_from(site.id)}/>
+    <LogButtons
+      site={site}
+      day={today.day}
+      on.finding={walk.move_on_from(site.id)}
+      on.undo={walk.turn_to(site.id)}
+    />
   </li>
 }
