@@ -1,4 +1,4 @@
-import test_tabs { BrowserTab, css, in_row, wait }
+import test_tabs { BrowserTab, css, in_row, role, wait }
 import ../books { neighbors, open_book, site_named }
 import ../rules/history { Outcome }
 import ../rules/site { Site }
@@ -121,4 +121,16 @@ test "a site that was never seen claims no figures, and one that isn't there say
     == ["not known yet", "Taken as monthly until two visits can be compared", "0", "never"]
   tab.visit("/sites/nobody")
   expect tab.is_visible("That site isn’t in the book")
+}
+
+test "Remove asks first, and declining leaves the site with every entry" {
+  bo = site_named("Bo", [(60, :same), (0, :moved("https://new.example")), (0, :changed)])
+  tab = open_book([bo], at: "/sites/bo")
+  tab.click("Remove")
+  expect tab.is_visible(role(:dialog))
+  expect tab.has_text(role(:dialog), "1 site and 3 entries would go")
+  if each(false, true) { tab.click("Cancel") } else { tab.press("escape") }
+  wait(1m)
+  tab.reload()
+  expect tab.texts(css(".ledger b")) == ["changed", "moved", "same"]
 }
