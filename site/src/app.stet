@@ -7,6 +7,7 @@ import ./parts/layout { Layout }
 import ./rules/backup
 import ./rules/register
 import ./rules/revision
+import ./rules/sample
 import ./screens/about
 import ./screens/index_freshness
 import ./screens/one_site
@@ -17,6 +18,11 @@ import ./shelf
 // Restoring a backup can't be undone, so the page only does it after a yes.
 claim before book.replace_with(_) { dialog.confirm returned true }
 claim never uses shelf.clear except [book.replace_with]
+
+// A site that has entries is only removed after a yes too, unless it's one of the sample's.
+claim before shelf.remove(site) {
+  site.history.visits.is_empty() or sample.is_sample(site) or dialog.confirm returned true
+}
 
 // No site is saved without going through one of the rules that keep the book sound.
 claim before shelf.put(site) {

@@ -73,7 +73,7 @@ pub action remove(ids: List<Text>) {
   overlap if running
 
   removed = ids.filter_map(id => find(id))
-  for site in removed { shelf.remove(site.id) }
+  for site in removed { shelf.remove(site) }
   if not await toasts.show_with_button("Removed {named(removed)}.", "Undo") { return }
 
   // This is the only copy of their visits, so the keeper gets time to clear the way.

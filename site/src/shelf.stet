@@ -1,4 +1,4 @@
-// The sites as they're saved in the browser. A claim in app.stet says what may be put here.
+// The sites as they're saved in the browser. Claims in app.stet say what may come and go.
 import storage
 import ./rules/site { Site }
 
@@ -14,7 +14,7 @@ pub fn find(id: Str) -> Site? { @records.all.get(id) }
 
 pub fn put(site: Site) { @records.set(site.id, site) }
 
-pub fn remove(id: Str) { @records.remove(id) }
+pub fn remove(site: Site) { @records.remove(site.id) }
 
 pub fn clear() {
   for id in @records.all.keys() { @records.remove(id) }
