@@ -17,7 +17,8 @@ Paste in your addresses with **Add sites**, or press **Try a sample book**.
   keys O, C, S, M and F. After Moved, the mark stays on that site until you log a finding or turn
   to another. Each house is a site, and its lit windows are the chance of something new.
 - **Sites** lists them all. A site's own page has its pace, its visits and its old addresses, and
-  there you can log a visit for an earlier day or strike one out.
+  there you can log a visit for an earlier day or strike one out. Removing sites that have
+  entries asks first, and can be undone for ten seconds.
 - **Freshness** charts the index, and the next two weeks with and without your rounds.
 - **Guide & backup** explains the reasoning. The book is only in your browser, so download a copy.
 
@@ -96,9 +97,10 @@ point on the chart is the average over that day's sites. That the chart is given
 looks and pace is only tested, as are the formula for a chance of a change and the forecast's
 figures. That a chance is between 0 and 1 is checked at run time.
 
-Stet's experimental claims on pages also prove that a backup is only restored after a yes, and that
-every site that's saved came from one of the three checks above: a backup's, an arrival's or a
-change's. They take shelf.stet, which does the saving, on trust.
+Stet's experimental claims on pages also prove that a backup is only restored after a yes, that a
+site with entries is only removed after one, unless it's the sample's, and that every site that's
+saved came from one of the three checks above: a backup's, an arrival's or a change's. They take
+shelf.stet, which does the saving, on trust. What each question says is only tested.
 
 ## Where the brief was silent
 

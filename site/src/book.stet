@@ -2,6 +2,7 @@
 import page
 import storage
 import unicode
+import widgets/dialog
 import widgets/toasts
 import ./rules/backup { Backup }
 import ./rules/freshness
@@ -69,10 +70,33 @@ pub fn add(newcomers: [Newcomer], minutes: Minutes, last_read: Day?) {
   _ = admit(newcomers.map(one => one.as_site(page.uuid(), today.day, minutes, last_read)))
 }
 
-pub action remove(ids: List<Text>) {
+// Asks first if the sites have any entries, and returns false if the keeper declines.
+pub fn remove(ids: List<Text>) -> Bool {
+  chosen = ids.filter_map(id => find(id))
+  if chosen.all(site => site.history.visits.is_empty()) {
+    discard(chosen)
+    return true
+  }
+
+  entries = chosen.sum(site => site.history.visits.size).with_noun("entry", "entries")
+  if not await dialog.confirm(
+    "Remove {named(chosen)}?",
+    detail: "{chosen.size.with_noun("site", "sites")} and {entries} would go from the book.",
+    accept: "Remove",
+    is_destructive: true,
+  ) {
+    return false
+  }
+
+  // Another tab may have logged a visit meanwhile, which Undo has to put back too.
+  discard(ids.filter_map(id => find(id)))
+  true
+}
+
+action discard(removed: List<Site>) {
   overlap if running
 
-  removed = ids.filter_map(id => find(id))
+  if removed.is_empty() { return }
   for site in removed { shelf.remove(site) }
   if not await toasts.show_with_button("Removed {named(removed)}.", "Undo") { return }
 
@@ -101,6 +125,4 @@ pub live has_sample = @sites.any(site => sample.is_sample(site))
 
 pub fn add_sample() { _ = admit(sample.sites(today.day)) }
 
-pub fn remove_sample() {
-  remove(@sites.filter(site => sample.is_sample(site)).map(site => site.id))
-}
+pub fn remove_sample() { discard(@sites.filter(site => sample.is_sample(site))) }

@@ -11,9 +11,10 @@ fn add_site(tab: BrowserTab, line: Str) {
   tab.click("Add 1 site")
 }
 
-fn remove_site(tab: BrowserTab, name: Str) {
+fn remove_site(tab: BrowserTab, name: Str, has_entries: Bool = true) {
   tab.click(in_row(name, role(:checkbox)))
   tab.click("Remove 1 site")
+  if has_entries { tab.click("Remove") }
 }
 
 fn names(tab: BrowserTab) -> List<Text> { tab.texts(css(".row-link")) }
@@ -27,7 +28,7 @@ test "a removed site isn't put back beside another at its address, but can be on
   tab.click("Undo")
   expect names(tab) == ["Twin"] and tab.has_text(css("body"), "Moss couldn’t be put back")
 
-  remove_site(tab, "Twin")
+  remove_site(tab, "Twin", has_entries: false)
   tab.click("Try again")
   expect tab.texts(css("tbody tr")) == before
 }
@@ -37,6 +38,7 @@ test "an Undo puts back the sites that it can, when another tab has taken one's 
   other = open_tab("/sites")
   for name in ["Ann", "Bo"] { tab.click(in_row(name, role(:checkbox))) }
   tab.click("Remove 2 sites")
+  tab.click("Remove")
   wait(1s)
   add_site(other, "ann.example Twin")
   wait(1s)
@@ -117,4 +119,15 @@ test "two tabs that log different days of one site keep each other's visits" {
   wait(1s)
   expect one.texts(css(".ledger b")) == ["changed", "failed", "same"]
   expect other.texts(css(".ledger b")) == ["changed", "failed", "same"]
+}
+
+test "Undo puts back a visit that another tab logged while the question was open" {
+  tab = open_book([site_named("Moss", [(9, :same)])], at: "/sites/moss")
+  tab.click("Remove")
+  open_tab("/").click("Changed")
+  wait(1s)
+  tab.click(css("dialog button", text: "Remove"))
+  tab.click("Undo")
+  tab.click("Moss")
+  expect tab.texts(css(".ledger b")) == ["changed", "same"]
 }

@@ -47,6 +47,7 @@ test "an edit that's refused and then canceled changes nothing" {
 test "a site can be removed from its own page, and put back" {
   tab = open_book(neighbors(), at: "/sites/cy")
   tab.click("Remove")
+  tab.click(css("dialog button", text: "Remove"))
   expect tab.is_visible("6 sites in the book") and tab.is_visible("Removed Cy.")
   tab.click("Undo")
   expect tab.is_visible("7 sites in the book")

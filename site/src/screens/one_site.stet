@@ -45,8 +45,7 @@ view Heading(profile: Profile) {
   var is_editing = false
 
   fn remove() {
-    book.remove([profile.site.id])
-    router.replace("/sites")
+    if await book.remove([profile.site.id]) { router.replace("/sites") }
   }
 
   site = profile.site
@@ -68,7 +67,7 @@ view Heading(profile: Profile) {
     </div>
     <div class="row">
       <button on.click={@is_editing = true}><Icon name={icons.pencil}/>"Edit"</button>
-      <button class="ghost" on.click={remove()}><Icon name={icons.trash}/>"Remove"</button>
+      <button class="ghost" on.click={await remove()}><Icon name={icons.trash}/>"Remove"</button>
     </div>
   </header>
   if @is_editing {

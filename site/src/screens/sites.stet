@@ -84,8 +84,7 @@ pub view Sites(
   )
 
   fn remove_selected() {
-    book.remove(@table.selected_rows().map(row => row.id))
-    @table.clear_selection()
+    if await book.remove(@table.selected_rows().map(row => row.id)) { @table.clear_selection() }
   }
 
   <title>"Sites · Visiting Book"</title>
@@ -101,7 +100,7 @@ pub view Sites(
     view buttons() {
       count = @table.selected_rows().size
       if count > 0 {
-        <button class="danger" on.click={remove_selected()}>
+        <button class="danger" on.click={await remove_selected()}>
           "Remove {count.with_noun("site", "sites")}"
         </button>
       }

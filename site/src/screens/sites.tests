@@ -37,9 +37,22 @@ test "removed sites can be put back, with their visits" {
   tab.click(in_row("Ann", role(:checkbox)))
   tab.click(in_row("Flo", role(:checkbox)))
   tab.click("Remove 2 sites")
+  tab.click("Remove")
   expect names(tab) == ["Bo", "Cy", "Di", "Ed", "Gus"]
   tab.click("Undo")
   expect tab.texts(css("tbody tr")) == before
+}
+
+test "the question counts all that would go, and declining keeps the sites selected" {
+  tab = open_book(
+    neighbors() + [site_named("Hal", []), site_named("Ivy", [(3, :last_read)])],
+    at: "/sites",
+  )
+  for name in ["Ann", "Hal", "Ivy"] { tab.click(in_row(name, role(:checkbox))) }
+  tab.click("Remove 3 sites")
+  expect tab.has_text(role(:dialog), "3 sites and 5 entries would go")
+  tab.click("Cancel")
+  expect names(tab).size == 9 and tab.is_visible("Remove 3 sites")
 }
 
 test "a site that's added with the day it was last read starts its clock from then" {
