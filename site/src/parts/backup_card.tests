@@ -1,4 +1,4 @@
-import test_tabs { BrowserTab, css, open_tab, role }
+import test_tabs { BrowserTab, css, open_tab, role, wait }
 import ../books { choose_backup, neighbors, open_book, round_names, site_named }
 import ../rules/site { Settings }
 
@@ -62,4 +62,32 @@ test "a saved site that can't be read is reported, and isn't erased" {
   tab.reload()
   expect tab.has_text(role(:alert), "1 saved site couldn’t be read")
   expect round_names(tab) == ["Bo", "Di", "Cy"] and tab.stored_file("sites/ann") is not none
+}
+
+fn choose_backup_of_moss(tab: BrowserTab) {
+  sites = [site_named("Moss", [(9, :same)])]
+  choose_backup(tab, backup.write(Backup { settings: Settings { evening: 15 }, sites }).bytes)
+}
+
+fn says(tab: BrowserTab, words: Str) -> Bool { tab.has_text(css("body"), words) }
+
+test "a restore clears a saved site that can't be read, and its question says so" {
+  tab = open_book(neighbors(), at: "/about")
+  tab.store_file("sites/ann", "damaged".bytes)
+  tab.reload()
+  expect says(tab, "1 saved site couldn’t be read")
+  choose_backup_of_moss(tab)
+  expect tab.has_text(role(:dialog), "1 saved site that couldn’t be read will be erased too.")
+  tab.click("Restore")
+  expect says(tab, "The book has been restored.") and not says(tab, "couldn’t be read")
+  tab.reload()
+  expect not says(tab, "couldn’t be read")
+}
+
+test "with storage full, a restore says that the book couldn't be saved" {
+  tab = open_book(neighbors(), at: "/about")
+  tab.set_storage_full(true)
+  choose_backup_of_moss(tab)
+  tab.click("Restore")
+  expect not says(tab, "has been restored") and says(tab, "The book couldn’t be saved")
 }
