@@ -91,3 +91,61 @@ test "with storage full, a restore says that the book couldn't be saved" {
   tab.click("Restore")
   expect not says(tab, "has been restored") and says(tab, "The book couldn’t be saved")
 }
+
+fn stored_ids(tab: BrowserTab) -> List<Text> {
+  ids: List<Text> = ["ann", "moss", "damaged"]
+  ids.filter(id => tab.stored_file("sites/{id}") is not none)
+}
+
+type Trouble = nothing | full | was_full | still_full
+
+test "whatever state storage is in, a restore is reported just when it holds the backup alone" {
+  set_time_limit(120s)
+  (trouble, damaged) = (each(Trouble.all), each("", "sites/damaged", "sites/moss"))
+  tab = open_book(neighbors()[..1])
+  if not damaged.is_empty() { tab.store_file(damaged, "damaged".bytes) }
+  tab.reload()
+  tab.set_storage_full(trouble != :nothing)
+  if trouble is (:was_full | :still_full) { tab.click("Same") }
+  tab.set_storage_full(trouble is (:full | :still_full))
+  tab.click("Guide & backup")
+  choose_backup_of_moss(tab)
+  expect tab.has_text(role(:dialog), "couldn’t be read") == not damaged.is_empty()
+
+  has_room = trouble is (:nothing | :was_full)
+  (right, wrong) = if has_room {
+    ("The book has been restored.", "The book couldn’t be saved")
+  } else {
+    ("The book couldn’t be saved", "The book has been restored.")
+  }
+
+  always(() => not says(tab, wrong), () => tab.click("Restore"))
+  expect says(tab, right)
+  if not has_room { return }
+  tab.visit("/")
+  expect stored_ids(tab) == ["moss"] and tab.value("Time to spend") == "15"
+  expect round_names(tab) == ["Moss"] and not says(tab, "couldn’t be read")
+}
+
+test "a restore that failed can be tried again once there's room" {
+  tab = open_book(neighbors(), at: "/about")
+  for is_full in [true, true, false] {
+    tab.set_storage_full(is_full)
+    choose_backup_of_moss(tab)
+    tab.click("Restore")
+    expect says(tab, "has been restored") == not is_full
+    expect says(tab, "The book couldn’t be saved") == is_full
+    tab.click(css(".toast button"))
+  }
+
+  tab.visit("/")
+  expect round_names(tab) == ["Moss"] and tab.value("Time to spend") == "15"
+}
+
+test "declining a restore keeps a saved site that can't be read" {
+  tab = open_book([], at: "/about")
+  tab.store_file("sites/damaged", "damaged".bytes)
+  choose_backup_of_moss(tab)
+  tab.click("Cancel")
+  expect stored_ids(tab) == ["damaged"] and says(tab, "couldn’t be read")
+}
