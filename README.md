@@ -118,6 +118,8 @@ shelf.stet, which does the saving, on trust. What each question says is only tes
 - A site has one finding a day, so logging another corrects it. The day turns at 4 a.m.
 - A backup that breaks a rule is refused whole and not mended, since only you know which site or
   finding is right. The refusal names the sites.
+- A restore also erases any saved sites that can't be read, as its question says. It only says that
+  the book has been restored once the sites and the settings are saved. That's only tested.
 - Undo doesn't put back a site whose address has been taken, or that's in the book again. It offers
   to try again for five minutes, so that you can remove the other first.
 - Addresses are the same if they differ only in http or https, "www.", a closing slash, a #part, the
@@ -132,6 +134,8 @@ shelf.stet, which does the saving, on trust. What each question says is only tes
 - Two tabs that save one site in the same moment can lose the earlier change, without a word.
 - A failure or a move that's dated before its site was added can lower the chart, since the site
   counts from its first entry.
+- If a restore can't be saved, the tab still shows the backup, and saves it with your next change if
+  there's room by then.
 - A version of the page from before "last read" can't read a site or a backup that has that entry.
 
 ## Stet's parts

@@ -113,12 +113,14 @@ fn named(sites: [Site]) -> Text {
   if sites is [only] { only.name } else { sites.size.with_noun("site", "sites") }
 }
 
-pub fn replace_with(backup: Backup) {
+// Waits for the book to be saved, and returns false if it couldn't be.
+pub fn replace_with(backup: Backup) -> Bool {
   proved require register.is_sound(backup.sites)
 
   shelf.clear()
   for site in backup.sites { shelf.put(site) }
   @saved_settings.set(backup.settings)
+  await shelf.finish_saving() and not @saved_settings.has_failed
 }
 
 pub live has_sample = @sites.any(site => sample.is_sample(site))

@@ -16,6 +16,17 @@ pub fn put(site: Site) { @records.set(site.id, site) }
 
 pub fn remove(site: Site) { @records.remove(site.id) }
 
+// The sites that can't be read go too.
 pub fn clear() {
-  for id in @records.all.keys() { @records.remove(id) }
+  for id in @records.all.keys() + @records.unreadable { @records.remove(id) }
+}
+
+// Waits for the changes so far to reach the disk, and returns false if they don't.
+pub fn finish_saving() -> Bool {
+  // `has_failed` is about an earlier save until this one ends. Storage answers a tab's calls in
+  // order, so that's over by the time that a later read is.
+  await next_draw()
+  _ = await Storage.get_file("sites/")
+  await until @records.is_saved or @records.has_failed
+  @records.is_saved
 }

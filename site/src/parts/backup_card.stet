@@ -7,6 +7,7 @@ import widgets/toasts
 import ../book
 import ../rules/backup { Backup }
 import ../rules/site { Site }
+import ../shelf
 import ../today
 import ../words
 
@@ -28,17 +29,32 @@ action restore(file: File) {
     return
   }
 
-  detail =
-    "The backup has {contents(found.sites)}. They’ll replace the {contents(book.sites)} here."
-  if await dialog.confirm(
+  if not await dialog.confirm(
     "Restore this backup?",
-    detail: detail,
+    detail: what_restoring_does(found),
     accept: "Restore",
     is_destructive: true,
   ) {
-    book.replace_with(found)
-    toasts.show("The book has been restored.", kind: :success)
+    return
   }
+
+  if await book.replace_with(found) {
+    toasts.show("The book has been restored.", kind: :success)
+  } else {
+    toasts.show(
+      "The book couldn’t be saved. Keep your backup, make some room, and restore it again.",
+      kind: :error,
+      duration: 10s,
+    )
+  }
+}
+
+fn what_restoring_does(found: Backup) -> Text {
+  replaced =
+    "The backup has {contents(found.sites)}. They’ll replace the {contents(book.sites)} here."
+  if shelf.unreadable_count == 0 { return replaced }
+  unreadable = shelf.unreadable_count.with_noun("saved site", "saved sites")
+  "{replaced} {unreadable} that couldn’t be read will be erased too."
 }
 
 fn contents(sites: [Site]) -> Text {
