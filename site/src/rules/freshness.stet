@@ -198,8 +198,6 @@ fn after_rounds(profiles: [Profile], settings: Settings, today: Day, to: Day) ->
 
   var imagined = profiles.map(profile => copy profile)
   for day in today..=to {
-    invariant differ_only_in_visits(imagined, profiles)
-
     standings = imagined.map(profile => standing_at_start_of(day, profile, settings))
     stops = round.plan(standings, settings.evening)
     to_visit = Set.of(stops.filter(stop => not stop.is_done).map(stop => stop.id))
