@@ -55,9 +55,10 @@ what it's passed, so page tests check those. The proofs are about calls that ret
 
 **A move keeps the whole history.**
 - Proved: logging a move adds one entry and keeps all the others. Logging anything else never erases
-  a move, or an entry for another day. A site's address is that of its latest move. Editing a site keeps its history. Striking out
-  takes away just the chosen entry, and putting it straight back leaves the history as it was. No
-  change to a site loses any entry but one that's struck out, or a finding that's corrected.
+  a move, or an entry for another day. A site's address is that of its latest move. Editing a site
+  keeps its history. Striking out takes away just the chosen entry, and putting it straight back
+  leaves the history as it was. No change to a site loses any entry but one that's struck out, or a
+  finding that's corrected.
 - Where that stops: a move that a wrong clock has dated after today already sets the address.
 - Only tested: the link on the page goes to that address, and an edit keeps what another tab has
   changed in the other fields.
@@ -77,8 +78,8 @@ what it's passed, so page tests check those. The proofs are about calls that ret
   work through it.
 
 **The forecast takes no credit for giving up on a site.**
-- Proved: on every day, both of its lines average over just the sites that aren't gone today. The
-  chart so far drops a site from the day that it was called gone.
+- Proved: on every day, both of its lines average over just the sites that aren't gone today.
+- Only tested: that the chart so far drops a site from the day that it was called gone.
 
 **No two sites share an address, past or present, and a site has one finding a day.**
 - Proved: a backup that breaks either rule is refused, and one that can be read isn't refused for
@@ -134,6 +135,7 @@ shelf.stet, which does the saving, on trust. What each question says is only tes
 - Two tabs that save one site in the same moment can lose the earlier change, without a word.
 - A failure or a move that's dated before its site was added can lower the chart, since the site
   counts from its first entry.
+- The mark isn't saved, so a reload puts it on the first site that you haven't visited.
 - If a restore can't be saved, the tab still shows the backup, and saves it with your next change if
   there's room by then.
 - A version of the page from before "last read" can't read a site or a backup that has that entry.

@@ -167,14 +167,25 @@ pub fn on(day: Day, profiles: [Profile]) -> F64? { readings(profiles, day, day).
 // The freshness to expect with no more visits than these profiles have. Every day's is an average
 // over the sites that aren't gone today, so giving up on one later doesn't lift it.
 pub fn readings_ahead(profiles: [Profile], today: Day, to: Day) -> List<Reading> {
-  spec traces = profiles.map(profile => trace_ahead(profile, today))
-  claim every reading in result {
-    reading.is_average_of(traces) and every i, trace in traces {
-      trace.counts_on(reading.day) == (profiles[i].standing.status != :gone)
-    }
-  }
+  claim averages_all_but_the_gone(result, profiles, today, to)
 
   readings_of(profiles.map(profile => trace_ahead(profile, today)), today, to)
+}
+
+spec fn averages_all_but_the_gone(
+  line: [Reading],
+  profiles: [Profile],
+  today: Day,
+  to: Day,
+) -> Bool {
+  traces = profiles.map(profile => trace_ahead(profile, today))
+  (every reading in line { today <= reading.day <= to and reading.is_average_of(traces) })
+    and every day in today..=to {
+      (sites_counted(traces, day) == 0 or line.any(reading => reading.day == day))
+        and every i, trace in traces {
+          trace.counts_on(day) == (profiles[i].standing.status != :gone)
+        }
+    }
 }
 
 fn trace_ahead(profile: Profile, today: Day) -> Trace {
@@ -188,6 +199,10 @@ fn trace_ahead(profile: Profile, today: Day) -> Trace {
 
 // The freshness to expect if the keeper finishes tonight's round and takes every one after it.
 pub fn forecast(profiles: [Profile], settings: Settings, today: Day, to: Day) -> List<Reading> {
+  claim if after_rounds(profiles, settings, today, to) returns imagined {
+    averages_all_but_the_gone(result, imagined, today, to)
+  }
+
   readings_ahead(after_rounds(profiles, settings, today, to), today, to)
 }
 
