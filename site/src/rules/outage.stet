@@ -96,6 +96,10 @@ pub fn is_gone(history: History) -> Bool {
     failures_at_end(history.visits),
     strikes_among(failures_at_end(history.visits)),
   )
+
+  // The closing run is the one that the claim asks for. The proof is slow without being told.
+  spec first = history.visits.size - failures_at_end(history.visits).size
+  prove if current(history)?.gone_on() is not none { has_four_weekly(history.visits[first..]) }
   current(history)?.gone_on() is not none
 }
 
