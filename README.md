@@ -22,6 +22,19 @@ Paste in your addresses with **Add sites**, or press **Try a sample book**.
 - **Freshness** charts the index, and the next two weeks with and without your rounds.
 - **Guide & backup** explains the reasoning. The book is only in your browser, so download a copy.
 
+Three settings say where the evening goes. They're saved with the book, and are in its backups.
+
+- **The aim** is beside the evening's length. "Keep the index fresh", on which every book starts,
+  scores a site by a visit's worth in days: (chance of a change × days between changes) − (chance
+  of no change × days unseen), or 30 if it was never seen. "Find changes" scores it by its chance.
+- **Importance** is Favorite, Ordinary or Minor, which weigh 3, 1 and ⅓. Retries, and then promising
+  sites, go by score × weight ÷ minutes. The index's freshness is the average by today's weights.
+- **A site's own gap**, of 7 to 365 days, takes the place of the book's. Overdue sites go by how
+  many days they're past their gaps, whatever their importance.
+
+Any tie in the round goes to the more important site, and then by name. Edit sets a site's
+importance and gap, and the Sites table sets either for all the selected rows, with an Undo.
+
 A host has to serve index.html for any path that isn't a file, such as /sites.
 
 ## The rules
@@ -77,6 +90,10 @@ what it's passed, so page tests check those. The proofs are about calls that ret
 - Only tested: the order among retries or promising sites, and that the round keeps its order as you
   work through it.
 
+**Making a site more important never drops it from tonight's round, or moves it later.**
+
+**No aim, importance or gap changes a site's history, pace or chance of a change.**
+
 **The forecast takes no credit for giving up on a site.**
 - Proved: on every day, both of its lines average over just the sites that aren't gone today.
 - Only tested: that the chart so far drops a site from the day that it was called gone.
@@ -105,8 +122,8 @@ shelf.stet, which does the saving, on trust. What each question says is only tes
 
 ## Where the brief was silent
 
-- "Most promising" is the best chance of a change for each minute. Under one in ten isn't worth a
-  visit, and a site that was never seen counts as certain.
+- Under a one in ten chance of a change isn't worth a visit, whatever the aim or the importance. A
+  site that was never seen counts as certain.
 - Updates are taken to come at random at a steady rate, starting from a loose guess of once a month.
   A site that changes its habits is judged by its whole record, and past days are charted with
   today's estimates.
