@@ -13,7 +13,7 @@ import ./rules/register { Admission }
 import ./rules/revision { Revision }
 import ./rules/round
 import ./rules/sample
-import ./rules/site { Details, Evening, MaxGap, Minutes, Settings, Site }
+import ./rules/site { Aim, Details, Evening, MaxGap, Minutes, Settings, Site }
 import ./rules/standing
 import ./shelf
 import ./today
@@ -31,7 +31,7 @@ pub live flaw = register.first_flaw(@sites)
 
 pub live profiles = @sites.map(site => profile.of(site, today.day, @settings.max_gap))
 pub live standings = @sites.map(site => standing.at_start_of(today.day, site, @settings.max_gap))
-pub live stops = round.plan(@standings, @settings.evening)
+pub live stops = round.plan(@standings, @settings.evening, @settings.aim)
 pub live fresh_now = freshness.on(today.day, @profiles)
 
 pub fn find(id: Str) -> Site? { shelf.find(id) }
@@ -39,6 +39,8 @@ pub fn find(id: Str) -> Site? { shelf.find(id) }
 pub fn set_evening(minutes: Evening) { @saved_settings.change(it => it.evening = minutes) }
 
 pub fn set_max_gap(days: MaxGap) { @saved_settings.change(it => it.max_gap = days) }
+
+pub fn set_aim(aim: Aim) { @saved_settings.change(it => it.aim = aim) }
 
 // Every change to a site goes through here.
 fn revise(id: Str, change: Revision) {

@@ -3,7 +3,7 @@ import json
 import test_tabs { BrowserTab, css, open_tab }
 import ./rules/histories { history_of }
 import ./rules/history { Outcome }
-import ./rules/site { Minutes, Site }
+import ./rules/site { Aim, Minutes, Settings, Site }
 
 pub const march_1 = 20_878
 
@@ -38,8 +38,25 @@ pub fn neighbors() -> List<Site> {
   ]
 }
 
-pub fn open_book(sites: [Site], at: Str = "/") -> BrowserTab {
+// These come up again and again in the cases for the aim, importance and gaps.
+pub fn ada() -> Site { site_named("Ada", [(13, :same)]) }
+
+pub fn busy() -> Site {
+  site_named("Busy", [
+    (13, :same), (11, :changed), (9, :changed), (7, :changed), (5, :changed), (3, :changed),
+  ])
+}
+
+pub fn cy() -> Site { site_named("Cy", [(20, :same)]) }
+
+pub fn newcomer() -> Site { site_named("New", []) }
+
+pub fn open_book(sites: [Site], at: Str = "/", aim: Aim? = none) -> BrowserTab {
   tab = open_tab(at)
+  if aim is some(chosen) {
+    tab.store(:local, "settings", json.encode(Settings { aim: chosen }))
+  }
+
   for site in sites { tab.store_file("sites/{site.id}", json.encode(site).bytes) }
   tab.reload()
   tab

@@ -7,7 +7,7 @@ with test_tabs
 fn at_mark(tab: BrowserTab) -> List<Text> { tab.texts(css(".stop[aria-current] .name")) }
 
 test "a whole round can be taken by keyboard" {
-  tab = open_book(neighbors())
+  tab = open_book(neighbors(), aim: :changes)
   for key in ["c", "f", "m"] { tab.press(key) }
   tab.type("New address", "scuffs.example")
   tab.press("enter")
@@ -22,7 +22,7 @@ test "a whole round can be taken by keyboard" {
 }
 
 test "a site can be skipped and come back to, and an entry corrected" {
-  tab = open_book(neighbors())
+  tab = open_book(neighbors(), aim: :changes)
   for key in ["k", "j", "s"] { tab.press(key) }
   expect at_mark(tab) == ["Ann"]
   for key in ["k", "f"] { tab.press(key) }
@@ -32,7 +32,7 @@ test "a site can be skipped and come back to, and an entry corrected" {
 }
 
 test "the keys act on the site that was last clicked" {
-  tab = open_book(neighbors())
+  tab = open_book(neighbors(), aim: :changes)
   tab.click(css(".plot:nth-child(3)"))
   expect at_mark(tab) == ["Ann"]
   tab.click(in_row("di.example", css(".why")))
@@ -41,7 +41,7 @@ test "the keys act on the site that was last clicked" {
 }
 
 test "a key that's held down, or typed in a field, doesn't run through the round" {
-  tab = open_book(neighbors())
+  tab = open_book(neighbors(), aim: :changes)
   tab.key_down("s")
   tab.key_repeat("s")
   tab.key_up("s")
@@ -50,13 +50,13 @@ test "a key that's held down, or typed in a field, doesn't run through the round
 }
 
 test "a site that's opened again to check its entry is the one that's corrected" {
-  tab = open_book(neighbors())
+  tab = open_book(neighbors(), aim: :changes)
   for key in ["s", "k", "o", "c"] { tab.press(key) }
   expect pressed(tab) == ["Changed"]
 }
 
 test "U takes back a visit that was logged with Enter, and not the one before" {
-  tab = open_book(neighbors())
+  tab = open_book(neighbors(), aim: :changes)
   tab.press("c")
   tab.press_in(in_row("ann.example", "Failed"), "enter")
   tab.press("u")
@@ -92,7 +92,7 @@ test "however he turns to a site, done or not, the next key logs it and moves on
   set_time_limit(120s)
   var sites = neighbors()
   if each(false, true) { sites[0].history.log(Visit { day: march_1, outcome: :same }) }
-  tab = open_book(sites)
+  tab = open_book(sites, aim: :changes)
   turn_to_ann(tab, each(Turn.all))
   tab.press("c")
   expect entries(tab) == ["", "", "Changed", ""] and at_mark(tab) == ["Cy"]
@@ -101,7 +101,7 @@ test "however he turns to a site, done or not, the next key logs it and moves on
 test "however he presses a site's button, the mark moves on, and U takes back just that entry" {
   set_time_limit(120s)
   (key, button) = (each("", "enter", "space"), each("Changed", "Same", "Failed"))
-  tab = open_book(neighbors())
+  tab = open_book(neighbors(), aim: :changes)
   tab.press("s")
   for _ in 0..each(1, 2) {
     target = in_row("ann.example", button)
@@ -139,7 +139,7 @@ test "however he presses Moved and leaves its dialog, the next key logs that sit
   (way, ending) = (each(Way.all), each("Log the move", "Cancel", "escape"))
   var sites = neighbors()
   if each(false, true) { sites[0].history.log(Visit { day: march_1, outcome: :same }) }
-  tab = open_book(sites)
+  tab = open_book(sites, aim: :changes)
   press_moved_for_ann(tab, way)
   tab.type("New address", "annex.example")
   if ending == "escape" { tab.press(ending) } else { tab.click(ending) }
@@ -168,7 +168,7 @@ test "after a move, only a finding or turning to another site takes the mark awa
     ("Same Undo", "Ann"),
     ("Ann Tonight", "Ann"),
   )
-  tab = open_book(neighbors())
+  tab = open_book(neighbors(), aim: :changes)
   press_moved_for_ann(tab, :key)
   tab.type("New address", "annex.example")
   tab.press("enter")
@@ -186,7 +186,7 @@ test "after a move, only a finding or turning to another site takes the mark awa
 }
 
 test "the mark stays on a site whose move he undoes, though it has a finding" {
-  tab = open_book(neighbors())
+  tab = open_book(neighbors(), aim: :changes)
   for key in ["s", "k", "m"] { tab.press(key) }
   tab.type("New address", "new.example")
   tab.press("enter")

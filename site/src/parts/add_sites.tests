@@ -116,7 +116,7 @@ test "a site that was last read today joins the round with a visit, and Undo tak
   tab.click(each("Changed", "Same", "Failed"))
   expect tab.texts(css(".stats dd")).first() == "not known yet"
   tab.click("Tonight")
-  expect tab.texts(css(".why")) == ["0% likely changed · seen today · 3 min"]
+  expect tab.texts(css(".why")) == ["0% likely changed · seen today · worth 0.0 days · 3 min"]
   tab.click("Undo")
   expect round_names(tab).is_empty()
 

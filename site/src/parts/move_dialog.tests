@@ -9,7 +9,7 @@ test "a move changes the link, can share its day with a finding, and can be take
   tab.type("New address", "annex.example/home")
   tab.press("enter")
   tab.click(in_row("Ann", "Changed"))
-  expect pressed(tab) == ["Changed", "Moved"] and round_names(tab) == ["Bo", "Di", "Ann", "Cy"]
+  expect pressed(tab) == ["Changed", "Moved"] and round_names(tab) == ["Bo", "Di", "Cy", "Ann"]
   expect tab.attribute("annex.example/home", "href") == "https://annex.example/home"
 
   tab.click(in_row("Ann", "Undo"))

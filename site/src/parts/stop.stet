@@ -1,4 +1,5 @@
 // One line of the round: a site, why it's there, and the buttons that log the visit.
+import ../book
 import ../rules/outage
 import ../rules/site { Site }
 import ../rules/standing { Standing }
@@ -27,6 +28,7 @@ pub view Stop(site: Site, standing: Standing, ...li) {
         } else {
           "{words.percent(standing.chance)} likely changed · seen {words.days_ago(standing.gap)}"
         }
+        if book.settings.aim is :freshness { " · worth {standing.worth.to_fixed(1)} days" }
         " · {site.minutes} min"
       </p>
       if not site.note.is_empty() { <p class="note">{site.note}</p> }

@@ -8,7 +8,7 @@ fn lit_windows(tab: BrowserTab) -> List<Int> {
 }
 
 test "a house is lit by its chance of a change, and then by what was found" {
-  tab = open_book(neighbors())
+  tab = open_book(neighbors(), aim: :changes)
   expect lit_windows(tab) == [1, 1, 2, 2]
   expect tab.attribute(css(".plot:nth-child(3)"), "data-tip") == "Ann: 33% likely changed"
 

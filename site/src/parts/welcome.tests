@@ -13,5 +13,5 @@ test "the sample can be tried, and removing it leaves the keeper's own sites" {
   tab.click("Add 1 site")
   tab.click("Remove the sample")
   expect round_names(tab) == ["Mine"] and not tab.is_visible("Remove the sample")
-  expect tab.texts(css(".why")) == ["Never seen · 3 min"]
+  expect tab.texts(css(".why")) == ["Never seen · worth 30.0 days · 3 min"]
 }

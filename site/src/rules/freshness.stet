@@ -214,7 +214,7 @@ fn after_rounds(profiles: [Profile], settings: Settings, today: Day, to: Day) ->
   var imagined = profiles.map(profile => copy profile)
   for day in today..=to {
     standings = imagined.map(profile => standing_at_start_of(day, profile, settings))
-    stops = round.plan(standings, settings.evening)
+    stops = round.plan(standings, settings.evening, settings.aim)
     to_visit = Set.of(stops.filter(stop => not stop.is_done).map(stop => stop.id))
     for edit profile in imagined {
       if not to_visit.has(profile.site.id) { continue }

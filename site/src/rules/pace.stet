@@ -130,6 +130,13 @@ pub fn Pace.chance_of_change(self, days: Int) -> F64 {
   -(-@updates_a_day * F64(days)).expm1()
 }
 
+// What a visit is worth, in days, to an index that last saw the site this long ago. It's low for a
+// site that changes so often that it will be stale again by morning.
+pub fn Pace.worth_of_visit(self, days_unseen: Int) -> F64 {
+  chance = @chance_of_change(days_unseen)
+  chance * @days_between_updates() - (1.0 - chance) * F64(days_unseen)
+}
+
 // How many updates there probably were, counting those that hid behind another.
 pub fn Pace.updates_behind(self, evidence: [Stretch]) -> F64 {
   var updates = 0.0

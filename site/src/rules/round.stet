@@ -1,9 +1,9 @@
 // Which sites to visit this evening, and in what order.
-import ./site { Evening }
+import ./site { Aim, Evening }
 import ./standing { Standing }
 
 // The round has whatever has been visited today, and then as much of the rest as there's time for.
-pub fn plan(standings: [Standing], evening: Evening) -> List<Standing> {
+pub fn plan(standings: [Standing], evening: Evening, aim: Aim) -> List<Standing> {
   // The round fits the evening, unless the visits already made have overrun it by themselves.
   claim minutes_of(result) <= max(evening, minutes_spent(standings))
 
@@ -52,15 +52,26 @@ pub fn plan(standings: [Standing], evening: Evening) -> List<Standing> {
   // The longest unseen is at the top, and retries come before the sites that are only promising.
   claim is_in_order(result)
 
-  ranked = standings.sorted_by(one => (Int(one.status), -urgency(one)))
+  ranked = standings.sorted_by(one => (Int(one.status), -urgency(one, aim)))
   fill(ranked, evening)
 }
 
-// Among sites with the same status, an overdue one goes by its gap, and any other by its chance
-// of a change for each minute that it takes.
-fn urgency(one: Standing) -> Int {
+// Among sites with the same status, an overdue one goes by its gap, and any other by its score
+// for each minute that it takes.
+fn urgency(one: Standing, aim: Aim) -> Int {
   if one.status is :overdue { return max(one.gap, 0) }
-  (one.chance / F64(one.minutes) * 1.0e9).to_int_clamped(0, 1_000_000_000)
+  score(one, aim) / one.minutes
+}
+
+// It's in billionths. A visit is never worth more days than the site has gone unseen, so no date
+// can take it to the upper bound.
+fn score(one: Standing, aim: Aim) -> Int {
+  figure = match aim {
+    :freshness => one.worth
+    :changes => one.chance
+  }
+
+  (figure * 1.0e9).to_int_clamped(0, 1 << 56)
 }
 
 // A site that's too long for the time that's left is passed over, since a shorter one may fit.

@@ -2,7 +2,7 @@ import ./site { Minutes }
 import ./standing { Status }
 
 fn stop(id: Str, status: Status, minutes: Minutes, gap: Int = 1, chance: F64 = 0.5) -> Standing {
-  Standing { id, minutes, status, gap, chance }
+  Standing { id, minutes, status, gap, chance, worth: 1.0 }
 }
 
 fn ids(stops: [Standing]) -> List<Text> { stops.map(one => one.id) }
@@ -15,7 +15,19 @@ test "overdue sites go first by their gap, then retries, then the best chance fo
     stop("quick", :promising, 2, chance: 0.4),
     stop("later", :overdue, 9, gap: 80, chance: 0.02),
   ]
-  expect ids(plan(standings, 60)) == ["later", "late", "retry", "quick", "sure but long"]
+  expect ids(plan(standings, 60, :changes)) == ["later", "late", "retry", "quick", "sure but long"]
+}
+
+test "the aim says whether worth or chance counts, among retries too" {
+  status = each(Status.retry_due, Status.promising)
+  standings = [
+    Standing { ..stop("busy", status, 3, chance: 0.9), worth: 0.5 },
+    Standing { ..stop("slow", status, 3, chance: 0.3), worth: 20.0 },
+    Standing { ..stop("slower", status, 3, chance: 0.2), worth: 40.0 },
+    Standing { ..stop("long", status, 30, chance: 0.8), worth: 50.0 },
+  ]
+  expect ids(plan(standings, 60, :freshness)) == ["slower", "slow", "long", "busy"]
+  expect ids(plan(standings, 60, :changes)) == ["busy", "slow", "slower", "long"]
 }
 
 test "a site that doesn't fit is passed over for one that does, to the last minute" {
@@ -24,34 +36,40 @@ test "a site that doesn't fit is passed over for one that does, to the last minu
     stop("b", :overdue, 5, gap: 80),
     stop("c", :promising, 4),
   ]
-  expect ids(plan(standings, 10)) == ["a", "c"]
-  expect ids(plan(standings, 11)) == ["a", "b"]
+  expect ids(plan(standings, 10, :changes)) == ["a", "c"]
+  expect ids(plan(standings, 11, :changes)) == ["a", "b"]
 }
 
 test "spare time isn't padded out" {
-  expect plan([stop("a", :unlikely, 1), stop("b", :waiting, 1), stop("c", :gone, 1)], 60).is_empty()
-  expect plan([], 60).is_empty()
+  expect plan(
+    [stop("a", :unlikely, 1), stop("b", :waiting, 1), stop("c", :gone, 1)],
+    60,
+    each(Aim.all),
+  ).is_empty()
+  expect plan([], 60, :changes).is_empty()
 }
 
 test "a visit that wasn't planned takes its time out of the evening" {
   detour = Standing { ..stop("detour", :unlikely, 4), is_done: true }
-  expect ids(plan([detour, stop("a", :promising, 5), stop("b", :promising, 5)], 10))
+  expect ids(plan([detour, stop("a", :promising, 5), stop("b", :promising, 5)], 10, :changes))
     == ["a", "detour"]
 }
 
 test "working through the round in any order leaves it as it was" (
   sites: List<(Status, Minutes, u8, Bool)>,
   evening: Evening,
+  aim: Aim,
 ) {
   var standings = List<Standing>()
   for i, (status, minutes, age, _) in sites {
-    standings.push(stop("{i}", status, minutes, gap: age, chance: F64(age) / 255.0))
+    one = stop("{i}", status, minutes, gap: age, chance: F64(age) / 255.0)
+    standings.push(Standing { ..one, worth: F64(age % 40) })
   }
 
-  planned = ids(plan(standings, evening))
+  planned = ids(plan(standings, evening, aim))
   expect Set.of(planned).size == planned.size
   for i, (_, _, _, is_visited) in sites {
     standings[i].is_done = is_visited and planned.has("{i}")
-    expect ids(plan(standings, evening)) == planned
+    expect ids(plan(standings, evening, aim)) == planned
   }
 }

@@ -74,6 +74,8 @@ fn leave_loose_ends(edit book: List<Site>, today: Day) {
     book[34].history.log(Visit { day: today - ago, outcome: :failed })
   }
 
+  book[20].history.log(Visit { day: today - 2, outcome: :same })
+  book[20].history.log(Visit { day: today - 1, outcome: :failed })
   book[0].note = "New posts turn up under /notes first."
 }
 
@@ -102,6 +104,7 @@ fn walk_round(
   stops = round.plan(
     book.map(site => standing.at_start_of(day, site, settings.max_gap)),
     settings.evening,
+    settings.aim,
   )
   for edit site in book {
     stop = stops.first_where(one => one.id == site.id) else continue

@@ -9,7 +9,13 @@ pub type Evening = Int where 5 <= it <= 180, "An evening can have from 5 to 180 
 // It's at least a week, so that waiting for a retry never leaves a site untried for longer.
 pub type MaxGap = Int where 7 <= it <= 365, "The maximum gap can be from 7 to 365 days."
 
-pub data Settings { evening: Evening = 30, max_gap: MaxGap = 45 }
+// What the round is for, which decides how it scores a site.
+pub table Aim | label: Str {
+  freshness   | "Keep the index fresh"
+  changes     | "Find changes"
+}
+
+pub data Settings { evening: Evening = 30, max_gap: MaxGap = 45, aim: Aim = :freshness }
 pub Settings is Json
 
 // A site is known by its id and not by its address, so it's still the same site after a move.

@@ -7,6 +7,9 @@ import ./site { MaxGap, Minutes, Site }
 // Below this chance of a change, a site isn't worth a visit, even if there's time to spare.
 pub const least_chance = 0.1
 
+// With no pace to go by, a first visit is taken to be worth this many days.
+const worth_of_first_visit = 30.0
+
 pub type Chance = F64 where 0.0 <= it <= 1.0
 
 // The rows are in the order that a round takes them.
@@ -27,6 +30,8 @@ pub data Standing {
   gap: Int,
   // The chance that the index is out of date, which is certain for a site that was never seen.
   chance: Chance,
+  // What a visit is worth to the index's freshness, in days.
+  worth: F64,
   is_done: Bool = false,
 }
 
@@ -51,6 +56,10 @@ pub spec fn Standing.follows_from(
     and identical(
       @chance,
       if past.last_look() is none { 1.0 } else { its_pace.chance_of_change(@gap) },
+    )
+    and identical(
+      @worth,
+      if past.last_look() is none { 30.0 } else { its_pace.worth_of_visit(@gap) },
     )
     and (@status == :gone) == is_gone
     and (@status == :waiting) == is_waiting
@@ -127,6 +136,7 @@ pub fn judge(site: Site, past: History, its_pace: Pace, day: Day, max_gap: MaxGa
   last_look = past.last_look()
   gap = day - (last_look else site.added)
   chance = if last_look is none { 1.0 } else { its_pace.chance_of_change(gap) }
+  worth = if last_look is none { worth_of_first_visit } else { its_pace.worth_of_visit(gap) }
   retry_day = outage.current(past)?.retry_day()
   status: Status = if outage.is_gone(past) {
     :gone
@@ -142,10 +152,11 @@ pub fn judge(site: Site, past: History, its_pace: Pace, day: Day, max_gap: MaxGa
     :unlikely
   }
 
-  Standing { id: site.id, minutes: site.minutes, status, gap, chance }
+  Standing { id: site.id, minutes: site.minutes, status, gap, chance, worth }
 }
 
-// Moves and failures leave a site's chance of a change alone in the round, and its gap too.
+// Moves and failures leave a site's chance of a change alone in the round, and its worth and gap
+// too.
 pub proof fn moves_and_failures_leave_the_chance_alone(
   tried: Site,
   untried: Site,
@@ -155,7 +166,9 @@ pub proof fn moves_and_failures_leave_the_chance_alone(
   require tried.has_only_moves_and_failures_more_than(untried)
   claim if at_start_of(day, tried, max_gap) returns one
       and at_start_of(day, untried, max_gap) returns other {
-    identical(one.chance, other.chance) and one.gap == other.gap
+    identical(one.chance, other.chance)
+      and identical(one.worth, other.worth)
+      and one.gap == other.gap
   }
 
   history.moves_and_failures_hide_no_looks(tried.history, untried.history, day)

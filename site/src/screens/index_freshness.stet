@@ -1,5 +1,6 @@
 // How fresh the index has been, and how fresh it's likely to be.
 import ../book
+import ../parts/aim_picker { AimPicker }
 import ../parts/chart { Area, Chart, Line, Span }
 import ../parts/evening_slider { EveningSlider }
 import ../parts/layout { Layout }
@@ -24,7 +25,7 @@ pub view Freshness() at "/freshness" in Layout {
       <h1>"Freshness"</h1>
       <p>"The share of your sites that probably haven’t changed since you last saw them"</p>
     </hgroup>
-    <div class="slider"><EveningSlider/></div>
+    <div class="evening stack"><EveningSlider/><AimPicker/></div>
   </header>
   if book.fresh_now is some(now) {
     <Outlook now={now}/>

@@ -53,7 +53,8 @@ test "a site that has moved, and won't load at its new address, hasn't been seen
 
 test "a site that has only moved since it was seen is as overdue, and as stale, as it was" {
   tab = open_book([site_named("Moss", [(100, :same), (1, :moved("https://fern.example"))])])
-  expect tab.texts(css(".why")) == ["Overdue 96% likely changed · seen 100 days ago · 3 min"]
+  expect tab.texts(css(".why"))
+    == ["Overdue 96% likely changed · seen 100 days ago · worth 25.4 days · 3 min"]
   expect tab.attribute(css(".site-link"), "href") == "https://fern.example"
   expect tab.texts(css(".fresh-now")) == ["4%"]
 
@@ -84,7 +85,7 @@ test "a move brings a gone site back to the round, unseen for as long as it was"
   expect not tab.is_visible("Gone")
   tab.click("Tonight")
   expect tab.texts(in_row("flow.example", css(".why")))
-    == ["Overdue 90% likely changed · seen 70 days ago · 3 min"]
+    == ["Overdue 90% likely changed · seen 70 days ago · worth 20.3 days · 3 min"]
 }
 
 test "a site that has never changed gets a limit, and not a range" {

@@ -3,6 +3,7 @@ import locale
 import widgets/shortcuts
 import ../book
 import ../parts/add_sites { AddSitesButton }
+import ../parts/aim_picker { AimPicker }
 import ../parts/evening_slider { EveningSlider }
 import ../parts/findings { FindingsCard }
 import ../parts/layout { Layout }
@@ -113,6 +114,7 @@ view EveningCard() {
   <section class="card stack">
     <h2>"Your evening"</h2>
     <EveningSlider/>
+    <AimPicker/>
     <label>
       "Maximum gap, in days"
       <input

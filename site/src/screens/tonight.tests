@@ -4,7 +4,7 @@ import ../books { neighbors, open_book, pressed, round_names, site_named }
 with test_tabs
 
 test "the round is in order, and says why each site is in it" {
-  tab = open_book(neighbors())
+  tab = open_book(neighbors(), aim: :changes)
   expect tab.is_visible("Monday, March 1, 2027")
   expect round_names(tab) == ["Bo", "Di", "Ann", "Cy"]
   expect tab.texts(css(".why")) == [
@@ -32,7 +32,7 @@ test "the round follows the evening and the maximum gap, which are remembered" {
 }
 
 test "a visit is logged once however often it's clicked, and can be corrected or taken back" {
-  tab = open_book(neighbors())
+  tab = open_book(neighbors(), aim: :changes)
   tab.double_click(in_row("bo.example", "Same"))
   expect pressed(tab) == ["Same"] and round_names(tab) == ["Bo", "Di", "Ann", "Cy"]
   expect tab.is_visible("3 visits to go, about 10 minutes")
@@ -53,11 +53,12 @@ test "a round lasts past midnight, and the next day's is planned from it" {
 
   wait(2h)
   expect round_names(tab) == ["Cy"] and pressed(tab).is_empty()
-  expect tab.texts(css(".why")) == ["Overdue Retry 87% likely changed · seen 61 days ago · 3 min"]
+  expect tab.texts(css(".why"))
+    == ["Overdue Retry 87% likely changed · seen 61 days ago · worth 18.1 days · 3 min"]
 }
 
 test "two tabs share one round" {
-  one = open_book(neighbors())
+  one = open_book(neighbors(), aim: :changes)
   other = open_tab("/")
   one.click(in_row("bo.example", "Changed"))
   other.click(in_row("di.example", "Same"))
