@@ -22,7 +22,7 @@ live saved_settings = storage.slot("settings", Settings {})
 
 pub live settings = @saved_settings.value
 
-// The order is fixed, so that ties in the round fall the same way after a reload.
+// The last tie in a round goes by this order, which is the same after a reload.
 pub live sites = shelf.sites.sorted_by(site => (unicode.lower(site.name), site.id[..]))
 
 // Two tabs can add one address in the same moment, and an earlier version let flaws in. Such a book

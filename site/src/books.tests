@@ -62,6 +62,16 @@ pub fn open_book(sites: [Site], at: Str = "/", aim: Aim? = none) -> BrowserTab {
   tab
 }
 
+// Sets one field in a site's Edit dialog, and comes back to the same screen.
+pub fn edit_site(tab: BrowserTab, id: Str, field: Str, typed: Str) {
+  screen = tab.address()
+  tab.visit("/sites/{id}")
+  tab.click("Edit")
+  tab.type(field, typed)
+  tab.click("Save")
+  tab.visit(screen)
+}
+
 pub fn round_names(tab: BrowserTab) -> List<Text> { tab.texts(css(".stop .name")) }
 
 pub fn pressed(tab: BrowserTab) -> List<Text> { tab.texts(css(".outcome[aria-pressed=true]")) }

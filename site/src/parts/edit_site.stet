@@ -1,16 +1,17 @@
-// The dialog for a site's name, address, length of visit and note.
+// The dialog for a site's name, address, length of visit, importance and note.
 import unicode
 import widgets/dialog
 import ../book
 import ../rules/address
 import ../rules/moving
-import ../rules/site { Details, Minutes, Site }
+import ../rules/site { Details, Importance, Minutes, Site }
 
 pub view EditSite(site: Site, on.close) {
   var opened = site.details()
   var name = site.name
   var typed_address: Text = site.first_address
   var minutes: Minutes? = site.minutes
+  var importance = site.importance
   var note = site.note
   var problem: Text? = none
 
@@ -27,6 +28,7 @@ pub view EditSite(site: Site, on.close) {
       first_address,
       minutes: @minutes else return,
       note: unicode.trim(@note),
+      importance: @importance,
     }
 
     book.describe(site.id, typed.merged(@opened, site.details()))
@@ -51,9 +53,19 @@ pub view EditSite(site: Site, on.close) {
         </small>
       </label>
       if @problem is some(message) { <p class="danger" role="alert">{message}</p> }
-      <label>
-        "Minutes for a visit" <input inputmode="numeric" required value={edit @minutes}/>
-      </label>
+      <div class="pair">
+        <label>
+          "Minutes for a visit" <input inputmode="numeric" required value={edit @minutes}/>
+        </label>
+        <label>
+          "Importance"
+          <select aria-label="Importance" value={edit @importance}>
+            for choice in Importance.all {
+              <option value={choice.name}>{choice.label}</option>
+            }
+          </select>
+        </label>
+      </div>
       <label>"Note" <textarea rows="2" value={edit @note}></textarea></label>
       <footer>
         <button type="button" on.click={on.close()}>"Cancel"</button>

@@ -7,6 +7,7 @@ import ../today
 import ../walk
 import ../words
 import ./house { House }
+import ./importance_badge { ImportanceBadge }
 import ./log_buttons { LogButtons }
 import ./site_link { SiteLink }
 
@@ -23,6 +24,7 @@ pub view Stop(site: Site, standing: Standing, ...li) {
       <p class="why">
         if standing.status is :overdue { <span class="badge warning">"Overdue"</span> " " }
         if outage.current(@past) is not none { <span class="badge danger">"Retry"</span> " " }
+        if site.importance != :ordinary { <ImportanceBadge importance={site.importance}/> " " }
         if @past.last_look() is none {
           "Never seen"
         } else {

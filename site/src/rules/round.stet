@@ -52,15 +52,19 @@ pub fn plan(standings: [Standing], evening: Evening, aim: Aim) -> List<Standing>
   // The longest unseen is at the top, and retries come before the sites that are only promising.
   claim is_in_order(result)
 
-  ranked = standings.sorted_by(one => (Int(one.status), -urgency(one, aim)))
-  fill(ranked, evening)
+  fill(rank(standings, aim), evening)
 }
 
-// Among sites with the same status, an overdue one goes by its gap, and any other by its score
-// for each minute that it takes.
+// A tie goes to the more important site, and then to the one that was given first.
+fn rank(standings: [Standing], aim: Aim) -> List<Standing> {
+  standings.sorted_by(one => (Int(one.status), -urgency(one, aim), -one.importance.weight))
+}
+
+// Among sites with the same status, an overdue one goes by its gap, and any other by its weighted
+// score for each minute that it takes.
 fn urgency(one: Standing, aim: Aim) -> Int {
   if one.status is :overdue { return max(one.gap, 0) }
-  score(one, aim) / one.minutes
+  score(one, aim) * one.importance.weight / one.minutes
 }
 
 // It's in billionths. A visit is never worth more days than the site has gone unseen, so no date

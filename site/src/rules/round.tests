@@ -1,8 +1,8 @@
-import ./site { Minutes }
+import ./site { Importance, Minutes }
 import ./standing { Status }
 
 fn stop(id: Str, status: Status, minutes: Minutes, gap: Int = 1, chance: F64 = 0.5) -> Standing {
-  Standing { id, minutes, status, gap, chance, worth: 1.0 }
+  Standing { id, minutes, importance: :ordinary, status, gap, chance, worth: 1.0 }
 }
 
 fn ids(stops: [Standing]) -> List<Text> { stops.map(one => one.id) }
@@ -71,5 +71,55 @@ test "working through the round in any order leaves it as it was" (
   for i, (_, _, _, is_visited) in sites {
     standings[i].is_done = is_visited and planned.has("{i}")
     expect ids(plan(standings, evening, aim)) == planned
+  }
+}
+
+fn rated(importance: Importance, one: Standing) -> Standing { Standing { ..one, importance } }
+
+test "a favorite at nine minutes ties with an ordinary site at three, and a minor one at one" (
+  thousandths: u16,
+  aim: Aim,
+) {
+  score = F64(thousandths % 1000) / 999.0
+  standings = [
+    rated(:minor, stop("minor", :promising, 1)),
+    stop("ordinary", :promising, 3),
+    stop("also ordinary", :promising, 3),
+    rated(:favorite, stop("favorite", :promising, 9)),
+  ].map(one => Standing { ..one, chance: score, worth: score * 30.0 })
+  expect ids(plan(standings, 60, aim)) == ["favorite", "ordinary", "also ordinary", "minor"]
+}
+
+test "importance only breaks ties among overdue sites, and never jumps a status" {
+  standings = [
+    rated(:favorite, stop("promising", :promising, 1, chance: 1.0)),
+    rated(:minor, stop("retry", :retry_due, 9, chance: 0.01)),
+    stop("late", :overdue, 1, gap: 50),
+    rated(:favorite, stop("as late", :overdue, 9, gap: 50)),
+    rated(:minor, stop("later", :overdue, 9, gap: 51)),
+  ]
+  expect ids(plan(standings, 60, each(Aim.all)))
+    == ["later", "as late", "late", "retry", "promising"]
+}
+
+test "a site that's made more important is never dropped, or moved later" (
+  sites: List<(Status, Importance, u8, u8)>,
+  evening: Evening,
+  aim: Aim,
+) {
+  var standings = List<Standing>()
+  for i, (status, importance, luck, age) in sites {
+    one = stop("{i}", status, 1 + luck % 9, gap: age % 4, chance: F64(age % 10) / 9.0)
+    standings.push(Standing { ..one, importance, worth: F64(age % 7) - 1.0, is_done: luck > 230 })
+  }
+
+  before = ids(plan(standings, evening, aim))
+  for i, one in standings {
+    position = before.find(one.id) else continue
+    for importance in Importance.all[..Int(one.importance)] {
+      var raised = copy standings
+      raised[i].importance = importance
+      expect ids(plan(raised, evening, aim)).find(one.id) is some(now) and now <= position
+    }
   }
 }

@@ -18,6 +18,13 @@ pub table Aim | label: Str {
 pub data Settings { evening: Evening = 30, max_gap: MaxGap = 45, aim: Aim = :freshness }
 pub Settings is Json
 
+// The weights are 3, 1 and ⅓. They're counted in thirds, so that equal products tie exactly.
+pub table Importance | label: Str | weight: Int {
+  favorite           | "Favorite" | 9
+  ordinary           | "Ordinary" | 3
+  minor              | "Minor"    | 1
+}
+
 // A site is known by its id and not by its address, so it's still the same site after a move.
 pub data Site {
   key id: Text,
@@ -27,15 +34,16 @@ pub data Site {
   minutes: Minutes = 3,
   note: Text = "",
   history: History = History(),
+  importance: Importance = :ordinary,
 }
 
 pub Site is Json
 
 // What the keeper can edit.
-pub data Details { name: Text, first_address: Address, minutes: Minutes, note: Text }
+pub data Details { name: Text, first_address: Address, minutes: Minutes, note: Text, importance: Importance }
 
 pub fn Site.details(self) -> Details {
-  Details { name: @name, first_address: @first_address, minutes: @minutes, note: @note }
+  Details { name: @name, first_address: @first_address, minutes: @minutes, note: @note, importance: @importance }
 }
 
 // Another tab may have edited the site since the form was opened, so a field that the keeper left
@@ -50,17 +58,18 @@ pub fn Details.merged(self, opened: Details, now: Details) -> Details {
     },
     minutes: if @minutes == opened.minutes { now.minutes } else { @minutes },
     note: if @note == opened.note { now.note } else { @note },
+    importance: if @importance == opened.importance { now.importance } else { @importance },
   }
 }
 
 pub fn Site.describe(edit self, details: Details) {
   // It's still the same site, with the same history.
   claim @id == old @id and @added == old @added and identical(@history, old @history)
-  claim Details { name: @name, first_address: @first_address, minutes: @minutes, note: @note }
+  claim Details { name: @name, first_address: @first_address, minutes: @minutes, note: @note, importance: @importance }
     == details
 
-  Details { name, first_address, minutes, note } = details
-  self = Site { ..self, name, first_address, minutes, note }
+  Details { name, first_address, minutes, note, importance } = details
+  self = Site { ..self, name, first_address, minutes, note, importance }
 }
 
 // Every address that the site has had, oldest first.

@@ -2,7 +2,7 @@
 import ./history { Day, History, Visit }
 import ./outage
 import ./pace { Pace }
-import ./site { MaxGap, Minutes, Site }
+import ./site { Importance, MaxGap, Minutes, Site }
 
 // Below this chance of a change, a site isn't worth a visit, even if there's time to spare.
 pub const least_chance = 0.1
@@ -25,6 +25,7 @@ pub table Status | is_wanted: Bool {
 pub data Standing {
   key id: Text,
   minutes: Minutes,
+  importance: Importance,
   status: Status,
   // The days since the site was last seen, or since it was added if it never has been.
   gap: Int,
@@ -52,6 +53,7 @@ pub spec fn Standing.follows_from(
   is_overdue = @gap > max_gap and not is_gone and not is_waiting
   @id == site.id
     and @minutes == site.minutes
+    and @importance == site.importance
     and @gap == day - (past.last_look() else site.added)
     and identical(
       @chance,
@@ -152,7 +154,7 @@ pub fn judge(site: Site, past: History, its_pace: Pace, day: Day, max_gap: MaxGa
     :unlikely
   }
 
-  Standing { id: site.id, minutes: site.minutes, status, gap, chance, worth }
+  Standing { id: site.id, minutes: site.minutes, importance: site.importance, status, gap, chance, worth }
 }
 
 // Moves and failures leave a site's chance of a change alone in the round, and its worth and gap

@@ -5,6 +5,7 @@ import ../book
 import ../parts/condition_badge { ConditionBadge }
 import ../parts/edit_site { EditSite }
 import ../parts/house { House }
+import ../parts/importance_badge { ImportanceBadge }
 import ../parts/layout { Layout }
 import ../parts/ledger { Ledger }
 import ../parts/log_card { LogCard }
@@ -60,7 +61,9 @@ view Heading(profile: Profile) {
       <div>
         <h1>{site.name}</h1>
         <div class="row">
-          <ConditionBadge condition={profile.condition()}/><SiteLink site={site}/>
+          <ConditionBadge condition={profile.condition()}/>
+          <ImportanceBadge importance={site.importance}/>
+          <SiteLink site={site}/>
         </div>
         if not site.note.is_empty() { <p class="note">{site.note}</p> }
       </div>
