@@ -1,11 +1,11 @@
 // How fresh the index probably is: the share of its sites that haven't changed since they were
-// seen.
+// seen, with each weighted by its importance.
 import ./history { Day, Visit }
 import ./outage
 import ./pace { Pace }
 import ./profile { Profile }
 import ./round
-import ./site { Settings }
+import ./site { Importance, Settings }
 import ./standing { Chance, Standing }
 
 part lemmas/freshness
@@ -13,17 +13,21 @@ part lemmas/freshness
 pub data Reading { day: Day, fresh: Chance }
 
 // All that the chart takes from a site. Its moves and failures only affect which days it counts on.
-data Trace { first_day: Day, gone_on: Day?, looks: List<Visit>, pace: Pace }
+data Trace { first_day: Day, gone_on: Day?, looks: List<Visit>, pace: Pace, importance: Importance }
 
 fn trace_of(profile: Profile) -> Trace {
   // The chart never drops a site that hasn't been called gone.
   claim result.gone_on == outage.day_gone(profile.past)
+
+  // Past days use today's weights.
+  claim result.importance == profile.site.importance
 
   Trace {
     first_day: profile.site.first_day(),
     gone_on: outage.day_gone(profile.past),
     looks: profile.past.looks(),
     pace: profile.pace,
+    importance: profile.site.importance,
   }
 }
 
@@ -61,19 +65,19 @@ fn reading_on(day: Day, traces: [Trace]) -> Reading? {
   claim (result is none) == (sites_counted(traces, day) == 0)
   claim if result is some(reading) { reading.day == day and reading.is_average_of(traces) }
 
-  var fresh = 0.0, sites = 0
+  var fresh = 0.0, weight = 0
   for at, trace in traces {
     invariant identical(fresh, fresh_sites(traces[..at], day))
 
     if not trace.counts_on(day) { continue }
-    sites += 1
+    weight += trace.importance.weight
     if latest_by(day, trace.looks) is some(seen) {
-      fresh += 1.0 - trace.pace.chance_of_change(day - seen)
+      fresh += F64(trace.importance.weight) * (1.0 - trace.pace.chance_of_change(day - seen))
     }
   }
 
-  if sites == 0 { return none }
-  Reading { day, fresh: fresh / F64(sites) }
+  if weight == 0 { return none }
+  Reading { day, fresh: fresh / F64(weight) }
 }
 
 fn Trace.counts_on(self, day: Int) -> Bool {
@@ -93,8 +97,16 @@ fn latest_by(day: Day, looks: [Visit]) -> Day? {
 spec fn Trace.is_gone_by(self, day: Int) -> Bool { @gone_on is some(gone_on) and gone_on <= day }
 
 spec fn Reading.is_average_of(self, traces: [Trace]) -> Bool {
-  sites = sites_counted(traces, @day)
-  0 < sites <= (1 << 53) and identical(@fresh, fresh_sites(traces, @day) / F64(sites))
+  weight = weight_counted(traces, @day)
+  0 < weight <= (1 << 53) and identical(@fresh, fresh_sites(traces, @day) / F64(weight))
+}
+
+spec fn weight_counted(traces: [Trace], day: Int) -> Int {
+  traces.sum(trace => if trace.first_day <= day and not trace.is_gone_by(day) {
+    trace.importance.weight
+  } else {
+    0
+  })
 }
 
 spec fn sites_counted(traces: [Trace], day: Int) -> Int {
@@ -107,7 +119,7 @@ spec fn fresh_sites(traces: [Trace], day: Day) -> F64 {
   if trace.first_day <= day
       and not trace.is_gone_by(day)
       and latest_by(day, trace.looks) is some(seen) {
-    others + (1.0 - trace.pace.chance_of_change(day - seen))
+    others + F64(trace.importance.weight) * (1.0 - trace.pace.chance_of_change(day - seen))
   } else {
     others
   }
@@ -126,6 +138,7 @@ pub proof fn moves_and_failures_never_lift_the_chart(
   require every i in 0..tried.size {
     tried[i].is_as_of(today)
       and untried[i].is_as_of(today)
+      and tried[i].site.importance == untried[i].site.importance
       and tried[i].site.has_only_moves_and_failures_more_than(untried[i].site)
   }
 
@@ -184,6 +197,7 @@ spec fn averages_all_but_the_gone(
       (sites_counted(traces, day) == 0 or line.any(reading => reading.day == day))
         and every i, trace in traces {
           trace.counts_on(day) == (profiles[i].standing.status != :gone)
+            and trace.importance == profiles[i].site.importance
         }
     }
 }
@@ -194,6 +208,7 @@ fn trace_ahead(profile: Profile, today: Day) -> Trace {
     gone_on: if profile.standing.status is :gone { today } else { none },
     looks: profile.past.looks(),
     pace: profile.pace,
+    importance: profile.site.importance,
   }
 }
 

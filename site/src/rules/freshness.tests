@@ -1,7 +1,7 @@
 // A site with one look is taken to change every 30 days, so after n days it's e^(-n/30) fresh.
 import ./histories { site_with }
 import ./history { Outcome }
-import ./site { Site }
+import ./site { Importance, Site }
 
 fn profiles_on(day: Day, sites: [Site]) -> List<Profile> {
   sites.map(site => profile.of(site, day, 45))
@@ -58,8 +58,9 @@ test "a failure that's dated before its site was added only lowers the chart" {
   expect percents(readings(profiles_on(2, [moss, late]), 0, 2)) == "100.0 48.4 46.8"
 }
 
-// Each site has the day that it was added, and the wait before each visit with what that found.
-type Story = (u8, List<(u8, u8)>)
+// Each site has the day that it was added, its importance, and the wait before each visit with what
+// that found.
+type Story = (u8, Importance, List<(u8, u8)>)
 type Stories = List<Story> where it.size <= 4
 
 fn book_of(stories: [Story], without_failures: Bool = false, least_wait: Int = 1) -> List<Site> {
@@ -67,14 +68,14 @@ fn book_of(stories: [Story], without_failures: Bool = false, least_wait: Int = 1
     :failed, :failed, :failed, :same, :changed, :moved("https://new.example"), :last_read,
   ]
   var sites = List<Site>()
-  for i, (added, waits) in stories {
+  for i, (added, importance, waits) in stories {
     var day = 0, visits = List<(Int, Outcome)>()
     for (wait, luck) in waits {
       day += least_wait + wait % 12
       if not (without_failures and luck % 7 < 3) { visits.push((day, outcomes[luck % 7])) }
     }
 
-    sites.push(Site { ..site_with("site-{i}", visits), added: added % 20 })
+    sites.push(Site { ..site_with("site-{i}", visits), added: added % 20, importance })
   }
 
   sites
@@ -98,6 +99,14 @@ fn plainly_seen_on(day: Int, visits: [Visit]) -> Bool {
   visits.any(visit => visit.day == day and visit.outcome is (:same | :changed | :last_read))
 }
 
+fn plain_weight(site: Site) -> F64 {
+  match site.importance {
+    :favorite => 3.0
+    :ordinary => 1.0
+    :minor => 1.0 / 3.0
+  }
+}
+
 test "the chart agrees with a plain average over the sites" (stories: Stories) {
   profiles = profiles_on(60, book_of(stories, least_wait: each(0, 1)))
   chart = readings(profiles, 0, 60)
@@ -107,10 +116,10 @@ test "the chart agrees with a plain average over the sites" (stories: Stories) {
       visits = one.site.history.visits.filter(visit => visit.day <= 60)
       has_begun = one.site.added <= day or visits.any(visit => visit.day <= day)
       if not has_begun or plainly_gone_by(day, visits) { continue }
-      sites += 1.0
+      sites += plain_weight(one.site)
       seen = visits.last_where(visit => visit.day <= day and plainly_seen_on(visit.day, visits))
         else continue
-      total += (-one.pace.updates_a_day * F64(day - seen.day)).exp()
+      total += plain_weight(one.site) * (-one.pace.updates_a_day * F64(day - seen.day)).exp()
     }
 
     found = chart.filter(reading => reading.day == day)
@@ -148,14 +157,16 @@ test "the forecast averages over the sites that aren't gone today, whatever beco
   living = profiles.filter(one => not plainly_gone_by(60, one.past.visits))
   if_kept = forecast(profiles, settings, 60, 90)
   expect if_kept.size == if living.is_empty() { 0 } else { 31 }
+  var whole = 0.0
+  for one in living { whole += plain_weight(one.site) }
   for reading in if_kept {
     var least = 0.0, most = 0.0
     for one in living {
       seen = one.past.visits.last_where(visit => plainly_seen_on(visit.day, one.past.visits))
       unvisited =
         seen.map(it => (-one.pace.updates_a_day * F64(reading.day - it.day)).exp()) else 0.0
-      least += unvisited / F64(living.size)
-      most += (if one.outage is none { 1.0 } else { unvisited }) / F64(living.size)
+      least += unvisited * plain_weight(one.site) / whole
+      most += (if one.outage is none { 1.0 } else { unvisited }) * plain_weight(one.site) / whole
     }
 
     expect least - 1.0e-12 <= reading.fresh <= most + 1.0e-12

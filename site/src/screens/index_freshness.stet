@@ -23,7 +23,10 @@ pub view Freshness() at "/freshness" in Layout {
   <header>
     <hgroup>
       <h1>"Freshness"</h1>
-      <p>"The share of your sites that probably haven’t changed since you last saw them"</p>
+      <p>
+        "The share of your sites that probably haven’t changed since you last saw them"
+        if book.sites.any(site => site.importance != :ordinary) { ", weighted by importance" }
+      </p>
     </hgroup>
     <div class="evening stack"><EveningSlider/><AimPicker/></div>
   </header>

@@ -1,6 +1,6 @@
 // A site with one look is taken to change every 30 days, so after n days it's e^(-n/30) fresh.
 import test_tabs { BrowserTab, css, in_row, open_tab }
-import ../books { neighbors, open_book, site_named }
+import ../books { ada, busy, cy, edit_site, neighbors, newcomer, open_book, site_named }
 
 with test_tabs
 
@@ -94,4 +94,42 @@ test "an evening that's too short to keep the maximum gap is marked" {
   expect tab.is_visible("11 min a day") and tab.count(css("dd.danger")) == 0
   tab.type("Time to spend", "10")
   expect tab.texts(css("dd.danger")) == ["11 min a day"]
+}
+
+// Now, in two weeks if he stops, and the chart's point for today.
+fn figures(tab: BrowserTab) -> List<Text> {
+  stats = tab.texts(css(".stats dd"))
+  [stats[0], stats[2]] + tab.texts(css(".readout"))
+}
+
+fn is_said_to_be_weighted(tab: BrowserTab) -> Bool { tab.has_text(css("hgroup"), "weighted") }
+
+test "freshness is weighted by importance, and says so" {
+  sites = [site_named("Moss", [(0, :same)]), site_named("Old", [(100, :same)])]
+  tab = open_book(sites, at: "/freshness")
+  expect figures(tab) == ["52%", "32%", "Mar 1, 2027: 52% fresh"]
+    and not is_said_to_be_weighted(tab)
+  edit_site(tab, "moss", "Importance", "Favorite")
+  expect figures(tab) == ["76%", "48%", "Mar 1, 2027: 76% fresh"] and is_said_to_be_weighted(tab)
+  edit_site(tab, "old", "Importance", "Minor")
+  expect figures(tab) == ["90%", "57%", "Mar 1, 2027: 90% fresh"]
+  edit_site(tab, "moss", "Importance", "Ordinary")
+  expect figures(tab)[0] == "76%" and is_said_to_be_weighted(tab)
+  tab.click("Tonight")
+  expect tab.texts(css(".fresh-now")) == ["76%"]
+}
+
+// Yesterday, Bo was 38% fresh and Cy 85%.
+test "past days are charted with today's weights" {
+  tab = open_pair("/freshness")
+  edit_site(tab, "bo", "Importance", "Favorite")
+  tab.press_in(css(".plot-area"), "left")
+  expect tab.texts(css(".readout")) == ["Feb 28, 2027: 50% fresh"]
+}
+
+test "the forecast's rounds and both of its lines follow importance" {
+  tab = open_book([ada(), busy(), cy(), newcomer()], at: "/freshness")
+  tab.type("Time to spend", "5")
+  edit_site(tab, "busy", "Importance", "Favorite")
+  expect tab.texts(css(".stats dd"))[1..3] == ["81%", "12%"]
 }

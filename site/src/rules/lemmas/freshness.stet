@@ -1,10 +1,11 @@
-// Why moves and failures never lift the chart: they add nothing to its sum, only to its count.
+// Why moves and failures never lift the chart: they add nothing to its sum, only to its weight.
 part of freshness
 
 // The traces have the same looks, and any days that this one has before the other's are unseen.
 spec fn Trace.may_start_before(self, other: Trace) -> Bool {
   identical(@looks, other.looks)
     and identical(@pace, other.pace)
+    and @importance == other.importance
     and @first_day <= other.first_day
     and other.looks.all(look => other.first_day <= look.day)
     and other.looks.sorted((a, b) => a.day < b.day)
@@ -13,6 +14,7 @@ spec fn Trace.may_start_before(self, other: Trace) -> Bool {
 proof fn moves_and_failures_only_lengthen_a_trace(tried: Profile, untried: Profile, today: Day) {
   require tried.is_as_of(today) and untried.is_as_of(today)
   require tried.site.has_only_moves_and_failures_more_than(untried.site)
+  require tried.site.importance == untried.site.importance
   claim if trace_of(tried) returns one and trace_of(untried) returns other {
     one.may_start_before(other)
   }
@@ -40,8 +42,8 @@ proof fn longer_traces_are_no_fresher(
   longer_traces_add_nothing(longer, traces, one.day)
   more_sites_share_less(
     fresh_sites(traces, one.day),
-    F64(sites_counted(longer, one.day)),
-    F64(sites_counted(traces, one.day)),
+    F64(weight_counted(longer, one.day)),
+    F64(weight_counted(traces, one.day)),
   )
 }
 
@@ -54,7 +56,7 @@ proof fn more_sites_share_less(fresh: F64, more: F64, fewer: F64) {
 proof fn longer_traces_add_nothing(longer: [Trace], traces: [Trace], day: Day) {
   require are_alike_on(day, longer, traces)
   claim identical(fresh_sites(longer, day), fresh_sites(traces, day))
-  claim sites_counted(longer, day) >= sites_counted(traces, day)
+  claim weight_counted(longer, day) >= weight_counted(traces, day)
 
   if traces.size > 0 {
     longer_traces_add_nothing(longer[..longer.size - 1], traces[..traces.size - 1], day)
