@@ -1,10 +1,11 @@
-// The dialog for a site's name, address, length of visit, importance and note.
+// The dialog for a site's name, address, length of visit, importance, own gap and note.
 import unicode
 import widgets/dialog
 import ../book
 import ../rules/address
 import ../rules/moving
-import ../rules/site { Details, Importance, Minutes, Site }
+import ../rules/site { Details, Importance, Minutes, Site, read_own_gap }
+import ./gap_field { GapField }
 
 pub view EditSite(site: Site, on.close) {
   var opened = site.details()
@@ -12,12 +13,19 @@ pub view EditSite(site: Site, on.close) {
   var typed_address: Text = site.first_address
   var minutes: Minutes? = site.minutes
   var importance = site.importance
+  var typed_gap: Text = site.own_gap.map(days => "{days}") else ""
   var note = site.note
   var problem: Text? = none
+  var gap_problem: Text? = none
 
   fn save() {
     first_address = moving.unclaimed_address(@typed_address, site.id, book.sites) catch refusal {
       @problem = refusal.explain()
+      return
+    }
+
+    own_gap = read_own_gap(@typed_gap) catch refusal {
+      @gap_problem = refusal.explain()
       return
     }
 
@@ -29,6 +37,7 @@ pub view EditSite(site: Site, on.close) {
       minutes: @minutes else return,
       note: unicode.trim(@note),
       importance: @importance,
+      own_gap,
     }
 
     book.describe(site.id, typed.merged(@opened, site.details()))
@@ -66,6 +75,7 @@ pub view EditSite(site: Site, on.close) {
           </select>
         </label>
       </div>
+      <GapField typed={edit @typed_gap} problem={edit @gap_problem}/>
       <label>"Note" <textarea rows="2" value={edit @note}></textarea></label>
       <footer>
         <button type="button" on.click={on.close()}>"Cancel"</button>

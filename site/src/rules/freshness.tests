@@ -36,6 +36,17 @@ test "the forecast takes one site a night when that's all that fits" {
     == "75.7 98.4 95.1"
 }
 
+// With forty looks that found nothing, the site is far too slow to be worth a visit.
+test "the forecast's rounds keep to a site's own gap" {
+  slow = site_with("slow", List.filled_by(41, i => (10 * i, Outcome.same)))
+  seen_on = [slow, Site { ..slow, own_gap: 7 }].map(
+    site => forecast(profiles_on(400, [site]), Settings {}, 400, 420)
+      .filter(reading => reading.fresh == 1.0)
+      .map(reading => Int(reading.day))
+  )
+  expect seen_on[0] == [400] and seen_on[1] == [400, 408, 416]
+}
+
 test "the forecast doesn't spend tonight's time twice, or count on a site that won't load" {
   sites = [site_with("a", [(0, :same)], minutes: 5), site_with("b", [(30, :same)], minutes: 5)]
   expect percents(forecast(profiles_on(30, sites), Settings { evening: 5 }, 30, 30)) == "68.4"

@@ -21,10 +21,10 @@ pub spec fn Profile.is_as_of(self, today: Day) -> Bool {
     and identical(@pace, pace.estimate(@evidence))
 }
 
-pub fn of(site: Site, today: Day, max_gap: MaxGap) -> Profile {
+pub fn of(site: Site, today: Day, book_gap: MaxGap) -> Profile {
   claim identical(result.site, site) and result.is_as_of(today)
   claim result.outage == outage.current(result.past)
-  claim result.standing.follows_from(site, result.past, result.pace, today, max_gap)
+  claim result.standing.follows_from(site, result.past, result.pace, today, book_gap)
 
   past = site.history.through(today)
   evidence = pace.stretches(past)
@@ -35,7 +35,7 @@ pub fn of(site: Site, today: Day, max_gap: MaxGap) -> Profile {
     evidence,
     pace: its_pace,
     outage: outage.current(past),
-    standing: standing.judge(site, past, its_pace, today, max_gap),
+    standing: standing.judge(site, past, its_pace, today, book_gap),
   }
 }
 
@@ -44,10 +44,10 @@ pub proof fn moves_and_failures_leave_the_figures_alone(
   tried: Site,
   untried: Site,
   today: Day,
-  max_gap: MaxGap,
+  book_gap: MaxGap,
 ) {
   require tried.has_only_moves_and_failures_more_than(untried)
-  claim if of(tried, today, max_gap) returns one and of(untried, today, max_gap) returns other {
+  claim if of(tried, today, book_gap) returns one and of(untried, today, book_gap) returns other {
     identical(one.evidence, other.evidence)
       and identical(one.pace, other.pace)
       and identical(one.standing.chance, other.standing.chance)

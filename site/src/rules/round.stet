@@ -24,7 +24,7 @@ pub fn plan(standings: [Standing], evening: Evening, aim: Aim) -> List<Standing>
     }
   }
 
-  // Nor does any site lose its time to one that belongs after it, so the longest unseen can't be
+  // Nor does any site lose its time to one that belongs after it, so the most overdue can't be
   // put off night after night.
   claim every one in standings {
     if one.status.is_wanted {
@@ -49,7 +49,7 @@ pub fn plan(standings: [Standing], evening: Evening, aim: Aim) -> List<Standing>
   claim every one in standings { not one.is_done or result.has(one) }
   claim if has_each_once(standings) { has_each_once(result) }
 
-  // The longest unseen is at the top, and retries come before the sites that are only promising.
+  // The most overdue is at the top, and retries come before the sites that are only promising.
   claim is_in_order(result)
 
   fill(rank(standings, aim), evening)
@@ -60,10 +60,10 @@ fn rank(standings: [Standing], aim: Aim) -> List<Standing> {
   standings.sorted_by(one => (Int(one.status), -urgency(one, aim), -one.importance.weight))
 }
 
-// Among sites with the same status, an overdue one goes by its gap, and any other by its weighted
-// score for each minute that it takes.
+// Among sites with the same status, an overdue one goes by the days that it's past its maximum gap,
+// and any other by its weighted score for each minute that it takes.
 fn urgency(one: Standing, aim: Aim) -> Int {
-  if one.status is :overdue { return max(one.gap, 0) }
+  if one.status is :overdue { return max(one.gap - one.max_gap, 0) }
   score(one, aim) * one.importance.weight / one.minutes
 }
 
@@ -168,7 +168,9 @@ spec fn is_in_order(stops: [Standing]) -> Bool {
 }
 
 spec fn belongs_before(one: Standing, other: Standing) -> Bool {
-  (one.status == :overdue and other.status == :overdue and one.gap > other.gap >= 0)
+  (one.status == :overdue
+      and other.status == :overdue
+      and one.gap - one.max_gap > other.gap - other.max_gap >= 0)
     or (one.status == :retry_due and other.status == :promising)
 }
 

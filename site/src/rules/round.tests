@@ -2,7 +2,7 @@ import ./site { Importance, Minutes }
 import ./standing { Status }
 
 fn stop(id: Str, status: Status, minutes: Minutes, gap: Int = 1, chance: F64 = 0.5) -> Standing {
-  Standing { id, minutes, importance: :ordinary, status, gap, chance, worth: 1.0 }
+  Standing { id, minutes, importance: :ordinary, status, gap, max_gap: 45, chance, worth: 1.0 }
 }
 
 fn ids(stops: [Standing]) -> List<Text> { stops.map(one => one.id) }
@@ -109,7 +109,7 @@ test "a site that's made more important is never dropped, or moved later" (
 ) {
   var standings = List<Standing>()
   for i, (status, importance, luck, age) in sites {
-    one = stop("{i}", status, 1 + luck % 9, gap: age % 4, chance: F64(age % 10) / 9.0)
+    one = stop("{i}", status, 1 + luck % 9, gap: 46 + age % 4, chance: F64(age % 10) / 9.0)
     standings.push(Standing { ..one, importance, worth: F64(age % 7) - 1.0, is_done: luck > 230 })
   }
 

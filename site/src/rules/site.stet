@@ -9,6 +9,20 @@ pub type Evening = Int where 5 <= it <= 180, "An evening can have from 5 to 180 
 // It's at least a week, so that waiting for a retry never leaves a site untried for longer.
 pub type MaxGap = Int where 7 <= it <= 365, "The maximum gap can be from 7 to 365 days."
 
+pub data BadGap {}
+
+// Reads a site's own gap as the keeper typed it. It's none if he left it blank.
+pub fn read_own_gap(typed: Str) -> MaxGap? {
+  if typed.is_blank() { return none }
+  days = typed.trim().to_int() else fail BadGap {}
+  gap = MaxGap.of(days) else fail BadGap {}
+  gap
+}
+
+pub fn BadGap.explain(self) -> Literal {
+  "A site’s own gap can be from 7 to 365 whole days, or blank for the book’s."
+}
+
 // What the round is for, which decides how it scores a site.
 pub table Aim | label: Str {
   freshness   | "Keep the index fresh"
@@ -35,15 +49,38 @@ pub data Site {
   note: Text = "",
   history: History = History(),
   importance: Importance = :ordinary,
+  // With none, the site follows the book's maximum gap.
+  own_gap: MaxGap? = none,
 }
 
 pub Site is Json
 
+// The maximum gap that applies to it.
+pub fn Site.max_gap(self, book_gap: MaxGap) -> MaxGap {
+  claim result == if @own_gap is some(days) { days } else { book_gap }
+
+  @own_gap else book_gap
+}
+
 // What the keeper can edit.
-pub data Details { name: Text, first_address: Address, minutes: Minutes, note: Text, importance: Importance }
+pub data Details {
+  name: Text,
+  first_address: Address,
+  minutes: Minutes,
+  note: Text,
+  importance: Importance,
+  own_gap: MaxGap?,
+}
 
 pub fn Site.details(self) -> Details {
-  Details { name: @name, first_address: @first_address, minutes: @minutes, note: @note, importance: @importance }
+  Details {
+    name: @name,
+    first_address: @first_address,
+    minutes: @minutes,
+    note: @note,
+    importance: @importance,
+    own_gap: @own_gap,
+  }
 }
 
 // Another tab may have edited the site since the form was opened, so a field that the keeper left
@@ -59,17 +96,24 @@ pub fn Details.merged(self, opened: Details, now: Details) -> Details {
     minutes: if @minutes == opened.minutes { now.minutes } else { @minutes },
     note: if @note == opened.note { now.note } else { @note },
     importance: if @importance == opened.importance { now.importance } else { @importance },
+    own_gap: if @own_gap == opened.own_gap { now.own_gap } else { @own_gap },
   }
 }
 
 pub fn Site.describe(edit self, details: Details) {
   // It's still the same site, with the same history.
   claim @id == old @id and @added == old @added and identical(@history, old @history)
-  claim Details { name: @name, first_address: @first_address, minutes: @minutes, note: @note, importance: @importance }
-    == details
+  claim Details {
+    name: @name,
+    first_address: @first_address,
+    minutes: @minutes,
+    note: @note,
+    importance: @importance,
+    own_gap: @own_gap,
+  } == details
 
-  Details { name, first_address, minutes, note, importance } = details
-  self = Site { ..self, name, first_address, minutes, note, importance }
+  Details { name, first_address, minutes, note, importance, own_gap } = details
+  self = Site { ..self, name, first_address, minutes, note, importance, own_gap }
 }
 
 // Every address that the site has had, oldest first.

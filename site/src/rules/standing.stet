@@ -29,6 +29,8 @@ pub data Standing {
   status: Status,
   // The days since the site was last seen, or since it was added if it never has been.
   gap: Int,
+  // The maximum gap that applies to it, which is its own or else the book's.
+  max_gap: MaxGap,
   // The chance that the index is out of date, which is certain for a site that was never seen.
   chance: Chance,
   // What a visit is worth to the index's freshness, in days.
@@ -43,17 +45,18 @@ pub spec fn Standing.follows_from(
   past: History,
   its_pace: Pace,
   day: Day,
-  max_gap: MaxGap,
+  book_gap: MaxGap,
 ) -> Bool {
   opaque
 
   is_gone = outage.is_gone(past)
   is_failing = outage.current(past) is not none
   is_waiting = not is_gone and outage.current(past) is some(run) and day < run.retry_day()
-  is_overdue = @gap > max_gap and not is_gone and not is_waiting
+  is_overdue = @gap > @max_gap and not is_gone and not is_waiting
   @id == site.id
     and @minutes == site.minutes
     and @importance == site.importance
+    and @max_gap == (site.own_gap else book_gap)
     and @gap == day - (past.last_look() else site.added)
     and identical(
       @chance,
@@ -72,10 +75,11 @@ pub spec fn Standing.follows_from(
 
 // The standing that a site had on the morning of `day`. That day's own visits only mark it as
 // done, so the round doesn't reshuffle as the keeper works through it.
-pub fn at_start_of(day: Day, site: Site, max_gap: MaxGap) -> Standing {
+pub fn at_start_of(day: Day, site: Site, book_gap: MaxGap) -> Standing {
   spec visits = site.history.visits
   spec past = site.history.at_start_of(day)
-  claim result.follows_from(site, past, pace.estimate(pace.stretches(past)), day, max_gap)
+  spec max_gap = site.own_gap else book_gap
+  claim result.follows_from(site, past, pace.estimate(pace.stretches(past)), day, book_gap)
 
   // The day that a site was last read counts as seeing it, and takes no time from the evening.
   claim result.is_done == visits.any(visit => visit.day == day and visit.outcome != :last_read)
@@ -83,13 +87,13 @@ pub fn at_start_of(day: Day, site: Site, max_gap: MaxGap) -> Standing {
     result.gap == 0 and not result.status.is_wanted
   }
 
-  // A site that's past the maximum gap is overdue, unless its latest visit failed.
+  // A site that's past its maximum gap is overdue, unless its latest visit failed.
   claim if day - site.added > max_gap
       and visits.all(visit => visit.is_move_or_failure() or day - visit.day > max_gap) {
     result.status == :overdue or past.visits.last()?.outcome == some(:failed)
   }
 
-  // A site that has been seen within the maximum gap never jumps the queue.
+  // A site that has been seen within its maximum gap never jumps the queue.
   claim if visits.any(visit => not visit.is_move_or_failure() and 0 < day - visit.day <= max_gap) {
     result.status != :overdue
   }
@@ -106,7 +110,7 @@ pub fn at_start_of(day: Day, site: Site, max_gap: MaxGap) -> Standing {
   }
 
   its_pace = pace.estimate(pace.stretches(site.history.at_start_of(day)))
-  at_start_with(site.history, its_pace, day, site, max_gap)
+  at_start_with(site.history, its_pace, day, site, book_gap)
 }
 
 // The same for any history and pace, such as those that the forecast imagines.
@@ -115,28 +119,30 @@ pub fn at_start_with(
   its_pace: Pace,
   day: Day,
   site: Site,
-  max_gap: MaxGap,
+  book_gap: MaxGap,
 ) -> Standing {
-  claim result.follows_from(site, history.at_start_of(day), its_pace, day, max_gap)
+  claim result.follows_from(site, history.at_start_of(day), its_pace, day, book_gap)
   claim result.is_done == history.has_visit_on(day)
 
   Standing {
-    ..judge(site, history.at_start_of(day), its_pace, day, max_gap),
+    ..judge(site, history.at_start_of(day), its_pace, day, book_gap),
     is_done: history.has_visit_on(day),
   }
 }
 
 // The standing on `day` of a site that has had the visits in `past`, and changes at this pace.
-pub fn judge(site: Site, past: History, its_pace: Pace, day: Day, max_gap: MaxGap) -> Standing {
-  claim result.follows_from(site, past, its_pace, day, max_gap)
+pub fn judge(site: Site, past: History, its_pace: Pace, day: Day, book_gap: MaxGap) -> Standing {
+  claim result.follows_from(site, past, its_pace, day, book_gap)
 
   // No site that's still alive can be forgotten, however slow it is or whatever has gone wrong.
-  claim if day - site.added > max_gap and past.visits.all(visit => day - visit.day > max_gap) {
+  spec longest = site.own_gap else book_gap
+  claim if day - site.added > longest and past.visits.all(visit => day - visit.day > longest) {
     result.status is (:overdue | :gone)
   }
 
   last_look = past.last_look()
   gap = day - (last_look else site.added)
+  max_gap = site.max_gap(book_gap)
   chance = if last_look is none { 1.0 } else { its_pace.chance_of_change(gap) }
   worth = if last_look is none { worth_of_first_visit } else { its_pace.worth_of_visit(gap) }
   retry_day = outage.current(past)?.retry_day()
@@ -154,7 +160,16 @@ pub fn judge(site: Site, past: History, its_pace: Pace, day: Day, max_gap: MaxGa
     :unlikely
   }
 
-  Standing { id: site.id, minutes: site.minutes, importance: site.importance, status, gap, chance, worth }
+  Standing {
+    id: site.id,
+    minutes: site.minutes,
+    importance: site.importance,
+    status,
+    gap,
+    max_gap,
+    chance,
+    worth,
+  }
 }
 
 // Moves and failures leave a site's chance of a change alone in the round, and its worth and gap
@@ -163,11 +178,11 @@ pub proof fn moves_and_failures_leave_the_chance_alone(
   tried: Site,
   untried: Site,
   day: Day,
-  max_gap: MaxGap,
+  book_gap: MaxGap,
 ) {
   require tried.has_only_moves_and_failures_more_than(untried)
-  claim if at_start_of(day, tried, max_gap) returns one
-      and at_start_of(day, untried, max_gap) returns other {
+  claim if at_start_of(day, tried, book_gap) returns one
+      and at_start_of(day, untried, book_gap) returns other {
     identical(one.chance, other.chance)
       and identical(one.worth, other.worth)
       and one.gap == other.gap

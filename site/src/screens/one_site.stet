@@ -65,6 +65,10 @@ view Heading(profile: Profile) {
           <ImportanceBadge importance={site.importance}/>
           <SiteLink site={site}/>
         </div>
+        <p class="gap">
+          "Maximum gap: {profile.standing.max_gap} days, "
+          if site.own_gap is none { "the book’s" } else { "its own" }
+        </p>
         if not site.note.is_empty() { <p class="note">{site.note}</p> }
       </div>
     </div>
