@@ -54,7 +54,7 @@ view Outlook(now: F64) {
       <dd>{words.percent_on(today.day + days_ahead, @if_stopped)}</dd>
     </div>
     <div>
-      <dt>"To see them all every {book.settings.max_gap} days"</dt>
+      <dt>"To keep within every gap"</dt>
       <dd class.danger={@needed > book.settings.evening}>"{@needed} min a day"</dd>
     </div>
   </dl>

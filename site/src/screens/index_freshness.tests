@@ -94,6 +94,10 @@ test "an evening that's too short to keep the maximum gap is marked" {
   expect tab.is_visible("11 min a day") and tab.count(css("dd.danger")) == 0
   tab.type("Time to spend", "10")
   expect tab.texts(css("dd.danger")) == ["11 min a day"]
+
+  // That's 26 ÷ 8 + 60 ÷ 120.
+  edit_site(tab, "long", "Own gap, in days", "120")
+  expect tab.texts(css(".stats > div")).last() == "To keep within every gap 4 min a day"
 }
 
 // Now, in two weeks if he stops, and the chart's point for today.
