@@ -5,10 +5,12 @@ import ../book
 import ../parts/add_sites { AddSitesButton }
 import ../parts/condition_badge { ConditionBadge }
 import ../parts/house { House }
+import ../parts/importance_badge { ImportanceBadge }
 import ../parts/layout { Layout }
 import ../rules/address
 import ../rules/pace { Pace }
 import ../rules/profile { Condition, Profile }
+import ../rules/site { Importance }
 import ../words
 
 data Row {
@@ -18,6 +20,8 @@ data Row {
   // A search finds a site by its note, or by an address that it has left.
   keywords: Text,
   condition: Condition,
+  importance: Importance,
+  own_gap: Int?,
   days_between_updates: F64?,
   days_unseen: Int?,
   chance: F64?,
@@ -35,6 +39,8 @@ fn row_for(profile: Profile) -> Row {
     address: address.short(site.address()),
     keywords: "{site.note} {site.addresses().join(" ")}",
     condition: profile.condition(),
+    importance: site.importance,
+    own_gap: site.own_gap,
     days_between_updates: if profile.evidence.is_empty() {
       none
     } else {
@@ -47,10 +53,13 @@ fn row_for(profile: Profile) -> Row {
 }
 
 const conditions = Condition.all.map(it => FilterOption { value: it.name, label: it.label })
+const importances = Importance.all.map(it => FilterOption { value: it.name, label: it.label })
 
 live columns = [
   data_table.column("name", "Site", cell_class: "wrap", also_shows: ["keywords"]),
   data_table.column("condition", "State", options: conditions, searchable: false),
+  data_table.column("importance", "Importance", options: importances, searchable: false),
+  data_table.column("own_gap", "Own gap", searchable: false),
   data_table.column("days_between_updates", "Changes about", searchable: false),
   data_table.column("days_unseen", "Last seen", searchable: false),
   data_table.column("chance", "Chance of a change", searchable: false),
@@ -117,12 +126,15 @@ view Cell(row: Row, field: Str) {
       </div>
     </div>
     "condition" => <ConditionBadge condition={row.condition}/>
+    "importance" if row.importance != :ordinary => <ImportanceBadge importance={row.importance}/>
     else => "{row.figure(field)}"
   }
 }
 
 fn Row.figure(self, field: Str) -> Text {
   match field {
+    "importance" => @importance.label
+    "own_gap" => "{@own_gap else return "–"} days"
     "days_between_updates" => {
       days = @days_between_updates else return "not known yet"
       words.how_often(Pace { updates_a_day: 1.0 / days })

@@ -1,5 +1,6 @@
 import test_tabs { BrowserTab, css, in_row, role }
 import ../books { neighbors, open_book, site_named }
+import ../rules/site { Site }
 
 with test_tabs
 
@@ -8,14 +9,14 @@ fn names(tab: BrowserTab) -> List<Text> { tab.texts(css(".row-link")) }
 test "each site's row has its figures" {
   tab = open_book(neighbors() + [site_named("Hal", [])], at: "/sites")
   expect tab.texts(css("tbody tr")) == [
-    "Ann ann.example Probably fresh every 10 days 4 days ago 33% 4",
-    "Bo bo.example Overdue every 5 months 50 days ago 28% 2",
-    "Cy cy.example Probably fresh not known yet 20 days ago 49% 1",
-    "Di di.example Unreachable not known yet 10 days ago 28% 2",
-    "Ed ed.example Unreachable not known yet 60 days ago 86% 3",
-    "Flo flo.example Gone not known yet 70 days ago – 5",
-    "Gus gus.example Probably fresh not known yet yesterday 3% 1",
-    "Hal hal.example Never seen not known yet never – 0",
+    "Ann ann.example Probably fresh Ordinary – every 10 days 4 days ago 33% 4",
+    "Bo bo.example Overdue Ordinary – every 5 months 50 days ago 28% 2",
+    "Cy cy.example Probably fresh Ordinary – not known yet 20 days ago 49% 1",
+    "Di di.example Unreachable Ordinary – not known yet 10 days ago 28% 2",
+    "Ed ed.example Unreachable Ordinary – not known yet 60 days ago 86% 3",
+    "Flo flo.example Gone Ordinary – not known yet 70 days ago – 5",
+    "Gus gus.example Probably fresh Ordinary – not known yet yesterday 3% 1",
+    "Hal hal.example Never seen Ordinary – not known yet never – 0",
   ]
 }
 
@@ -28,7 +29,7 @@ test "sites sort by their figures, and are found by an address that they've left
   expect names(tab) == ["Gus", "Ann", "Di", "Cy", "Ivy", "Bo", "Ed", "Flo"]
   tab.type(css("input[type=search]"), "ivy.example")
   expect tab.texts(css("tbody tr"))
-    == ["Ivy new.example Probably changed not known yet 30 days ago 63% 2"]
+    == ["Ivy new.example Probably changed Ordinary – not known yet 30 days ago 63% 2"]
 }
 
 test "removed sites can be put back, with their visits" {
@@ -63,5 +64,37 @@ test "a site that's added with the day it was last read starts its clock from th
   tab.type("Last read on (if you know)", "2027-02-09")
   tab.click("Add 1 site")
   expect tab.texts(css("tbody tr"))
-    == ["Moss moss.example Probably fresh not known yet 20 days ago 49% 1"]
+    == ["Moss moss.example Probably fresh Ordinary – not known yet 20 days ago 49% 1"]
+}
+
+fn mixed_book() -> List<Site> {
+  [
+    Site { ..site_named("Ann", []), importance: :minor, own_gap: 100 },
+    site_named("Bo", []),
+    Site { ..site_named("Cy", []), own_gap: 7 },
+    Site { ..site_named("Di", []), importance: :favorite, own_gap: 30 },
+  ]
+}
+
+test "the table shows importance and own gaps, and sorts by their values" {
+  tab = open_book(mixed_book(), at: "/sites")
+  expect tab.texts(css("tbody tr")) == [
+    "Ann ann.example Never seen Minor 100 days not known yet never – 0",
+    "Bo bo.example Never seen Ordinary – not known yet never – 0",
+    "Cy cy.example Never seen Ordinary 7 days not known yet never – 0",
+    "Di di.example Never seen Favorite 30 days not known yet never – 0",
+  ]
+  tab.click(css("th button", text: "Importance"))
+  expect names(tab) == ["Di", "Bo", "Cy", "Ann"]
+  tab.click(css("th button", text: "Own gap"))
+  expect names(tab) == ["Cy", "Di", "Ann", "Bo"]
+}
+
+test "the table filters by importance" {
+  tab = open_book(mixed_book(), at: "/sites")
+  tab.click("Filter by Importance")
+  tab.click("Ordinary")
+  expect names(tab) == ["Bo", "Cy"]
+  tab.click("Minor")
+  expect names(tab) == ["Ann", "Bo", "Cy"]
 }
