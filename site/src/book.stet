@@ -13,7 +13,7 @@ import ./rules/register { Admission }
 import ./rules/revision { Revision }
 import ./rules/round
 import ./rules/sample
-import ./rules/site { Aim, Details, Evening, MaxGap, Minutes, Settings, Site }
+import ./rules/site { Aim, Details, Evening, MaxGap, Minutes, Preference, Settings, Site }
 import ./rules/standing
 import ./shelf
 import ./today
@@ -42,10 +42,12 @@ pub fn set_max_gap(days: MaxGap) { @saved_settings.change(it => it.max_gap = day
 
 pub fn set_aim(aim: Aim) { @saved_settings.change(it => it.aim = aim) }
 
+fn revise(id: Str, change: Revision) { revise_among(@sites, id, change) }
+
 // Every change to a site goes through here.
-fn revise(id: Str, change: Revision) {
+fn revise_among(all_sites: [Site], id: Str, change: Revision) {
   site = find(id) else return
-  revised = revision.apply(change, site, @sites) catch refusal {
+  revised = revision.apply(change, site, all_sites) catch refusal {
     toasts.show(refusal.explain(), kind: :error)
     return
   }
@@ -60,6 +62,29 @@ pub fn strike_out(id: Str, position: Int, visit: Visit) { revise(id, :strike_out
 pub fn put_back(id: Str, position: Int, visit: Visit) { revise(id, :put_back(position, visit)) }
 
 pub fn describe(id: Str, details: Details) { revise(id, :describe(details)) }
+
+// Sets one thing for all of these sites. Its Undo lasts long enough to go and see what that did.
+pub action prefer(ids: List<Text>, preference: Preference) {
+  overlap if running
+
+  chosen = ids.filter_map(id => find(id))
+  if chosen.is_empty() { return }
+  earlier = Map.of(chosen, site => (site.id, site.replaced_by(preference)))
+  prefer_each(Map.of(chosen, site => (site.id, preference)))
+  what: Text = match preference {
+    :importance(importance) => "Made {named(chosen)} {importance.label}."
+    :own_gap(some(days)) => "Gave {named(chosen)} a gap of {days} days."
+    :own_gap(none) => "Put {named(chosen)} on the book’s gap."
+  }
+
+  if await toasts.show_with_button(what, "Undo", duration: 5m) { prefer_each(earlier) }
+}
+
+// No address changes here, so the book needn't be sorted again after each site.
+fn prefer_each(preferences: Map<Text, Preference>) {
+  all_sites = copy @sites
+  for id, preference in preferences { revise_among(all_sites, id, :prefer(preference)) }
+}
 
 // Every site joins the book through here. It returns those that clash with one that's there.
 fn admit(arrivals: [Site]) -> List<Site> {

@@ -2,13 +2,14 @@
 import ./address { Address }
 import ./history { Visit }
 import ./moving { Refusal }
-import ./site { Details, Site }
+import ./site { Details, Preference, Site }
 
 pub type Revision =
   | log(Visit)
   | strike_out(position: Int, visit: Visit)
   | put_back(position: Int, visit: Visit)
   | describe(Details)
+  | prefer(Preference)
 
 // The site after a revision, which is refused if it brings an address that another site has had.
 pub fn apply(revision: Revision, site: Site, sites: [Site]) -> Site {
@@ -24,12 +25,14 @@ pub fn apply(revision: Revision, site: Site, sites: [Site]) -> Site {
     result.history.has_one_finding_a_day()
   }
 
-  // An edit keeps the whole history, and the others change nothing else.
+  // An edit keeps the whole history, a preference sets just its own field, and the others change
+  // nothing but the history.
   claim if succeeds {
-    if revision is :describe(_) {
-      result.id == site.id and identical(result.history, site.history)
-    } else {
-      identical(result, Site { ..site, history: result.history })
+    match revision {
+      :describe(_) => result.id == site.id and identical(result.history, site.history)
+      :prefer(:importance(importance)) => identical(result, Site { ..site, importance })
+      :prefer(:own_gap(own_gap)) => identical(result, Site { ..site, own_gap })
+      else => identical(result, Site { ..site, history: result.history })
     }
   }
 
@@ -70,6 +73,7 @@ pub fn apply(revision: Revision, site: Site, sites: [Site]) -> Site {
     :strike_out(position, visit) => revised.history.strike_out(position, visit)
     :put_back(position, visit) => revised.history.put_back(position, visit)
     :describe(details) => revised.describe(details)
+    :prefer(preference) => revised.prefer(preference)
   }
 
   (before, after) = (site.addresses(), revised.addresses())
@@ -81,12 +85,27 @@ pub fn apply(revision: Revision, site: Site, sites: [Site]) -> Site {
   revised
 }
 
+// Undo gives a site its earlier value back, and keeps all else that has happened to it since.
+pub proof fn undo_takes_back_just_the_preference(
+  preference: Preference,
+  before: Site,
+  now: Site,
+  sites: [Site],
+) {
+  claim if apply(:prefer(before.replaced_by(preference)), now, sites) returns undone {
+    match preference {
+      :importance(_) => identical(undone, Site { ..now, importance: before.importance })
+      :own_gap(_) => identical(undone, Site { ..now, own_gap: before.own_gap })
+    }
+  }
+}
+
 spec fn Revision.may_remove(self, entry: Visit) -> Bool {
   match self {
     :log(visit) | :put_back(_, visit) =>
       entry.day == visit.day and entry.is_finding() and visit.is_finding()
     :strike_out(_, visit) => entry == visit
-    :describe(_) => false
+    :describe(_) | :prefer(_) => false
   }
 }
 
@@ -95,6 +114,6 @@ spec fn Revision.address(self) -> Address? {
   match self {
     :log(visit) | :put_back(_, visit) => if visit.outcome is :moved(to) { to } else { none }
     :describe(details) => details.first_address
-    :strike_out(_, _) => none
+    :strike_out(_, _) | :prefer(_) => none
   }
 }

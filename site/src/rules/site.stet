@@ -116,6 +116,24 @@ pub fn Site.describe(edit self, details: Details) {
   self = Site { ..self, name, first_address, minutes, note, importance, own_gap }
 }
 
+// One of the two things that can be set for many sites at once.
+pub type Preference = importance(Importance) | own_gap(MaxGap?)
+
+pub fn Site.prefer(edit self, preference: Preference) {
+  match preference {
+    :importance(importance) => @importance = importance
+    :own_gap(days) => @own_gap = days
+  }
+}
+
+// The value that `preference` would replace, which is what Undo has to set.
+pub fn Site.replaced_by(self, preference: Preference) -> Preference {
+  match preference {
+    :importance(_) => :importance(@importance)
+    :own_gap(_) => :own_gap(@own_gap)
+  }
+}
+
 // Every address that the site has had, oldest first.
 pub fn Site.addresses(self) -> List<Address> {
   claim result.first() == @first_address

@@ -7,10 +7,11 @@ import ../parts/condition_badge { ConditionBadge }
 import ../parts/house { House }
 import ../parts/importance_badge { ImportanceBadge }
 import ../parts/layout { Layout }
+import ../parts/set_many { SetMany }
 import ../rules/address
 import ../rules/pace { Pace }
 import ../rules/profile { Condition, Profile }
-import ../rules/site { Importance }
+import ../rules/site { Importance, Preference }
 import ../words
 
 data Row {
@@ -96,6 +97,11 @@ pub view Sites(
     if await book.remove(@table.selected_rows().map(row => row.id)) { @table.clear_selection() }
   }
 
+  fn set_selected(preference: Preference) {
+    book.prefer(@table.selected_rows().map(row => row.id), preference)
+    @table.clear_selection()
+  }
+
   <title>"Sites · Visiting Book"</title>
   <header>
     <hgroup>
@@ -109,6 +115,7 @@ pub view Sites(
     view buttons() {
       count = @table.selected_rows().size
       if count > 0 {
+        <SetMany count={count} on.choose={set_selected(value)}/>
         <button class="danger" on.click={await remove_selected()}>
           "Remove {count.with_noun("site", "sites")}"
         </button>
