@@ -1,5 +1,5 @@
 import test_tabs { BrowserTab, css, open_tab, role, wait }
-import ../books { choose_backup, neighbors, open_book, round_names, site_named }
+import ../books { choose_backup, cy, edit_site, neighbors, open_book, round_names, site_named }
 import ../rules/site { Settings }
 
 with test_tabs
@@ -148,4 +148,36 @@ test "declining a restore keeps a saved site that can't be read" {
   choose_backup_of_moss(tab)
   tab.click("Cancel")
   expect stored_ids(tab) == ["damaged"] and says(tab, "couldn’t be read")
+}
+
+fn has_cy_as_he_left_it(tab: BrowserTab) -> Bool {
+  tab.visit("/sites/cy")
+  is_kept = tab.is_visible("Minor") and tab.is_visible("Maximum gap: 14 days, its own")
+  tab.visit("/")
+  is_kept and tab.attribute("Find changes", "aria-pressed") == "true"
+}
+
+test "the aim, importance and gap outlast a move, Undo after Remove, and a backup" {
+  tab = open_book([cy()])
+  edit_site(tab, "cy", "Importance", "Minor")
+  edit_site(tab, "cy", "Own gap, in days", "14")
+  for target in ["Find changes", "Moved"] { tab.click(target) }
+  tab.type("New address", "cyril.example")
+  for target in ["Log the move", "Cy", "Remove", css("dialog button", text: "Remove"), "Undo"] {
+    tab.click(target)
+  }
+
+  expect has_cy_as_he_left_it(tab) and tab.is_visible("cyril.example")
+  for target in ["Guide & backup", "Download a backup"] { tab.click(target) }
+  good = tab.downloads()[0].text()
+
+  phone = open_tab("/about", browser: "phone")
+  choose_backup(phone, good.bytes)
+  phone.click("Restore")
+  expect has_cy_as_he_left_it(phone)
+
+  phone.visit("/about")
+  choose_backup(phone, good.replace(`"own_gap":14`, `"own_gap":6`).bytes)
+  expect says(phone, "Nothing was changed.") and not phone.is_visible(role(:dialog))
+  expect has_cy_as_he_left_it(phone)
 }

@@ -1,5 +1,6 @@
 import ./histories { site_with }
 import ./sample
+import ./site { Aim }
 
 fn backup_of(sites: List<Site>) -> Backup { Backup { settings: Settings { evening: 50 }, sites } }
 
@@ -73,4 +74,22 @@ test "an old backup opens with its Same entries as they are" {
   old_backup = `{"settings":{"evening":50,"max_gap":45},"sites":[{"id":"ann","name":"ann","first_address":"https://ann.example","added":0,"minutes":3,"note":"","history":{"visits":[{"day":1,"outcome":"same"},{"day":2,"outcome":{"moved":"https://new.example"}}]}}]}`
   expect read(old_backup)
     == backup_of([site_with("ann", [(1, :same), (2, :moved("https://new.example"))])])
+}
+
+test "a backup with an unknown aim or importance, or a gap out of range, is refused" {
+  ann = Site { ..site_with("ann", []), importance: :minor, own_gap: 14 }
+  backup = Backup { settings: Settings { aim: Aim.changes }, sites: [site_with("bo", []), ann] }
+  good = write(backup)
+  expect read(good) == backup
+  (right, wrong) = each(
+    (`"changes"`, `"fun"`),
+    (`"changes"`, "1"),
+    (`"minor"`, `"vital"`),
+    (`"minor"`, `"Minor"`),
+    (`"own_gap":14`, `"own_gap":6`),
+    (`"own_gap":14`, `"own_gap":366`),
+    (`"own_gap":14`, `"own_gap":7.5`),
+    (`"own_gap":14`, `"own_gap":"soon"`),
+  )
+  expect read(good.replace(right, wrong)) fails Refusal.damaged
 }
