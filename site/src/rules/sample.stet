@@ -3,7 +3,7 @@
 import random
 import ./history { Day, Outcome, Visit }
 import ./round
-import ./site { Settings, Site }
+import ./site { Importance, MaxGap, Settings, Site }
 import ./standing
 
 const id_prefix = "sample-"
@@ -50,6 +50,8 @@ pub fn sites(today: Day) -> List<Site> {
       first_address: "https://{slug(name)}.example",
       added: today - days_kept,
       minutes: 2 + rng.below(5),
+      importance: importance_at(i),
+      own_gap: own_gap_at(i),
     }
 
     truths[site.id] = invent_truth(i, edit rng)
@@ -77,6 +79,19 @@ fn leave_loose_ends(edit book: List<Site>, today: Day) {
   book[20].history.log(Visit { day: today - 2, outcome: :same })
   book[20].history.log(Visit { day: today - 1, outcome: :failed })
   book[0].note = "New posts turn up under /notes first."
+}
+
+table importance_at(position: Int) -> Importance {
+  0 or 2 or 5 or 11 or 22 or 31 or 46 or 57 => :favorite
+  9 or 44 or 140..=159                      => :minor
+  else                                      => :ordinary
+}
+
+table own_gap_at(position: Int) -> MaxGap? {
+  0 or 2    => 7
+  11 or 31  => 14
+  150..=159 => 120
+  else      => none
 }
 
 fn slug(name: Str) -> Text { name.lower_ascii().replace("’", "").replace(" ", "-") }
