@@ -16,6 +16,8 @@ test "every screen fits a phone, even with a long name and address" {
     ]),
     name: "W".repeat(80),
     note: "n".repeat(200),
+    importance: :favorite,
+    own_gap: 365,
   }
 
   tab = open_book(neighbors() + [long])
@@ -24,6 +26,10 @@ test "every screen fits a phone, even with a long name and address" {
     tab.visit(address)
     expect tab.count(css("h1")) == 1 and not tab.overflows_horizontally(css("html"))
   }
+
+  tab.visit("/sites")
+  tab.click("Select Ann")
+  expect tab.is_visible("Set gap") and not tab.overflows_horizontally(css("html"))
 }
 
 test "clicking and typing at random breaks nothing" {

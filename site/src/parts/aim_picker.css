@@ -1,2 +1,3 @@
-.segmented { display: flex }
-button { flex: auto; padding-inline: 0.4rem; font-size: 0.88rem }
+/* In a narrow card, the two aims go one above the other. */
+.segmented { display: flex; flex-wrap: wrap; height: auto }
+button { flex: auto }

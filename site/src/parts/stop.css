@@ -23,7 +23,8 @@
 
 .why, .note { margin: 0.15rem 0 0; color: var(--muted-foreground); font-size: 0.88rem }
 .note { font-style: italic; overflow-wrap: anywhere }
-.why > :global(.badge) { padding-block: 0; font-size: 0.78rem; vertical-align: baseline; margin-inline-end: 0.15rem }
+.why > :global(.badge) { padding-block: 0; font-size: 0.78rem; vertical-align: middle; margin-inline-end: 0.15rem }
+.worth { white-space: nowrap }
 
 @media (width < 40rem) {
   .stop { padding-inline: 0.75rem }

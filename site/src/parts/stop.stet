@@ -30,7 +30,9 @@ pub view Stop(site: Site, standing: Standing, ...li) {
         } else {
           "{words.percent(standing.chance)} likely changed · seen {words.days_ago(standing.gap)}"
         }
-        if book.settings.aim is :freshness { " · worth {standing.worth.to_fixed(1)} days" }
+        if book.settings.aim is :freshness {
+          " · " <span class="worth">"worth {standing.worth.to_fixed(1)} days"</span>
+        }
         " · {site.minutes} min"
       </p>
       if not site.note.is_empty() { <p class="note">{site.note}</p> }

@@ -76,8 +76,6 @@ fn leave_loose_ends(edit book: List<Site>, today: Day) {
     book[34].history.log(Visit { day: today - ago, outcome: :failed })
   }
 
-  book[20].history.log(Visit { day: today - 2, outcome: :same })
-  book[20].history.log(Visit { day: today - 1, outcome: :failed })
   book[0].note = "New posts turn up under /notes first."
 }
 

@@ -25,4 +25,4 @@
 .legend .if-kept::before { border-top-style: dashed }
 .legend .if-stopped::before { border-top-style: dotted }
 
-.evening { --gap: 0.5rem; flex: 0 1 17rem }
+.evening { --gap: 0.5rem; flex: 0 1 19rem }

@@ -5,7 +5,6 @@ import ../book
 import ../parts/add_sites { AddSitesButton }
 import ../parts/condition_badge { ConditionBadge }
 import ../parts/house { House }
-import ../parts/importance_badge { ImportanceBadge }
 import ../parts/layout { Layout }
 import ../parts/set_many { SetMany }
 import ../rules/address
@@ -133,7 +132,6 @@ view Cell(row: Row, field: Str) {
       </div>
     </div>
     "condition" => <ConditionBadge condition={row.condition}/>
-    "importance" if row.importance != :ordinary => <ImportanceBadge importance={row.importance}/>
     else => "{row.figure(field)}"
   }
 }
