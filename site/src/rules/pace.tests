@@ -129,3 +129,9 @@ fn plain_likelihood(rate: F64, evidence: [Stretch]) -> F64 {
 
   total
 }
+
+test "a visit is worth no less than nothing, and no more than the days unseen, at any pace" {
+  its_pace = Pace { updates_a_day: each(slowest, 1.0e-7, 0.001, 0.3, 7.0, fastest) }
+  days = each(0, 1, 2, 45, 365, 4_000_000)
+  expect 0.0 <= its_pace.worth_of_visit(days) <= F64(days)
+}

@@ -57,6 +57,22 @@ pub proof fn moves_and_failures_leave_the_figures_alone(
   history.moves_and_failures_hide_no_looks(tried.history, untried.history, today)
 }
 
+// Nor do its importance, its own gap or the book's. The aim isn't even an input to a profile.
+pub proof fn settings_leave_the_figures_alone(
+  site: Site,
+  changed: Site,
+  today: Day,
+  book_gap: MaxGap,
+  changed_gap: MaxGap,
+) {
+  require changed.differs_only_in_settings(site)
+  claim if of(site, today, book_gap) returns one and of(changed, today, changed_gap) returns other {
+    identical(one.past, other.past)
+      and identical(one.pace, other.pace)
+      and identical(one.standing.chance, other.standing.chance)
+  }
+}
+
 // A status, as the keeper thinks of it.
 pub table Condition | label: Str         | tone: Literal {
   overdue           | "Overdue"          | "warning"

@@ -110,7 +110,7 @@ test "a site that's made more important is never dropped, or moved later" (
   var standings = List<Standing>()
   for i, (status, importance, luck, age) in sites {
     one = stop("{i}", status, 1 + luck % 9, gap: 46 + age % 4, chance: F64(age % 10) / 9.0)
-    standings.push(Standing { ..one, importance, worth: F64(age % 7) - 1.0, is_done: luck > 230 })
+    standings.push(Standing { ..one, importance, worth: F64(age % 7), is_done: luck > 230 })
   }
 
   before = ids(plan(standings, evening, aim))

@@ -196,6 +196,10 @@ pub spec fn Site.has_only_moves_and_failures_more_than(self, other: Site) -> Boo
     and other.history.visits.all(visit => @history.visits.has(visit))
 }
 
+pub spec fn Site.differs_only_in_settings(self, other: Site) -> Bool {
+  identical(self, Site { ..other, importance: @importance, own_gap: @own_gap })
+}
+
 // A visit may be logged for a day before the site was added.
 pub fn Site.first_day(self) -> Day {
   claim result <= @added and @history.visits.all(visit => result <= visit.day)

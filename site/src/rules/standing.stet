@@ -12,6 +12,10 @@ const worth_of_first_visit = 30.0
 
 pub type Chance = F64 where 0.0 <= it <= 1.0
 
+// What a visit is worth to the index's freshness, in days. Were it ever negative, a weight would
+// count against its site.
+pub type Worth = F64 where it >= 0.0
+
 // The rows are in the order that a round takes them.
 pub table Status | is_wanted: Bool {
   overdue        | true
@@ -33,8 +37,7 @@ pub data Standing {
   max_gap: MaxGap,
   // The chance that the index is out of date, which is certain for a site that was never seen.
   chance: Chance,
-  // What a visit is worth to the index's freshness, in days.
-  worth: F64,
+  worth: Worth,
   is_done: Bool = false,
 }
 
@@ -189,4 +192,34 @@ pub proof fn moves_and_failures_leave_the_chance_alone(
   }
 
   history.moves_and_failures_hide_no_looks(tried.history, untried.history, day)
+}
+
+// Neither importance nor any gap changes a site's chance of a change in the round, or its worth.
+pub proof fn settings_leave_the_chance_alone(
+  site: Site,
+  changed: Site,
+  day: Day,
+  book_gap: MaxGap,
+  changed_gap: MaxGap,
+) {
+  require changed.differs_only_in_settings(site)
+  claim if at_start_of(day, site, book_gap) returns one
+      and at_start_of(day, changed, changed_gap) returns other {
+    identical(one.chance, other.chance)
+      and identical(one.worth, other.worth)
+      and one.gap == other.gap
+  }
+}
+
+// Importance changes nothing else in a standing, so it can't make a site overdue or worth a visit.
+pub proof fn importance_leaves_the_standing_alone(
+  site: Site,
+  importance: Importance,
+  day: Day,
+  book_gap: MaxGap,
+) {
+  claim if at_start_of(day, site, book_gap) returns one
+      and at_start_of(day, Site { ..site, importance }, book_gap) returns other {
+    identical(other, Standing { ..one, importance })
+  }
 }

@@ -123,7 +123,9 @@ view EveningCard() {
         value={book.settings.max_gap}
         on.change={book.set_max_gap(value)}
       />
-      <small>"A site that you haven’t seen for longer than this comes first, unless it has a gap of its own."</small>
+      <small>
+        "A site that you haven’t seen for longer than this comes first, unless it has a gap of its own."
+      </small>
     </label>
   </section>
 }
