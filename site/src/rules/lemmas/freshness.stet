@@ -20,7 +20,6 @@ proof fn moves_and_failures_only_lengthen_a_trace(tried: Profile, untried: Profi
   }
 
   history.moves_and_failures_hide_no_looks(tried.site.history, untried.site.history, today)
-  prove every visit in untried.past.visits { untried.site.history.visits.has(visit) }
 }
 
 spec fn are_alike_on(day: Day, longer: [Trace], traces: [Trace]) -> Bool {

@@ -48,7 +48,6 @@ proof fn an_earlier_rank_is_no_worse(
   claim taken_from(after, spare).get(position) == after[now]
 
   taking_only_adds(before[..was], now, spare)
-  taking_only_adds(after, now + 1, spare)
 }
 
 // The whole order, in which the last tie goes by a site's place among `ids`.
@@ -169,10 +168,6 @@ proof fn a_raised_site_ranks_earlier(
   require sort_key(raised[which], aim) < sort_key(standings[which], aim)
   claim now <= was and identical(after[..now], before[..now])
 
-  prove every i in 0..before.size { i == was or holds(after, before[i]) }
-  prove every i in 0..now { holds(before, after[i]) }
-  prove every i in 0..now { precedes(after[i], before[was], ids, aim) }
-
   rankings_start_alike(before, after, was, now, ids, aim)
 }
 
@@ -197,8 +192,12 @@ proof fn a_raised_stop_is_no_later(
     spec ids = standings.map(one => one.id)
     prove identical(raised.map(one => one.id), ids) and has_each_once(raised)
     ranking_is_strict(standings, aim)
-    ranking_is_strict(raised, aim)
     ranking_keeps_the_members(standings, aim)
+
+    // The same holds of the new ranking.
+    ranking_is_strict(raised, aim)
+
+    // It has the same sites too, but for the one that's raised.
     ranking_keeps_the_members(raised, aim)
     raising_brings_a_site_forward(standings[which], raised[which], aim)
     spec was = rank_of_stop(before, position, spare)
