@@ -17,29 +17,31 @@ pub view About() at "/about" in Layout {
       <h2>"The round"</h2>
       <p>
         "Sites past their maximum gap come first, with the most days past it at the top. Then come "
-        "retries, and then promising sites, each by score × weight ÷ minutes. A tie goes to the more "
-        "important site, and then by name. A site with less than a one in ten chance of a change is "
-        "left alone, even if there’s time. Any visit that you log today uses some of the evening, "
-        "and the day turns at four in the morning."
+        "retries, and then promising sites, each by score × weight ÷ minutes. A tie goes to the "
+        "more important site, and then by name. A site with less than a one in ten chance of a "
+        "change is left alone, even if there’s time. Any visit that you log today uses some of the "
+        "evening, and the day turns at four in the morning."
       </p>
       <h2>"Your aim sets the score"</h2>
       <p>
-        "“Keep the index fresh” scores a site by a visit’s worth in days: (chance of a change × days "
-        "between changes) − (chance of no change × days unseen). A site that changes every day is "
-        "worth little, since it’s stale again by morning, and one that you’ve never seen is worth 30. "
-        "“Find changes” scores a site by its chance of a change. Choose on Tonight or Freshness."
+        "“Keep the index fresh” scores a site by a visit’s worth in days: (chance of a change × "
+        "days between changes) − (chance of no change × days unseen). A site that changes every "
+        "day is worth little, since it’s stale again by morning, and one that you’ve never seen is "
+        "worth 30. “Find changes” scores a site by its chance of a change. Choose on Tonight or "
+        "Freshness."
       </p>
       <h2>"Some sites matter more"</h2>
       <p>
-        "A Favorite weighs 3, an Ordinary site 1, and a Minor one ⅓. That counts in the round and in "
-        "the index’s freshness, where past days use today’s weights. The worth that’s shown leaves "
-        "out the weight, and no favorite goes ahead of a site that’s more overdue."
+        "A Favorite weighs 3, an Ordinary site 1, and a Minor one ⅓. That counts in the round and "
+        "in the index’s freshness, where past days use today’s weights. The worth that’s shown "
+        "leaves out the weight, and no favorite goes ahead of a site that’s more overdue."
       </p>
       <h2>"A site can have its own gap"</h2>
       <p>
-        "It can be from 7 to 365 days, shorter or longer than the book’s. Left blank, it follows the "
-        "book’s. Set a site’s gap and importance with Edit, or select rows in Sites to set many at "
-        "once. Neither they nor the aim change a site’s history, pace or chance of a change."
+        "It can be from 7 to 365 days, shorter or longer than the book’s. Left blank, it follows "
+        "the book’s. Set a site’s gap and importance with Edit, or select rows in Sites to set "
+        "many at once. Neither they nor the aim change a site’s history, pace or chance of a "
+        "change."
       </p>
       <h2>"A failed visit tells you nothing"</h2>
       <p>
