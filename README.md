@@ -45,8 +45,8 @@ what it's passed, so page tests check those. The proofs are about calls that ret
 **Neither a move nor a failed visit counts as seeing a site.**
 - Proved: adding moves and failed visits to a history, on any days and in any order, changes neither
   the estimate, nor the days since the site was seen, nor its chance of a change, in the round or on
-  its own page. They never lift the freshness chart on any day, unless they change which sites are
-  gone by then.
+  its own page, nor what a visit is worth. They never lift the freshness chart on any day, unless
+  they change which sites are gone by then.
 - Where that stops: a failure that's logged over the same day's Changed or Same corrects it, so the
   figures are as if the site hadn't been seen that day. The forecast "with your rounds" isn't
   covered, since a move or a failure changes which sites those rounds visit.
@@ -76,27 +76,43 @@ what it's passed, so page tests check those. The proofs are about calls that ret
 - Only tested: the link on the page goes to that address, and an edit keeps what another tab has
   changed in the other fields.
 
-**Sites past the maximum gap come first, in a round that fits the evening.**
-- Proved: a site is overdue just when it's past the gap, and neither gone nor waiting for a retry.
-  Overdue sites come before all others, longest unseen first, and one is left out only if it doesn't
-  fit beside the other overdue sites and the visits already made. The round is no longer than the
-  evening, unless those visits have overrun it.
+**Sites past their maximum gap come first, in a round that fits the evening.**
+- Proved: a site is overdue just when it's past its own gap, or the book's if it has none, and is
+  neither gone nor waiting for a retry. Whatever the aim and the importance, overdue sites come
+  before all others, most days past the gap first, and one is left out only if it doesn't fit beside
+  the other overdue sites and the visits already made. The round is no longer than the evening,
+  unless those visits have overrun it.
 - Proved: a retry that's due, or any other site that loads and has a one in ten chance, is only left
   out for lack of time, and retries go first. You're sent to no other site, and to none twice.
 - Proved: an overdue site is never left out to make time for one that's less overdue, nor a retry
   for a promising site.
 - Proved: the forecast judges sites by the same rule, and gives those that you haven't visited today
   the very standing that they have in tonight's round.
-- Only tested: the order among retries or promising sites, and that the round keeps its order as you
-  work through it.
+- Proved: among retries, and among promising sites, the order is by the aim's score × weight ÷
+  minutes. A tie, there or among overdue sites, goes to the more important site.
+- Only tested: the formula for a worth, that the last tie goes by name, that the forecast's rounds
+  take your aim, and that the round keeps its order as you work through it. That a worth isn't
+  negative is checked at run time.
 
 **Making a site more important never drops it from tonight's round, or moves it later.**
+- Proved: for any evening and either aim, when one site's importance is raised and all else stays.
+- Where that stops: of several sites that are raised at once, one can overtake another and take its
+  time, as when a Minor site and an Ordinary one are both made Favorite.
 
 **No aim, importance or gap changes a site's history, pace or chance of a change.**
+- Proved: setting an importance or a gap, by Edit or from the table, keeps the history. Neither
+  they nor the book's gap alter the pace or the chance on a site's page, or the chance and the worth
+  in the round. The aim isn't passed to the code that works those out.
+- Proved: the table's change to a site sets just the one field, and its Undo gives that field its
+  earlier value and keeps all the rest.
+- Only tested: that those reach just the selected rows, that the three settings outlast a reload, a
+  backup and Undo after Remove, and that a bad one is refused, whether it's typed or in a backup.
 
 **The forecast takes no credit for giving up on a site.**
-- Proved: on every day, both of its lines average over just the sites that aren't gone today.
-- Only tested: that the chart so far drops a site from the day that it was called gone.
+- Proved: on every day, both of its lines are the weighted average over just the sites that aren't
+  gone today.
+- Only tested: that the chart so far drops a site from the day that it was called gone, and the
+  time that it takes to keep within every gap.
 
 **No two sites share an address, past or present, and a site has one finding a day.**
 - Proved: a backup that breaks either rule is refused, and one that can be read isn't refused for
@@ -111,9 +127,9 @@ what it's passed, so page tests check those. The proofs are about calls that ret
 **The estimate allows for updates that hide between visits.** This is only tested: against figures
 that were worked out separately, against a plain formula for the likeliest rate, and on simulated
 sites whose true rate is known. It's proved which spans between visits it's given, and that each
-point on the chart is the average over that day's sites. That the chart is given each site's own
-looks and pace is only tested, as are the formula for a chance of a change and the forecast's
-figures. That a chance is between 0 and 1 is checked at run time.
+point on the chart is the weighted average over that day's sites. That the chart is given each
+site's own looks and pace is only tested, as are the formula for a chance of a change and the
+forecast's figures. That a chance is between 0 and 1 is checked at run time.
 
 Stet's experimental claims on pages also prove that a backup is only restored after a yes, that a
 site with entries is only removed after one, unless it's the sample's, and that every site that's
@@ -124,6 +140,12 @@ shelf.stet, which does the saving, on trust. What each question says is only tes
 
 - Under a one in ten chance of a change isn't worth a visit, whatever the aim or the importance. A
   site that was never seen counts as certain.
+- Scores are compared to nine decimal places, and names without regard to capitals.
+- The table's Undo for an importance or a gap is offered for five minutes, or until a reload. It
+  gives back the earlier value even if that field has been set again since, or restored from a
+  backup, and passes over a site that has been removed. Setting either clears the selection.
+- The table's "Own gap" is blank for a site that follows the book's, and blanks sort last.
+- Trying the sample leaves your aim alone.
 - Updates are taken to come at random at a steady rate, starting from a loose guess of once a month.
   A site that changes its habits is judged by its whole record, and past days are charted with
   today's estimates.
@@ -156,13 +178,15 @@ shelf.stet, which does the saving, on trust. What each question says is only tes
 - If a restore can't be saved, the tab still shows the backup, and saves it with your next change if
   there's room by then.
 - A version of the page from before "last read" can't read a site or a backup that has that entry.
+  One from before the aim ignores the three settings, and drops them from whatever it saves.
 
 ## Stet's parts
 
-The page uses the starter's look, data_table, dialog, toasts, tooltips, shortcuts, uploads and
-icons. Stet has no part for charts, so those are SVG. These were left:
+The page uses the starter's look, data_table, dialog, menus, toasts, tooltips, shortcuts, uploads
+and icons. Stet has no part for charts, so those are SVG. These were left:
 
 - **tabs**, since each screen has its own address, and the chart's periods share one panel.
-- **menus** and **combobox**, since the four outcomes should take one press, and the table searches.
+- **combobox**, since the table searches. The four outcomes and the two aims aren't in menus, since
+  they should take one press.
 - **extra/undo**, which puts back a whole document and could erase another tab's visits. Each Undo
   here reverses just its own change.
