@@ -6,6 +6,13 @@ probably is. It has no server, and never contacts the sites: you visit them, and
 
 It's written in Stet, whose pages are experimental. It has only been tried in Chromium.
 
+## An open question
+
+**Should putting a site off outrank its maximum gap?** The ticket "Not tonight" leaves a site out
+until the day that you chose, and doesn't mention overdue sites. SPEC.md says that those come first,
+so that rule was kept: a site that's put off is in the round whenever it's overdue, and the page
+says so. To keep one out for longer, give it a longer gap of its own.
+
 ## Using it
 
     stet run --watch    # serves it at http://127.0.0.1:8080, and needs Node 22.15 or later
@@ -34,6 +41,17 @@ Three settings say where the evening goes. They're saved with the book, and are 
 
 Any tie in the round goes to the more important site, and then by name. Edit sets a site's
 importance and gap, and the Sites table sets either for all the selected rows, with an Undo.
+
+**A site can be put off.** "Not tonight", or the key N, puts a line that you haven't visited off
+until tomorrow, and the mark goes to the next site. "Put off until", on a site's page, takes a day
+from tomorrow to 90 days ahead, and replaces any earlier one.
+
+- Until that day the site is left out of the round and the forecast's rounds, unless it's overdue,
+  and its minutes go to the next sites that fit. It isn't a visit, and changes none of its figures.
+- Its page gives the day, and Tonight lists such sites, soonest back first and then by name. "Bring
+  back", on either, ends it at once.
+- You can still log a visit on its page. Today's shows in the round, and the day stands.
+- The day is saved with the site, and is in backups. Old books and backups have nothing put off.
 
 A host has to serve index.html for any path that isn't a file, such as /sites.
 
