@@ -76,6 +76,15 @@ test "the forecast's rounds keep to a site's own gap" {
   expect seen_on[0] == [400] and seen_on[1] == [400, 408, 416]
 }
 
+test "the forecast's rounds leave out a site until the day it's put off to, or it's overdue" {
+  moss = Site { ..site_with("moss", [(0, :same)]), put_off_until: 27 }
+  first_seen = [moss, Site { ..moss, own_gap: 22 }].map(
+    site => forecast(profiles_on(20, [site]), Settings {}, 20, 34)
+      .first_where(reading => reading.fresh == 1.0)?.day
+  )
+  expect first_seen[0] == 27 and first_seen[1] == 23
+}
+
 test "the forecast doesn't spend tonight's time twice, or count on a site that won't load" {
   sites = [site_with("a", [(0, :same)], minutes: 5), site_with("b", [(30, :same)], minutes: 5)]
   expect percents(forecast(profiles_on(30, sites), Settings { evening: 5 }, 30, 30)) == "68.4"

@@ -19,17 +19,17 @@ pub fn plan(standings: [Standing], evening: Evening, aim: Aim) -> List<Standing>
     }
   }
 
-  // A site that's worth a visit is only left out if there's no time left for it.
+  // A site that's worth a visit, and isn't put off, is only left out if there's no time for it.
   claim every one in standings {
-    if one.status.is_wanted {
+    if one.is_wanted() {
       result.has(one) or minutes_of(result) + one.minutes > evening
     }
   }
 
   // Nor does any site lose its time to one that belongs after it, so the most overdue can't be
-  // put off night after night.
+  // passed over night after night.
   claim every one in standings {
-    if one.status.is_wanted {
+    if one.is_wanted() {
       result.has(one) or minutes_ahead_of(one, result) + one.minutes > evening
     }
   }
@@ -39,10 +39,15 @@ pub fn plan(standings: [Standing], evening: Evening, aim: Aim) -> List<Standing>
     standings.has(stop) and (stop.is_done or stop.status is not (:gone | :waiting))
   }
 
+  // Nor to one that's put off, unless it's past its maximum gap.
+  claim every stop in result {
+    not stop.is_put_off or stop.is_done or stop.status == :overdue
+  }
+
   // The spare time isn't padded out, and a retry or a promising site is never simply forgotten.
   claim every stop in result { stop.is_done or stop.status != :unlikely }
   claim every one in standings {
-    if one.status is (:retry_due | :promising) {
+    if one.status is (:retry_due | :promising) and not one.is_put_off {
       result.has(one) or minutes_of(result) + one.minutes > evening
     }
   }
@@ -153,7 +158,7 @@ fn fill(ranked: [Standing], evening: Evening) -> List<Standing> {
     every one in ranked { keeps_its_turn(one, result, evening) }
   }
 
-  claim every stop in result { ranked.has(stop) and (stop.is_done or stop.status.is_wanted) }
+  claim every stop in result { ranked.has(stop) and (stop.is_done or stop.is_wanted()) }
 
   var stops = List<Standing>(), minutes_left = evening - minutes_spent(ranked)
   for at, one in ranked {
@@ -162,7 +167,7 @@ fn fill(ranked: [Standing], evening: Evening) -> List<Standing> {
     invariant minutes_left == evening - minutes_spent(ranked) - minutes_to_go(stops)
     invariant minutes_left >= min(0, evening - minutes_spent(ranked))
     invariant every stop in stops {
-      ranked[..at].has(stop) and (stop.is_done or stop.status.is_wanted)
+      ranked[..at].has(stop) and (stop.is_done or stop.is_wanted())
     }
 
     invariant every passed in ranked[..at] {
@@ -182,7 +187,7 @@ fn fill(ranked: [Standing], evening: Evening) -> List<Standing> {
 
     if one.is_done {
       stops.push(one)
-    } else if one.status.is_wanted and one.minutes <= minutes_left {
+    } else if one.is_wanted() and one.minutes <= minutes_left {
       stops.push(one)
       minutes_left -= one.minutes
     }
@@ -215,7 +220,7 @@ spec fn minutes_ahead_of(one: Standing, stops: [Standing]) -> Int {
 }
 
 spec fn keeps_its_turn(one: Standing, stops: [Standing], minutes: Int) -> Bool {
-  not one.status.is_wanted or stops.has(one) or minutes_ahead_of(one, stops) + one.minutes > minutes
+  not one.is_wanted() or stops.has(one) or minutes_ahead_of(one, stops) + one.minutes > minutes
 }
 
 spec fn has_overdue_first(stops: [Standing]) -> Bool {
@@ -247,7 +252,7 @@ spec fn taken_from(ranked: [Standing], spare: Int) -> [Standing] {
 }
 
 spec fn is_taken(one: Standing, ahead: [Standing], spare: Int) -> Bool {
-  one.is_done or (one.status.is_wanted and minutes_to_go(ahead) + one.minutes <= spare)
+  one.is_done or (one.is_wanted() and minutes_to_go(ahead) + one.minutes <= spare)
 }
 
 spec fn minutes_to_go(stops: [Standing]) -> Int {
@@ -286,6 +291,6 @@ spec fn has_each_once(stops: [Standing]) -> Bool {
 spec fn is_fair_to(one: Standing, stops: [Standing], minutes: Int) -> Bool {
   stops.has(one)
     or (not one.is_done
-      and (if one.status.is_wanted { minutes_of(stops) + one.minutes > minutes })
+      and (if one.is_wanted() { minutes_of(stops) + one.minutes > minutes })
       and (if one.status == :overdue { minutes_committed(stops) + one.minutes > minutes }))
 }

@@ -123,3 +123,32 @@ test "a site that's made more important is never dropped, or moved later" (
     }
   }
 }
+
+fn put_off(one: Standing) -> Standing { Standing { ..one, is_put_off: true } }
+
+test "a site that's put off gives up its minutes, unless it's overdue or has been visited" {
+  others = [stop("b", :promising, 3), stop("c", :promising, 3)]
+  first = put_off(stop("a", each(Status.retry_due, Status.promising), 4, chance: 1.0))
+  expect ids(plan([first] + others, 6, :changes)) == ["b", "c"]
+  expect ids(plan([Standing { ..first, status: :overdue }] + others, 7, :changes)) == ["a", "b"]
+  expect ids(plan([Standing { ..first, is_done: true }] + others, 7, :changes)) == ["a", "b"]
+}
+
+test "the round is what it would be if the sites that sit it out weren't in the book" (
+  sites: List<(Status, u8, Bool)>,
+  evening: Evening,
+  aim: Aim,
+) {
+  var standings = List<Standing>(), others = List<Standing>()
+  for i, (status, luck, is_put_off) in sites {
+    one = Standing {
+      ..stop("{i}", status, 1 + luck % 9, gap: luck, chance: F64(luck) / 255.0),
+      is_done: luck > 230,
+    }
+
+    standings.push(Standing { ..one, is_put_off })
+    if not is_put_off or one.is_done or status == :overdue { others.push(one) }
+  }
+
+  expect ids(plan(standings, evening, aim)) == ids(plan(others, evening, aim))
+}

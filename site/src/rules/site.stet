@@ -51,9 +51,13 @@ pub data Site {
   importance: Importance = :ordinary,
   // With none, the site follows the book's maximum gap.
   own_gap: MaxGap? = none,
+  // Once this day has come, it means no more than none does.
+  put_off_until: Day? = none,
 }
 
 pub Site is Json
+
+pub fn Site.is_put_off_on(self, day: Day) -> Bool { @put_off_until is some(chosen) and day < chosen }
 
 // The maximum gap that applies to it.
 pub fn Site.max_gap(self, book_gap: MaxGap) -> MaxGap {

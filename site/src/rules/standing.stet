@@ -17,7 +17,7 @@ pub type Chance = F64 where 0.0 <= it <= 1.0
 pub type Worth = F64 where it >= 0.0
 
 // The rows are in the order that a round takes them.
-pub table Status | is_wanted: Bool {
+pub table Status | calls_for_visit: Bool {
   overdue        | true
   retry_due      | true
   promising      | true
@@ -39,6 +39,12 @@ pub data Standing {
   chance: Chance,
   worth: Worth,
   is_done: Bool = false,
+  is_put_off: Bool = false,
+}
+
+// A site that's past its maximum gap comes first, even if it has been put off.
+pub fn Standing.is_wanted(self) -> Bool {
+  @status is :overdue or (@status.calls_for_visit and not @is_put_off)
 }
 
 // What a standing has to be on `day`, for a site that has had the visits in `past`.
@@ -59,6 +65,7 @@ pub spec fn Standing.follows_from(
   @id == site.id
     and @minutes == site.minutes
     and @importance == site.importance
+    and @is_put_off == (site.put_off_until is some(chosen) and day < chosen)
     and @max_gap == (site.own_gap else book_gap)
     and @gap == day - (past.last_look() else site.added)
     and identical(
@@ -87,7 +94,7 @@ pub fn at_start_of(day: Day, site: Site, book_gap: MaxGap) -> Standing {
   // The day that a site was last read counts as seeing it, and takes no time from the evening.
   claim result.is_done == visits.any(visit => visit.day == day and visit.outcome != :last_read)
   claim if visits.has(Visit { day, outcome: :last_read }) {
-    result.gap == 0 and not result.status.is_wanted
+    result.gap == 0 and not result.status.calls_for_visit
   }
 
   // A site that's past its maximum gap is overdue, unless its latest visit failed.
@@ -172,6 +179,7 @@ pub fn judge(site: Site, past: History, its_pace: Pace, day: Day, book_gap: MaxG
     max_gap,
     chance,
     worth,
+    is_put_off: site.is_put_off_on(day),
   }
 }
 

@@ -46,3 +46,9 @@ test "a site is given up the morning after its fourth weekly failure, and no soo
   expect [2, 9, 16, 22, 23].map(day => status_on(day, failing))
     == [:retry_due, :waiting, :waiting, :retry_due, :gone]
 }
+
+test "a site that's put off is wanted again on that day, or once it's past its gap" {
+  moss = Site { ..site_with("moss", [(0, :same)]), put_off_until: 20 }
+  expect [19, 20, 21].map(day => at_start_of(day, moss, 30).is_wanted()) == [false, true, true]
+  expect [14, 15, 16].map(day => at_start_of(day, moss, 14).is_wanted()) == [false, true, true]
+}
