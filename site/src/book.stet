@@ -63,6 +63,10 @@ pub fn put_back(id: Str, position: Int, visit: Visit) { revise(id, :put_back(pos
 
 pub fn describe(id: Str, details: Details) { revise(id, :describe(details)) }
 
+pub fn put_off(id: Str, day: Day) { revise(id, :put_off_until(day)) }
+
+pub fn bring_back(id: Str) { revise(id, :put_off_until(none)) }
+
 // Sets one thing for all of these sites. Its Undo lasts long enough to go and see what that did.
 pub action prefer(ids: List<Text>, preference: Preference) {
   overlap if running

@@ -62,6 +62,23 @@ pub fn open_book(sites: [Site], at: Str = "/", aim: Aim? = none) -> BrowserTab {
   tab
 }
 
+// The evening has room for two sites, and the gap is too long to matter.
+pub fn open_short_evening(sites: [Site]) -> BrowserTab {
+  tab = open_book(sites)
+  tab.store(:local, "settings", json.encode(Settings { evening: 6, max_gap: 180 }))
+  tab.reload()
+  tab
+}
+
+// Puts a site off from its page, and comes back to the same screen.
+pub fn put_off_until(tab: BrowserTab, id: Str, date: Str) {
+  screen = tab.address()
+  tab.visit("/sites/{id}")
+  tab.type("Put off until", date)
+  tab.click("Put off")
+  tab.visit(screen)
+}
+
 // Sets one field in a site's Edit dialog, and comes back to the same screen.
 pub fn edit_site(tab: BrowserTab, id: Str, field: Str, typed: Str) {
   screen = tab.address()

@@ -1,6 +1,6 @@
 // Every way that a site can change once it's in the book.
 import ./address { Address }
-import ./history { Visit }
+import ./history { Day, Visit }
 import ./moving { Refusal }
 import ./site { Details, Preference, Site }
 
@@ -10,6 +10,7 @@ pub type Revision =
   | put_back(position: Int, visit: Visit)
   | describe(Details)
   | prefer(Preference)
+  | put_off_until(Day?)
 
 // The site after a revision, which is refused if it brings an address that another site has had.
 pub fn apply(revision: Revision, site: Site, sites: [Site]) -> Site {
@@ -25,13 +26,14 @@ pub fn apply(revision: Revision, site: Site, sites: [Site]) -> Site {
     result.history.has_one_finding_a_day()
   }
 
-  // An edit keeps the whole history, a preference sets just its own field, and the others change
-  // nothing but the history.
+  // An edit keeps the whole history, a preference or putting off sets just its own field, and the
+  // others change nothing but the history.
   claim if succeeds {
     match revision {
-      :describe(_) => result.id == site.id and identical(result.history, site.history)
+      :describe(_) => result.id == site.id and identical(result.history, site.history) and result.put_off_until == site.put_off_until
       :prefer(:importance(importance)) => identical(result, Site { ..site, importance })
       :prefer(:own_gap(own_gap)) => identical(result, Site { ..site, own_gap })
+      :put_off_until(day) => identical(result, Site { ..site, put_off_until: day })
       else => identical(result, Site { ..site, history: result.history })
     }
   }
@@ -74,6 +76,7 @@ pub fn apply(revision: Revision, site: Site, sites: [Site]) -> Site {
     :put_back(position, visit) => revised.history.put_back(position, visit)
     :describe(details) => revised.describe(details)
     :prefer(preference) => revised.prefer(preference)
+    :put_off_until(day) => revised.put_off_until = day
   }
 
   (before, after) = (site.addresses(), revised.addresses())
@@ -105,7 +108,7 @@ spec fn Revision.may_remove(self, entry: Visit) -> Bool {
     :log(visit) | :put_back(_, visit) =>
       entry.day == visit.day and entry.is_finding() and visit.is_finding()
     :strike_out(_, visit) => entry == visit
-    :describe(_) | :prefer(_) => false
+    :describe(_) | :prefer(_) | :put_off_until(_) => false
   }
 }
 
@@ -114,6 +117,6 @@ spec fn Revision.address(self) -> Address? {
   match self {
     :log(visit) | :put_back(_, visit) => if visit.outcome is :moved(to) { to } else { none }
     :describe(details) => details.first_address
-    :strike_out(_, _) | :prefer(_) => none
+    :strike_out(_, _) | :prefer(_) | :put_off_until(_) => none
   }
 }

@@ -107,6 +107,7 @@ pub fn Details.merged(self, opened: Details, now: Details) -> Details {
 pub fn Site.describe(edit self, details: Details) {
   // It's still the same site, with the same history.
   claim @id == old @id and @added == old @added and identical(@history, old @history)
+  claim @put_off_until == old @put_off_until
   claim Details {
     name: @name,
     first_address: @first_address,

@@ -9,6 +9,7 @@ import ../parts/importance_badge { ImportanceBadge }
 import ../parts/layout { Layout }
 import ../parts/ledger { Ledger }
 import ../parts/log_card { LogCard }
+import ../parts/put_off { PutOffCard }
 import ../parts/site_link { SiteLink }
 import ../parts/strikes { Strikes }
 import ../parts/timeline { Timeline }
@@ -31,6 +32,7 @@ pub view OneSite(id: Text) at "/sites/{id}" in Layout {
       <Ledger site={profile.site}/>
       <aside>
         <LogCard site={profile.site} key={today.day}/>
+        <PutOffCard profile={profile} key={id}/>
         if not profile.site.history.moves().is_empty() { <AddressesCard site={profile.site}/> }
       </aside>
     </div>

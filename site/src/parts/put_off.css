@@ -1,0 +1,4 @@
+.absence { display: grid; gap: 0.2rem }
+
+form { display: grid; grid-template-columns: minmax(0, 1fr) auto; gap: 0.5rem }
+form > button { align-self: end }

@@ -1,0 +1,133 @@
+import test_tabs { BrowserTab, css, in_row, open_tab, wait }
+import ../books {
+  ada, busy, choose_backup, cy, edit_site, open_short_evening, put_off_until, round_names,
+}
+
+with test_tabs
+
+fn absence_on_page(tab: BrowserTab, id: Str) -> List<Text> {
+  tab.visit("/sites/{id}")
+  said = tab.texts(css(".absence"))
+  tab.visit("/")
+  said
+}
+
+test "a site that's put off from its page is out of the round until that day" {
+  set_time_limit(120s)
+  tab = open_short_evening([ada(), busy(), cy()])
+  put_off_until(tab, "cy", "2027-03-08")
+  wait(24h * 6)
+  expect tab.is_visible("Sunday, March 7, 2027") and round_names(tab) == ["Ada", "Busy"]
+  expect absence_on_page(tab, "cy") == ["Put off until Mar 8, 2027"]
+  wait(24h)
+  expect round_names(tab) == ["Cy", "Ada"] and absence_on_page(tab, "cy").is_empty()
+  expect tab.texts(css(".why"))[0]
+    == "59% likely changed · seen 27 days ago · worth 6.8 days · 3 min"
+}
+
+test "only a day from tomorrow to 90 days ahead is taken, and it replaces the last" {
+  tab = open_short_evening([ada()])
+  tab.visit("/sites/ada")
+  for (good, shown) in [("2027-05-30", "May 30"), ("2027-03-02", "Mar 2")] {
+    saved = tab.stored_file("sites/ada")
+    for bad in ["2027-02-28", "2027-03-01", "2027-05-31", ""] {
+      tab.type("Put off until", bad)
+      tab.click("Put off")
+      expect tab.texts(css("aside [role=alert]"))
+        == ["Choose a day from tomorrow to 90 days ahead."]
+      expect tab.stored_file("sites/ada") == saved
+    }
+
+    tab.type("Put off until", good)
+    tab.click("Put off")
+    expect tab.texts(css(".absence")) == ["Put off until {shown}, 2027"]
+    expect tab.count(css("aside [role=alert]")) == 0
+  }
+}
+
+test "a site's page brings it back at once" {
+  tab = open_short_evening([ada(), busy(), cy()])
+  put_off_until(tab, "cy", "2027-03-08")
+  tab.visit("/sites/cy")
+  tab.click("Bring back")
+  expect absence_on_page(tab, "cy").is_empty() and round_names(tab) == ["Cy", "Ada"]
+}
+
+test "putting a site off lowers the forecast with the rounds, and no other figure" {
+  tab = open_short_evening([cy()])
+  tab.visit("/freshness")
+  expect tab.texts(css(".stats dd"))[..3] == ["51%", "94%", "32%"]
+  put_off_until(tab, "cy", "2027-03-16")
+  expect tab.texts(css(".stats dd"))[..3] == ["51%", "32%", "32%"]
+}
+
+test "today's visit to a site that's put off shows in the round, and the day stands" {
+  tab = open_short_evening([ada(), busy(), cy()])
+  put_off_until(tab, "cy", "2027-03-08")
+  tab.visit("/sites/cy")
+  tab.click("Changed")
+  expect absence_on_page(tab, "cy") == ["Put off until Mar 8, 2027"]
+  expect round_names(tab) == ["Cy", "Ada"] and tab.texts(css(".done .name")) == ["Cy"]
+  tab.click(in_row("cy.example", "Undo"))
+  expect round_names(tab) == ["Ada", "Busy"]
+}
+
+test "the day outlasts a move, an edit, Undo after Remove, a reload and a backup" {
+  tab = open_short_evening([ada(), cy()])
+  put_off_until(tab, "cy", "2027-03-08")
+  edit_site(tab, "cy", "Note", "Back in May")
+  tab.visit("/sites/cy")
+  tab.type("Day of the visit", "2027-02-27")
+  tab.click("Moved")
+  tab.type("New address", "cyril.example")
+  for target in ["Log the move", "Remove", css("dialog button", text: "Remove"), "Undo"] {
+    tab.click(target)
+  }
+
+  tab.reload()
+  for target in ["Guide & backup", "Download a backup"] { tab.click(target) }
+
+  phone = open_tab("/about", browser: "phone")
+  choose_backup(phone, tab.downloads()[0].body)
+  phone.click("Restore")
+  expect absence_on_page(phone, "cy") == ["Put off until Mar 8, 2027"]
+  expect round_names(phone) == ["Ada"]
+}
+
+// The page wrote this before a site could be put off.
+const old_cy = `{"id":"cy","name":"Cy","first_address":"https://cy.example","added":20858,"minutes":3,"note":"","history":{"visits":[{"day":20858,"outcome":"same"}]},"importance":"ordinary"}`
+
+test "an old book or backup has nothing put off" {
+  tab = open_short_evening([cy()])
+  put_off_until(tab, "cy", "2027-03-08")
+  if each(false, true) {
+    tab.store_file("sites/cy", old_cy.bytes)
+  } else {
+    tab.visit("/about")
+    choose_backup(tab, concat([
+      `{"settings":{"evening":6,"max_gap":180,"aim":"freshness"},"sites":[`,
+      old_cy,
+      "]}",
+    ]))
+    tab.click("Restore")
+  }
+
+  expect absence_on_page(tab, "cy").is_empty() and round_names(tab) == ["Cy"]
+}
+
+test "a site is back in the round once it passes its gap, as its page warns" {
+  tab = open_short_evening([ada(), busy(), cy()])
+  edit_site(tab, "cy", "Own gap, in days", "21")
+  put_off_until(tab, "cy", "2027-05-01")
+  wait(24h)
+  expect absence_on_page(tab, "cy") == [
+    "Put off until May 1, 2027 It’s back on Mar 3, 2027, as it will be past its maximum gap. To keep it out, give it a longer gap with Edit.",
+  ]
+  expect round_names(tab) == ["Ada", "Busy"]
+  wait(24h)
+  expect absence_on_page(tab, "cy")[0].contains("past its maximum gap, so it still comes first.")
+  expect round_names(tab) == ["Cy", "Ada"]
+  edit_site(tab, "cy", "Own gap, in days", "90")
+  expect absence_on_page(tab, "cy") == ["Put off until May 1, 2027"]
+  expect round_names(tab) == ["Ada", "Busy"]
+}
