@@ -91,6 +91,8 @@ pub fn edit_site(tab: BrowserTab, id: Str, field: Str, typed: Str) {
 
 pub fn round_names(tab: BrowserTab) -> List<Text> { tab.texts(css(".stop .name")) }
 
+pub fn listed_as_put_off(tab: BrowserTab) -> List<Text> { tab.texts(css(".put-off li > div")) }
+
 pub fn pressed(tab: BrowserTab) -> List<Text> { tab.texts(css(".outcome[aria-pressed=true]")) }
 
 pub fn choose_backup(tab: BrowserTab, contents: [u8]) {

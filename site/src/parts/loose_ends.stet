@@ -1,6 +1,7 @@
 // What the round leaves out, and why.
 import ../book
 import ../rules/profile { Profile }
+import ../rules/putting_off
 import ../rules/round
 import ../today
 import ../words
@@ -24,7 +25,7 @@ pub view OverdueNote() {
 pub view UnreachableCard() {
   live unreachable = book.profiles
     .filter(profile => profile.condition() is :unreachable)
-    .sorted_by(profile => profile.outage?.retry_day() else 0)
+    .sorted_by(profile => putting_off.retry_day(profile, profile.outage else return 0, today.day))
 
   if not @unreachable.is_empty() {
     <section class="card stack" aria-label="Not answering">
@@ -32,10 +33,11 @@ pub view UnreachableCard() {
       <ul class="list">
         for profile in @unreachable key profile.site.id {
           outage = profile.outage else continue
+          due_on = putting_off.retry_day(profile, outage, today.day)
           <li>
             <div>
               <a href="/sites/{profile.site.id}">{profile.site.name}</a>
-              <small>"Retry due {words.days_ahead(outage.retry_day() - today.day)}"</small>
+              <small>"Retry due {words.days_ahead(due_on - today.day)}"</small>
             </div>
             <Strikes outage={outage}/>
           </li>

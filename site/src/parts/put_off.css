@@ -2,3 +2,8 @@
 
 form { display: grid; grid-template-columns: minmax(0, 1fr) auto; gap: 0.5rem }
 form > button { align-self: end }
+
+.list { max-height: 20rem; overflow-y: auto }
+.list li { align-items: center }
+.list a { color: inherit; overflow-wrap: anywhere }
+.list button { flex: none }

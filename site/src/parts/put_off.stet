@@ -47,6 +47,38 @@ pub view PutOffCard(profile: Profile) {
   </section>
 }
 
+pub view PutOffList() {
+  // The book is in order of name, which a tie keeps.
+  live absent = book.profiles
+    .filter_map(profile => entry_for(profile))
+    .sorted_by(entry => entry.absence.back_on)
+
+  if not @absent.is_empty() {
+    <section class="card stack put-off" aria-label="Put off" tabindex="-1">
+      <h2>"Put off"</h2>
+      <ul class="list">
+        for entry in @absent {
+          <li>
+            <div>
+              <a href="/sites/{entry.id}">{entry.name}</a>
+              <small>"Until {words.date(entry.absence.chosen)}"</small>
+              if why_sooner(entry.absence) is some(why) { <small class="warning">{why}</small> }
+            </div>
+            <button class="small" on.click={book.bring_back(entry.id)}>"Bring back"</button>
+          </li>
+        }
+      </ul>
+    </section>
+  }
+}
+
+data Entry { key id: Text, name: Text, absence: Absence }
+
+fn entry_for(profile: Profile) -> Entry? {
+  absence = try putting_off.absence(profile, today.day)
+  Entry { id: profile.site.id, name: profile.site.name, absence }
+}
+
 fn why_sooner(absence: Absence) -> Text? {
   if absence.back_on == absence.chosen { return none }
   if absence.back_on == today.day { return "It’s past its maximum gap, so it still comes first." }

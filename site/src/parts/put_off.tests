@@ -1,6 +1,7 @@
 import test_tabs { BrowserTab, css, in_row, open_tab, wait }
 import ../books {
-  ada, busy, choose_backup, cy, edit_site, open_short_evening, put_off_until, round_names,
+  ada, busy, choose_backup, cy, edit_site, listed_as_put_off, open_short_evening, put_off_until,
+  round_names, site_named,
 }
 
 with test_tabs
@@ -130,4 +131,37 @@ test "a site is back in the round once it passes its gap, as its page warns" {
   edit_site(tab, "cy", "Own gap, in days", "90")
   expect absence_on_page(tab, "cy") == ["Put off until May 1, 2027"]
   expect round_names(tab) == ["Ada", "Busy"]
+}
+
+test "Tonight lists what's put off, soonest back first and then by name" {
+  set_time_limit(120s)
+  tab = open_short_evening([ada(), busy(), cy()])
+  expect listed_as_put_off(tab).is_empty()
+  for (id, date) in [("cy", "2027-03-08"), ("busy", "2027-03-08"), ("ada", "2027-04-01")] {
+    put_off_until(tab, id, date)
+  }
+
+  expect listed_as_put_off(tab)
+    == ["Busy Until Mar 8, 2027", "Cy Until Mar 8, 2027", "Ada Until Apr 1, 2027"]
+  expect tab.has_text(css(".empty"), "Apart from what’s put off")
+
+  edit_site(tab, "ada", "Own gap, in days", "14")
+  expect listed_as_put_off(tab)[0]
+    == "Ada Until Apr 1, 2027 It’s back on Mar 3, 2027, as it will be past its maximum gap."
+  tab.double_click(in_row("Busy", "Bring back"))
+  expect round_names(tab) == ["Busy"] and listed_as_put_off(tab).size == 2
+}
+
+test "a retry that's put off waits for that day, and gains no strike" {
+  tab = open_short_evening([site_named("Di", [(10, :same), (1, :failed)]), cy()])
+  expect round_names(tab) == ["Di", "Cy"] and tab.texts(css(".why .badge")) == ["Retry"]
+  put_off_until(tab, "di", "2027-03-04")
+  tab.visit("/sites/di")
+  expect tab.has_text(css(".outage"), "A retry is due in 3 days.")
+  tab.visit("/")
+  wait(48h)
+  expect round_names(tab) == ["Cy"] and tab.is_visible("Retry due tomorrow")
+  wait(24h)
+  expect round_names(tab) == ["Di", "Cy"] and tab.texts(css(".why .badge")) == ["Retry"]
+  expect tab.name_of(css(".strikes")) == "Strike 1 of 4" and listed_as_put_off(tab).is_empty()
 }

@@ -1,5 +1,6 @@
 // Which days a site can be put off until, and when it's really back.
 import ./history { Day }
+import ./outage { Outage }
 import ./profile { Profile }
 
 const most_days = 90
@@ -29,4 +30,10 @@ pub fn absence(known: Profile, today: Day) -> Absence? {
   past_gap_on = today - known.standing.gap + known.standing.max_gap + 1
   overdue_on = max(past_gap_on, known.outage?.retry_day() else past_gap_on)
   Absence { chosen, back_on: min(chosen, max(today, overdue_on)) }
+}
+
+// A retry has to wait for the site to be back.
+pub fn retry_day(known: Profile, outage: Outage, today: Day) -> Int {
+  away = absence(known, today) else return outage.retry_day()
+  max(outage.retry_day(), away.back_on)
 }

@@ -17,6 +17,7 @@ import ../rules/address
 import ../rules/outage { Outage }
 import ../rules/pace
 import ../rules/profile { Profile }
+import ../rules/putting_off
 import ../rules/site { Site }
 import ../today
 import ../words
@@ -25,7 +26,9 @@ pub view OneSite(id: Text) at "/sites/{id}" in Layout {
   if book.profiles.first_where(profile => profile.site.id == id) is some(profile) {
     <title>"{profile.site.name} · Visiting Book"</title>
     <Heading profile={profile}/>
-    if profile.outage is some(outage) { <OutageNote outage={outage}/> }
+    if profile.outage is some(outage) {
+      <OutageNote outage={outage} due_on={putting_off.retry_day(profile, outage, today.day)}/>
+    }
     <Figures profile={profile}/>
     <Timeline profile={profile}/>
     <div class="with-aside">
@@ -84,7 +87,7 @@ view Heading(profile: Profile) {
   }
 }
 
-view OutageNote(outage: Outage) {
+view OutageNote(outage: Outage, due_on: Int) {
   <div class="alert danger outage">
     <Strikes outage={outage}/>
     <p>
@@ -92,7 +95,7 @@ view OutageNote(outage: Outage) {
       if outage.gone_on() is some(day) {
         ", and was called gone on {words.date(day)}. It’s out of your rounds until you log a move, or a visit on which it loads."
       } else {
-        ". A retry is due {words.days_ahead(outage.retry_day() - today.day)}."
+        ". A retry is due {words.days_ahead(due_on - today.day)}."
       }
     </p>
   </div>

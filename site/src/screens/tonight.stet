@@ -8,6 +8,7 @@ import ../parts/evening_slider { EveningSlider }
 import ../parts/findings { FindingsCard }
 import ../parts/layout { Layout }
 import ../parts/loose_ends { OverdueNote, UnreachableCard }
+import ../parts/put_off { PutOffList }
 import ../parts/stop { Stop }
 import ../parts/street { Plot, Street }
 import ../parts/welcome { Welcome }
@@ -51,6 +52,7 @@ view Evening() {
       <FreshnessCard/>
       <EveningCard/>
       <FindingsCard/>
+      <PutOffList/>
       <UnreachableCard/>
       <details class="keys wide-only">
         <summary>"Take the round by keyboard"</summary><shortcuts.Sheet commands={walk.commands}/>
@@ -75,7 +77,13 @@ view Round() {
 
   <section aria-label="The round">
     if book.stops.is_empty() {
-      <p class="empty">"No site needs a visit tonight, or none that does fits the evening."</p>
+      <p class="empty">
+        if book.standings.any(one => one.is_put_off) {
+          "Apart from what’s put off, no site needs a visit tonight, or none that does fits the evening."
+        } else {
+          "No site needs a visit tonight, or none that does fits the evening."
+        }
+      </p>
     } else {
       <h2 class="progress" role="status">
         if @to_go.is_empty() {
