@@ -1,5 +1,5 @@
 import test_tabs { css, open_tab }
-import ./books { choose_backup, neighbors, open_book, round_names, site_named }
+import ./books { choose_backup, march_1, neighbors, open_book, round_names, site_named }
 import ./rules/backup { Backup }
 import ./rules/history { Outcome }
 import ./rules/site { Settings, Site }
@@ -20,9 +20,10 @@ test "every screen fits a phone, even with a long name and address" {
     own_gap: 365,
   }
 
-  tab = open_book(neighbors() + [long])
+  away = Site { ..site_named("Away", []), name: "W".repeat(80), put_off_until: march_1 + 90 }
+  tab = open_book(neighbors() + [long, away])
   tab.resize(360, 740)
-  for address in ["/", "/sites", "/sites/long", "/freshness", "/about"] {
+  for address in ["/", "/sites", "/sites/long", "/sites/away", "/freshness", "/about"] {
     tab.visit(address)
     expect tab.count(css("h1")) == 1 and not tab.overflows_horizontally(css("html"))
   }

@@ -6,7 +6,7 @@ import ./parts/move_dialog { ask_where_it_moved }
 import ./rules/history { Outcome, Visit }
 import ./today
 
-pub type Step = open | log(Outcome) | move | undo | next | previous
+pub type Step = open | log(Outcome) | move | put_off | undo | next | previous
 
 pub const commands: List<Command<Step>> = [
   Command { id: :open, label: "Open the marked site", keys: "o" },
@@ -15,6 +15,7 @@ pub const commands: List<Command<Step>> = [
   Command { id: :move, label: "Log it as moved", keys: "m" },
   Command { id: :log(:failed), label: "Log it as failed", keys: "f" },
   Command { id: :undo, label: "Take that back", keys: "u" },
+  Command { id: :put_off, label: "Not tonight", keys: "n" },
   Command { id: :next, label: "Next site", keys: "j" },
   Command { id: :previous, label: "Previous site", keys: "k" },
 ]
@@ -55,6 +56,17 @@ pub fn turn_to(id: Str) {
 
 pub fn move_on_from(id: Str) { @touched = Touched { id, day: today.day, holds_mark: false } }
 
+// Puts a site off until tomorrow, unless it has been visited.
+pub fn not_tonight(id: Str) {
+  position = book.stops.find_where(stop => stop.id == id and not stop.is_done) else return
+
+  // An overdue site stays in the round, so it may already be put off until a later day.
+  if not book.stops[position].is_put_off { book.put_off(id, today.day + 1) }
+  after = if book.stops.get(position)?.id == id { position + 1 } else { position }
+  next = first_to_visit(after) else first_to_visit(0)
+  if next is some(found) { turn_to(book.stops[found].id) } else { move_on_from(id) }
+}
+
 pub fn run(step: Step) {
   position = @marked else book.stops.size
   match step {
@@ -63,6 +75,7 @@ pub fn run(step: Step) {
     :undo => if @touched_at is some(last) { take_back(book.stops[last].id, today.day) }
     :open => if turn_to_position(position) is some(id) { open(id) }
     :move => if turn_to_position(position) is some(id) { ask_where_it_moved(id, today.day) }
+    :put_off => if turn_to_position(position) is some(id) { not_tonight(id) }
     :log(outcome) => if turn_to_position(position) is some(id) {
       book.log(id, Visit { day: today.day, outcome })
       move_on_from(id)

@@ -17,5 +17,5 @@
 
 @media (width < 40rem) {
   .log-buttons { gap: 0.25rem }
-  .outcome { flex: 1; flex-direction: column; gap: 0.1rem; height: auto; padding: 0.4rem 0; font-size: 0.85rem }
+  .outcome { flex: auto; flex-direction: column; gap: 0.1rem; height: auto; padding: 0.4rem 0; font-size: 0.85rem }
 }

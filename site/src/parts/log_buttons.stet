@@ -6,7 +6,7 @@ import ../rules/history { Day, Outcome, Visit }
 import ../rules/site { Site }
 import ./move_dialog { ask_where_it_moved }
 
-pub view LogButtons(site: Site, day: Day, on.finding, on.undo) {
+pub view LogButtons(site: Site, day: Day, on.finding, on.undo, children: view()) {
   live logged = site.history.on(day)
 
   <div class="log-buttons" role="group" aria-label="What you found at {site.name}">
@@ -40,6 +40,7 @@ pub view LogButtons(site: Site, day: Day, on.finding, on.undo) {
     >
       <Icon name={icons.undo_2}/>
     </button>
+    children()
   </div>
 }
 

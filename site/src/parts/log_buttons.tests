@@ -1,6 +1,6 @@
 import test_tabs { css, in_row }
 import test_tabs
-import ../books { open_book, pressed, site_named }
+import ../books { cy, open_book, pressed, site_named }
 import ../rules/site { Site }
 
 with test_tabs
@@ -26,4 +26,18 @@ test "a double click on any button that changes a site's visits does what one cl
   }
 
   expect ledgers[1] == ledgers[0] and ledgers[0].has("Mar 1, 2027 moved to new.example")
+}
+
+test "a line's buttons fit their words in one row, and stay in place when one is pressed" {
+  set_time_limit(120s)
+  tab = open_book([cy()])
+  tab.resize(each(320, 390, 1280), 900)
+  (failed, not_tonight) = (tab.bounding_box("Failed"), tab.bounding_box("Not tonight"))
+  expect not_tonight.x >= failed.x + failed.width and not_tonight.y == failed.y
+  for target in ["Changed", "Not tonight", css(".stop")] {
+    expect not tab.overflows_horizontally(target)
+  }
+
+  tab.click("Same")
+  expect tab.bounding_box("Failed") == failed
 }

@@ -7,3 +7,4 @@ form > button { align-self: end }
 .list li { align-items: center }
 .list a { color: inherit; overflow-wrap: anywhere }
 .list button { flex: none }
+.list .warning { display: block; color: var(--warning); white-space: normal }

@@ -25,6 +25,12 @@
 .note { font-style: italic; overflow-wrap: anywhere }
 .why > :global(.badge) { padding-block: 0; font-size: 0.78rem; vertical-align: middle; margin-inline-end: 0.15rem }
 .worth { white-space: nowrap }
+.stays { margin: 0.15rem 0 0; font-size: 0.88rem }
+
+/* "Not tonight" and Undo take turns in one place, so the other buttons never shift. */
+.not-tonight, .stop :global(.undo) { flex: none; width: 3.4rem }
+.stop :global(.undo:disabled) { display: none }
+.not-tonight { align-self: stretch; height: auto; padding: 0; color: var(--muted-foreground); font-size: 0.82rem; line-height: 1.1; white-space: normal }
 
 @media (width < 40rem) {
   .stop { padding-inline: 0.75rem }

@@ -35,6 +35,11 @@ pub view Stop(site: Site, standing: Standing, ...li) {
         }
         " · {site.minutes} min"
       </p>
+      if standing.is_put_off and not standing.is_done {
+        <p class="stays warning" role="status">
+          "Put off, but it’s past its maximum gap, so it stays. To keep it out, give it a longer gap."
+        </p>
+      }
       if not site.note.is_empty() { <p class="note">{site.note}</p> }
     </div>
     <LogButtons
@@ -42,6 +47,10 @@ pub view Stop(site: Site, standing: Standing, ...li) {
       day={today.day}
       on.finding={walk.move_on_from(site.id)}
       on.undo={walk.turn_to(site.id)}
-    />
+    >
+      if not standing.is_done {
+        <button class="ghost not-tonight" on.click={walk.not_tonight(site.id)}>"Not tonight"</button>
+      }
+    </LogButtons>
   </li>
 }

@@ -67,6 +67,18 @@ test "two tabs share one round" {
   expect pressed(one) == ["Changed", "Same", "Failed"] and pressed(other) == pressed(one)
 }
 
+test "a site that's put off in one tab keeps its day through an edit that's open in another" {
+  one = open_book(neighbors(), aim: :changes)
+  other = open_tab("/sites/cy")
+  other.click("Edit")
+  other.type("Note", "Back in May")
+  one.click(in_row("cy.example", "Not tonight"))
+  other.click("Save")
+  wait(1s)
+  expect other.is_visible("Back in May") and other.is_visible("Put off until Mar 2, 2027")
+  expect round_names(one) == ["Bo", "Di", "Ann"]
+}
+
 test "an evening with nothing to do says so" {
   tab = open_book([site_named("Gus", [(1, :same)])])
   expect round_names(tab).is_empty() and tab.has_text(css(".empty"), "No site needs a visit")
