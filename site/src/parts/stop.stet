@@ -49,7 +49,9 @@ pub view Stop(site: Site, standing: Standing, ...li) {
       on.undo={walk.turn_to(site.id)}
     >
       if not standing.is_done {
-        <button class="ghost not-tonight" on.click={walk.not_tonight(site.id)}>"Not tonight"</button>
+        <button class="ghost not-tonight" on.click={walk.not_tonight(site.id)}>
+          "Not tonight"
+        </button>
       }
     </LogButtons>
   </li>

@@ -30,7 +30,9 @@ pub fn apply(revision: Revision, site: Site, sites: [Site]) -> Site {
   // others change nothing but the history.
   claim if succeeds {
     match revision {
-      :describe(_) => result.id == site.id and identical(result.history, site.history) and result.put_off_until == site.put_off_until
+      :describe(_) => result.id == site.id
+        and identical(result.history, site.history)
+        and result.put_off_until == site.put_off_until
       :prefer(:importance(importance)) => identical(result, Site { ..site, importance })
       :prefer(:own_gap(own_gap)) => identical(result, Site { ..site, own_gap })
       :put_off_until(day) => identical(result, Site { ..site, put_off_until: day })

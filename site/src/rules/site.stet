@@ -57,7 +57,9 @@ pub data Site {
 
 pub Site is Json
 
-pub fn Site.is_put_off_on(self, day: Day) -> Bool { @put_off_until is some(chosen) and day < chosen }
+pub fn Site.is_put_off_on(self, day: Day) -> Bool {
+  @put_off_until is some(chosen) and day < chosen
+}
 
 // The maximum gap that applies to it.
 pub fn Site.max_gap(self, book_gap: MaxGap) -> MaxGap {
