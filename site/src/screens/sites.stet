@@ -109,7 +109,7 @@ pub view Sites(
     </hgroup>
     <AddSitesButton class="primary"/>
   </header>
-  <DataTable table={@table} label="Sites" empty="There are no sites in the book yet.">
+  <DataTable table={@table} class="sites" label="Sites" empty="There are no sites in the book yet.">
     view cell(row, field) { <Cell row={row} field={field}/> }
     view buttons() {
       count = @table.selected_rows().size

@@ -98,3 +98,27 @@ test "the table filters by importance" {
   tab.click("Minor")
   expect names(tab) == ["Ann", "Bo", "Cy"]
 }
+
+test "on a tablet, every column shows without scrolling sideways" {
+  set_time_limit(120s)
+  long = Site {
+    ..site_named("Long", [
+      (9000, :same),
+      (1500, :same),
+      (9, :moved("https://long.example/{"a".repeat(150)}")),
+    ]),
+    name: "W".repeat(80),
+    own_gap: 365,
+  }
+
+  tab = open_book(neighbors() + [long, site_named("Hal", [(30, :same)])], at: "/sites")
+  for width in [820, 1024, 1180, 1220] {
+    tab.resize(width, 1000)
+    for label in ["Last seen", "Chance of a change", "Visits"] {
+      heading = tab.bounding_box(css("th", text: label))
+      expect heading.width > 0.0 and heading.x + heading.width <= F64(width)
+    }
+
+    for box in ["html", ".sites"] { expect not tab.overflows_horizontally(css(box)) }
+  }
+}
