@@ -43,6 +43,13 @@ pub view About() at "/about" in Layout {
         "many at once. Neither they nor the aim change a site’s history, pace or chance of a "
         "change."
       </p>
+      <h2>"Putting a site off isn’t a visit"</h2>
+      <p>
+        "“Not tonight” puts a site off until tomorrow, and its page takes any day up to 90 days "
+        "ahead. Until then its minutes go to the next sites that fit, and its history, pace, chance "
+        "of a change and strikes are untouched. It still comes first whenever it’s overdue, so to "
+        "keep it out for longer than its maximum gap, give it a longer gap of its own."
+      </p>
       <h2>"A failed visit tells you nothing"</h2>
       <p>
         "It doesn’t slow the site’s pace, freshen your copy or restart its gap. If you keep to "
