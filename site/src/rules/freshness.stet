@@ -6,7 +6,7 @@ import ./outage
 import ./pace { Pace }
 import ./profile { Profile }
 import ./round
-import ./site { Importance, Settings }
+import ./site { Importance, Settings, Site }
 import ./standing { Chance, Standing }
 
 part lemmas/freshness
@@ -173,6 +173,27 @@ pub proof fn moves_and_failures_never_lift_the_chart(
     } by {
       longer_traces_are_no_fresher(tried.map(trace_of), untried.map(trace_of), reading, without)
     }
+  }
+}
+
+// Putting any number of sites off changes no reading, for today or for any day before.
+pub proof fn putting_off_leaves_the_chart_alone(
+  before: [Profile],
+  after: [Profile],
+  today: Day,
+  from: Day,
+  to: Day,
+) {
+  require before.size == after.size
+  require every i in 0..before.size {
+    before[i].is_as_of(today) and after[i].is_as_of(today) and identical(after[i].site, Site {
+      ..before[i].site,
+      put_off_until: after[i].site.put_off_until,
+    })
+  }
+
+  claim if readings(before, from, to) returns chart and readings(after, from, to) returns other {
+    identical(chart, other)
   }
 }
 

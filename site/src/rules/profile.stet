@@ -73,6 +73,23 @@ pub proof fn settings_leave_the_figures_alone(
   }
 }
 
+// Putting a site off isn't a visit. Its history, pace, strikes and chance stay as they were.
+pub proof fn putting_off_leaves_the_figures_alone(
+  site: Site,
+  chosen: Day?,
+  today: Day,
+  book_gap: MaxGap,
+) {
+  spec changed = Site { ..site, put_off_until: chosen }
+  claim if of(site, today, book_gap) returns one and of(changed, today, book_gap) returns other {
+    identical(other, Profile {
+      ..one,
+      site: changed,
+      standing: Standing { ..one.standing, is_put_off: other.standing.is_put_off },
+    })
+  }
+}
+
 // A status, as the keeper thinks of it.
 pub table Condition | label: Str         | tone: Literal {
   overdue           | "Overdue"          | "warning"

@@ -44,6 +44,9 @@ pub data Standing {
 
 // A site that's past its maximum gap comes first, even if it has been put off.
 pub fn Standing.is_wanted(self) -> Bool {
+  claim result
+    == (@status == :overdue or (@status is (:retry_due | :promising) and not @is_put_off))
+
   @status is :overdue or (@status.calls_for_visit and not @is_put_off)
 }
 
@@ -229,5 +232,18 @@ pub proof fn importance_leaves_the_standing_alone(
   claim if at_start_of(day, site, book_gap) returns one
       and at_start_of(day, Site { ..site, importance }, book_gap) returns other {
     identical(other, Standing { ..one, importance })
+  }
+}
+
+// Nor does putting a site off, or bringing it back, and from the chosen day it's judged as usual.
+pub proof fn putting_off_leaves_the_standing_alone(
+  site: Site,
+  chosen: Day?,
+  day: Day,
+  book_gap: MaxGap,
+) {
+  claim if at_start_of(day, site, book_gap) returns one
+      and at_start_of(day, Site { ..site, put_off_until: chosen }, book_gap) returns other {
+    identical(other, Standing { ..one, is_put_off: chosen is some(back) and day < back })
   }
 }
