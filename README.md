@@ -96,12 +96,13 @@ what it's passed, so page tests check those. The proofs are about calls that ret
 
 **Sites past their maximum gap come first, in a round that fits the evening.**
 - Proved: a site is overdue just when it's past its own gap, or the book's if it has none, and is
-  neither gone nor waiting for a retry. Whatever the aim and the importance, overdue sites come
-  before all others, most days past the gap first, and one is left out only if it doesn't fit beside
-  the other overdue sites and the visits already made. The round is no longer than the evening,
-  unless those visits have overrun it.
+  neither gone nor waiting for a retry. Whatever the aim and the importance, and even if they're put
+  off, overdue sites come before all others, most days past the gap first, and one is left out only
+  if it doesn't fit beside the other overdue sites and the visits already made. The round is no
+  longer than the evening, unless those visits have overrun it.
 - Proved: a retry that's due, or any other site that loads and has a one in ten chance, is only left
-  out for lack of time, and retries go first. You're sent to no other site, and to none twice.
+  out for lack of time or because it's put off, and retries go first. You're sent to no other site,
+  and to none twice.
 - Proved: an overdue site is never left out to make time for one that's less overdue, nor a retry
   for a promising site.
 - Proved: the forecast judges sites by the same rule, and gives those that you haven't visited today
@@ -125,6 +126,18 @@ what it's passed, so page tests check those. The proofs are about calls that ret
   earlier value and keeps all the rest.
 - Only tested: that those reach just the selected rows, that the three settings outlast a reload, a
   backup and Undo after Remove, and that a bad one is refused, whether it's typed or in a backup.
+
+**Putting a site off isn't a visit.**
+- Proved: putting a site off or bringing it back sets just that day. It changes neither the history,
+  pace, strikes or chance on its page, nor its chance or worth in the round, nor the index's
+  freshness today or on any day before.
+- Proved: a site that's put off is in a round only if it's overdue or was visited that day. From the
+  chosen day on, it has the standing that it would have had anyway. If nothing more is logged, the
+  day that's given for its return is the first on which being put off doesn't keep it out.
+- Proved: a day is taken just when it's from tomorrow to 90 days ahead, and no visit, move, edit or
+  setting changes it.
+- Only tested: that the forecast visits just the sites in its rounds, where the mark goes, the order
+  of Tonight's list, and that the day outlasts a reload, a backup and Undo after Remove.
 
 **The forecast takes no credit for giving up on a site.**
 - Proved: on every day, both of its lines are the weighted average over just the sites that aren't
@@ -163,6 +176,11 @@ shelf.stet, which does the saving, on trust. What each question says is only tes
   gives back the earlier value even if that field has been set again since, or restored from a
   backup, and passes over a site that has been removed. Setting either clears the selection.
 - The table's "Own gap" is blank for a site that follows the book's, and blanks sort last.
+- "Not tonight" on an overdue line saves the day, unless it has a later one, and moves the mark on.
+  The line stays, and says why. Tonight's list goes by the day that each site is really back.
+- U doesn't take back "Not tonight", since it isn't an entry. A line with a move counts as visited.
+- A retry that's put off is said to be due when the site is back. The Sites table, and the time to
+  keep within every gap, take no notice of putting off.
 - Trying the sample leaves your aim alone.
 - Updates are taken to come at random at a steady rate, starting from a loose guess of once a month.
   A site that changes its habits is judged by its whole record, and past days are charted with
@@ -196,7 +214,10 @@ shelf.stet, which does the saving, on trust. What each question says is only tes
 - If a restore can't be saved, the tab still shows the backup, and saves it with your next change if
   there's room by then.
 - A version of the page from before "last read" can't read a site or a backup that has that entry.
-  One from before the aim ignores the three settings, and drops them from whatever it saves.
+  One from before the aim ignores the three settings, and drops them from whatever it saves. One
+  from before "Not tonight" does the same with the day that a site is put off until.
+- The Sites table fits from 820 pixels up, and on a tablet it cuts long addresses short. Between
+  that and a phone's cards, it may still scroll sideways.
 
 ## Stet's parts
 
