@@ -1,6 +1,6 @@
 .absence { display: grid; gap: 0.2rem }
 
-form { display: grid; grid-template-columns: minmax(0, 1fr) auto; gap: 0.5rem }
+form { display: grid; grid-template-columns: minmax(0, 1fr) auto; gap: 0.5rem; margin: 0 }
 form > button { align-self: end }
 
 .list { max-height: 20rem; overflow-y: auto }
