@@ -57,8 +57,10 @@ A host has to serve index.html for any path that isn't a file, such as /sites.
 
 ## The rules
 
-The rules are in site/src/rules. No claim covers what a view draws, which rule a button calls or
-what it's passed, so page tests check those. The proofs are about calls that return.
+The rules are in site/src/rules. A proof covers every answer that a rule gives, but doesn't promise
+that it always gives one. The code that joins the rules is only tested: what the page draws, which
+rule a button calls, and that each rule is given your sites, your settings and today's date. "The
+round" below is tonight's. That the forecast's rounds keep the same rules is only tested.
 
 **Neither a move nor a failed visit counts as seeing a site.**
 - Proved: adding moves and failed visits to a history, on any days and in any order, changes neither
@@ -68,6 +70,7 @@ what it's passed, so page tests check those. The proofs are about calls that ret
 - Where that stops: a failure that's logged over the same day's Changed or Same corrects it, so the
   figures are as if the site hadn't been seen that day. The forecast "with your rounds" isn't
   covered, since a move or a failure changes which sites those rounds visit.
+- Only tested: that pressing Failed, Changed or Same adds no entry besides that one.
 
 **Days count as unchanged only if you logged Same at their end.**
 - Proved: each span of days that the estimate is given runs from one sight of the site to the next,
@@ -75,43 +78,40 @@ what it's passed, so page tests check those. The proofs are about calls that ret
 - Proved: adding a site logs no visit, and the day that you give as last read is when it was last
   seen. Nothing that you log replaces that entry. It takes no time from the evening, and a site
   that was last read today is in the round only if you log a visit too.
-- Only tested: that it can be struck out but not undone, and that old books and backups open with
-  their Same entries as they are.
+- Only tested: that "last read" can be struck out but not undone, and that old books and backups
+  open with their Same entries as they are.
 
 **A site is called gone only after repeated failures over weeks.**
 - Proved: a site is gone just when it has four failures, each a week or more after the one before,
-  with nothing but failures since the first. That holds in the round, in the forecast's
-  rounds and on its page, and the chart doesn't drop it any sooner. The wait for a retry is a day
-  longer than the outage has lasted, up to a week.
+  with nothing but failures since the first. That holds in the round and on its page, and the chart
+  doesn't drop it any sooner. The wait for a retry is a day longer than the outage has lasted, up to
+  a week.
 
 **A move keeps the whole history.**
 - Proved: logging a move adds one entry and keeps all the others. Logging anything else never erases
   a move, or an entry for another day. A site's address is that of its latest move. Editing a site
-  keeps its history. Striking out takes away just the chosen entry, and putting it straight back
-  leaves the history as it was. No change to a site loses any entry but one that's struck out, or a
-  finding that's corrected.
+  keeps its history. Striking out takes away just the chosen entry. No change to a site loses any
+  entry but one that's struck out, or a finding that's corrected.
 - Where that stops: a move that a wrong clock has dated after today already sets the address.
-- Only tested: the link on the page goes to that address, and an edit keeps what another tab has
-  changed in the other fields.
+- Only tested: "Put it back" returns a struck entry to just where it was, the link on the page goes
+  to the site's address, and an edit keeps what another tab has changed in the other fields.
 
 **Sites past their maximum gap come first, in a round that fits the evening.**
 - Proved: a site is overdue just when it's past its own gap, or the book's if it has none, and is
-  neither gone nor waiting for a retry. Whatever the aim and the importance, and even if they're put
-  off, overdue sites come before all others, most days past the gap first, and one is left out only
-  if it doesn't fit beside the other overdue sites and the visits already made. The round is no
-  longer than the evening, unless those visits have overrun it.
+  neither gone nor waiting for a retry.
+- Proved: overdue sites come before all others, most days past the gap first. No aim, importance or
+  putting off changes that. One is left out only if it doesn't fit beside the other overdue sites
+  and the visits already made.
+- Proved: the round is no longer than the evening, unless the visits already made have overrun it.
 - Proved: a retry that's due, or any other site that loads and has a one in ten chance, is only left
   out for lack of time or because it's put off, and retries go first. You're sent to no other site,
   and to none twice.
 - Proved: an overdue site is never left out to make time for one that's less overdue, nor a retry
   for a promising site.
-- Proved: the forecast judges sites by the same rule, and gives those that you haven't visited today
-  the very standing that they have in tonight's round.
 - Proved: among retries, and among promising sites, the order is by the aim's score × weight ÷
   minutes. A tie, there or among overdue sites, goes to the more important site.
-- Only tested: the formula for a worth, that the last tie goes by name, that the forecast's rounds
-  take your aim, and that the round keeps its order as you work through it. That a worth isn't
-  negative is checked at run time.
+- Only tested: the formula for a worth, that the last tie goes by name, and that the round keeps its
+  order as you work through it. That a worth isn't negative is checked at run time.
 
 **Making a site more important never drops it from tonight's round, or moves it later.**
 - Proved: for any evening and either aim, when one site's importance is raised and all else stays.
@@ -131,13 +131,14 @@ what it's passed, so page tests check those. The proofs are about calls that ret
 - Proved: putting a site off or bringing it back sets just that day. It changes neither the history,
   pace, strikes or chance on its page, nor its chance or worth in the round, nor the index's
   freshness today or on any day before.
-- Proved: a site that's put off is in a round only if it's overdue or was visited that day. From the
-  chosen day on, it has the standing that it would have had anyway. If nothing more is logged, the
-  day that's given for its return is the first on which being put off doesn't keep it out.
-- Proved: a day is taken just when it's from tomorrow to 90 days ahead, and no visit, move, edit or
-  setting changes it.
-- Only tested: that the forecast visits just the sites in its rounds, where the mark goes, the order
-  of Tonight's list, and that the day outlasts a reload, a backup and Undo after Remove.
+- Proved: a site that's put off is in the round only if it's overdue or was visited that day. From
+  the chosen day on, it's judged as usual. If it will be overdue sooner, the day that's worked out
+  for that is right, so long as nothing more is logged.
+- Proved: "Put off until" takes every day from tomorrow to 90 days ahead, and no other. No visit,
+  move, edit or setting changes the day.
+- Where that stops: a backup isn't held to the 90 days.
+- Only tested: where the mark goes, the order of Tonight's list, and that the day outlasts a reload,
+  a backup and Undo after Remove.
 
 **The forecast takes no credit for giving up on a site.**
 - Proved: on every day, both of its lines are the weighted average over just the sites that aren't
@@ -155,17 +156,19 @@ what it's passed, so page tests check those. The proofs are about calls that ret
   proved that the check finds any such flaw, and tested that the page then says what to mend.
 - Only tested: which spellings count as the same address.
 
-**The estimate allows for updates that hide between visits.** This is only tested: against figures
-that were worked out separately, against a plain formula for the likeliest rate, and on simulated
-sites whose true rate is known. It's proved which spans between visits it's given, and that each
-point on the chart is the weighted average over that day's sites. That the chart is given each
-site's own looks and pace is only tested, as are the formula for a chance of a change and the
-forecast's figures. That a chance is between 0 and 1 is checked at run time.
+**The estimate allows for updates that hide between visits.**
+- Only tested: the estimate itself, against figures that were worked out separately, against a plain
+  formula for the likeliest rate, and on simulated sites whose true rate is known.
+- Proved: each point on the chart is the weighted average over that day's sites.
+- Only tested: the formula for a chance of a change, the forecast's figures, and that the chart
+  counts each site from its first day, with its own visits and pace. That a chance is between 0 and
+  1 is checked at run time.
 
-Stet's experimental claims on pages also prove that a backup is only restored after a yes, that a
-site with entries is only removed after one, unless it's the sample's, and that every site that's
-saved came from one of the three checks above: a backup's, an arrival's or a change's. They take
-shelf.stet, which does the saving, on trust. What each question says is only tested.
+**The page asks before it replaces the book, or removes a site that has entries.**
+- Proved, by Stet's experimental claims on pages: a backup is only restored after a yes. A site with
+  entries is only removed after one too, unless it came with the sample. No site is saved without
+  passing the checks above on addresses and findings.
+- Only tested: what each question says, and the saving itself, in shelf.stet.
 
 ## Where the brief was silent
 
