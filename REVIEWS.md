@@ -56,3 +56,57 @@ these things tested. The program as it's committed has none of them.
 - "Put it back" logs the entry anew, after the day's others, and not where it was.
 - The forecast's rounds use a 45-day gap and a 180-minute evening, whatever the settings.
 - Tonight's round is planned for 180 minutes, whatever the evening.
+
+## 2027-01-09, at 0ac2c85
+
+I looked where the review above didn't, in the released page in Chromium, with the same date and
+sites. On 60 random books, the round, the four figures on Freshness and a past day on the chart all
+matched a separate model of the rules. I also tried five time zones, both clock changes, typed
+dates, the table's sorting, searching and selection, the CSV file, Back with a dialog open, closing
+the tab just after a key, books saved by two older versions, long names on a phone, and adding,
+changing, removing and putting back 3,000 sites at once.
+
+### Bugs
+
+**1. A double click on "Log the move" moves the mark, so the next key logs another site, and can
+replace its finding.**
+- Input: with Ada, Busy and Cy, a 30-minute evening and a window of 1,280 × 800, press C for Cy and
+  C for Ada. Press M for Busy, type `new.example`, and double-click "Log the move". Then press S.
+- Right answer: Busy has the move and Same, and Ada keeps Changed. README.md says that after Moved,
+  the mark stays on that site until you log a finding or turn to another. With one click it does.
+- What it did: the mark went to Ada, whose line was behind the button. S replaced Ada's Changed
+  with Same without a word, and Busy had no finding. If the line behind hasn't been visited, it gets
+  a Same for a site that you never opened. I saw that at 1,366 × 768 and 1,440 × 900 too. A double
+  click on the dialog's Cancel also moves the mark.
+
+**2. The round's keys stop working if you click "Tonight" or the book's title while on Tonight.**
+- Input: on Tonight, with Ada, Busy and Cy, click "Tonight" in the top bar. Press O, C and S.
+- Right answer: Cy opens and is logged as Changed, and Ada as Same. That's what happens when the
+  same link is clicked from Sites or Freshness.
+- What it did: nothing opened, nothing was logged and nothing was said, though Cy still had the
+  mark. Clicking in the round brings the keys back.
+
+### For the owner to decide
+
+README.md names most of these. I saw each one, and none is in the list above.
+
+1. **The mark can jump while you're away reading a site.** Press J and O to open Ada. If the book's
+   tab reloads meanwhile, C logs Cy. It also jumps to the first line when the day turns at 4 a.m.
+2. **A list with bullets or numbers takes them for names.** `- https://moss.example` adds a site
+   called "-", and `1. https://moss.example` one called "1.". The preview shows it, but afterward
+   each has to be renamed by hand, or removed and added again.
+3. **A site can stay gone at an address that was never tried.** Take one that failed on January 30
+   and February 6, 13 and 20. Mend a typing mistake in its address with Edit, or log its move for
+   January 25, when it happened. It stays out of the round, and its page says to log a move.
+4. **A site that wakes up is slow to be noticed.** After two years of Same each month, and then
+   Changed for nine weeks running, it "changes about every 3 months". A week after the last of
+   those it's 8% likely changed, and is left out of an empty round.
+5. **One failure counts as two weeks of them in the forecast.** With Ada, Busy and Cy, and 30
+   minutes, Failed for Cy takes "with your rounds" from 96% to 75%. That screen doesn't say why.
+6. **A move that's dated after today sets the address,** though its entry says that it "doesn't
+   count yet". A move that you log today is then saved, but the link still goes to the other.
+7. **A tab that was left open from before "Not tonight" can drop a put-off day.** Put Cy off in a
+   new tab, and log Changed for Cy in the old one: it's no longer put off, and neither tab says so.
+8. **Some refusals don't say what's allowed.** A maximum gap of 400, or 90 minutes for a visit, gets
+   only "This isn't valid", and neither field gives its range. `https://café.example` gets "try
+   starting it with https://".
