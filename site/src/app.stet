@@ -14,6 +14,9 @@ import ./screens/one_site
 import ./screens/sites
 import ./screens/tonight
 import ./shelf
+import ./today { DeviceClock, WallClock }
+
+with WallClock = DeviceClock {}
 
 // Restoring a backup can't be undone, so the page only does it after a yes.
 claim before book.replace_with(_) { dialog.confirm returned true }

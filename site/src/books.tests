@@ -3,7 +3,7 @@ import json
 import test_tabs { BrowserTab, css, open_tab }
 import ./rules/histories { history_of }
 import ./rules/history { Outcome }
-import ./rules/site { Aim, Minutes, Settings, Site }
+import ./rules/site { Aim, Evening, Minutes, Settings, Site }
 
 pub const march_1 = 20_878
 
@@ -63,12 +63,31 @@ pub fn open_book(sites: [Site], at: Str = "/", aim: Aim? = none) -> BrowserTab {
 }
 
 // The evening has room for two sites, and the gap is too long to matter.
-pub fn open_short_evening(sites: [Site]) -> BrowserTab {
-  tab = open_book(sites)
-  tab.store(:local, "settings", json.encode(Settings { evening: 6, max_gap: 180 }))
+pub fn open_short_evening(sites: [Site]) -> BrowserTab { open_evening(sites, minutes: 6) }
+
+// The round is Cy, Ada and Busy.
+pub fn open_three(at: Str = "/") -> BrowserTab {
+  open_evening([ada(), busy(), cy()], minutes: 30, at: at)
+}
+
+fn open_evening(sites: [Site], minutes: Evening, at: Str = "/") -> BrowserTab {
+  tab = open_book(sites, at: at)
+  tab.store(:local, "settings", json.encode(Settings { evening: minutes, max_gap: 180 }))
   tab.reload()
   tab
 }
+
+pub fn saved_site(tab: BrowserTab, id: Str) -> Site {
+  file = tab.stored_file("sites/{id}") else panic("that site isn't saved")
+  json.try_decode<Site>(file.text()) else panic("that site can't be read")
+}
+
+// What's saved for a site on a day, in order, as in "changed moved".
+pub fn saved_on(tab: BrowserTab, id: Str, day: Int) -> Text {
+  saved_site(tab, id).history.on(day).map(visit => visit.outcome.word()).join(" ")
+}
+
+pub fn at_mark(tab: BrowserTab) -> List<Text> { tab.texts(css(".stop[aria-current] .name")) }
 
 // Puts a site off from its page, and comes back to the same screen.
 pub fn put_off_until(tab: BrowserTab, id: Str, date: Str) {

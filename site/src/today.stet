@@ -9,6 +9,17 @@ const day_starts_at = 4h
 // There were no sites to visit before this, so an earlier date is a slip.
 pub const earliest_visit = time.Date { year: 1991, month: 1, day: 1 }
 
+// The time of day is behind a port, so that a test can move it on while the page does nothing.
+pub port WallClock {
+  now() -> Moment
+}
+
+pub data DeviceClock {}
+
+pub DeviceClock is WallClock {
+  fn now(self) -> Moment { Clock.now() }
+}
+
 pub var day: Day = current_day()
 
 task follow_the_clock {
@@ -19,7 +30,7 @@ task follow_the_clock {
 }
 
 fn current_day() -> Day {
-  now = Clock.now()
+  now = WallClock.now()
   on_the_clock = now + (locale.utc_offset(now) else 0s)
   time.date(on_the_clock - day_starts_at).day_number()
 }

@@ -1,13 +1,11 @@
 import test_tabs { BrowserTab, css, in_row, wait }
 import ./books {
-  ada, busy, cy, listed_as_put_off, march_1, neighbors, open_book, open_short_evening, pressed,
+  ada, at_mark, busy, cy, listed_as_put_off, march_1, neighbors, open_book, open_short_evening, pressed,
   put_off_until, round_names, site_named,
 }
 import ./rules/history { Visit }
 
 with test_tabs
-
-fn at_mark(tab: BrowserTab) -> List<Text> { tab.texts(css(".stop[aria-current] .name")) }
 
 test "a whole round can be taken by keyboard" {
   tab = open_book(neighbors(), aim: :changes)
