@@ -34,6 +34,11 @@ claim before shelf.put(site) {
     or (any backup.read returned found { found.sites.has(site) })
 }
 
+// The day that's drawn may be over, so whatever is dated reads the clock at that very press.
+claim before revision.apply(change, _, _) {
+  if change is (:log(_) | :put_off_until(some(_))) { DeviceClock.now called }
+}
+
 view NotFound(error: CallError) at else in Layout {
   <title>"Not found · Visiting Book"</title>
   <div class="empty"><h1>{error.message}</h1><a href="/">"Back to tonight’s round"</a></div>

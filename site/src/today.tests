@@ -1,5 +1,7 @@
-import test_tabs { open_blank_tab, wait }
-import ./books { listed_as_put_off, march_1, open_three, round_names, saved_on }
+import test_tabs { BrowserTab, css, in_row, open_blank_tab, role, wait }
+import ./books {
+  at_mark, listed_as_put_off, march_1, open_book, open_three, round_names, saved_on, saved_site,
+}
 import ./laptop { Laptop, Lid }
 
 with test_tabs, WallClock, Lid = Laptop {}
@@ -64,4 +66,110 @@ test "N just after waking puts a site off until the real tomorrow" {
   Lid.close_for(24h)
   tab.press("n")
   expect listed_as_put_off(tab) == ["Cy Until Mar 3, 2027"] and round_names(tab) == ["Ada", "Busy"]
+}
+
+// The next press comes either before the page has noticed, or after.
+fn sleep_for(days: Int) {
+  Lid.close_for(24h * days)
+  if each(false, true) { wait(2s) }
+}
+
+fn finish_move(tab: BrowserTab) {
+  tab.type("New address", "new.example")
+  tab.click("Log the move")
+}
+
+test "however he logs a visit after a sleep, it's for the real day, and no other day changes" {
+  set_time_limit(120s)
+  (days, button) = each((1, "Changed"), (1, "Same"), (40, "Failed"), (1, "Moved"))
+  on_its_page = each(false, true)
+  tab = open_three()
+  tab.click(in_row("Busy", "Changed"))
+  if on_its_page { tab.click("Busy") }
+  before = saved_site(tab, "busy").history.visits
+  sleep_for(days)
+  tab.click(if on_its_page { button } else { in_row("Busy", button) })
+  if button == "Moved" { finish_move(tab) }
+  expect saved_on(tab, "busy", march_1 + days) == button.lower_ascii()
+  expect saved_site(tab, "busy").history.through(march_1 + days - 1).visits == before
+}
+
+test "a key just after waking acts on the site that he saw marked, on the real day" {
+  set_time_limit(120s)
+  (keys, logged) = each(("c", "changed"), ("s", "same"), ("f", "failed"), ("m", "moved"), ("n", ""))
+  tab = open_three()
+  tab.press("j")
+  Lid.close_for(24h)
+  tab.press(keys)
+  if keys == "m" { finish_move(tab) }
+  expect saved_on(tab, "ada", march_1) == "" and saved_on(tab, "ada", march_1 + 1) == logged
+  expect listed_as_put_off(tab) == if keys == "n" { ["Ada Until Mar 3, 2027"] } else { [] }
+  expect saved_on(tab, "cy", march_1 + 1) == ""
+  expect at_mark(tab) == [if keys == "m" { "Ada" } else { "Busy" }]
+}
+
+test "a site that he turns to just after waking keeps the mark" {
+  tab = open_three()
+  Lid.close_for(24h)
+  if each(false, true) { tab.press("j") } else { tab.click(in_row("Ada", css(".why"))) }
+  wait(2s)
+  expect tab.is_visible("Tuesday, March 2, 2027") and at_mark(tab) == ["Ada"]
+}
+
+test "a move whose dialog was left open is for the day on which it's logged" {
+  tab = open_three()
+  tab.click(in_row("Ada", "Moved"))
+  sleep_for(1)
+  finish_move(tab)
+  expect saved_on(tab, "ada", march_1) == "" and saved_on(tab, "ada", march_1 + 1) == "moved"
+  expect at_mark(tab) == ["Ada"]
+}
+
+test "an earlier day that he chose outlasts a sleep, and the day that was today doesn't" {
+  set_time_limit(120s)
+  (date, meant, shown) =
+    each(("2027-02-28", march_1 - 1, "2027-02-28"), ("2027-03-01", march_1 + 1, "2027-03-02"))
+  button = each("Same", "Moved")
+  tab = open_three(at: "/sites/cy")
+  for typed in ["2027-02-20", date] { tab.type("Day of the visit", typed) }
+  sleep_for(1)
+  tab.click(button)
+  if button == "Moved" { finish_move(tab) }
+  expect saved_on(tab, "cy", meant) == button.lower_ascii()
+  expect saved_site(tab, "cy").history.visits.size == 2 and tab.value("Day of the visit") == shown
+}
+
+test "after a sleep, Undo and U leave the day before alone" {
+  tab = open_three()
+  tab.press("c")
+  Lid.close_for(24h)
+  if each(false, true) { tab.press("u") } else { tab.click(in_row("Cy", "Undo")) }
+  expect saved_on(tab, "cy", march_1) == "changed" and tab.is_visible("Tuesday, March 2, 2027")
+}
+
+test "after a sleep, a site can be put off from the real tomorrow to 90 days ahead" {
+  (date, until) = each(("2027-03-02", none), ("2027-05-31", some(march_1 + 91)))
+  tab = open_three(at: "/sites/cy")
+  tab.type("Put off until", date)
+  sleep_for(1)
+  tab.click("Put off")
+  expect saved_site(tab, "cy").put_off_until == until
+  expect tab.is_visible(role(:alert)) == (until is none)
+}
+
+test "after a sleep, Not tonight is until the real tomorrow" {
+  tab = open_three()
+  sleep_for(1)
+  tab.click(in_row("Ada", "Not tonight"))
+  expect listed_as_put_off(tab) == ["Ada Until Mar 3, 2027"]
+}
+
+test "after a sleep, a site is added on the real day" {
+  tab = open_book([])
+  tab.click("Add sites")
+  tab.type("Addresses", "moss.example")
+  sleep_for(1)
+  tab.click("Add 1 site")
+  id = (tab.attribute(css(".stop"), "id") else "").replace("stop-", "")
+  expect saved_site(tab, id).added == march_1 + 1
 }
