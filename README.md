@@ -62,6 +62,12 @@ that it always gives one. The code that joins the rules is only tested: what the
 rule a button calls, and that each rule is given your sites, your settings and today's date. "The
 round" below is tonight's. That the forecast's rounds keep the same rules is only tested.
 
+**What you log or put off goes by the real day at that press, unless you chose an earlier day.**
+- Proved, by Stet's experimental claims on pages: the clock is read at each press that logs a visit
+  or puts a site off.
+- Only tested: that the day which was read is the one that's used, by each button and key, and that
+  the page shows a new day within two seconds.
+
 **Neither a move nor a failed visit counts as seeing a site.**
 - Proved: adding moves and failed visits to a history, on any days and in any order, changes neither
   the estimate, nor the days since the site was seen, nor its chance of a change, in the round or on
@@ -195,6 +201,9 @@ round" below is tonight's. That the forecast's rounds keep the same rules is onl
   is included where the page counts a site's visits.
 - An unreachable site waits for its retry, even past the maximum gap, or it would head every round.
 - A site has one finding a day, so logging another corrects it. The day turns at 4 a.m.
+- If you press a key before the page has drawn the new day, it acts on the site that you saw marked,
+  and Undo and U leave the day before alone. A move is for the day on which you press "Log the
+  move". An earlier day that you chose on a site's page stays chosen when the day turns.
 - A backup that breaks a rule is refused whole and not mended, since only you know which site or
   finding is right. The refusal names the sites.
 - A restore also erases any saved sites that can't be read, as its question says. It only says that

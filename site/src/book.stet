@@ -6,7 +6,7 @@ import widgets/dialog
 import widgets/toasts
 import ./rules/backup { Backup }
 import ./rules/freshness
-import ./rules/history { Day, Visit }
+import ./rules/history { Day, Outcome, Visit }
 import ./rules/intake { Newcomer }
 import ./rules/profile
 import ./rules/register { Admission }
@@ -16,7 +16,7 @@ import ./rules/sample
 import ./rules/site { Aim, Details, Evening, MaxGap, Minutes, Preference, Settings, Site }
 import ./rules/standing
 import ./shelf
-import ./today
+import ./today { When }
 
 live saved_settings = storage.slot("settings", Settings {})
 
@@ -55,7 +55,9 @@ fn revise_among(all_sites: [Site], id: Str, change: Revision) {
   shelf.put(revised)
 }
 
-pub fn log(id: Str, visit: Visit) { revise(id, :log(visit)) }
+pub fn log(id: Str, when: When, outcome: Outcome) {
+  revise(id, :log(Visit { day: when.day(today.catch_up()), outcome }))
+}
 
 pub fn strike_out(id: Str, position: Int, visit: Visit) { revise(id, :strike_out(position, visit)) }
 
@@ -98,7 +100,8 @@ fn admit(arrivals: [Site]) -> List<Site> {
 }
 
 pub fn add(newcomers: [Newcomer], minutes: Minutes, last_read: Day?) {
-  _ = admit(newcomers.map(one => one.as_site(page.uuid(), today.day, minutes, last_read)))
+  day = today.catch_up()
+  _ = admit(newcomers.map(one => one.as_site(page.uuid(), day, minutes, last_read)))
 }
 
 // Asks first if the sites have any entries, and returns false if the keeper declines.
@@ -156,6 +159,6 @@ pub fn replace_with(backup: Backup) -> Bool {
 
 pub live has_sample = @sites.any(site => sample.is_sample(site))
 
-pub fn add_sample() { _ = admit(sample.sites(today.day)) }
+pub fn add_sample() { _ = admit(sample.sites(today.catch_up())) }
 
 pub fn remove_sample() { discard(@sites.filter(site => sample.is_sample(site))) }

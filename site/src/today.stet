@@ -20,16 +20,31 @@ pub DeviceClock is WallClock {
   fn now(self) -> Moment { Clock.now() }
 }
 
+// The day that's drawn. Just after the computer wakes it's out of date, so nothing is dated by it.
 pub var day: Day = current_day()
 
+// No event is sure to come when the computer wakes.
 task follow_the_clock {
   loop {
-    await sleep(1m)
-    @day = current_day()
+    await sleep(1s)
+    _ = catch_up()
   }
 }
 
-fn current_day() -> Day {
+// Brings the page up to the real day, and returns that.
+pub fn catch_up() -> Day {
+  @day = current_day()
+  @day
+}
+
+// The day that a visit is for. Which day `today` is isn't settled until the keeper presses.
+pub type When = today | on(Day)
+
+pub fn When.day(self, today: Day) -> Day {
+  if self is :on(chosen) { chosen } else { today }
+}
+
+pub fn current_day() -> Day {
   now = WallClock.now()
   on_the_clock = now + (locale.utc_offset(now) else 0s)
   time.date(on_the_clock - day_starts_at).day_number()

@@ -3,7 +3,7 @@ import widgets/shortcuts { Command }
 import ./book
 import ./parts/log_buttons { take_back }
 import ./parts/move_dialog { ask_where_it_moved }
-import ./rules/history { Outcome, Visit }
+import ./rules/history { Outcome }
 import ./today
 
 pub type Step = open | log(Outcome) | move | put_off | undo | next | previous
@@ -21,12 +21,13 @@ pub const commands: List<Command<Step>> = [
 ]
 
 // The site that was last touched. The mark moves on once that has a finding, which a move isn't,
-// unless the keeper has turned back to it and has yet to correct the entry.
+// unless the keeper has turned back to it and has yet to correct the entry. Its day is the real
+// one, which the page may not have caught up with.
 data Touched { id: Text, day: Int, holds_mark: Bool }
 
 var touched: Touched? = none
 
-live touched_at = if @touched is some(it) and it.day == today.day {
+live touched_at = if @touched is some(it) and it.day >= today.day {
   book.stops.find_where(stop => stop.id == it.id)
 } else {
   none
@@ -50,34 +51,43 @@ fn first_to_visit(from: Int) -> Int? {
 }
 
 // Puts the mark on a site, where it stays until a finding is logged.
-pub fn turn_to(id: Str) {
-  @touched = Touched { id, day: today.day, holds_mark: has_finding(id) }
-}
+pub fn turn_to(id: Str) { touch(id, holds_mark: has_finding(id)) }
 
-pub fn move_on_from(id: Str) { @touched = Touched { id, day: today.day, holds_mark: false } }
+pub fn move_on_from(id: Str) { touch(id, holds_mark: false) }
+
+// This doesn't draw the new day, or the lines would move between a press and its click.
+fn touch(id: Str, holds_mark: Bool) {
+  @touched = Touched { id, day: today.current_day(), holds_mark }
+}
 
 // Puts a site off until tomorrow, unless it has been visited.
 pub fn not_tonight(id: Str) {
-  position = book.stops.find_where(stop => stop.id == id and not stop.is_done) else return
+  day = today.catch_up()
+  site = book.find(id) else return
+  if site.history.has_visit_on(day) { return }
+
+  // If the day has just turned, the site may not be in the new round.
+  position = book.stops.find_where(stop => stop.id == id) else 0
 
   // An overdue site stays in the round, so it may already be put off until a later day.
-  if not book.stops[position].is_put_off { book.put_off(id, today.day + 1) }
+  if not site.is_put_off_on(day) { book.put_off(id, day + 1) }
   after = if book.stops.get(position)?.id == id { position + 1 } else { position }
   next = first_to_visit(after) else first_to_visit(0)
   if next is some(found) { turn_to(book.stops[found].id) } else { move_on_from(id) }
 }
 
+// A key acts on the site that the keeper saw marked, even if the day turns out to have changed.
 pub fn run(step: Step) {
   position = @marked else book.stops.size
   match step {
     :next => _ = turn_to_position(position + 1)
     :previous => _ = turn_to_position(position - 1)
-    :undo => if @touched_at is some(last) { take_back(book.stops[last].id, today.day) }
+    :undo => if @touched_at is some(last) { take_back(book.stops[last].id, :today) }
     :open => if turn_to_position(position) is some(id) { open(id) }
-    :move => if turn_to_position(position) is some(id) { ask_where_it_moved(id, today.day) }
+    :move => if turn_to_position(position) is some(id) { ask_where_it_moved(id, :today) }
     :put_off => if turn_to_position(position) is some(id) { not_tonight(id) }
     :log(outcome) => if turn_to_position(position) is some(id) {
-      book.log(id, Visit { day: today.day, outcome })
+      book.log(id, :today, outcome)
       move_on_from(id)
     }
   }

@@ -1,11 +1,13 @@
 import test_tabs { BrowserTab, css, in_row, wait }
 import ./books {
-  ada, at_mark, busy, cy, listed_as_put_off, march_1, neighbors, open_book, open_short_evening, pressed,
-  put_off_until, round_names, site_named,
+  ada, at_mark, busy, cy, listed_as_put_off, march_1, neighbors, open_book, open_short_evening,
+  pressed, put_off_until, round_names, site_named,
 }
 import ./rules/history { Visit }
+import ./laptop { Laptop, Lid, come_back_after }
+import ./today { WallClock }
 
-with test_tabs
+with test_tabs, WallClock, Lid = Laptop {}
 
 test "a whole round can be taken by keyboard" {
   tab = open_book(neighbors(), aim: :changes)
@@ -206,7 +208,7 @@ test "N puts the marked site off until tomorrow, and isn't a visit" {
   expect tab.count(css(".ledger li")) == 1
 
   tab.click("Tonight")
-  wait(24h)
+  come_back_after(24h)
   expect round_names(tab) == ["Cy", "Ada"] and listed_as_put_off(tab).is_empty()
   expect tab.texts(css(".why"))[0].starts_with("50% likely changed · seen 21 days ago")
 }

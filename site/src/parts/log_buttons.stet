@@ -2,29 +2,30 @@
 // click does no harm, and pressing another corrects the entry.
 import icons { Icon }
 import ../book
-import ../rules/history { Day, Outcome, Visit }
+import ../rules/history { Outcome, Visit }
 import ../rules/site { Site }
+import ../today { When }
 import ./move_dialog { ask_where_it_moved }
 
-pub view LogButtons(site: Site, day: Day, on.finding, on.undo, children: view()) {
-  live logged = site.history.on(day)
+pub view LogButtons(site: Site, when: When, on.finding, on.undo, children: view()) {
+  live logged = site.history.on(when.day(today.day))
 
   <div class="log-buttons" role="group" aria-label="What you found at {site.name}">
-    <OutcomeButton site={site} day={day} outcome={:changed} on.press={on.finding()}>
+    <OutcomeButton site={site} when={when} outcome={:changed} on.press={on.finding()}>
       <Icon name={icons.sparkles}/>"Changed"
     </OutcomeButton>
-    <OutcomeButton site={site} day={day} outcome={:same} on.press={on.finding()}>
+    <OutcomeButton site={site} when={when} outcome={:same} on.press={on.finding()}>
       <Icon name={icons.equal}/>"Same"
     </OutcomeButton>
     <button
       class="outcome"
       data-outcome="moved"
       aria-pressed={@logged.any(visit => visit.is_move())}
-      on.click={ask_where_it_moved(site.id, day)}
+      on.click={ask_where_it_moved(site.id, when)}
     >
       <Icon name={icons.truck}/>"Moved"
     </button>
-    <OutcomeButton site={site} day={day} outcome={:failed} on.press={on.finding()}>
+    <OutcomeButton site={site} when={when} outcome={:failed} on.press={on.finding()}>
       <Icon name={icons.unplug}/>"Failed"
     </OutcomeButton>
     // A day can have several entries, so the second half of a double click is ignored.
@@ -32,9 +33,9 @@ pub view LogButtons(site: Site, day: Day, on.finding, on.undo, children: view())
       class="ghost icon undo"
       aria-label="Undo"
       data-tip="Take this entry back"
-      disabled={not site.history.has_visit_on(day)}
+      disabled={not site.history.has_visit_on(when.day(today.day))}
       on.click={
-        if event.click_count <= 1 { take_back(site.id, day) }
+        if event.click_count <= 1 { take_back(site.id, when) }
         on.undo()
       }
     >
@@ -44,15 +45,15 @@ pub view LogButtons(site: Site, day: Day, on.finding, on.undo, children: view())
   </div>
 }
 
-view OutcomeButton(site: Site, day: Day, outcome: Outcome, on.press, children: view()) {
-  live visit = Visit { day, outcome }
+view OutcomeButton(site: Site, when: When, outcome: Outcome, on.press, children: view()) {
+  live visit = Visit { day: when.day(today.day), outcome }
 
   <button
     class="outcome"
     data-outcome={outcome.word()}
     aria-pressed={site.history.visits.has(@visit)}
     on.click={
-      book.log(site.id, @visit)
+      book.log(site.id, when, outcome)
       on.press()
     }
   >
@@ -61,7 +62,8 @@ view OutcomeButton(site: Site, day: Day, outcome: Outcome, on.press, children: v
 }
 
 // Strikes out the latest entry that was logged for that day.
-pub fn take_back(id: Str, day: Day) {
+pub fn take_back(id: Str, when: When) {
+  day = when.day(today.catch_up())
   site = book.find(id) else return
   position = site.history.visits.find_last_where(visit => visit.was_logged_on(day)) else return
   book.strike_out(id, position, site.history.visits[position])

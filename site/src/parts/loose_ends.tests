@@ -1,7 +1,9 @@
 import test_tabs { css, in_row, wait }
 import ../books { neighbors, open_book, round_names, site_named }
+import ../laptop { Laptop, Lid, come_back_after }
+import ../today { WallClock }
 
-with test_tabs
+with test_tabs, WallClock, Lid = Laptop {}
 
 test "overdue sites that don't fit aren't passed over in silence" {
   tab = open_book(neighbors())
@@ -36,7 +38,7 @@ test "a site that fails every retry is gone after three weeks, and not before" {
       tries.push((day, strike))
     }
 
-    wait(24h)
+    come_back_after(24h)
   }
 
   expect tries == [

@@ -2,46 +2,51 @@
 import widgets/dialog
 import ../book
 import ../rules/address
-import ../rules/history { Day, Visit }
 import ../rules/moving
 import ../rules/site { Site }
-import ../today
+import ../today { When }
 import ../walk
 
-var asking_about: (Text, Day)? = none
+var asking_about: (Text, When)? = none
+
+pub fn ask_where_it_moved(id: Str, when: When) {
+  hold_mark(id, when)
+  @asking_about = (id, when)
+}
 
 // Tonight's mark waits on the site for the finding that may follow.
-pub fn ask_where_it_moved(id: Str, day: Day) {
-  if day == today.day { walk.turn_to(id) }
-  @asking_about = (id, day)
+fn hold_mark(id: Str, when: When) {
+  if when is :today { walk.turn_to(id) }
 }
 
 pub view MoveDialog() {
-  if @asking_about is some((id, day)) and book.find(id) is some(site) {
+  if @asking_about is some((id, when)) and book.find(id) is some(site) {
     <dialog.Dialog aria-label="Log a move" on.close={@asking_about = none}>
-      <Form site={site} day={day}/>
+      <Form site={site} when={when}/>
     </dialog.Dialog>
   }
 }
 
-view Form(site: Site, day: Day) {
+view Form(site: Site, when: When) {
   var typed = ""
   var problem: Text? = none
 
   fn log_move() {
+    day = when.day(today.catch_up())
     to = moving.destination(@typed, site, day, book.sites) catch refusal {
       @problem = refusal.explain()
       return
     }
 
-    book.log(site.id, Visit { day, outcome: :moved(to) })
+    book.log(site.id, when, :moved(to))
+    hold_mark(site.id, when)  // The day may have turned while the dialog was open.
     @asking_about = none
   }
 
   <form on.submit={log_move()}>
     <h2>"Where has {site.name} moved?"</h2>
     <p class="muted">
-      "It was at {address.short(site.address_on(day))}, and its history goes with it. "
+      "It was at {address.short(site.address_on(when.day(today.day)))}, and its history goes with it. "
       "If you can tell whether its pages had changed too, log that afterward."
     </p>
     <label>

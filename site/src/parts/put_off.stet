@@ -11,7 +11,7 @@ pub view PutOffCard(profile: Profile) {
   var problem: Text? = none
 
   fn put_off() {
-    day = putting_off.allowed_day(@date?.day_number(), today.day) catch refusal {
+    day = putting_off.allowed_day(@date?.day_number(), today.catch_up()) catch refusal {
       @problem = refusal.explain()
       return
     }

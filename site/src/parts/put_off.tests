@@ -3,8 +3,10 @@ import ../books {
   ada, busy, choose_backup, cy, edit_site, listed_as_put_off, open_short_evening, put_off_until,
   round_names, site_named,
 }
+import ../laptop { Laptop, Lid, come_back_after }
+import ../today { WallClock }
 
-with test_tabs
+with test_tabs, WallClock, Lid = Laptop {}
 
 fn absence_on_page(tab: BrowserTab, id: Str) -> List<Text> {
   tab.visit("/sites/{id}")
@@ -17,10 +19,10 @@ test "a site that's put off from its page is out of the round until that day" {
   set_time_limit(120s)
   tab = open_short_evening([ada(), busy(), cy()])
   put_off_until(tab, "cy", "2027-03-08")
-  wait(24h * 6)
+  come_back_after(24h * 6)
   expect tab.is_visible("Sunday, March 7, 2027") and round_names(tab) == ["Ada", "Busy"]
   expect absence_on_page(tab, "cy") == ["Put off until Mar 8, 2027"]
-  wait(24h)
+  come_back_after(24h)
   expect round_names(tab) == ["Cy", "Ada"] and absence_on_page(tab, "cy").is_empty()
   expect tab.texts(css(".why"))[0]
     == "59% likely changed · seen 27 days ago · worth 6.8 days · 3 min"
@@ -120,12 +122,12 @@ test "a site is back in the round once it passes its gap, as its page warns" {
   tab = open_short_evening([ada(), busy(), cy()])
   edit_site(tab, "cy", "Own gap, in days", "21")
   put_off_until(tab, "cy", "2027-05-01")
-  wait(24h)
+  come_back_after(24h)
   expect absence_on_page(tab, "cy") == [
     "Put off until May 1, 2027 It’s back on Mar 3, 2027, as it will be past its maximum gap. To keep it out, give it a longer gap with Edit.",
   ]
   expect round_names(tab) == ["Ada", "Busy"]
-  wait(24h)
+  come_back_after(24h)
   expect absence_on_page(tab, "cy")[0].contains("past its maximum gap, so it still comes first.")
   expect round_names(tab) == ["Cy", "Ada"]
   edit_site(tab, "cy", "Own gap, in days", "90")
@@ -159,9 +161,9 @@ test "a retry that's put off waits for that day, and gains no strike" {
   tab.visit("/sites/di")
   expect tab.has_text(css(".outage"), "A retry is due in 3 days.")
   tab.visit("/")
-  wait(48h)
+  come_back_after(48h)
   expect round_names(tab) == ["Cy"] and tab.is_visible("Retry due tomorrow")
-  wait(24h)
+  come_back_after(24h)
   expect round_names(tab) == ["Di", "Cy"] and tab.texts(css(".why .badge")) == ["Retry"]
   expect tab.name_of(css(".strikes")) == "Strike 1 of 4" and listed_as_put_off(tab).is_empty()
 }

@@ -44,7 +44,7 @@ pub view Stop(site: Site, standing: Standing, ...li) {
     </div>
     <LogButtons
       site={site}
-      day={today.day}
+      when={:today}
       on.finding={walk.move_on_from(site.id)}
       on.undo={walk.turn_to(site.id)}
     >

@@ -34,7 +34,7 @@ pub view OneSite(id: Text) at "/sites/{id}" in Layout {
     <div class="with-aside">
       <Ledger site={profile.site}/>
       <aside>
-        <LogCard site={profile.site} key={today.day}/>
+        <LogCard site={profile.site} key={id}/>
         <PutOffCard profile={profile} key={id}/>
         if not profile.site.history.moves().is_empty() { <AddressesCard site={profile.site}/> }
       </aside>

@@ -2,8 +2,10 @@ import test_tabs { BrowserTab, css, in_row, role, wait }
 import ../books { neighbors, open_book, site_named }
 import ../rules/history { Outcome }
 import ../rules/site { Site }
+import ../laptop { Laptop, Lid, come_back_after }
+import ../today { WallClock }
 
-with test_tabs
+with test_tabs, WallClock, Lid = Laptop {}
 
 // Six changes in eight weekly visits, which is the case that pace.tests has figures for.
 fn busy() -> Site {
@@ -46,7 +48,7 @@ test "a site that has moved, and won't load at its new address, hasn't been seen
   expect tab.texts(css(".readout")) == ["Mar 1, 2027: 4%, moved, failed"]
 
   // The change that he finds the next day took place in 101 days, and not in one.
-  wait(24h)
+  come_back_after(24h)
   tab.click("Changed")
   expect tab.texts(css(".ledger .remark")).first() == "after 101 days"
 }

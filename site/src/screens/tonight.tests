@@ -1,7 +1,9 @@
 import test_tabs { css, in_row, open_tab, wait }
 import ../books { neighbors, open_book, pressed, round_names, site_named }
+import ../laptop { Laptop, Lid, come_back_after }
+import ../today { WallClock }
 
-with test_tabs
+with test_tabs, WallClock, Lid = Laptop {}
 
 test "the round is in order, and says why each site is in it" {
   tab = open_book(neighbors(), aim: :changes)
@@ -48,10 +50,10 @@ test "a round lasts past midnight, and the next day's is planned from it" {
   tab = open_book([site_named("Bo", [(50, :same)]), site_named("Cy", [(60, :same)])])
   tab.click(in_row("bo.example", "Same"))
   tab.click(in_row("cy.example", "Failed"))
-  wait(18h)
+  come_back_after(18h)
   expect tab.is_visible("That’s the round done")
 
-  wait(2h)
+  come_back_after(2h)
   expect round_names(tab) == ["Cy"] and pressed(tab).is_empty()
   expect tab.texts(css(".why"))
     == ["Overdue Retry 87% likely changed · seen 61 days ago · worth 18.1 days · 3 min"]
