@@ -1,5 +1,5 @@
 import test_tabs { css, in_row, role, wait }
-import ../books { neighbors, open_book, pressed, round_names }
+import ../books { march_1, neighbors, open_book, open_three, pressed, round_names, saved_on }
 
 with test_tabs
 
@@ -31,4 +31,18 @@ test "a move that's refused or abandoned logs nothing" {
 
   tab.click(in_row("Cy", "Moved"))
   expect tab.value("New address") == "" and tab.is_visible("Where has Cy moved?")
+}
+
+test "after a double click on either button, the next key logs the site that was asked about" {
+  set_time_limit(120s)
+  (button, logged) = each(("Log the move", "moved same"), ("Cancel", "same"))
+  (width, height) = each((1280, 800), (1366, 768))
+  tab = open_three()
+  tab.resize(width, height)
+  for key in ["c", "c", "m"] { tab.press(key) }
+  tab.type("New address", "new.example")
+  tab.double_click(button)
+  tab.press("s")
+  expect ["cy", "ada", "busy"].map(id => saved_on(tab, id, march_1))
+    == ["changed", "changed", logged]
 }
