@@ -51,8 +51,8 @@ pub fn cy() -> Site { site_named("Cy", [(20, :same)]) }
 
 pub fn newcomer() -> Site { site_named("New", []) }
 
-pub fn open_book(sites: [Site], at: Str = "/", aim: Aim? = none) -> BrowserTab {
-  tab = open_tab(at)
+pub fn open_book(sites: [Site], at: Str = "/", aim: Aim? = none, browser: Str = "tab") -> BrowserTab {
+  tab = open_tab(at, browser: browser)
   if aim is some(chosen) {
     tab.store(:local, "settings", json.encode(Settings { aim: chosen }))
   }
@@ -66,12 +66,12 @@ pub fn open_book(sites: [Site], at: Str = "/", aim: Aim? = none) -> BrowserTab {
 pub fn open_short_evening(sites: [Site]) -> BrowserTab { open_evening(sites, minutes: 6) }
 
 // The round is Cy, Ada and Busy.
-pub fn open_three(at: Str = "/") -> BrowserTab {
-  open_evening([ada(), busy(), cy()], minutes: 30, at: at)
+pub fn open_three(at: Str = "/", browser: Str = "tab") -> BrowserTab {
+  open_evening([ada(), busy(), cy()], minutes: 30, at: at, browser: browser)
 }
 
-fn open_evening(sites: [Site], minutes: Evening, at: Str = "/") -> BrowserTab {
-  tab = open_book(sites, at: at)
+fn open_evening(sites: [Site], minutes: Evening, at: Str = "/", browser: Str = "tab") -> BrowserTab {
+  tab = open_book(sites, at: at, browser: browser)
   tab.store(:local, "settings", json.encode(Settings { evening: minutes, max_gap: 180 }))
   tab.reload()
   tab

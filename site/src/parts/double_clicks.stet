@@ -1,0 +1,1 @@
+// What the page does with the rest of a double click.

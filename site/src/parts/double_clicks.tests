@@ -1,0 +1,98 @@
+import test_tabs { BrowserTab, css, in_row, open_tab, wait }
+import ../books { at_mark, choose_backup, cy, open_three }
+import ../rules/backup { Backup }
+import ../rules/site { Settings }
+
+with test_tabs
+
+type Box = move | add | add_and_mend | edit_site | remove | gap | restore | menu | toast
+
+// Opens it, and fills it in.
+fn open_box(tab: BrowserTab, box: Box) {
+  match box {
+    :move => {
+      for key in ["c", "c", "m"] { tab.press(key) }
+      tab.type("New address", "new.example")
+    }
+    :add | :add_and_mend => {
+      tab.click("Add sites")
+      tab.type("Addresses", if box is :add { "z.example" } else { "z.example\ny.example\nx.example\nw.example\nno address" })
+    }
+    :edit_site => for target in ["Busy", "Edit"] { tab.click(target) }
+    :remove => for target in ["Busy", "Remove"] { tab.click(target) }
+    :gap => for target in ["Sites", "Select Ada", "Set gap"] { tab.click(target) }
+    :menu => for target in ["Sites", "Select Ada", "Set importance"] { tab.click(target) }
+    :restore => {
+      tab.click("Guide & backup")
+      choose_backup(tab, backup.write(Backup { settings: Settings {}, sites: [cy()] }).bytes)
+    }
+    :toast => for target in ["Cy", "Strike out", "Tonight"] { tab.click(target) }
+  }
+}
+
+// All that shows, where the mark is, and what has the focus.
+fn state(tab: BrowserTab) -> (Text, List<Text>, List<Text>, Int) {
+  (tab.screen(), at_mark(tab), tab.texts(css(":focus")), tab.count(css("input:focus")))
+}
+
+fn press(tab: BrowserTab, target: Str, is_double: Bool) {
+  if is_double { tab.double_click(target) } else { tab.click(target) }
+}
+
+test "a double click on any button of a dialog, a menu or a toast does what one click does" {
+  set_time_limit(300s)
+  (box, label) = each(
+    (Box.move, "Log the move"),
+    (:move, "Cancel"),
+    (:add, "Add 1 site"),
+    (:add, "Cancel"),
+    (:add_and_mend, "Add 4 sites"),
+    (:edit_site, "Save"),
+    (:edit_site, "Cancel"),
+    (:remove, "Remove"),
+    (:remove, "Cancel"),
+    (:gap, "Clear the gap"),
+    (:gap, "Cancel"),
+    (:restore, "Restore"),
+    (:restore, "Cancel"),
+    (:menu, "Favorite"),
+    (:toast, "Put it back"),
+  )
+  states = [false, true].map(is_double => {
+    tab = open_three(browser: "{is_double}")
+    tab.resize(900, 640)
+    open_box(tab, box)
+    press(tab, css(":is(dialog, [role=menu], .toast) button", text: label), is_double)
+    state(tab)
+  })
+
+  expect states[1] == states[0]
+}
+
+test "whatever is behind a dialog's button, a double click leaves it alone" {
+  set_time_limit(300s)
+  behind = each(css("#stop-ada"), "Time to spend", "Maximum gap, in days", css("a.freshness"))
+  states = [false, true].map(is_double => {
+    tab = open_three(browser: "{is_double}")
+    tab.resize(700, 1600)
+    tab.click("Add sites")
+
+    // The dialog is in the middle of the window, so the window's height says where its button is.
+    (wanted, button) = (tab.bounding_box(behind), tab.bounding_box("Cancel"))
+    drop = wanted.y + wanted.height / 2.0 - button.y - button.height / 2.0
+    tab.resize(700, 1600 + 2 * drop.to_int_clamped(-800, 800))
+    expect tab.bounding_box("Cancel").overlaps(tab.bounding_box(behind))
+    press(tab, "Cancel", is_double)
+    state(tab)
+  })
+
+  expect states[1] == states[0]
+}
+
+test "a click of its own, just after a dialog has closed, still counts" {
+  tab = open_three()
+  tab.press("m")
+  tab.double_click("Cancel")
+  tab.click(in_row("Busy", css(".why")))
+  expect at_mark(tab) == ["Busy"]
+}
