@@ -190,6 +190,8 @@ round" below is tonight's. That the forecast's rounds keep the same rules is onl
 - U doesn't take back "Not tonight", since it isn't an entry. A line with a move counts as visited.
 - A retry that's put off is said to be due when the site is back. The Sites table, and the time to
   keep within every gap, take no notice of putting off.
+- A double click on a button of a dialog, a menu or a toast does what one click does, and nothing to
+  what's behind it. That's only tested.
 - Trying the sample leaves your aim alone.
 - Updates are taken to come at random at a steady rate, starting from a loose guess of once a month.
   A site that changes its habits is judged by its whole record, and past days are charted with

@@ -29,7 +29,9 @@ pub view Chart(span: Span, label: Str, edit pointed: Day?, lines: view(), childr
       aria-label={label}
       tabindex="0"
       on.pointermove={@pointed = span.day_at(event.x / max(event.width, 1.0))}
-      on.pointerdown={@pointed = span.day_at(event.x / max(event.width, 1.0))}
+      on.pointerdown={
+        if event.touch or event.pen { @pointed = span.day_at(event.x / max(event.width, 1.0)) }
+      }
       on.pointerleave={if not event.touch { @pointed = none }}
       on.blur={@pointed = none}
       on.keydown.left.prevent={step(-1)}

@@ -16,7 +16,14 @@ fn open_box(tab: BrowserTab, box: Box) {
     }
     :add | :add_and_mend => {
       tab.click("Add sites")
-      tab.type("Addresses", if box is :add { "z.example" } else { "z.example\ny.example\nx.example\nw.example\nno address" })
+      tab.type(
+        "Addresses",
+        if box is :add {
+          "z.example"
+        } else {
+          "z.example\ny.example\nx.example\nw.example\nno address"
+        },
+      )
     }
     :edit_site => for target in ["Busy", "Edit"] { tab.click(target) }
     :remove => for target in ["Busy", "Remove"] { tab.click(target) }
@@ -87,6 +94,15 @@ test "whatever is behind a dialog's button, a double click leaves it alone" {
   })
 
   expect states[1] == states[0]
+}
+
+test "a double click still selects a word in a dialog's field" {
+  tab = open_three()
+  tab.press("m")
+  tab.type("New address", "typo")
+  tab.double_click("New address")
+  tab.press("x")
+  expect tab.value("New address") == "x"
 }
 
 test "a click of its own, just after a dialog has closed, still counts" {

@@ -1,4 +1,5 @@
 // The frame around every screen.
+import browser
 import icons { Icon }
 import router
 import widgets/dialog
@@ -7,13 +8,14 @@ import widgets/tooltips
 import ../book
 import ../shelf
 import ./add_sites { AddSitesDialog }
+import ./double_clicks { drop_stray_clicks }
 import ./move_dialog { MoveDialog }
 import ./welcome { SampleNote }
 
 pub view Layout(children: view()) {
   live section: Text = router.segments().first() else ""
 
-  <div class="shell">
+  <div class="shell" on.mount={drop_stray_clicks(element)}>
     <header>
       <a class="brand" href="/"><Icon name={icons.book_open}/>"Small Web Visiting Book"</a>
       <nav>

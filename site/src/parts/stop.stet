@@ -14,7 +14,8 @@ import ./site_link { SiteLink }
 pub view Stop(site: Site, standing: Standing, ...li) {
   live past = site.history.at_start_of(today.day)
 
-  <li class="stop" class.done={standing.is_done} on.pointerdown={walk.turn_to(site.id)} ...>
+  // A pointerdown wouldn't say that it's the second half of a double click, so couldn't be dropped.
+  <li class="stop" class.done={standing.is_done} on.mousedown={walk.turn_to(site.id)} ...>
     <House id={site.id} chance={standing.chance} class="portrait"/>
     <div class="about">
       <div class="title">
