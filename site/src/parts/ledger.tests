@@ -1,5 +1,5 @@
 import test_tabs { BrowserTab, css, in_row, role }
-import ../books { neighbors, open_book, round_names, site_named }
+import ../books { march_1, neighbors, open_book, open_three, round_names, saved_on, site_named }
 
 with test_tabs
 
@@ -78,4 +78,14 @@ test "a finding on the day last read is measured from it, until that's struck ou
   expect tab.is_visible("2 visits") and ledger(tab)[0] == "Feb 20, 2027 changed after 21 days"
   tab.click("Put it back")
   expect ledger(tab) == before
+}
+
+test "an entry isn't put back over a finding that was logged since" {
+  tab = open_three(at: "/sites/cy")
+  for target in ["Same", in_row("Mar 1, 2027", "Strike out"), "Changed", "Put it back"] {
+    tab.click(target)
+  }
+
+  expect saved_on(tab, "cy", march_1) == "changed"
+  expect tab.has_text(css("body"), "That day has another finding now, so nothing was changed.")
 }

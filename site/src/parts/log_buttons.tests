@@ -1,6 +1,8 @@
 import test_tabs { css, in_row }
 import test_tabs
-import ../books { cy, open_book, pressed, site_named }
+import ../books {
+  at_mark, busy, cy, march_1, open_book, open_three, pressed, saved_on, saved_site, site_named,
+}
 import ../rules/site { Site }
 
 with test_tabs
@@ -40,4 +42,31 @@ test "a line's buttons fit their words in one row, and stay in place when one is
 
   tab.click("Same")
   expect tab.bounding_box("Failed") == failed
+}
+
+test "Undo after a slip gives an earlier day its finding back" {
+  tab = open_three(at: "/sites/busy")
+  tab.type("Day of the visit", "2027-02-26")
+  for button in ["Same", "Undo"] { tab.click(button) }
+  expect saved_site(tab, "busy") == busy() and pressed(tab) == ["Changed"]
+  expect tab.is_visible("6 visits")
+}
+
+test "U gives back the finding that was replaced, with the mark, and then takes that back" {
+  tab = open_three()
+  for key in ["c", "k", "s", "u"] { tab.press(key) }
+  expect saved_on(tab, "cy", march_1) == "changed" and at_mark(tab) == ["Cy"]
+  tab.press("u")
+  expect saved_on(tab, "cy", march_1) == "" and at_mark(tab) == ["Cy"]
+}
+
+test "Undo after a failure puts the finding back before the move" {
+  tab = open_three(at: "/sites/cy")
+  for button in ["Changed", "Moved"] { tab.click(button) }
+  tab.type("New address", "new.example")
+  for button in ["Log the move", "Failed"] { tab.click(button) }
+  expect tab.is_visible(css(".outage"))
+  tab.click("Undo")
+  expect saved_on(tab, "cy", march_1) == "changed moved"
+  expect tab.texts(css(".stats dd")).has("today") and not tab.is_visible(css(".outage"))
 }
