@@ -70,3 +70,52 @@ test "Undo after a failure puts the finding back before the move" {
   expect saved_on(tab, "cy", march_1) == "changed moved"
   expect tab.texts(css(".stats dd")).has("today") and not tab.is_visible(css(".outage"))
 }
+
+type Button = changed | same | failed | moved | undo
+type Presses = List<(Bool, Button)> where it.size <= 12
+
+// The model keeps a copy of the day from before each press, which is what Undo has to give.
+data DayModel { entries: List<Text>, copies: List<(Button, List<Text>)> = [] }
+
+fn DayModel.press(edit self, button: Button) {
+  if button is :undo {
+    if @copies.pop() is some((_, before)) { @entries = before } else { _ = @entries.pop() }
+  } else if button is :moved or @copies.last()?.0 != button {
+    @copies.push((button, @entries))
+    if button != :moved { @entries.retain(entry => entry == "moved") }
+    @entries.push(button.name)
+  }
+}
+
+// Busy has Changed for February 26, and nothing for March 1.
+fn follows_the_model(presses: [(Bool, Button)]) {
+  tab = open_three(at: "/sites/busy")
+  var models = [DayModel { entries: [] }, DayModel { entries: ["changed"] }]
+  for count, (is_earlier, button) in presses {
+    edit model = models[if is_earlier { 1 } else { 0 }]
+    if button is :undo and model.entries.is_empty() { continue }
+    model.press(button)
+    tab.type("Day of the visit", if is_earlier { "2027-02-26" } else { "2027-03-01" })
+    tab.click(css(if button is :undo { ".undo" } else { ".outcome[data-outcome={button.name}]" }))
+    if button is :moved {
+      tab.type("New address", "new{count}.example")
+      tab.press("enter")
+    }
+
+    expect [march_1, march_1 - 3].map(day => saved_on(tab, "busy", day))
+      == models.map(one => one.entries.join(" "))
+  }
+}
+
+test "after any presses on two days, each Undo leaves its day as it was a press ago" (
+  presses: Presses,
+) {
+  set_time_limit(120s)
+  follows_the_model(presses + [(false, :undo), (true, :undo), (false, :undo), (true, :undo)])
+}
+
+test "Undo steps back through any three presses, and the same finding twice is one step" {
+  set_time_limit(120s)
+  buttons = List.filled_by(3, _ => each(Button.changed, Button.failed, Button.moved))
+  follows_the_model((buttons + List.filled(4, Button.undo)).map(button => (true, button)))
+}

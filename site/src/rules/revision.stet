@@ -107,10 +107,9 @@ pub proof fn undo_takes_back_just_the_preference(
 
 spec fn Revision.may_remove(self, entry: Visit) -> Bool {
   match self {
-    :log(visit) | :put_back(_, visit) =>
-      entry.day == visit.day and entry.is_finding() and visit.is_finding()
+    :log(visit) => entry.day == visit.day and entry.is_finding() and visit.is_finding()
     :strike_out(_, visit) => entry == visit
-    :describe(_) | :prefer(_) | :put_off_until(_) => false
+    :put_back(_, _) | :describe(_) | :prefer(_) | :put_off_until(_) => false
   }
 }
 
