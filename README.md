@@ -102,6 +102,10 @@ round" below is tonight's. That the forecast's rounds keep the same rules is onl
 - Only tested: "Put it back" returns a struck entry to just where it was, the link on the page goes
   to the site's address, and an edit keeps what another tab has changed in the other fields.
 
+**Taking something back never costs you another finding.**
+- Proved: "Put it back" loses no entry. A finding is refused, and nothing changes, just when its day
+  has a finding by then.
+
 **Sites past their maximum gap come first, in a round that fits the evening.**
 - Proved: a site is overdue just when it's past its own gap, or the book's if it has none, and is
   neither gone nor waiting for a retry.

@@ -6,8 +6,9 @@ import widgets/dialog
 import widgets/toasts
 import ./rules/backup { Backup }
 import ./rules/freshness
-import ./rules/history { Day, Outcome, Visit }
+import ./rules/history { Day, DayTaken, Outcome, Visit }
 import ./rules/intake { Newcomer }
+import ./rules/moving { Refusal }
 import ./rules/profile
 import ./rules/register { Admission }
 import ./rules/revision { Revision }
@@ -48,7 +49,12 @@ fn revise(id: Str, change: Revision) { revise_among(@sites, id, change) }
 fn revise_among(all_sites: [Site], id: Str, change: Revision) {
   site = find(id) else return
   revised = revision.apply(change, site, all_sites) catch refusal {
-    toasts.show(refusal.explain(), kind: :error)
+    why: Text = match refusal {
+      Refusal(clash) => clash.explain()
+      DayTaken(taken) => taken.explain()
+    }
+
+    toasts.show(why, kind: :error)
     return
   }
 

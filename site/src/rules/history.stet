@@ -133,13 +133,21 @@ pub fn History.strike_out(edit self, position: Int, visit: Visit) {
   if @visits.get(position) == visit { _ = @visits.remove(position) }
 }
 
+pub data DayTaken {}
+
+pub fn DayTaken.explain(self) -> Literal {
+  "That day has another finding now, so nothing was changed."
+}
+
 // Undoes a strike. The order within a day says which move is the latest, so the entry goes back
 // just where it was. If later changes have taken that place from it, it's logged anew.
 pub fn History.put_back(edit self, position: Int, visit: Visit) {
-  claim @visits.has(visit)
-  claim every other in old @visits { visit.corrects(other) or @visits.has(other) }
+  claim fails == (old @visits).any(other => visit.corrects(other))
+  claim if fails { identical(self, old self) } else { @visits.has(visit) }
+  claim every other in old @visits { @visits.has(other) }
   claim every other in @visits { other == visit or (old @visits).has(other) }
 
+  if @visits.any(other => visit.corrects(other)) { fail DayTaken {} }
   if @has_place_for(position, visit) { @visits.insert(position, visit) } else { @log(visit) }
 }
 
@@ -147,7 +155,6 @@ fn History.has_place_for(self, position: Int, visit: Visit) -> Bool {
   0 <= position <= @visits.size
     and (position == 0 or @visits[position - 1].day <= visit.day)
     and (position == @visits.size or visit.day <= @visits[position].day)
-    and not @visits.any(other => visit.corrects(other))
 }
 
 // Striking out an entry and putting it back leaves the history just as it was.
@@ -157,7 +164,7 @@ pub fn is_undone_by_putting_back(history: History, position: Int) -> Bool {
 
   var changed = copy history
   changed.strike_out(position, history.visits[position])
-  changed.put_back(position, history.visits[position])
+  changed.put_back(position, history.visits[position]) catch _ { return false }
   changed == history
 }
 

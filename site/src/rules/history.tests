@@ -34,10 +34,18 @@ test "of two moves that are alike, the one that's chosen is struck out" {
   expect history.moves() == ["https://other.example", "https://new.example"]
 }
 
-test "an entry whose place has gone is put back by its date, as its day's one finding" {
-  var history = history_of([(1, :same), (2, :failed), (3, :same)])
+test "an entry whose place has gone is put back by its date" {
+  var history = history_of([(1, :same), (3, :same)])
   history.put_back(each(-1, 0, 1, 2, 3, 9), Visit { day: 2, outcome: :changed })
   expect entries(history) == [(1, :same), (2, :changed), (3, :same)]
+}
+
+test "a finding isn't put back on a day that has one, though a move is" {
+  var history = history_of([(1, :same), (2, :failed), (3, :same)])
+  visit = Visit { day: 2, outcome: each(Outcome.changed, Outcome.failed) }
+  expect history.put_back(each(-1, 0, 1, 2, 3, 9), visit) fails DayTaken {}
+  history.put_back(1, Visit { day: 2, outcome: move })
+  expect entries(history) == [(1, :same), (2, move), (2, :failed), (3, :same)]
 }
 
 test "a saved history that's out of order isn't read" {

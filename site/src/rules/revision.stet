@@ -12,7 +12,8 @@ pub type Revision =
   | prefer(Preference)
   | put_off_until(Day?)
 
-// The site after a revision, which is refused if it brings an address that another site has had.
+// The site after a revision, which is refused if it brings an address that another site has had,
+// or puts back a finding on a day that has one.
 pub fn apply(revision: Revision, site: Site, sites: [Site]) -> Site {
   // It gains no address that another site has had, and no second finding on a day.
   claim if succeeds {
@@ -67,8 +68,9 @@ pub fn apply(revision: Revision, site: Site, sites: [Site]) -> Site {
 
   // There's no other reason to refuse, so a finding can always be logged or struck out.
   claim if fails {
-    revision.address() is some(wanted)
-      and sites.any(other => other.id != site.id and other.has_had(wanted))
+    (revision.address() is some(wanted)
+      and sites.any(other => other.id != site.id and other.has_had(wanted)))
+      or (revision is :put_back(_, visit) and site.history.visits.any(it => visit.corrects(it)))
   }
 
   var revised = copy site
