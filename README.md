@@ -29,6 +29,11 @@ Paste in your addresses with **Add sites**, or press **Try a sample book**.
 - **Freshness** charts the index, and the next two weeks with and without your rounds.
 - **Guide & backup** explains the reasoning. The book is only in your browser, so download a copy.
 
+**Undo, or U, takes back a day's latest entry.** After a finding that replaced another, it leaves
+the day as it was before that press, and more Undos step further back. The same finding twice is one
+step. What was replaced is only remembered until the tab is reloaded, or a backup is restored.
+Striking out just removes an entry, and "Put it back" is refused if the day has another finding.
+
 Three settings say where the evening goes. They're saved with the book, and are in its backups.
 
 - **The aim** is beside the evening's length. "Keep the index fresh", on which every book starts,
@@ -214,6 +219,11 @@ round" below is tonight's. That the forecast's rounds keep the same rules is onl
   finding is right. The refusal names the sites.
 - A restore also erases any saved sites that can't be read, as its question says. It only says that
   the book has been restored once the sites and the settings are saved. That's only tested.
+- Pressing a finding that the day already had, from before this tab was loaded, is a step of its
+  own, so one Undo leaves it there. With no step left, Undo takes out the day's latest entry.
+- If another tab has logged a different finding for the day since yours, Undo says so and changes
+  nothing. A second Undo takes that finding out.
+- "Put it back" is refused even if the day's new finding is the same as the struck one.
 - Undo doesn't put back a site whose address has been taken, or that's in the book again. It offers
   to try again for five minutes, so that you can remove the other first.
 - Addresses are the same if they differ only in http or https, "www.", a closing slash, a #part, the

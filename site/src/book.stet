@@ -16,10 +16,14 @@ import ./rules/round
 import ./rules/sample
 import ./rules/site { Aim, Details, Evening, MaxGap, Minutes, Preference, Settings, Site }
 import ./rules/standing
+import ./rules/undo { Trail }
 import ./shelf
 import ./today { When }
 
 live saved_settings = storage.slot("settings", Settings {})
+
+// What Undo needs for each site and day. It isn't saved.
+var trails = Map<(Text, Day), Trail>()
 
 pub live settings = @saved_settings.value
 
@@ -62,7 +66,26 @@ fn revise_among(all_sites: [Site], id: Str, change: Revision) {
 }
 
 pub fn log(id: Str, when: When, outcome: Outcome) {
-  revise(id, :log(Visit { day: when.day(today.catch_up()), outcome }))
+  site = find(id) else return
+  visit = Visit { day: when.day(today.catch_up()), outcome }
+  if visit.is_finding() {
+    @trails.get_or_insert((site.id, visit.day), Trail()).note(site.history, visit)
+  }
+
+  revise(id, :log(visit))
+}
+
+// Takes back the latest entry that was logged for that day, and gives back any that it replaced.
+pub fn take_back(id: Str, when: When) {
+  site = find(id) else return
+  day = when.day(today.catch_up())
+  change = @trails.get_or_insert((site.id, day), Trail())
+      .step_back(site.history, day) catch refusal {
+    toasts.show(refusal.explain(), kind: :error)
+    return
+  }
+
+  revise(id, change else return)
 }
 
 pub fn strike_out(id: Str, position: Int, visit: Visit) { revise(id, :strike_out(position, visit)) }
@@ -157,6 +180,7 @@ fn named(sites: [Site]) -> Text {
 pub fn replace_with(backup: Backup) -> Bool {
   proved require register.is_sound(backup.sites)
 
+  @trails.clear()
   shelf.clear()
   for site in backup.sites { shelf.put(site) }
   @saved_settings.set(backup.settings)

@@ -51,7 +51,12 @@ pub fn cy() -> Site { site_named("Cy", [(20, :same)]) }
 
 pub fn newcomer() -> Site { site_named("New", []) }
 
-pub fn open_book(sites: [Site], at: Str = "/", aim: Aim? = none, browser: Str = "tab") -> BrowserTab {
+pub fn open_book(
+  sites: [Site],
+  at: Str = "/",
+  aim: Aim? = none,
+  browser: Str = "tab",
+) -> BrowserTab {
   tab = open_tab(at, browser: browser)
   if aim is some(chosen) {
     tab.store(:local, "settings", json.encode(Settings { aim: chosen }))
@@ -70,7 +75,12 @@ pub fn open_three(at: Str = "/", browser: Str = "tab") -> BrowserTab {
   open_evening([ada(), busy(), cy()], minutes: 30, at: at, browser: browser)
 }
 
-fn open_evening(sites: [Site], minutes: Evening, at: Str = "/", browser: Str = "tab") -> BrowserTab {
+fn open_evening(
+  sites: [Site],
+  minutes: Evening,
+  at: Str = "/",
+  browser: Str = "tab",
+) -> BrowserTab {
   tab = open_book(sites, at: at, browser: browser)
   tab.store(:local, "settings", json.encode(Settings { evening: minutes, max_gap: 180 }))
   tab.reload()

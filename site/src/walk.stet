@@ -1,7 +1,6 @@
 // Where the keeper is in tonight's round, and what the keys do there.
 import widgets/shortcuts { Command }
 import ./book
-import ./parts/log_buttons { take_back }
 import ./parts/move_dialog { ask_where_it_moved }
 import ./rules/history { Outcome }
 import ./today
@@ -60,6 +59,12 @@ fn touch(id: Str, holds_mark: Bool) {
   @touched = Touched { id, day: today.current_day(), holds_mark }
 }
 
+// The mark stays on the site, even if that gives it an earlier finding back.
+fn take_back(id: Str) {
+  book.take_back(id, :today)
+  turn_to(id)
+}
+
 // Puts a site off until tomorrow, unless it has been visited.
 pub fn not_tonight(id: Str) {
   day = today.catch_up()
@@ -82,7 +87,7 @@ pub fn run(step: Step) {
   match step {
     :next => _ = turn_to_position(position + 1)
     :previous => _ = turn_to_position(position - 1)
-    :undo => if @touched_at is some(last) { take_back(book.stops[last].id, :today) }
+    :undo => if @touched_at is some(last) { take_back(copy book.stops[last].id) }
     :open => if turn_to_position(position) is some(id) { open(id) }
     :move => if turn_to_position(position) is some(id) { ask_where_it_moved(id, :today) }
     :put_off => if turn_to_position(position) is some(id) { not_tonight(id) }

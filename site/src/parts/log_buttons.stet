@@ -35,7 +35,7 @@ pub view LogButtons(site: Site, when: When, on.finding, on.undo, children: view(
       data-tip="Take this entry back"
       disabled={not site.history.has_visit_on(when.day(today.day))}
       on.click={
-        if event.click_count <= 1 { take_back(site.id, when) }
+        if event.click_count <= 1 { book.take_back(site.id, when) }
         on.undo()
       }
     >
@@ -59,12 +59,4 @@ view OutcomeButton(site: Site, when: When, outcome: Outcome, on.press, children:
   >
     children()
   </button>
-}
-
-// Strikes out the latest entry that was logged for that day.
-pub fn take_back(id: Str, when: When) {
-  day = when.day(today.catch_up())
-  site = book.find(id) else return
-  position = site.history.visits.find_last_where(visit => visit.was_logged_on(day)) else return
-  book.strike_out(id, position, site.history.visits[position])
 }

@@ -1,7 +1,7 @@
-import test_tabs { css, in_row }
-import test_tabs
+import test_tabs { css, in_row, open_tab, wait }
 import ../books {
-  at_mark, busy, cy, march_1, open_book, open_three, pressed, saved_on, saved_site, site_named,
+  at_mark, busy, choose_backup, cy, march_1, open_book, open_three, pressed, saved_on, saved_site,
+  site_named,
 }
 import ../rules/site { Site }
 
@@ -118,4 +118,55 @@ test "Undo steps back through any three presses, and the same finding twice is o
   set_time_limit(120s)
   buttons = List.filled_by(3, _ => each(Button.changed, Button.failed, Button.moved))
   follows_the_model((buttons + List.filled(4, Button.undo)).map(button => (true, button)))
+}
+
+test "on Tonight, Undo gives back the finding that was replaced, and the mark" {
+  tab = open_three()
+  for button in ["Changed", "Same", "Same", "Undo"] { tab.click(in_row("Ada", button)) }
+  expect saved_on(tab, "ada", march_1) == "changed" and at_mark(tab) == ["Ada"]
+}
+
+test "each site has its own steps, which outlast going to another screen" {
+  tab = open_three()
+  for key in ["c", "f", "k", "s", "k", "k", "s"] { tab.press(key) }
+  for target in ["Ada", "Undo", "Tonight", in_row("Cy", "Undo")] { tab.click(target) }
+  expect pressed(tab) == ["Changed", "Failed"]
+}
+
+test "striking out a finding doesn't give back the one that it replaced" {
+  tab = open_three(at: "/sites/cy")
+  for target in ["Changed", "Same", in_row("Mar 1, 2027", "Strike out")] { tab.click(target) }
+  expect saved_on(tab, "cy", march_1) == ""
+  for target in ["Failed", "Undo"] { tab.click(target) }
+  expect saved_on(tab, "cy", march_1) == ""
+  for target in ["Put it back", "Undo"] { tab.click(target) }
+  expect saved_on(tab, "cy", march_1) == "changed"
+}
+
+test "after a reload or a restore, Undo just takes the entry out" {
+  tab = open_three(at: "/sites/cy")
+  for button in ["Changed", "Same"] { tab.click(button) }
+  if each(false, true) {
+    tab.reload()
+  } else {
+    for target in ["Guide & backup", "Download a backup"] { tab.click(target) }
+    choose_backup(tab, tab.downloads()[0].body)
+    for target in ["Restore", "Sites", "Cy"] { tab.click(target) }
+  }
+
+  tab.click("Undo")
+  expect saved_on(tab, "cy", march_1) == ""
+}
+
+test "Undo keeps what another tab has logged since, for that day or another" {
+  tab = open_three(at: "/sites/cy")
+  other = open_tab("/sites/cy")
+  for button in ["Changed", "Same"] { tab.click(button) }
+  (date, left) = each(("2027-03-01", "failed same"), ("2027-02-20", "changed failed same"))
+  other.type("Day of the visit", date)
+  other.click("Failed")
+  wait(1s)
+  tab.click("Undo")
+  expect tab.texts(css(".ledger b")).join(" ") == left
+  expect tab.has_text(css("body"), "nothing was taken back") == (date == "2027-03-01")
 }

@@ -8,6 +8,8 @@ pub type Revision =
   | log(Visit)
   | strike_out(position: Int, visit: Visit)
   | put_back(position: Int, visit: Visit)
+  // Strikes out a finding, and puts back the one that it replaced.
+  | swap_back(position: Int, visit: Visit, earlier_position: Int, earlier: Visit)
   | describe(Details)
   | prefer(Preference)
   | put_off_until(Day?)
@@ -69,8 +71,9 @@ pub fn apply(revision: Revision, site: Site, sites: [Site]) -> Site {
   // There's no other reason to refuse, so a finding can always be logged or struck out.
   claim if fails {
     (revision.address() is some(wanted)
-      and sites.any(other => other.id != site.id and other.has_had(wanted)))
-      or (revision is :put_back(_, visit) and site.history.visits.any(it => visit.corrects(it)))
+        and sites.any(other => other.id != site.id and other.has_had(wanted)))
+      or (revision is (:put_back(_, visit) | :swap_back(_, _, _, visit))
+        and site.history.visits.any(it => visit.corrects(it)))
   }
 
   var revised = copy site
@@ -78,6 +81,10 @@ pub fn apply(revision: Revision, site: Site, sites: [Site]) -> Site {
     :log(visit) => revised.history.log(visit)
     :strike_out(position, visit) => revised.history.strike_out(position, visit)
     :put_back(position, visit) => revised.history.put_back(position, visit)
+    :swap_back(position, visit, earlier_position, earlier) => {
+      revised.history.strike_out(position, visit)
+      revised.history.put_back(earlier_position, earlier)
+    }
     :describe(details) => revised.describe(details)
     :prefer(preference) => revised.prefer(preference)
     :put_off_until(day) => revised.put_off_until = day
@@ -110,7 +117,7 @@ pub proof fn undo_takes_back_just_the_preference(
 spec fn Revision.may_remove(self, entry: Visit) -> Bool {
   match self {
     :log(visit) => entry.day == visit.day and entry.is_finding() and visit.is_finding()
-    :strike_out(_, visit) => entry == visit
+    :strike_out(_, visit) | :swap_back(_, visit, _, _) => entry == visit
     :put_back(_, _) | :describe(_) | :prefer(_) | :put_off_until(_) => false
   }
 }
@@ -118,7 +125,12 @@ spec fn Revision.may_remove(self, entry: Visit) -> Bool {
 // The address that it gives the site.
 spec fn Revision.address(self) -> Address? {
   match self {
-    :log(visit) | :put_back(_, visit) => if visit.outcome is :moved(to) { to } else { none }
+    :log(visit) | :put_back(_, visit) | :swap_back(_, _, _, visit) => if visit.outcome
+        is :moved(to) {
+      to
+    } else {
+      none
+    }
     :describe(details) => details.first_address
     :strike_out(_, _) | :prefer(_) | :put_off_until(_) => none
   }

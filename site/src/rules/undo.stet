@@ -1,0 +1,50 @@
+// Taking back what was logged for one day of one site.
+import ./history { Day, History, Visit }
+import ./revision { Revision }
+import ./site { Site }
+
+// A finding that was logged. The order within a day matters, so if it replaced another, this also
+// has how many of the day's entries came after that one.
+data Press { finding: Visit, replaced: (Visit, Int)? }
+
+// The findings that were logged for the day and haven't been taken back, oldest first.
+pub type Trail { presses: List<Press> = [] }
+
+pub fn Trail.new() -> Trail { Trail {} }
+
+// Notes a finding that's about to be logged.
+pub fn Trail.note(edit self, history: History, finding: Visit) {
+  is_repeat = @presses.last()?.finding == finding and history.on(finding.day).last() == finding
+  if not is_repeat {
+    @presses.push(Press { finding, replaced: replaced_by(finding, history) })
+  }
+}
+
+fn replaced_by(finding: Visit, history: History) -> (Visit, Int)? {
+  position = try history.visits.find_last_where(other => finding.corrects(other))
+  end = history.visits.find_where(other => other.day > finding.day) else history.visits.size
+  (history.visits[position], end - 1 - position)
+}
+
+pub data Superseded {}
+
+pub fn Superseded.explain(self) -> Literal {
+  "That day’s finding isn’t the one that you last logged here, so nothing was taken back."
+}
+
+// The revision that takes back the latest entry that was logged for the day, if there is one.
+pub fn Trail.step_back(edit self, history: History, day: Day) -> Revision? {
+  position = try history.visits.find_last_where(visit => visit.was_logged_on(day))
+  visit = history.visits[position]
+  if not visit.is_finding() { return :strike_out(position, visit) }
+  press = @presses.pop() else return :strike_out(position, visit)
+
+  // Another tab has logged it, so the trail doesn't lead back from here.
+  if press.finding != visit {
+    @presses.clear()
+    fail Superseded {}
+  }
+
+  (earlier, entries_after) = press.replaced else return :strike_out(position, visit)
+  :swap_back(position, visit, position - entries_after, earlier)
+}
