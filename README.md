@@ -108,8 +108,12 @@ round" below is tonight's. That the forecast's rounds keep the same rules is onl
   to the site's address, and an edit keeps what another tab has changed in the other fields.
 
 **Taking something back never costs you another finding.**
-- Proved: "Put it back" loses no entry. A finding is refused, and nothing changes, just when its day
-  has a finding by then.
+- Proved: "Put it back" loses no entry, and is refused for a finding whose day has one by then.
+- Proved: Undo straight after a finding that differs from your last for that day leaves the whole
+  site as it was, in the same order, and leaves the earlier steps as they were.
+- Where that stops: on a day that an old book has several findings for, only the last is given back.
+- Only tested: Undo of a move and after striking out, that the same finding twice is one step, that
+  each site and day has its own steps, what happens when another tab has logged since, and the mark.
 
 **Sites past their maximum gap come first, in a round that fits the evening.**
 - Proved: a site is overdue just when it's past its own gap, or the book's if it has none, and is

@@ -64,6 +64,7 @@ pub fn History.new() -> History { History {} }
 // Enters a visit in its place by date, after any others from that day.
 pub fn History.log(edit self, visit: Visit) {
   claim @visits.has(visit)
+  claim @visits == in_its_place(visit, (old @visits).filter(other => not visit.corrects(other)))
 
   // A move keeps the whole history.
   claim if visit.is_move() { is_permutation(@visits, old @visits + [visit]) }
@@ -100,6 +101,11 @@ pub fn History.log(edit self, visit: Visit) {
   proof looks_around(@visits, position, visit)
   proof moves_around(@visits, position, visit)
   @visits.insert(position, visit)
+}
+
+pub spec fn in_its_place(visit: Visit, others: [Visit]) -> [Visit] {
+  position = others.find_where(other => other.day > visit.day) else others.size
+  others[..position] + [visit] + others[position..]
 }
 
 fn History.drop_corrected_by(edit self, visit: Visit) {
@@ -145,6 +151,10 @@ pub fn History.put_back(edit self, position: Int, visit: Visit) {
   claim fails == (old @visits).any(other => visit.corrects(other))
   claim if fails { identical(self, old self) } else { @visits.has(visit) }
   claim every other in old @visits { @visits.has(other) }
+  claim if succeeds and (old self).has_place_for(position, visit) {
+    @visits == (old @visits)[..position] + [visit] + (old @visits)[position..]
+  }
+
   claim every other in @visits { other == visit or (old @visits).has(other) }
 
   if @visits.any(other => visit.corrects(other)) { fail DayTaken {} }
