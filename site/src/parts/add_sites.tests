@@ -124,3 +124,18 @@ test "a site that was last read today joins the round with a visit, and Undo tak
   expect tab.texts(css(".ledger b")) == ["last read", "same"]
   expect tab.count(css(".undo:disabled")) == 1
 }
+
+test "a line whose address has a comma in it stays to be mended, and says how" {
+  line = each("https://moss.example/,Moss and Fern", "https://moss.example/map/1,2")
+  tab = open_tab("/sites")
+  tab.click("Add sites")
+  tab.type("Addresses", line)
+  expect tab.is_disabled("Add 0 sites")
+  tab.type("Addresses", "{line}\nann.example")
+  tab.click("Add 1 site")
+  expect tab.value("Addresses") == line
+    and tab.texts(css(".preview li")) == [
+      "A comma is inside the address in “{line}”",
+      "Put a space after the comma, or write it as %2C.",
+    ]
+}

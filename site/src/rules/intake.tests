@@ -57,3 +57,27 @@ test "a line gives the address that it meant or is left to mend, and a clear one
       Intake { unreadable: [line] }
     }
 }
+
+test "a name with a dot, a bullet, a number or a dash doesn't mislead" {
+  (line, name) = each(
+    ("Node.js https://moss.example", "Node.js"),
+    ("https://moss.example Node.js", "Node.js"),
+    ("- https://moss.example", "moss.example"),
+    ("• moss.example", "moss.example"),
+    ("1. moss.example", "moss.example"),
+    ("12) Moss and Fern https://moss.example", "Moss and Fern"),
+    ("* Moss and Fern - https://moss.example", "Moss and Fern"),
+    ("https://moss.example - Moss and Fern", "Moss and Fern"),
+    ("100 Rabbits https://moss.example", "100 Rabbits"),
+  )
+  expect newcomers(line) == ["{name} at https://moss.example"]
+}
+
+test "a comma that's followed by a space, or written as %2C, is no trouble" {
+  expect newcomers("https://moss.example/, Moss and Fern")
+    == ["Moss and Fern at https://moss.example/"]
+  expect newcomers("https://moss.example/map/1%2C2")
+    == ["moss.example/map/1%2C2 at https://moss.example/map/1%2C2"]
+  expect newcomers("https://a.example https://b.example")
+    == ["a.example at https://a.example", "b.example at https://b.example"]
+}
