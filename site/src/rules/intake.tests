@@ -81,3 +81,31 @@ test "a comma that's followed by a space, or written as %2C, is no trouble" {
   expect newcomers("https://a.example https://b.example")
     == ["a.example at https://a.example", "b.example at https://b.example"]
 }
+
+const bullets: List<Text> = ["", "- ", "* ", "•\t", "1. ", "  207) "]
+
+// Each begins like a bullet, or looks like an address, but is a name.
+const odd_names: List<Text> = [
+  "Node.js", "a.example b.example", "100 Rabbits", "1.5 Cats", "-ish", "Moss - Fern", "(1) Moss",
+  "Moss,Fern", "ftp://a.example",
+]
+
+test "a line that's written from a bullet, a name and an address reads back as just that site" {
+  (bullet, name, between) = (each(bullets), each(odd_names), each(" ", " - ", ", ", "\t-\t"))
+  written: Text = each("https://moss.example/a%2Cb", "HTTP://moss.example")
+  line = each("{bullet}{name}{between}{written}", "{bullet}{written}{between}{name}")
+  expect newcomers(line) == ["{name} at {written.replace("HTTP", "http")}"]
+}
+
+test "a bullet makes no difference to any line" {
+  line = each("moss.example", "Moss - moss.example", "a.example, b.example", "no address", "")
+  expect read("{each(bullets)}{line}", []).newcomers == read(line, []).newcomers
+}
+
+test "wherever a comma is inside an address, the whole line is left as it was typed" {
+  place: Text = each("https://moss.example/map?at=12", "moss.example/map")
+  at = each(place.size - 8..place.size)
+  written = "{place[..at]},{place[at..]}{each("", ",")}"
+  line = each(written, "1. {written} Moss", "Moss {written}", "{written} {written}")
+  expect read(line, []) == Intake { unreadable: [line] }
+}
