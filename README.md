@@ -58,6 +58,20 @@ from tomorrow to 90 days ahead, and replaces any earlier one.
 - You can still log a visit on its page. Today's shows in the round, and the day stands.
 - The day is saved with the site, and is in backups. Old books and backups have nothing put off.
 
+**A pasted list is read a line at a time,** by rules that are only tested. No guess is always right,
+so look at the preview.
+
+- If just one word begins with http:// or https://, that's the address, and the rest is the name.
+  So `a.example https://b.example` is one site, named "a.example".
+- Otherwise a line of nothing but addresses is several sites, so `Node.js moss.example` is two. If
+  it has other words, and two could be the address, as in `Node.js notes moss.example`, it's left
+  for you to mend.
+- So is a line whose address has a comma inside it, as a CSV file's lines do. Put a space after the
+  comma, or write it as %2C. Edit and Moved take such addresses as they are.
+- The first word is dropped if it's just -, * or •, or digits and then a full stop or a closing
+  round bracket. So is a lone - beside the address. A name that begins "1984." loses that, and
+  other marks, such as "a)", "(1)" or a longer dash, stay in the name.
+
 A host has to serve index.html for any path that isn't a file, such as /sites.
 
 ## The rules
@@ -232,9 +246,6 @@ round" below is tonight's. That the forecast's rounds keep the same rules is onl
   to try again for five minutes, so that you can remove the other first.
 - Addresses are the same if they differ only in http or https, "www.", a closing slash, a #part, the
   host's capitals or its usual port. A host with accents has to be given in its xn-- form.
-- A pasted line on which two words could be the address, as in "Node.js notes moss.example", is left
-  for you to mend, unless just one has https:// or http://. A line of nothing but such words is
-  several sites.
 - The forecast takes it that a site that won't load stays that way.
 
 ## Limits

@@ -80,6 +80,8 @@ view Form() {
 
 view Preview(found: Intake) {
   live shown = found.newcomers[..min(most_previewed, found.newcomers.size)].map(it => it)
+  live with_commas = found.unreadable.filter(line => intake.has_comma_in_address(line))
+  live unclear = found.unreadable.filter(line => not intake.has_comma_in_address(line))
 
   <ul class="preview" aria-live="polite">
     if found == Intake {} {
@@ -96,8 +98,14 @@ view Preview(found: Intake) {
         "Already listed: {address.short(first)}{and_others(found.known.size)}"
       </li>
     }
-    if found.unreadable.first() is some(first) {
-      <li class="danger">"No clear address in “{first}”{and_others(found.unreadable.size)}"</li>
+    if @with_commas.first() is some(first) {
+      <li class="danger">
+        "A comma is inside the address in “{first}”{and_others(@with_commas.size)}"
+      </li>
+      <li class="muted">"Put a space after the comma, or write it as %2C."</li>
+    }
+    if @unclear.first() is some(first) {
+      <li class="danger">"No clear address in “{first}”{and_others(@unclear.size)}"</li>
       <li class="muted">"Give each line one address, and try starting it with https://."</li>
     }
   </ul>

@@ -139,3 +139,12 @@ test "a line whose address has a comma in it stays to be mended, and says how" {
       "Put a space after the comma, or write it as %2C.",
     ]
 }
+
+test "Edit and Moved still take an address that has a comma in it" {
+  tab = open_book([site_named("Moss", [])], at: "/sites/moss")
+  (opener, field) = each(("Edit", css("input[name=address]")), ("Moved", "New address"))
+  tab.click(opener)
+  tab.type(field, "https://moss.example/map/1,2")
+  tab.press("enter")
+  expect tab.attribute(css(".site-link"), "href") == "https://moss.example/map/1,2"
+}
