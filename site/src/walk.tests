@@ -1,7 +1,7 @@
 import test_tabs { BrowserTab, css, in_row, wait }
 import ./books {
   ada, at_mark, busy, cy, listed_as_put_off, march_1, neighbors, open_book, open_short_evening,
-  pressed, put_off_until, round_names, site_named,
+  open_three, saved_on, pressed, put_off_until, round_names, site_named,
 }
 import ./rules/history { Visit }
 import ./laptop { Laptop, Lid, come_back_after }
@@ -268,4 +268,12 @@ test "an overdue site that's put off still comes first, says why, and keeps any 
   tab.click(in_row("bo.example", "Not tonight"))
   expect listed_as_put_off(tab)
     == ["Bo Until May 1, 2027 It’s past its maximum gap, so it still comes first."]
+}
+
+test "the keys still work after a click on Tonight or the book's title" {
+  set_time_limit(120s)
+  tab = open_three()
+  tab.click(each("Tonight", "Small Web Visiting Book"))
+  for key in ["o", "c", "s"] { tab.press(key) }
+  expect saved_on(tab, "cy", march_1) == "changed" and saved_on(tab, "ada", march_1) == "same"
 }
