@@ -1,9 +1,11 @@
+import json
 import test_tabs { BrowserTab, css, in_row, wait }
 import ./books {
   ada, at_mark, busy, cy, listed_as_put_off, march_1, neighbors, open_book, open_short_evening,
   open_three, saved_on, pressed, put_off_until, round_names, site_named,
 }
 import ./rules/history { Visit }
+import ./rules/sample
 import ./laptop { Laptop, Lid, come_back_after }
 import ./today { WallClock }
 
@@ -146,10 +148,7 @@ test "however he presses Moved and leaves its dialog, the next key logs that sit
   press_moved_for_ann(tab, way)
   tab.type("New address", "annex.example")
   if ending == "escape" { tab.press(ending) } else { tab.click(ending) }
-  if way is :own_page {
-    tab.click("Tonight")
-    tab.focus("Add sites")
-  }
+  if way is :own_page { tab.click("Tonight") }
 
   expect at_mark(tab) == ["Ann"]
   tab.press("c")
@@ -276,4 +275,74 @@ test "the keys still work after a click on Tonight or the book's title" {
   tab.click(each("Tonight", "Small Web Visiting Book"))
   for key in ["o", "c", "s"] { tab.press(key) }
   expect saved_on(tab, "cy", march_1) == "changed" and saved_on(tab, "ada", march_1) == "same"
+}
+
+test "on Tonight, the keys work wherever Tab leads, but for a text field" {
+  set_time_limit(120s)
+  tab = open_three()
+
+  // These add a toast and the sample's note, which are outside the round too.
+  tab.store_file("sites/{sample.sites(march_1)[0].id}", json.encode(sample.sites(march_1)[0]).bytes)
+  for target in ["Ada", "Strike out", "Tonight"] { tab.click(target) }
+  tab.focus("Small Web Visiting Book")
+  var reached = List<Text>()
+  while not reached.has("Put it back") {
+    reached.push(tab.name_of(css(":focus")))
+    if reached.last() != "Maximum gap, in days" {
+      tab.press("c")
+      expect pressed(tab) == ["Changed"]
+      tab.press("u")
+    }
+
+    tab.press("tab")
+  }
+
+  expect ["Guide & backup", "Time to spend", "Remove the sample"].all(name => reached.has(name))
+}
+
+test "on Tonight, the keys work after a click on something that can't take the focus" {
+  tab = open_three()
+  tab.click(each(css(".shell > header"), css("h1"), css(".progress")))
+  tab.press("c")
+  expect saved_on(tab, "cy", march_1) == "changed"
+}
+
+type Elsewhere =
+  | field
+  | dialog_field
+  | dialog_button
+  | dialog_with_no_focus
+  | toast_over_dialog
+  | sites
+  | own_page
+
+test "the keys do nothing in a field, while a dialog is open, or on another screen" {
+  set_time_limit(120s)
+  tab = open_three()
+  place = each(Elsewhere.all)
+  if place is (:dialog_field | :dialog_button | :dialog_with_no_focus | :toast_over_dialog) {
+    if place is :toast_over_dialog {
+      for target in ["Ada", "Strike out", "Tonight"] { tab.click(target) }
+    }
+
+    tab.click("Add sites")
+  }
+
+  match place {
+    :field => tab.click("Maximum gap, in days")
+    :dialog_field => {}
+    :dialog_button => tab.focus("Cancel")
+    // The button is disabled once it has added all that it can.
+    :dialog_with_no_focus => {
+      tab.type("Addresses", "z.example\nno address")
+      tab.click("Add 1 site")
+    }
+    :toast_over_dialog => tab.focus("Put it back")
+    :sites => tab.click("Sites")
+    :own_page => tab.click("Cy")
+  }
+
+  tab.press("c")
+  tab.visit("/")
+  expect round_names(tab).has("Cy") and pressed(tab).is_empty()
 }
