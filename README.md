@@ -21,8 +21,9 @@ says so. To keep one out for longer, give it a longer gap of its own.
 Paste in your addresses with **Add sites**, or press **Try a sample book**.
 
 - **Tonight** is the round. Open each site, and press Changed, Same, Moved or Failed, or use the
-  keys O, C, S, M and F. After Moved, the mark stays on that site until you log a finding or turn
-  to another. Each house is a site, and its lit windows are the chance of something new.
+  keys O, C, S, M and F. They work anywhere on that screen, unless you're in a text field or a
+  dialog is open. After Moved, the mark stays on that site until you log a finding or turn to
+  another. Each house is a site, and its lit windows are the chance of something new.
 - **Sites** lists them all. A site's own page has its pace, its visits and its old addresses, and
   there you can log a visit for an earlier day or strike one out. Removing sites that have
   entries asks first, and can be undone for ten seconds.

@@ -1,4 +1,5 @@
 // Where the keeper is in tonight's round, and what the keys do there.
+import page
 import widgets/shortcuts { Command }
 import ./book
 import ./parts/move_dialog { ask_where_it_moved }
@@ -81,8 +82,17 @@ pub fn not_tonight(id: Str) {
   if next is some(found) { turn_to(book.stops[found].id) } else { move_on_from(id) }
 }
 
+var listener = shortcuts.Listener()
+
+pub fn press(key: KeyEvent) {
+  // A key that's held down mustn't log its way through the whole round. One can get past an open
+  // dialog if the focus has left it.
+  if key.repeat or page.exists("dialog[open]") { return }
+  if @listener.press(key, commands) is some(step) { run(step) }
+}
+
 // A key acts on the site that the keeper saw marked, even if the day turns out to have changed.
-pub fn run(step: Step) {
+fn run(step: Step) {
   position = @marked else book.stops.size
   match step {
     :next => _ = turn_to_position(position + 1)

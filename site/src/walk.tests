@@ -286,18 +286,20 @@ test "on Tonight, the keys work wherever Tab leads, but for a text field" {
   for target in ["Ada", "Strike out", "Tonight"] { tab.click(target) }
   tab.focus("Small Web Visiting Book")
   var reached = List<Text>()
-  while not reached.has("Put it back") {
+  while reached.size < 60 and not reached.has("Put it back") {
     reached.push(tab.name_of(css(":focus")))
     if reached.last() != "Maximum gap, in days" {
-      tab.press("c")
-      expect pressed(tab) == ["Changed"]
-      tab.press("u")
+      tab.press("j")
+      expect at_mark(tab) == [round_names(tab)[1]]
+      tab.press("k")
     }
 
     tab.press("tab")
   }
 
-  expect ["Guide & backup", "Time to spend", "Remove the sample"].all(name => reached.has(name))
+  for name in ["Guide & backup", "Time to spend", "Remove the sample", "Put it back"] {
+    expect reached.has(name)
+  }
 }
 
 test "on Tonight, the keys work after a click on something that can't take the focus" {

@@ -7,6 +7,7 @@ import widgets/toasts
 import widgets/tooltips
 import ../book
 import ../shelf
+import ../walk
 import ./add_sites { AddSitesDialog }
 import ./double_clicks { drop_stray_clicks }
 import ./move_dialog { MoveDialog }
@@ -15,7 +16,8 @@ import ./welcome { SampleNote }
 pub view Layout(children: view()) {
   live section: Text = router.segments().first() else ""
 
-  <div class="shell" on.mount={drop_stray_clicks(element)}>
+  // The round's keys are heard here, since the focus may be in the top bar or on a toast.
+  <div class="shell" on.mount={drop_stray_clicks(element)} on.keydown={if @section == "" { walk.press(event) }}>
     <header>
       <a class="brand" href="/"><Icon name={icons.book_open}/>"Small Web Visiting Book"</a>
       <nav>

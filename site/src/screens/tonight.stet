@@ -19,14 +19,7 @@ import ../walk
 import ../words
 
 pub view Tonight() at "/" in Layout {
-  var listener = shortcuts.Listener()
-
-  // A key that's held down mustn't log its way through the whole round.
-  fn press(key: KeyEvent) {
-    if not key.repeat and @listener.press(key, walk.commands) is some(step) { walk.run(step) }
-  }
-
-  <div class="tonight" on.keydown={press(event)}>
+  <div class="tonight" tabindex="-1">
     <title>"Tonight · Visiting Book"</title>
     if book.sites.is_empty() { <Welcome/> } else { <Evening/> }
   </div>
