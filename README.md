@@ -6,13 +6,6 @@ probably is. It has no server, and never contacts the sites: you visit them, and
 
 It's written in Stet, whose pages are experimental. It has only been tried in Chromium.
 
-## An open question
-
-**Should putting a site off outrank its maximum gap?** The ticket "Not tonight" leaves a site out
-until the day that you chose, and doesn't mention overdue sites. SPEC.md says that those come first,
-so that rule was kept: a site that's put off is in the round whenever it's overdue, and the page
-says so. To keep one out for longer, give it a longer gap of its own.
-
 ## Using it
 
     stet run --watch    # serves it at http://127.0.0.1:8080, and needs Node 22.15 or later
