@@ -15,9 +15,6 @@ proof fn logging_replaces_in_place(before: History, finding: Visit) {
     }
 
   if visits.find_last_where(other => finding.corrects(other)) is some(at) {
-    filter_all(visits[..at], other => not finding.corrects(other))
-    filter_all(visits[at + 1..], other => not finding.corrects(other))
-    prove visits == visits[..at] + [visits[at]] + visits[at + 1..]
     prove kept == visits[..at] + visits[at + 1..]
     prove at < end
     prove (kept.find_where(other => other.day > finding.day) else kept.size) == end - 1
