@@ -4,7 +4,7 @@ import url
 
 pub type Address = Text where is_web_address(it), "must be an http or https address"
 
-pub fn is_web_address(text: Str) -> Bool { text.starts_with("https://") or text.starts_with("http://") }
+fn is_web_address(text: Str) -> Bool { text.starts_with("https://") or text.starts_with("http://") }
 
 // Reads what someone typed or pasted. People leave out the scheme, so https is assumed.
 pub fn read(typed: Str) -> Address? {

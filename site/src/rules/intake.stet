@@ -83,7 +83,7 @@ fn is_bullet(word: Str) -> Bool {
 // A name may have a word such as "Node.js" in it, so a word with a scheme is the better guess. If
 // two words are as likely, it's for the keeper to say, unless the line has nothing else.
 fn positions_of_addresses(words: [Str]) -> List<Int> {
-  with_scheme = positions_where(words, word => address.is_web_address(word.lower_ascii()))
+  with_scheme = positions_where(words, word => begins_with_scheme(word))
   if with_scheme.size == 1 { return with_scheme }
   if words.all(word => may_be_address(word)) { return positions_where(words, _ => true) }
 
@@ -96,6 +96,11 @@ fn positions_of_addresses(words: [Str]) -> List<Int> {
   })
 
   if likely.size == 1 { likely } else { [] }
+}
+
+fn begins_with_scheme(word: Str) -> Bool {
+  lower = word.lower_ascii()
+  lower.starts_with("http://") or lower.starts_with("https://")
 }
 
 fn positions_where(words: [Str], is_wanted: fn(Str) -> Bool) -> List<Int> {
