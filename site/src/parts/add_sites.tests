@@ -148,3 +148,12 @@ test "Edit and Moved still take an address that has a comma in it" {
   tab.press("enter")
   expect tab.attribute(css(".site-link"), "href") == "https://moss.example/map/1,2"
 }
+
+test "the advice on a line that's left isn't cut short on a phone" {
+  tab = open_tab("/sites")
+  tab.resize(360, 740)
+  tab.click("Add sites")
+  tab.type("Addresses", "https://moss.example/,Moss\nno address")
+  advice = css(".preview li.muted")
+  expect tab.count(advice) == 2 and not tab.overflows_horizontally(advice)
+}
