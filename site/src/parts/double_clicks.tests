@@ -112,3 +112,10 @@ test "a click of its own, just after a dialog has closed, still counts" {
   tab.click(in_row("Busy", css(".why")))
   expect at_mark(tab) == ["Busy"]
 }
+
+test "a double click on Not tonight doesn't give the mark to the line that slides up" {
+  tab = open_three()
+  tab.click(in_row("Ada", "Changed"))
+  tab.double_click(in_row("Cy", "Not tonight"))
+  expect at_mark(tab) == ["Busy"]
+}
