@@ -110,7 +110,7 @@ round" below is tonight's. That the forecast's rounds keep the same rules is onl
 - Proved: logging a move adds one entry and keeps all the others. Logging anything else never erases
   a move, or an entry for another day. A site's address is that of its latest move. Editing a site
   keeps its history. Striking out takes away just the chosen entry. No change to a site loses any
-  entry but one that's struck out, or a finding that's corrected.
+  entry but one that's struck out or undone, or a finding that's corrected.
 - Where that stops: a move that a wrong clock has dated after today already sets the address.
 - Only tested: "Put it back" returns a struck entry to just where it was, the link on the page goes
   to the site's address, and an edit keeps what another tab has changed in the other fields.

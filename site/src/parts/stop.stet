@@ -14,8 +14,9 @@ import ./site_link { SiteLink }
 pub view Stop(site: Site, standing: Standing, ...li) {
   live past = site.history.at_start_of(today.day)
 
-  // A pointerdown wouldn't say that it's the second half of a double click, so couldn't be dropped.
-  <li class="stop" class.done={standing.is_done} on.mousedown={walk.turn_to(site.id)} ...>
+  // This line may have slid or come into view under the second half of a double click, which a
+  // pointerdown couldn't tell.
+  <li class="stop" class.done={standing.is_done} on.mousedown={if event.click_count <= 1 { walk.turn_to(site.id) }} ...>
     <House id={site.id} chance={standing.chance} class="portrait"/>
     <div class="about">
       <div class="title">
