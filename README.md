@@ -231,8 +231,8 @@ round" below is tonight's. That the forecast's rounds keep the same rules is onl
   finding is right. The refusal names the sites.
 - A restore also erases any saved sites that can't be read, as its question says. It only says that
   the book has been restored once the sites and the settings are saved. That's only tested.
-- Pressing a finding that the day already had, from before this tab was loaded, is a step of its
-  own, so one Undo leaves it there. With no step left, Undo takes out the day's latest entry.
+- Pressing a finding that the day already has, if this tab didn't just log it, is a step of its own,
+  so one Undo leaves it there. With no step left, Undo takes out the day's latest entry.
 - If another tab has logged a different finding for the day since yours, Undo says so and changes
   nothing. A second Undo takes that finding out.
 - "Put it back" is refused even if the day's new finding is the same as the struck one.

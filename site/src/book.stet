@@ -79,8 +79,8 @@ pub fn log(id: Str, when: When, outcome: Outcome) {
 pub fn take_back(id: Str, when: When) {
   site = find(id) else return
   day = when.day(today.catch_up())
-  change = @trails.get_or_insert((site.id, day), Trail())
-      .step_back(site.history, day) catch refusal {
+  edit trail = @trails.get_or_insert((site.id, day), Trail())
+  change = trail.step_back(site.history, day) catch refusal {
     toasts.show(refusal.explain(), kind: :error)
     return
   }

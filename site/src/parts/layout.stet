@@ -17,7 +17,11 @@ pub view Layout(children: view()) {
   live section: Text = router.segments().first() else ""
 
   // The round's keys are heard here, since the focus may be in the top bar or on a toast.
-  <div class="shell" on.mount={drop_stray_clicks(element)} on.keydown={if @section == "" { walk.press(event) }}>
+  <div
+    class="shell"
+    on.mount={drop_stray_clicks(element)}
+    on.keydown={if @section == "" { walk.press(event) }}
+  >
     <header>
       <a class="brand" href="/"><Icon name={icons.book_open}/>"Small Web Visiting Book"</a>
       <nav>

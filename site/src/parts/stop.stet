@@ -16,7 +16,12 @@ pub view Stop(site: Site, standing: Standing, ...li) {
 
   // This line may have slid or come into view under the second half of a double click, which a
   // pointerdown couldn't tell.
-  <li class="stop" class.done={standing.is_done} on.mousedown={if event.click_count <= 1 { walk.turn_to(site.id) }} ...>
+  <li
+    class="stop"
+    class.done={standing.is_done}
+    on.mousedown={if event.click_count <= 1 { walk.turn_to(site.id) }}
+    ...
+  >
     <House id={site.id} chance={standing.chance} class="portrait"/>
     <div class="about">
       <div class="title">

@@ -41,7 +41,7 @@ pub fn Trail.step_back(edit self, history: History, day: Day) -> Revision? {
   if not visit.is_finding() { return :strike_out(position, visit) }
   press = @presses.pop() else return :strike_out(position, visit)
 
-  // Another tab has logged it, so the trail doesn't lead back from here.
+  // It came some other way, as from another tab, so the trail doesn't lead back from here.
   if press.finding != visit {
     @presses.clear()
     fail Superseded {}
