@@ -247,9 +247,14 @@ round" below is tonight's. That the forecast's rounds keep the same rules is onl
 - Two tabs that save one site in the same moment can lose the earlier change, without a word.
 - A failure or a move that's dated before its site was added can lower the chart, since the site
   counts from its first entry.
-- The mark isn't saved, so a reload puts it on the first site that you haven't visited.
+- The mark isn't saved, so a reload puts it on the first site that you haven't visited. It goes back
+  to the first line when the day turns.
+- "Remove the sample" doesn't ask, even about a sample site that you've edited.
+- A gone site stays gone after Edit mends its address, or after a move that's dated before its
+  failures.
+- A long-quiet site that wakes up is slow to be noticed.
 - If a restore can't be saved, the tab still shows the backup, and saves it with your next change if
-  there's room by then.
+  there's room by then. It may still replace the settings.
 - A version of the page from before "last read" can't read a site or a backup that has that entry.
   One from before the aim ignores the three settings, and drops them from whatever it saves. One
   from before "Not tonight" does the same with the day that a site is put off until.
