@@ -1,8 +1,8 @@
 import test_tabs { css, open_tab }
-import ./books { choose_backup, march_1, neighbors, open_book, round_names, site_named }
-import ./rules/backup { Backup }
+import ./books { backup_of, march_1, neighbors, open_book, round_names, site_named }
 import ./rules/history { Outcome }
-import ./rules/site { Settings, Site }
+import ./rules/site { Site }
+import ./steps { restore_backup }
 
 with test_tabs
 
@@ -58,8 +58,7 @@ fn large_book(size: Int) -> List<Site> {
 test "a book of six hundred sites gives a round of ten" {
   set_time_limit(120s)
   tab = open_tab("/about")
-  choose_backup(tab, backup.write(Backup { settings: Settings {}, sites: large_book(600) }).bytes)
-  tab.click("Restore")
+  restore_backup(tab, backup_of(large_book(600)))
   tab.visit("/")
   expect round_names(tab).size == 10
   tab.press("c")

@@ -1,15 +1,10 @@
 import json
 import test_tabs { BrowserTab, css, in_row, open_tab, role, wait }
-import ./books { choose_backup, neighbors, open_book, site_named }
-import ./rules/site { Settings, Site }
+import ./books { backup_of, neighbors, open_book, site_named, table_names }
+import ./rules/site { Site }
+import ./steps { add_sites, paste_sites, restore_backup }
 
 with test_tabs
-
-fn add_site(tab: BrowserTab, line: Str) {
-  tab.click("Add sites")
-  tab.type("Addresses", line)
-  tab.click("Add 1 site")
-}
 
 fn remove_site(tab: BrowserTab, name: Str, has_entries: Bool = true) {
   tab.click(in_row(name, role(:checkbox)))
@@ -17,16 +12,14 @@ fn remove_site(tab: BrowserTab, name: Str, has_entries: Bool = true) {
   if has_entries { tab.click("Remove") }
 }
 
-fn names(tab: BrowserTab) -> List<Text> { tab.texts(css(".row-link")) }
-
 test "a removed site isn't put back beside another at its address, but can be once that has gone" {
   moss = site_named("Moss", [(9, :same), (5, :moved("https://fern.example"))])
   tab = open_book([moss], at: "/sites")
   before = tab.texts(css("tbody tr"))
   remove_site(tab, "Moss")
-  add_site(tab, each("moss.example Twin", "www.fern.example Twin"))
+  add_sites(tab, each("moss.example Twin", "www.fern.example Twin"))
   tab.click("Undo")
-  expect names(tab) == ["Twin"] and tab.has_text(css("body"), "Moss couldn’t be put back")
+  expect table_names(tab) == ["Twin"] and tab.has_text(css("body"), "Moss couldn’t be put back")
 
   remove_site(tab, "Twin", has_entries: false)
   tab.click("Try again")
@@ -40,11 +33,11 @@ test "an Undo puts back the sites that it can, when another tab has taken one's 
   tab.click("Remove 2 sites")
   tab.click("Remove")
   wait(1s)
-  add_site(other, "ann.example Twin")
+  add_sites(other, "ann.example Twin")
   wait(1s)
   tab.click("Undo")
   wait(1s)
-  expect names(tab) == ["Bo", "Cy", "Twin"] and names(other) == names(tab)
+  expect table_names(tab) == ["Bo", "Cy", "Twin"] and table_names(other) == table_names(tab)
 }
 
 test "an Undo doesn't overwrite a site that a backup has restored meanwhile" {
@@ -52,8 +45,7 @@ test "an Undo doesn't overwrite a site that a backup has restored meanwhile" {
   remove_site(tab, "Moss")
   tab.click("Guide & backup")
   restored = site_named("Moss", [(9, :same), (5, :changed)])
-  choose_backup(tab, backup.write(Backup { settings: Settings {}, sites: [restored] }).bytes)
-  tab.click("Restore")
+  restore_backup(tab, backup_of([restored]))
   tab.click("Undo")
   tab.visit("/sites/moss")
   expect tab.is_visible("2 visits")
@@ -63,7 +55,7 @@ test "a move isn't put back once its address has gone to another site" {
   tab = open_book([site_named("Moss", [(5, :moved("https://fern.example"))])], at: "/sites/moss")
   tab.click("Strike out")
   tab.click("Sites")
-  add_site(tab, "fern.example Fern")
+  add_sites(tab, "fern.example Fern")
   tab.click("Put it back")
   expect tab.texts(css("tbody small")) == ["fern.example", "moss.example"]
   expect tab.has_text(css("body"), "That address belongs to Fern")
@@ -93,21 +85,19 @@ test "a saved site with two findings on a day is still read, and says what to me
 
 test "of two tabs that are both about to add an address, only the first can" {
   tabs = [open_book([], at: "/sites"), open_tab("/sites")]
-  for tab in tabs {
-    tab.click("Add sites")
-    tab.type("Addresses", "moss.example Moss")
-  }
+  for tab in tabs { paste_sites(tab, "moss.example Moss") }
 
   tabs[0].click("Add 1 site")
-  expect tabs[1].is_disabled("Add 0 sites") and names(tabs[1]) == ["Moss"]
+  expect tabs[1].is_disabled("Add 0 sites") and table_names(tabs[1]) == ["Moss"]
 }
 
 test "a site that another tab saved at the same moment, at the same address, is pointed out" {
   tab = open_book([], at: "/sites")
-  add_site(tab, "moss.example Mine")
+  add_sites(tab, "moss.example Mine")
   tab.store_file("sites/moss", json.encode(site_named("Moss", [])).bytes)
   wait(1s)
-  expect names(tab) == ["Mine", "Moss"] and tab.has_text(role(:alert), "Mine and Moss are the same")
+  expect table_names(tab) == ["Mine", "Moss"]
+    and tab.has_text(role(:alert), "Mine and Moss are the same")
 }
 
 test "two tabs that log different days of one site keep each other's visits" {

@@ -1,6 +1,8 @@
-// Opens the page on a book that a test has written. A test's clock starts on March 1, 2027.
+// Books for page tests to open, and ways to read back what's shown or saved. What the keeper does
+// in them is in steps.tests. A test's clock starts on March 1, 2027.
 import json
 import test_tabs { BrowserTab, css, open_tab }
+import ./rules/backup { Backup }
 import ./rules/histories { history_of }
 import ./rules/history { Outcome }
 import ./rules/site { Aim, Evening, Minutes, Settings, Site }
@@ -51,6 +53,10 @@ pub fn cy() -> Site { site_named("Cy", [(20, :same)]) }
 
 pub fn newcomer() -> Site { site_named("New", []) }
 
+pub fn backup_of(sites: List<Site>, settings: Settings = Settings {}) -> Text {
+  backup.write(Backup { settings, sites })
+}
+
 pub fn open_book(
   sites: [Site],
   at: Str = "/",
@@ -99,33 +105,10 @@ pub fn saved_on(tab: BrowserTab, id: Str, day: Int) -> Text {
 
 pub fn at_mark(tab: BrowserTab) -> List<Text> { tab.texts(css(".stop[aria-current] .name")) }
 
-// Puts a site off from its page, and comes back to the same screen.
-pub fn put_off_until(tab: BrowserTab, id: Str, date: Str) {
-  screen = tab.address()
-  tab.visit("/sites/{id}")
-  tab.type("Put off until", date)
-  tab.click("Put off")
-  tab.visit(screen)
-}
-
-// Sets one field in a site's Edit dialog, and comes back to the same screen.
-pub fn edit_site(tab: BrowserTab, id: Str, field: Str, typed: Str) {
-  screen = tab.address()
-  tab.visit("/sites/{id}")
-  tab.click("Edit")
-  tab.type(field, typed)
-  tab.click("Save")
-  tab.visit(screen)
-}
-
 pub fn round_names(tab: BrowserTab) -> List<Text> { tab.texts(css(".stop .name")) }
+
+pub fn table_names(tab: BrowserTab) -> List<Text> { tab.texts(css(".row-link")) }
 
 pub fn listed_as_put_off(tab: BrowserTab) -> List<Text> { tab.texts(css(".put-off li > div")) }
 
 pub fn pressed(tab: BrowserTab) -> List<Text> { tab.texts(css(".outcome[aria-pressed=true]")) }
-
-pub fn choose_backup(tab: BrowserTab, contents: [u8]) {
-  tab.add_file("backup.json", "application/json", contents)
-  tab.click("Restore a backup")
-  tab.type(css("input[type=file]"), "backup.json")
-}

@@ -1,8 +1,9 @@
-import test_tabs { BrowserTab, css, in_row, open_blank_tab, role, wait }
+import test_tabs { css, in_row, open_blank_tab, role, wait }
 import ./books {
   at_mark, listed_as_put_off, march_1, open_book, open_three, round_names, saved_on, saved_site,
 }
 import ./laptop { Laptop, Lid }
+import ./steps { add_sites, finish_move, paste_sites }
 
 with test_tabs, WallClock, Lid = Laptop {}
 
@@ -15,9 +16,7 @@ test "the day is the keeper's own, and the small hours belong to the evening bef
   tab = open_blank_tab()
   tab.set_time_zone(zone)
   tab.visit("/")
-  tab.click("Add sites")
-  tab.type("Addresses", "moss.example")
-  tab.click("Add 1 site")
+  add_sites(tab, "moss.example")
   expect tab.is_visible(date)
 }
 
@@ -31,9 +30,7 @@ test "the day turns at four on the nights that the clocks change" {
   tab.set_time_zone(zone)
   wait(later)
   tab.visit("/")
-  tab.click("Add sites")
-  tab.type("Addresses", "moss.example")
-  tab.click("Add 1 site")
+  add_sites(tab, "moss.example")
   expect tab.is_visible(date)
 }
 
@@ -74,11 +71,6 @@ fn sleep_for(days: Int) {
   if each(false, true) { wait(2s) }
 }
 
-fn finish_move(tab: BrowserTab) {
-  tab.type("New address", "new.example")
-  tab.click("Log the move")
-}
-
 test "however he logs a visit after a sleep, it's for the real day, and no other day changes" {
   set_time_limit(120s)
   (days, button) = each((1, "Changed"), (1, "Same"), (40, "Failed"), (1, "Moved"))
@@ -89,7 +81,7 @@ test "however he logs a visit after a sleep, it's for the real day, and no other
   before = saved_site(tab, "busy").history.visits
   sleep_for(days)
   tab.click(if on_its_page { button } else { in_row("Busy", button) })
-  if button == "Moved" { finish_move(tab) }
+  if button == "Moved" { finish_move(tab, "new.example", by: "Log the move") }
   expect saved_on(tab, "busy", march_1 + days) == button.lower_ascii()
   expect saved_site(tab, "busy").history.through(march_1 + days - 1).visits == before
 }
@@ -101,7 +93,7 @@ test "a key just after waking acts on the site that he saw marked, on the real d
   tab.press("j")
   Lid.close_for(24h)
   tab.press(keys)
-  if keys == "m" { finish_move(tab) }
+  if keys == "m" { finish_move(tab, "new.example", by: "Log the move") }
   expect saved_on(tab, "ada", march_1) == "" and saved_on(tab, "ada", march_1 + 1) == logged
   expect listed_as_put_off(tab) == if keys == "n" { ["Ada Until Mar 3, 2027"] } else { [] }
   expect saved_on(tab, "cy", march_1 + 1) == ""
@@ -120,7 +112,7 @@ test "a move whose dialog was left open is for the day on which it's logged" {
   tab = open_three()
   tab.click(in_row("Ada", "Moved"))
   sleep_for(1)
-  finish_move(tab)
+  finish_move(tab, "new.example", by: "Log the move")
   expect saved_on(tab, "ada", march_1) == "" and saved_on(tab, "ada", march_1 + 1) == "moved"
   expect at_mark(tab) == ["Ada"]
 }
@@ -134,7 +126,7 @@ test "an earlier day that he chose outlasts a sleep, and the day that was today 
   for typed in ["2027-02-20", date] { tab.type("Day of the visit", typed) }
   sleep_for(1)
   tab.click(button)
-  if button == "Moved" { finish_move(tab) }
+  if button == "Moved" { finish_move(tab, "new.example", by: "Log the move") }
   expect saved_on(tab, "cy", meant) == button.lower_ascii()
   expect saved_site(tab, "cy").history.visits.size == 2 and tab.value("Day of the visit") == shown
 }
@@ -166,8 +158,7 @@ test "after a sleep, Not tonight is until the real tomorrow" {
 
 test "after a sleep, a site is added on the real day" {
   tab = open_book([])
-  tab.click("Add sites")
-  tab.type("Addresses", "moss.example")
+  paste_sites(tab, "moss.example")
   sleep_for(1)
   tab.click("Add 1 site")
   id = (tab.attribute(css(".stop"), "id") else "").replace("stop-", "")

@@ -1,12 +1,13 @@
 import json
-import test_tabs { BrowserTab, css, in_row, wait }
+import test_tabs { BrowserTab, css, in_row }
 import ./books {
   ada, at_mark, busy, cy, listed_as_put_off, march_1, neighbors, open_book, open_short_evening,
-  open_three, saved_on, pressed, put_off_until, round_names, site_named,
+  open_three, pressed, round_names, saved_on, site_named,
 }
+import ./laptop { Laptop, Lid, come_back_after }
 import ./rules/history { Visit }
 import ./rules/sample
-import ./laptop { Laptop, Lid, come_back_after }
+import ./steps { finish_move, put_off_until }
 import ./today { WallClock }
 
 with test_tabs, WallClock, Lid = Laptop {}
@@ -14,8 +15,7 @@ with test_tabs, WallClock, Lid = Laptop {}
 test "a whole round can be taken by keyboard" {
   tab = open_book(neighbors(), aim: :changes)
   for key in ["c", "f", "m"] { tab.press(key) }
-  tab.type("New address", "scuffs.example")
-  tab.press("enter")
+  finish_move(tab, "scuffs.example")
   expect at_mark(tab) == ["Ann"]
   for key in ["j", "s"] { tab.press(key) }
   expect pressed(tab) == ["Changed", "Failed", "Moved", "Same"] and at_mark(tab).is_empty()
@@ -121,8 +121,7 @@ test "however he presses a site's button, the mark moves on, and U takes back ju
 test "the finding that follows a move is logged for the site that moved" {
   tab = open_book([site_named("Bo", [(60, :same)]), site_named("Di", [(50, :same)])])
   tab.press("m")
-  tab.type("New address", "new.example")
-  tab.press("enter")
+  finish_move(tab, "new.example")
   expect at_mark(tab) == ["Bo"]
   tab.press("c")
   expect entries(tab)[..2] == ["Changed Moved", ""] and at_mark(tab) == ["Di"]
@@ -146,8 +145,7 @@ test "however he presses Moved and leaves its dialog, the next key logs that sit
   if each(false, true) { sites[0].history.log(Visit { day: march_1, outcome: :same }) }
   tab = open_book(sites, aim: :changes)
   press_moved_for_ann(tab, way)
-  tab.type("New address", "annex.example")
-  if ending == "escape" { tab.press(ending) } else { tab.click(ending) }
+  finish_move(tab, "annex.example", by: ending)
   if way is :own_page { tab.click("Tonight") }
 
   expect at_mark(tab) == ["Ann"]
@@ -172,8 +170,7 @@ test "after a move, only a finding or turning to another site takes the mark awa
   )
   tab = open_book(neighbors(), aim: :changes)
   press_moved_for_ann(tab, :key)
-  tab.type("New address", "annex.example")
-  tab.press("enter")
+  finish_move(tab, "annex.example")
   for step in steps.split(' ') {
     if step.size == 1 {
       tab.press(step)
@@ -190,8 +187,7 @@ test "after a move, only a finding or turning to another site takes the mark awa
 test "the mark stays on a site whose move he undoes, though it has a finding" {
   tab = open_book(neighbors(), aim: :changes)
   for key in ["s", "k", "m"] { tab.press(key) }
-  tab.type("New address", "new.example")
-  tab.press("enter")
+  finish_move(tab, "new.example")
   if each(false, true) { tab.press("u") } else { tab.click(in_row("new.example", "Undo")) }
   expect pressed(tab) == ["Same"] and at_mark(tab) == ["Bo"]
 }

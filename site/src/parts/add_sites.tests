@@ -1,12 +1,12 @@
-import test_tabs { BrowserTab, css, open_tab, role }
-import ../books { choose_backup, open_book, round_names, site_named }
+import test_tabs { css, open_tab, role }
+import ../books { open_book, round_names, site_named }
+import ../steps { add_sites, paste_sites, restore_on_phone, take_backup }
 
 with test_tabs
 
 test "a pasted list is previewed, added once, and still there after a reload" {
   tab = open_tab("/sites")
-  tab.click("Add sites")
-  tab.type("Addresses", "moss.example Moss\nhttp://www.moss.example/\nann.example")
+  paste_sites(tab, "moss.example Moss\nhttp://www.moss.example/\nann.example")
   expect tab.texts(css(".preview li")) == [
     "Moss https://moss.example",
     "ann.example https://ann.example",
@@ -17,15 +17,13 @@ test "a pasted list is previewed, added once, and still there after a reload" {
 
   tab.reload()
   expect tab.is_visible("2 sites in the book")
-  tab.click("Add sites")
-  tab.type("Addresses", "ann.example")
+  paste_sites(tab, "ann.example")
   expect tab.is_disabled("Add 0 sites")
 }
 
 test "a line that isn't an address stays to be mended" {
   tab = open_tab("/sites")
-  tab.click("Add sites")
-  tab.type("Addresses", "moss.example\nann,example")
+  paste_sites(tab, "moss.example\nann,example")
   tab.click("Add 1 site")
   expect tab.value("Addresses") == "ann,example"
   expect tab.texts(css(".preview li")) == [
@@ -36,8 +34,7 @@ test "a line that isn't an address stays to be mended" {
 
 test "closing the dialog doesn't lose the list" {
   tab = open_tab("/sites")
-  tab.click("Add sites")
-  tab.type("Addresses", "moss.example")
+  paste_sites(tab, "moss.example")
   tab.press("escape")
   tab.click("Add sites")
   expect tab.value("Addresses") == "moss.example"
@@ -50,23 +47,15 @@ test "nothing is added with an impossible length or date" {
     ("Last read on (if you know)", "2027-03-02"),
   )
   tab = open_tab("/sites")
-  tab.click("Add sites")
-  tab.type("Addresses", "moss.example")
+  paste_sites(tab, "moss.example")
   tab.type(field, entry)
   tab.click("Add 1 site")
   expect tab.is_visible(role(:dialog)) and tab.is_visible("0 sites in the book")
 }
 
-fn add_as_last_read(tab: BrowserTab, lines: [Text], date: Str) {
-  tab.click("Add sites")
-  tab.type("Addresses", lines.join("\n"))
-  tab.type("Last read on (if you know)", date)
-  tab.click("Add {lines.size.with_noun("site", "sites")}")
-}
-
 test "sites that were last read today have been seen, and take none of the evening" {
   tab = open_book([site_named("Moss", [(100, :same)])])
-  add_as_last_read(tab, List.filled_by(10, i => "new{i}.example New"), "2027-03-01")
+  add_sites(tab, List.filled_by(10, i => "new{i}.example New").join("\n"), last_read: "2027-03-01")
   expect round_names(tab) == ["Moss"] and tab.is_visible("1 visit to go, about 3 minutes")
   expect tab.texts(css(".fresh-now")) == ["91%"]
   tab.click("Sites")
@@ -75,7 +64,7 @@ test "sites that were last read today have been seen, and take none of the eveni
 
 test "the day that a site was last read says nothing of the days before, and is kept" {
   tab = open_book([], at: "/sites")
-  add_as_last_read(tab, ["fern.example Fern"], "2027-02-20")
+  add_sites(tab, "fern.example Fern", last_read: "2027-02-20")
   tab.click("Fern")
   for (date, button) in [("2026-12-01", "Same"), ("2027-02-20", "Failed")] {
     tab.type("Day of the visit", date)
@@ -99,11 +88,7 @@ test "the day that a site was last read says nothing of the days before, and is 
   ]
   expect tab.texts(css(".ledger li")) == entries
 
-  tab.click("Guide & backup")
-  tab.click("Download a backup")
-  phone = open_tab("/about", browser: "phone")
-  choose_backup(phone, tab.downloads()[0].body)
-  phone.click("Restore")
+  phone = restore_on_phone(take_backup(tab))
   phone.click("Sites")
   phone.click("Fern")
   expect phone.texts(css(".ledger li")) == entries
@@ -128,8 +113,7 @@ test "a site that was last read today joins the round with a visit, and Undo tak
 test "a line whose address has a comma in it stays to be mended, and says how" {
   line = each("https://moss.example/,Moss and Fern", "https://moss.example/map/1,2")
   tab = open_tab("/sites")
-  tab.click("Add sites")
-  tab.type("Addresses", line)
+  paste_sites(tab, line)
   expect tab.is_disabled("Add 0 sites")
   tab.type("Addresses", "{line}\nann.example")
   tab.click("Add 1 site")
@@ -152,8 +136,7 @@ test "Edit and Moved still take an address that has a comma in it" {
 test "the advice on a line that's left isn't cut short on a phone" {
   tab = open_tab("/sites")
   tab.resize(360, 740)
-  tab.click("Add sites")
-  tab.type("Addresses", "https://moss.example/,Moss\nno address")
+  paste_sites(tab, "https://moss.example/,Moss\nno address")
   advice = css(".preview li.muted")
   expect tab.count(advice) == 2 and not tab.overflows_horizontally(advice)
 }

@@ -1,5 +1,6 @@
 import test_tabs { BrowserTab, css, open_tab }
-import ../books { ada, busy, choose_backup, cy, newcomer, open_book, round_names }
+import ../books { ada, busy, cy, newcomer, open_book, round_names }
+import ../steps { restore_backup }
 
 with test_tabs
 
@@ -9,10 +10,9 @@ fn old_backup(evening: Int) -> Text {
   `{"settings":{"evening":` + "{evening}" + `,"max_gap":45},"sites":[` + sites + "]}"
 }
 
-fn restore(tab: BrowserTab, text: Str) {
+fn restore_for_tonight(tab: BrowserTab, text: Str) {
   tab.visit("/about")
-  choose_backup(tab, text.bytes)
-  tab.click("Restore")
+  restore_backup(tab, text)
   tab.visit("/")
 }
 
@@ -22,7 +22,7 @@ fn aim_shown(tab: BrowserTab) -> List<Text> {
 
 test "an old backup starts on keeping the index fresh, and its round says what each visit is worth" {
   tab = open_book([cy()], aim: :changes)
-  restore(tab, old_backup(30))
+  restore_for_tonight(tab, old_backup(30))
   expect aim_shown(tab) == ["Keep the index fresh"] and round_names(tab) == ["New", "Cy", "Busy"]
   expect tab.texts(css(".why")) == [
     "Never seen · worth 30.0 days · 3 min",
@@ -34,7 +34,7 @@ test "an old backup starts on keeping the index fresh, and its round says what e
 
 test "the aim decides who gets a short evening, and is remembered" {
   tab = open_tab("/")
-  restore(tab, old_backup(6))
+  restore_for_tonight(tab, old_backup(6))
   expect round_names(tab) == ["New", "Cy"] and tab.texts(css(".fresh-now")) == ["28%"]
   tab.click("Find changes")
   for _ in 0..2 {

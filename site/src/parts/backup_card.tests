@@ -1,14 +1,16 @@
-import test_tabs { BrowserTab, css, open_tab, role, wait }
-import ../books { choose_backup, cy, edit_site, neighbors, open_book, round_names, site_named }
+import test_tabs { BrowserTab, css, open_tab, role }
+import ../books { backup_of, cy, neighbors, open_book, round_names, site_named }
 import ../rules/site { Settings }
+import ../steps {
+  add_sites, choose_backup, edit_site, log_move, restore_backup, restore_on_phone, take_backup,
+}
 
 with test_tabs
 
 test "a backup takes the sites and the settings to another browser" {
   tab = open_book(neighbors())
   tab.type("Time to spend", "15")
-  tab.click("Guide & backup")
-  tab.click("Download a backup")
+  downloaded = take_backup(tab)
   tab.click("Download visits as CSV")
   expect tab.downloads().map(file => file.name)
     == ["visiting-book-2027-03-01.json", "visits-2027-03-01.csv"]
@@ -16,11 +18,9 @@ test "a backup takes the sites and the settings to another browser" {
 
   phone = open_tab("/about", browser: "phone")
   phone.click("Sites")
-  phone.click("Add sites")
-  phone.type("Addresses", "replaced.example")
-  phone.click("Add 1 site")
+  add_sites(phone, "replaced.example")
   phone.back()
-  choose_backup(phone, tab.downloads()[0].body)
+  choose_backup(phone, downloaded)
   expect phone.has_text(
     role(:dialog),
     "has 7 sites and 18 visits. They’ll replace the 1 site and 0 visits here.",
@@ -34,9 +34,9 @@ test "a backup takes the sites and the settings to another browser" {
 
 test "a file that isn't a backup, or a change of mind, leaves the book alone" {
   tab = open_book(neighbors(), at: "/about")
-  choose_backup(tab, "hello".bytes)
+  choose_backup(tab, "hello")
   expect tab.has_text(css(".toast"), "Nothing was changed.")
-  choose_backup(tab, `{"settings":{},"sites":[]}`.bytes)
+  choose_backup(tab, `{"settings":{},"sites":[]}`)
   tab.click("Cancel")
   tab.click("Sites")
   expect tab.is_visible("7 sites in the book")
@@ -45,12 +45,12 @@ test "a file that isn't a backup, or a change of mind, leaves the book alone" {
 test "a backup that breaks the book's rules says how, and leaves the book alone" {
   tab = open_book(neighbors(), at: "/about")
   sites = [site_named("Ann", [(2, :same), (1, :failed)]), site_named("Bo", [])]
-  good = backup.write(Backup { settings: Settings {}, sites })
+  good = backup_of(sites)
   (bad, why) = each(
     (good.replace("bo.example", "ann.example"), "Ann and Bo are the same site"),
     (good.replace("20877", "20876"), "Ann has more than one finding for 2027-02-27."),
   )
-  choose_backup(tab, bad.bytes)
+  choose_backup(tab, bad)
   expect tab.has_text(css(".toast"), why) and not tab.is_visible(role(:dialog))
   tab.click("Sites")
   expect tab.is_visible("7 sites in the book")
@@ -64,9 +64,8 @@ test "a saved site that can't be read is reported, and isn't erased" {
   expect round_names(tab) == ["Bo", "Di", "Cy"] and tab.stored_file("sites/ann") is not none
 }
 
-fn choose_backup_of_moss(tab: BrowserTab) {
-  sites = [site_named("Moss", [(9, :same)])]
-  choose_backup(tab, backup.write(Backup { settings: Settings { evening: 15 }, sites }).bytes)
+fn backup_of_moss() -> Text {
+  backup_of([site_named("Moss", [(9, :same)])], settings: Settings { evening: 15 })
 }
 
 fn says(tab: BrowserTab, words: Str) -> Bool { tab.has_text(css("body"), words) }
@@ -76,7 +75,7 @@ test "a restore clears a saved site that can't be read, and its question says so
   tab.store_file("sites/ann", "damaged".bytes)
   tab.reload()
   expect says(tab, "1 saved site couldn’t be read")
-  choose_backup_of_moss(tab)
+  choose_backup(tab, backup_of_moss())
   expect tab.has_text(role(:dialog), "1 saved site that couldn’t be read will be erased too.")
   tab.click("Restore")
   expect says(tab, "The book has been restored.") and not says(tab, "couldn’t be read")
@@ -87,8 +86,7 @@ test "a restore clears a saved site that can't be read, and its question says so
 test "with storage full, a restore says that the book couldn't be saved" {
   tab = open_book(neighbors(), at: "/about")
   tab.set_storage_full(true)
-  choose_backup_of_moss(tab)
-  tab.click("Restore")
+  restore_backup(tab, backup_of_moss())
   expect not says(tab, "has been restored") and says(tab, "The book couldn’t be saved")
 }
 
@@ -109,7 +107,7 @@ test "whatever state storage is in, a restore is reported just when it holds the
   if trouble is (:was_full | :still_full) { tab.click("Same") }
   tab.set_storage_full(trouble is (:full | :still_full))
   tab.click("Guide & backup")
-  choose_backup_of_moss(tab)
+  choose_backup(tab, backup_of_moss())
   expect tab.has_text(role(:dialog), "couldn’t be read") == not damaged.is_empty()
 
   has_room = trouble is (:nothing | :was_full)
@@ -131,8 +129,7 @@ test "a restore that failed can be tried again once there's room" {
   tab = open_book(neighbors(), at: "/about")
   for is_full in [true, true, false] {
     tab.set_storage_full(is_full)
-    choose_backup_of_moss(tab)
-    tab.click("Restore")
+    restore_backup(tab, backup_of_moss())
     expect says(tab, "has been restored") == not is_full
     expect says(tab, "The book couldn’t be saved") == is_full
     tab.click(css(".toast button"))
@@ -145,7 +142,7 @@ test "a restore that failed can be tried again once there's room" {
 test "declining a restore keeps a saved site that can't be read" {
   tab = open_book([], at: "/about")
   tab.store_file("sites/damaged", "damaged".bytes)
-  choose_backup_of_moss(tab)
+  choose_backup(tab, backup_of_moss())
   tab.click("Cancel")
   expect stored_ids(tab) == ["damaged"] and says(tab, "couldn’t be read")
 }
@@ -161,23 +158,17 @@ test "the aim, importance and gap outlast a move, Undo after Remove, and a backu
   tab = open_book([cy()])
   edit_site(tab, "cy", "Importance", "Minor")
   edit_site(tab, "cy", "Own gap, in days", "14")
-  for target in ["Find changes", "Moved"] { tab.click(target) }
-  tab.type("New address", "cyril.example")
-  for target in ["Log the move", "Cy", "Remove", css("dialog button", text: "Remove"), "Undo"] {
-    tab.click(target)
-  }
-
+  tab.click("Find changes")
+  log_move(tab, "cyril.example", by: "Log the move")
+  for target in ["Cy", "Remove", css("dialog button", text: "Remove"), "Undo"] { tab.click(target) }
   expect has_cy_as_he_left_it(tab) and tab.is_visible("cyril.example")
-  for target in ["Guide & backup", "Download a backup"] { tab.click(target) }
-  good = tab.downloads()[0].text()
 
-  phone = open_tab("/about", browser: "phone")
-  choose_backup(phone, good.bytes)
-  phone.click("Restore")
+  good = take_backup(tab)
+  phone = restore_on_phone(good)
   expect has_cy_as_he_left_it(phone)
 
   phone.visit("/about")
-  choose_backup(phone, good.replace(`"own_gap":14`, `"own_gap":6`).bytes)
+  choose_backup(phone, good.replace(`"own_gap":14`, `"own_gap":6`))
   expect says(phone, "Nothing was changed.") and not phone.is_visible(role(:dialog))
   expect has_cy_as_he_left_it(phone)
 }

@@ -1,7 +1,6 @@
-import test_tabs { BrowserTab, css, in_row, open_tab, wait }
-import ../books { at_mark, choose_backup, cy, open_three }
-import ../rules/backup { Backup }
-import ../rules/site { Settings }
+import test_tabs { BrowserTab, css, in_row }
+import ../books { at_mark, backup_of, cy, open_three }
+import ../steps { choose_backup, paste_sites, type_move }
 
 with test_tabs
 
@@ -12,26 +11,17 @@ fn open_box(tab: BrowserTab, box: Box) {
   match box {
     :move => {
       for key in ["c", "c", "m"] { tab.press(key) }
-      tab.type("New address", "new.example")
+      type_move(tab, "new.example")
     }
-    :add | :add_and_mend => {
-      tab.click("Add sites")
-      tab.type(
-        "Addresses",
-        if box is :add {
-          "z.example"
-        } else {
-          "z.example\ny.example\nx.example\nw.example\nno address"
-        },
-      )
-    }
+    :add => paste_sites(tab, "z.example")
+    :add_and_mend => paste_sites(tab, "z.example\ny.example\nx.example\nw.example\nno address")
     :edit_site => for target in ["Busy", "Edit"] { tab.click(target) }
     :remove => for target in ["Busy", "Remove"] { tab.click(target) }
     :gap => for target in ["Sites", "Select Ada", "Set gap"] { tab.click(target) }
     :menu => for target in ["Sites", "Select Ada", "Set importance"] { tab.click(target) }
     :restore => {
       tab.click("Guide & backup")
-      choose_backup(tab, backup.write(Backup { settings: Settings {}, sites: [cy()] }).bytes)
+      choose_backup(tab, backup_of([cy()]))
     }
     :toast => for target in ["Cy", "Strike out", "Tonight"] { tab.click(target) }
   }
@@ -99,7 +89,7 @@ test "whatever is behind a dialog's button, a double click leaves it alone" {
 test "a double click still selects a word in a dialog's field" {
   tab = open_three()
   tab.press("m")
-  tab.type("New address", "typo")
+  type_move(tab, "typo")
   tab.double_click("New address")
   tab.press("x")
   expect tab.value("New address") == "x"

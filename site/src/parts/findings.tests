@@ -1,5 +1,6 @@
 import test_tabs { in_row }
 import ../books { neighbors, open_book }
+import ../steps { log_move }
 
 test "the sites that changed or moved tonight can be copied, at their new addresses"
     with test_tabs {
@@ -7,9 +8,7 @@ test "the sites that changed or moved tonight can be copied, at their new addres
   tab.click(in_row("bo.example", "Changed"))
   tab.click(in_row("di.example", "Failed"))
   tab.click(in_row("cy.example", "Same"))
-  tab.click(in_row("ann.example", "Moved"))
-  tab.type("New address", "annex.example")
-  tab.press("enter")
+  log_move(tab, "annex.example", row: "ann.example")
   expect tab.is_visible("2 sites have changed or moved.")
   tab.click("Copy addresses")
   expect tab.copied() == "https://annex.example\nhttps://bo.example"

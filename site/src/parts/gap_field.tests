@@ -1,6 +1,7 @@
 import test_tabs { css, open_tab, role, wait }
-import ../books { cy, edit_site, neighbors, open_book, round_names, site_named }
+import ../books { cy, neighbors, open_book, round_names, site_named }
 import ../rules/site { Aim, Site }
+import ../steps { edit_site }
 
 with test_tabs
 

@@ -1,6 +1,7 @@
 import test_tabs { css }
-import ../books { ada, cy, edit_site, open_book, round_names, site_named }
+import ../books { ada, cy, open_book, round_names, site_named }
 import ../rules/site { Aim, Site }
+import ../steps { edit_site }
 
 with test_tabs
 

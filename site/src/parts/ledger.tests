@@ -1,5 +1,6 @@
 import test_tabs { BrowserTab, css, in_row, role }
 import ../books { march_1, neighbors, open_book, open_three, round_names, saved_on, site_named }
+import ../steps { log_move }
 
 with test_tabs
 
@@ -15,9 +16,7 @@ const anns_visits: List<Text> = [
 test "a move keeps every visit and the estimate" {
   tab = open_book(neighbors(), at: "/sites/ann")
   expect ledger(tab) == anns_visits and tab.is_visible("every 10 days")
-  tab.click("Moved")
-  tab.type("New address", "annex.example")
-  tab.press("enter")
+  log_move(tab, "annex.example")
   expect ledger(tab) == ["Mar 1, 2027 moved to annex.example"] + anns_visits
   expect tab.is_visible("every 10 days") and tab.address() == "/sites/ann"
   expect tab.texts(css(".addresses li")) == ["annex.example", "ann.example"]

@@ -1,9 +1,9 @@
 import test_tabs { css, in_row, open_tab, wait }
 import ../books {
-  at_mark, busy, choose_backup, cy, march_1, open_book, open_three, pressed, saved_on, saved_site,
-  site_named,
+  at_mark, busy, cy, march_1, open_book, open_three, pressed, saved_on, saved_site, site_named,
 }
 import ../rules/site { Site }
+import ../steps { finish_move, log_move, restore_backup, take_backup }
 
 with test_tabs
 
@@ -62,9 +62,9 @@ test "U gives back the finding that was replaced, with the mark, and then takes 
 
 test "Undo after a failure puts the finding back before the move" {
   tab = open_three(at: "/sites/cy")
-  for button in ["Changed", "Moved"] { tab.click(button) }
-  tab.type("New address", "new.example")
-  for button in ["Log the move", "Failed"] { tab.click(button) }
+  tab.click("Changed")
+  log_move(tab, "new.example", by: "Log the move")
+  tab.click("Failed")
   expect tab.is_visible(css(".outage"))
   tab.click("Undo")
   expect saved_on(tab, "cy", march_1) == "changed moved"
@@ -97,11 +97,7 @@ fn follows_the_model(presses: [(Bool, Button)]) {
     model.press(button)
     tab.type("Day of the visit", if is_earlier { "2027-02-26" } else { "2027-03-01" })
     tab.click(css(if button is :undo { ".undo" } else { ".outcome[data-outcome={button.name}]" }))
-    if button is :moved {
-      tab.type("New address", "new{count}.example")
-      tab.press("enter")
-    }
-
+    if button is :moved { finish_move(tab, "new{count}.example") }
     expect [march_1, march_1 - 3].map(day => saved_on(tab, "busy", day))
       == models.map(one => one.entries.join(" "))
   }
@@ -149,9 +145,8 @@ test "after a reload or a restore, Undo just takes the entry out" {
   if each(false, true) {
     tab.reload()
   } else {
-    for target in ["Guide & backup", "Download a backup"] { tab.click(target) }
-    choose_backup(tab, tab.downloads()[0].body)
-    for target in ["Restore", "Sites", "Cy"] { tab.click(target) }
+    restore_backup(tab, take_backup(tab))
+    for target in ["Sites", "Cy"] { tab.click(target) }
   }
 
   tab.click("Undo")

@@ -1,4 +1,4 @@
-import test_tabs { css, in_row, wait }
+import test_tabs { css, in_row }
 import ../books { neighbors, open_book, round_names, site_named }
 import ../laptop { Laptop, Lid, come_back_after }
 import ../today { WallClock }

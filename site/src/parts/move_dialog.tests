@@ -1,13 +1,12 @@
-import test_tabs { css, in_row, role, wait }
+import test_tabs { in_row, role }
 import ../books { march_1, neighbors, open_book, open_three, pressed, round_names, saved_on }
+import ../steps { finish_move, log_move, type_move }
 
 with test_tabs
 
 test "a move changes the link, can share its day with a finding, and can be taken back" {
   tab = open_book(neighbors())
-  tab.click(in_row("Ann", "Moved"))
-  tab.type("New address", "annex.example/home")
-  tab.press("enter")
+  log_move(tab, "annex.example/home", row: "Ann")
   tab.click(in_row("Ann", "Changed"))
   expect pressed(tab) == ["Changed", "Moved"] and round_names(tab) == ["Bo", "Di", "Cy", "Ann"]
   expect tab.attribute("annex.example/home", "href") == "https://annex.example/home"
@@ -23,8 +22,7 @@ test "a move that's refused or abandoned logs nothing" {
   tab.click(in_row("Ann", "Moved"))
   tab.click("Log the move")
   expect tab.texts(role(:alert)) == ["That isn’t a web address."]
-  tab.type("New address", "www.bo.example")
-  tab.click("Log the move")
+  finish_move(tab, "www.bo.example", by: "Log the move")
   expect tab.texts(role(:alert)) == ["That address belongs to Bo, which is already in the book."]
   tab.press("escape")
   expect pressed(tab).is_empty()
@@ -40,7 +38,7 @@ test "after a double click on either button, the next key logs the site that was
   tab = open_three()
   tab.resize(width, height)
   for key in ["c", "c", "m"] { tab.press(key) }
-  tab.type("New address", "new.example")
+  type_move(tab, "new.example")
   tab.double_click(button)
   tab.press("s")
   expect ["cy", "ada", "busy"].map(id => saved_on(tab, id, march_1))

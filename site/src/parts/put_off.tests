@@ -1,9 +1,9 @@
-import test_tabs { BrowserTab, css, in_row, open_tab, wait }
-import ../books {
-  ada, busy, choose_backup, cy, edit_site, listed_as_put_off, open_short_evening, put_off_until,
-  round_names, site_named,
-}
+import test_tabs { BrowserTab, css, in_row }
+import ../books { ada, busy, cy, listed_as_put_off, open_short_evening, round_names, site_named }
 import ../laptop { Laptop, Lid, come_back_after }
+import ../steps {
+  edit_site, log_move, put_off_until, restore_backup, restore_on_phone, take_backup,
+}
 import ../today { WallClock }
 
 with test_tabs, WallClock, Lid = Laptop {}
@@ -81,18 +81,11 @@ test "the day outlasts a move, an edit, Undo after Remove, a reload and a backup
   edit_site(tab, "cy", "Note", "Back in May")
   tab.visit("/sites/cy")
   tab.type("Day of the visit", "2027-02-27")
-  tab.click("Moved")
-  tab.type("New address", "cyril.example")
-  for target in ["Log the move", "Remove", css("dialog button", text: "Remove"), "Undo"] {
-    tab.click(target)
-  }
-
+  log_move(tab, "cyril.example", by: "Log the move")
+  for target in ["Remove", css("dialog button", text: "Remove"), "Undo"] { tab.click(target) }
   tab.reload()
-  for target in ["Guide & backup", "Download a backup"] { tab.click(target) }
 
-  phone = open_tab("/about", browser: "phone")
-  choose_backup(phone, tab.downloads()[0].body)
-  phone.click("Restore")
+  phone = restore_on_phone(take_backup(tab))
   expect absence_on_page(phone, "cy") == ["Put off until Mar 8, 2027"]
   expect round_names(phone) == ["Ada"]
 }
@@ -107,12 +100,8 @@ test "an old book or backup has nothing put off" {
     tab.store_file("sites/cy", old_cy.bytes)
   } else {
     tab.visit("/about")
-    choose_backup(tab, concat([
-      `{"settings":{"evening":6,"max_gap":180,"aim":"freshness"},"sites":[`,
-      old_cy,
-      "]}",
-    ]))
-    tab.click("Restore")
+    opening = `{"settings":{"evening":6,"max_gap":180,"aim":"freshness"},"sites":[`
+    restore_backup(tab, opening + old_cy + "]}")
   }
 
   expect absence_on_page(tab, "cy").is_empty() and round_names(tab) == ["Cy"]

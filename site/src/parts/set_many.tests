@@ -1,7 +1,7 @@
-import json
 import test_tabs { BrowserTab, css, in_row, open_tab, role, wait }
-import ../books { ada, cy, edit_site, open_book, site_named }
+import ../books { ada, cy, open_book, saved_site, site_named, table_names }
 import ../rules/site { Site }
+import ../steps { edit_site }
 
 with test_tabs
 
@@ -22,11 +22,6 @@ fn set_importance(tab: BrowserTab, label: Str) {
 
 fn undo(tab: BrowserTab) { tab.click(css(".toast button", text: "Undo")) }
 
-fn saved(tab: BrowserTab, id: Str) -> Site {
-  wait(1s)
-  json.decode<Site>((tab.stored_file("sites/{id}") else panic("it isn't saved")).text())
-}
-
 fn time_needed(tab: BrowserTab) -> Text {
   tab.click("Freshness")
   tab.texts(css(".stats dd"))[3]
@@ -45,7 +40,8 @@ test "a gap is set for rows on any page, and Undo gives each its own back and ke
   select(tab, ["S28", "S29"])
   set_gap(tab, "7")
   expect tab.is_visible("Gave 7 sites a gap of 7 days.") and not tab.is_visible("Set gap")
-  expect saved(tab, "s00") == Site { ..sites[0], own_gap: 7 } and saved(tab, "s29").own_gap == 7
+  expect saved_site(tab, "s00") == Site { ..sites[0], own_gap: 7 }
+    and saved_site(tab, "s29").own_gap == 7
   expect time_needed(tab) == "5 min a day"
 
   wait(1m)
@@ -53,7 +49,7 @@ test "a gap is set for rows on any page, and Undo gives each its own back and ke
   undo(tab)
   expect tab.is_visible("Maximum gap: 45 days, its own") and tab.is_visible("Favorite")
   expect tab.texts(css(".ledger b")) == ["failed", "last read"]
-  for site in sites[1..] { expect saved(tab, site.id) == site }
+  for site in sites[1..] { expect saved_site(tab, site.id) == site }
 }
 
 fn trio() -> List<Site> {
@@ -68,31 +64,34 @@ test "importance is set for just the selected rows, and Undo keeps what another 
   tab = open_book(trio(), at: "/sites")
   select(tab, ["Ada", "Cy"])
   set_importance(tab, "Favorite")
-  expect tab.is_visible("Made 2 sites Favorite.") and saved(tab, "bo") == trio()[1]
+  expect tab.is_visible("Made 2 sites Favorite.") and saved_site(tab, "bo") == trio()[1]
   for i in [0, 2] {
-    expect saved(tab, trio()[i].id) == Site { ..trio()[i], importance: :favorite }
+    expect saved_site(tab, trio()[i].id) == Site { ..trio()[i], importance: :favorite }
   }
 
   other = open_tab("/")
   other.click(in_row("ada.example", "Changed"))
   edit_site(other, "ada", "Own gap, in days", "21")
-  revised = saved(other, "ada")
+  wait(1s)
+  revised = saved_site(other, "ada")
   undo(tab)
   expect revised.history.visits.size == 2 and revised.own_gap == 21
-  expect saved(tab, "ada") == Site { ..revised, importance: :minor }
-    and saved(tab, "cy") == trio()[2]
+  expect saved_site(tab, "ada") == Site { ..revised, importance: :minor }
+    and saved_site(tab, "cy") == trio()[2]
 }
 
 test "a bad gap is refused for many sites too, and a blank one clears theirs" {
   tab = open_book(trio(), at: "/sites")
   select(tab, ["Ada", "Bo"])
   set_gap(tab, each("6", "366", "7.5"))
-  expect tab.has_text(role(:alert), "from 7 to 365 whole days") and saved(tab, "ada") == trio()[0]
+  expect tab.has_text(role(:alert), "from 7 to 365 whole days")
+    and saved_site(tab, "ada") == trio()[0]
   tab.click("Cancel")
   set_gap(tab, "")
-  expect saved(tab, "ada") == Site { ..trio()[0], own_gap: none } and saved(tab, "cy") == trio()[2]
+  expect saved_site(tab, "ada") == Site { ..trio()[0], own_gap: none }
+    and saved_site(tab, "cy") == trio()[2]
   undo(tab)
-  for site in trio() { expect saved(tab, site.id) == site }
+  for site in trio() { expect saved_site(tab, site.id) == site }
 }
 
 test "Undo doesn't bring back a site that was removed since" {
@@ -103,5 +102,5 @@ test "Undo doesn't bring back a site that was removed since" {
   tab.click("Remove 1 site")
   wait(20s)
   undo(tab)
-  expect tab.texts(css(".row-link")) == ["Ada", "Cy"] and saved(tab, "ada") == trio()[0]
+  expect table_names(tab) == ["Ada", "Cy"] and saved_site(tab, "ada") == trio()[0]
 }

@@ -1,6 +1,7 @@
 // A site with one look is taken to change every 30 days, so after n days it's e^(-n/30) fresh.
 import test_tabs { BrowserTab, css, in_row, open_tab }
-import ../books { ada, busy, cy, edit_site, neighbors, newcomer, open_book, site_named }
+import ../books { ada, busy, cy, neighbors, newcomer, open_book, site_named }
+import ../steps { edit_site }
 
 with test_tabs
 

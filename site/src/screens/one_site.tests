@@ -1,15 +1,16 @@
 import test_tabs { BrowserTab, css, in_row, role, wait }
 import ../books { neighbors, open_book, site_named }
+import ../laptop { Laptop, Lid, come_back_after }
 import ../rules/history { Outcome }
 import ../rules/site { Site }
-import ../laptop { Laptop, Lid, come_back_after }
+import ../steps { log_move }
 import ../today { WallClock }
 
 with test_tabs, WallClock, Lid = Laptop {}
 
 // Six changes in eight weekly visits, which is the case that pace.tests has figures for.
-fn busy() -> Site {
-  site_named("Busy", [
+fn weekly() -> Site {
+  site_named("Weekly", [
     (59, :same), (52, :changed), (45, :changed), (40, :failed), (38, :same), (31, :changed),
     (24, :changed), (17, :same), (10, :changed), (3, :changed),
   ])
@@ -18,7 +19,7 @@ fn busy() -> Site {
 fn figures(tab: BrowserTab) -> List<Text> { tab.texts(css(".stats dd")) }
 
 test "a site's figures allow for hidden updates" {
-  tab = open_book([busy()], at: "/sites/busy")
+  tab = open_book([weekly()], at: "/sites/weekly")
   expect figures(tab) == [
     "every 7 days",
     "Plausibly every 3 days to every 14 days",
@@ -30,7 +31,7 @@ test "a site's figures allow for hidden updates" {
 }
 
 test "failing to load today changes none of a site's figures, or its line" {
-  tab = open_book([busy()], at: "/sites/busy")
+  tab = open_book([weekly()], at: "/sites/weekly")
   (before, line) = (figures(tab), tab.attribute(css("path.line"), "d"))
   tab.click("Failed")
   expect tab.is_visible("Unreachable") and line is not none
@@ -40,9 +41,7 @@ test "failing to load today changes none of a site's figures, or its line" {
 test "a site that has moved, and won't load at its new address, hasn't been seen" {
   tab = open_book([site_named("Bo", [(100, :same)])], at: "/sites/bo")
   before = figures(tab)
-  tab.click("Moved")
-  tab.type("New address", "new.example")
-  tab.press("enter")
+  log_move(tab, "new.example")
   tab.click("Failed")
   expect figures(tab) == before
   expect tab.texts(css(".readout")) == ["Mar 1, 2027: 4%, moved, failed"]
@@ -81,9 +80,7 @@ test "a move brings a gone site back to the round, unseen for as long as it was"
   tab = open_book(neighbors(), at: "/sites/flo")
   expect tab.is_visible("Gone")
   tab.type("Day of the visit", "2027-02-28")
-  tab.click("Moved")
-  tab.type("New address", "flow.example")
-  tab.press("enter")
+  log_move(tab, "flow.example")
   expect not tab.is_visible("Gone")
   tab.click("Tonight")
   expect tab.texts(in_row("flow.example", css(".why")))

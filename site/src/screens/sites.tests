@@ -1,10 +1,9 @@
-import test_tabs { BrowserTab, css, in_row, role }
-import ../books { neighbors, open_book, site_named }
+import test_tabs { css, in_row, role }
+import ../books { neighbors, open_book, site_named, table_names }
 import ../rules/site { Site }
+import ../steps { add_sites }
 
 with test_tabs
-
-fn names(tab: BrowserTab) -> List<Text> { tab.texts(css(".row-link")) }
 
 test "each site's row has its figures" {
   tab = open_book(neighbors() + [site_named("Hal", [])], at: "/sites")
@@ -26,7 +25,7 @@ test "sites sort by their figures, and are found by an address that they've left
     at: "/sites",
   )
   tab.click(role(:button, "Last seen"))
-  expect names(tab) == ["Gus", "Ann", "Di", "Cy", "Ivy", "Bo", "Ed", "Flo"]
+  expect table_names(tab) == ["Gus", "Ann", "Di", "Cy", "Ivy", "Bo", "Ed", "Flo"]
   tab.type(css("input[type=search]"), "ivy.example")
   expect tab.texts(css("tbody tr"))
     == ["Ivy new.example Probably changed Ordinary – not known yet 30 days ago 63% 2"]
@@ -39,7 +38,7 @@ test "removed sites can be put back, with their visits" {
   tab.click(in_row("Flo", role(:checkbox)))
   tab.click("Remove 2 sites")
   tab.click("Remove")
-  expect names(tab) == ["Bo", "Cy", "Di", "Ed", "Gus"]
+  expect table_names(tab) == ["Bo", "Cy", "Di", "Ed", "Gus"]
   tab.click("Undo")
   expect tab.texts(css("tbody tr")) == before
 }
@@ -53,16 +52,13 @@ test "the question counts all that would go, and declining keeps the sites selec
   tab.click("Remove 3 sites")
   expect tab.has_text(role(:dialog), "3 sites and 5 entries would go")
   tab.click("Cancel")
-  expect names(tab).size == 9 and tab.is_visible("Remove 3 sites")
+  expect table_names(tab).size == 9 and tab.is_visible("Remove 3 sites")
 }
 
 test "a site that's added with the day it was last read starts its clock from then" {
   tab = open_book([], at: "/sites")
   expect tab.is_visible("There are no sites in the book yet.")
-  tab.click("Add sites")
-  tab.type("Addresses", "moss.example Moss")
-  tab.type("Last read on (if you know)", "2027-02-09")
-  tab.click("Add 1 site")
+  add_sites(tab, "moss.example Moss", last_read: "2027-02-09")
   expect tab.texts(css("tbody tr"))
     == ["Moss moss.example Probably fresh Ordinary – not known yet 20 days ago 49% 1"]
 }
@@ -85,18 +81,18 @@ test "the table shows importance and own gaps, and sorts by their values" {
     "Di di.example Never seen Favorite 30 days not known yet never – 0",
   ]
   tab.click(css("th button", text: "Importance"))
-  expect names(tab) == ["Di", "Bo", "Cy", "Ann"]
+  expect table_names(tab) == ["Di", "Bo", "Cy", "Ann"]
   tab.click(css("th button", text: "Own gap"))
-  expect names(tab) == ["Cy", "Di", "Ann", "Bo"]
+  expect table_names(tab) == ["Cy", "Di", "Ann", "Bo"]
 }
 
 test "the table filters by importance" {
   tab = open_book(mixed_book(), at: "/sites")
   tab.click("Filter by Importance")
   tab.click("Ordinary")
-  expect names(tab) == ["Bo", "Cy"]
+  expect table_names(tab) == ["Bo", "Cy"]
   tab.click("Minor")
-  expect names(tab) == ["Ann", "Bo", "Cy"]
+  expect table_names(tab) == ["Ann", "Bo", "Cy"]
 }
 
 test "on a tablet, every column shows without scrolling sideways" {
