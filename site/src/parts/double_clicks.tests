@@ -1,5 +1,6 @@
 import test_tabs { BrowserTab, css, in_row }
-import ../books { at_mark, backup_of, cy, open_three }
+import ../books { at_mark, backup_of, cy, open_book, open_three, pressed, site_named }
+import ../rules/site { Site }
 import ../steps { choose_backup, paste_sites, type_move }
 
 with test_tabs
@@ -108,4 +109,27 @@ test "a double click on Not tonight doesn't give the mark to the line that slide
   tab.click(in_row("Ada", "Changed"))
   tab.double_click(in_row("Cy", "Not tonight"))
   expect at_mark(tab) == ["Busy"]
+}
+
+fn moved_and_changed() -> Site {
+  site_named("Bo", [(50, :same), (0, :moved("https://new.example")), (0, :changed)])
+}
+
+test "a double click on Undo takes back the finding, and keeps the move" {
+  tab = open_book([moved_and_changed()])
+  tab.double_click("Undo")
+  expect pressed(tab) == ["Moved"]
+}
+
+test "a double click on any button that changes a site's visits does what one click does" {
+  set_time_limit(120s)
+  target = each("Changed", "Same", "Failed", "Undo", in_row("after 50 days", "Strike out"))
+  var ledgers = List<List<Text>>()
+  for is_double in [false, true] {
+    tab = open_book([moved_and_changed()], at: "/sites/bo")
+    if is_double { tab.double_click(target) } else { tab.click(target) }
+    ledgers.push(tab.texts(css(".ledger li")))
+  }
+
+  expect ledgers[1] == ledgers[0] and ledgers[0].has("Mar 1, 2027 moved to new.example")
 }

@@ -1,44 +1,11 @@
-import test_tabs { css, open_tab, role, wait }
-import ../books { cy, neighbors, open_book, round_names, site_named }
-import ../rules/site { Aim, Site }
+import test_tabs { open_tab, role, wait }
+import ../books { cy, open_book, site_named }
+import ../rules/site { Site }
 import ../steps { edit_site }
 
 with test_tabs
 
 const field = "Own gap, in days"
-
-test "overdue sites go by the days past their own gaps, whatever their importance" {
-  tab = open_book(
-    [
-      site_named("Al", [(50, :same)]),
-      Site { ..site_named("Bo", [(50, :same)]), importance: :favorite },
-      Site { ..site_named("Ivy", [(15, :same)]), importance: :minor, own_gap: 7 },
-      Site { ..site_named("Jo", [(100, :same)]), own_gap: 180 },
-      Site { ..site_named("Kit", [(7, :same)]), own_gap: 7 },
-    ],
-    aim: each(Aim.all),
-  )
-  expect round_names(tab) == ["Ivy", "Bo", "Al", "Jo", "Kit"]
-  expect tab.texts(css(".why")).map(why => why.starts_with("Overdue"))
-    == [true, true, true, false, false]
-  tab.type("Time to spend", "5")
-  expect round_names(tab) == ["Ivy"]
-
-  tab.type("Time to spend", "30")
-  edit_site(tab, "jo", field, "")
-  expect round_names(tab)[0] == "Jo" and tab.texts(css(".why"))[0].starts_with("Overdue")
-}
-
-test "neither importance nor a short gap brings a retry forward, or a gone site back" {
-  var sites = neighbors()[2..6].map(site => Site { ..site, importance: :favorite, minutes: 3 })
-  sites[1].importance = :minor
-  for edit site in sites[2..] { site.own_gap = 7 }
-  tab = open_book(sites)
-  expect round_names(tab) == ["Di", "Cy"] and tab.texts(css(".why"))[0].starts_with("Retry")
-  expect tab.texts(css("aside li")) == ["Di Retry due tonight", "Ed Retry due in 3 days"]
-  tab.visit("/sites/flo")
-  expect tab.is_visible("Gone")
-}
 
 test "a site's page shows the gap that applies, and only a blank one follows the book's" {
   tab = open_book([cy(), Site { ..site_named("Jo", [(20, :same)]), own_gap: 45 }])

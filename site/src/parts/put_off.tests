@@ -1,6 +1,10 @@
 import test_tabs { BrowserTab, css, in_row }
-import ../books { ada, busy, cy, listed_as_put_off, open_short_evening, round_names, site_named }
+import ../books {
+  ada, at_mark, busy, cy, listed_as_put_off, neighbors, open_book, open_short_evening, pressed,
+  round_names, site_named,
+}
 import ../laptop { Laptop, Lid, come_back_after }
+import ../rules/history { Outcome }
 import ../steps {
   edit_site, log_move, put_off_until, restore_backup, restore_on_phone, take_backup,
 }
@@ -13,6 +17,79 @@ fn absence_on_page(tab: BrowserTab, id: Str) -> List<Text> {
   said = tab.texts(css(".absence"))
   tab.visit("/")
   said
+}
+
+test "N puts the marked site off until tomorrow, and isn't a visit" {
+  tab = open_short_evening([ada(), busy(), cy()])
+  expect round_names(tab) == ["Cy", "Ada"] and tab.texts(css(".fresh-now")) == ["50%"]
+  tab.press("n")
+  expect round_names(tab) == ["Ada", "Busy"] and at_mark(tab) == ["Ada"]
+  expect listed_as_put_off(tab) == ["Cy Until Mar 2, 2027"]
+  expect tab.texts(css(".fresh-now")) == ["50%"]
+  tab.click("Cy")
+  expect tab.count(css(".ledger li")) == 1
+
+  tab.click("Tonight")
+  come_back_after(24h)
+  expect round_names(tab) == ["Cy", "Ada"] and listed_as_put_off(tab).is_empty()
+  expect tab.texts(css(".why"))[0].starts_with("50% likely changed · seen 21 days ago")
+}
+
+test "a site that's put off for tonight can be brought back from the list" {
+  tab = open_short_evening([ada(), busy(), cy()])
+  put_off_until(tab, "ada", "2027-03-08")
+  tab.click(in_row("cy.example", "Not tonight"))
+  expect round_names(tab) == ["Busy"]
+  expect listed_as_put_off(tab) == ["Cy Until Mar 2, 2027", "Ada Until Mar 8, 2027"]
+  tab.click(in_row("Cy", "Bring back"))
+  expect round_names(tab) == ["Cy", "Busy"]
+}
+
+test "however he puts a site off, the mark goes on past those he skipped, and U takes nothing back" {
+  set_time_limit(120s)
+  tab = open_book(neighbors(), aim: :changes)
+  for key in ["s", "j"] { tab.press(key) }
+  target = in_row("ann.example", "Not tonight")
+  match each("n", "click", "double click", "enter") {
+    "n" => tab.press("n")
+    "click" => tab.click(target)
+    "double click" => tab.double_click(target)
+    else => tab.press_in(target, "enter")
+  }
+
+  expect round_names(tab) == ["Bo", "Di", "Cy"] and at_mark(tab) == ["Cy"]
+  for key in ["u", "n"] { tab.press(key) }
+  expect round_names(tab) == ["Bo", "Di"] and at_mark(tab) == ["Di"]
+  for key in ["n", "n", "u"] { tab.press(key) }
+  expect round_names(tab) == ["Bo"] and at_mark(tab).is_empty() and pressed(tab) == ["Same"]
+}
+
+test "a site that has been visited tonight can't be put off from the round" {
+  tab = open_book([
+    site_named("Bo", [
+      (20, :same),
+      (0, each(Outcome.failed, Outcome.moved("https://new.example"))),
+    ]),
+  ])
+  for key in ["k", "n"] { tab.press(key) }
+  expect at_mark(tab) == ["Bo"] and listed_as_put_off(tab).is_empty()
+  expect not tab.is_visible("Not tonight")
+
+  tab.double_click("Undo")
+  expect tab.is_visible("Not tonight") and listed_as_put_off(tab).is_empty()
+}
+
+test "an overdue site that's put off still comes first, says why, and keeps any later day" {
+  tab = open_book(neighbors(), aim: :changes)
+  expect tab.count(css(".stays")) == 0
+  tab.press("n")
+  expect round_names(tab) == ["Bo", "Di", "Ann", "Cy"] and at_mark(tab) == ["Di"]
+  expect tab.has_text(css("#stop-bo .stays"), "past its maximum gap, so it stays")
+
+  put_off_until(tab, "bo", "2027-05-01")
+  tab.click(in_row("bo.example", "Not tonight"))
+  expect listed_as_put_off(tab)
+    == ["Bo Until May 1, 2027 It’s past its maximum gap, so it still comes first."]
 }
 
 test "a site that's put off from its page is out of the round until that day" {
