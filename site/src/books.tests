@@ -73,17 +73,18 @@ pub fn open_book(
   tab
 }
 
-// The evening has room for two sites, and the gap is too long to matter.
+// The evening has room for two sites.
 pub fn open_short_evening(sites: [Site]) -> BrowserTab { open_evening(sites, minutes: 6) }
 
 // The round is Cy, Ada and Busy.
 pub fn open_three(at: Str = "/", browser: Str = "tab") -> BrowserTab {
-  open_evening([ada(), busy(), cy()], minutes: 30, at: at, browser: browser)
+  open_evening([ada(), busy(), cy()], at: at, browser: browser)
 }
 
-fn open_evening(
+// The gap is too long to matter.
+pub fn open_evening(
   sites: [Site],
-  minutes: Evening,
+  minutes: Evening = 30,
   at: Str = "/",
   browser: Str = "tab",
 ) -> BrowserTab {

@@ -1,8 +1,8 @@
 // Which site has the mark after each kind of press.
 import test_tabs { BrowserTab, css, in_row }
-import ./books { at_mark, march_1, neighbors, open_book, pressed, site_named }
+import ./books { at_mark, march_1, neighbors, open_book, open_three, pressed, site_named }
 import ./rules/history { Visit }
-import ./steps { finish_move }
+import ./steps { finish_move, log_move }
 
 with test_tabs
 
@@ -151,4 +151,25 @@ test "the mark stays on a site whose move he undoes, though it has a finding" {
   finish_move(tab, "new.example")
   if each(false, true) { tab.press("u") } else { tab.click(in_row("new.example", "Undo")) }
   expect pressed(tab) == ["Same"] and at_mark(tab) == ["Bo"]
+}
+
+test "a reload puts the mark on the first site that hasn't been visited" {
+  tab = open_three()
+  for key in ["c", "j"] { tab.press(key) }
+  expect at_mark(tab) == ["Busy"]
+  tab.reload()
+  expect at_mark(tab) == ["Ada"]
+}
+
+test "on a site's own page, only a move for today takes the mark there" {
+  set_time_limit(120s)
+  (date, button) = (each("2027-03-01", "2027-02-28"), each("Same", "Undo", "Moved"))
+  tab = open_three()
+  tab.click("Sites")
+  tab.click("Ada")
+  tab.type("Day of the visit", date)
+  if button == "Undo" { tab.click("Same") }
+  if button == "Moved" { log_move(tab, "new.example") } else { tab.click(button) }
+  tab.click("Tonight")
+  expect at_mark(tab) == [if date == "2027-03-01" and button == "Moved" { "Ada" } else { "Cy" }]
 }

@@ -2,7 +2,7 @@ import test_tabs { css, in_row, open_blank_tab, role, wait }
 import ./books {
   at_mark, listed_as_put_off, march_1, open_book, open_three, round_names, saved_on, saved_site,
 }
-import ./laptop { Laptop, Lid }
+import ./laptop { Laptop, Lid, come_back_after }
 import ./steps { add_sites, finish_move, paste_sites }
 
 with test_tabs, WallClock, Lid = Laptop {}
@@ -129,6 +129,22 @@ test "an earlier day that he chose outlasts a sleep, and the day that was today 
   if button == "Moved" { finish_move(tab, "new.example", by: "Log the move") }
   expect saved_on(tab, "cy", meant) == button.lower_ascii()
   expect saved_site(tab, "cy").history.visits.size == 2 and tab.value("Day of the visit") == shown
+}
+
+test "a day that he typed too soon is today once it comes, and a blank field stays blank" {
+  (typed, shown) = each(("2027-03-02", "2027-03-03"), ("", ""))
+  tab = open_three(at: "/sites/cy")
+  tab.type("Day of the visit", typed)
+  tab.focus("Edit")  // A field keeps what's typed for as long as it has the focus.
+  for _ in 0..2 { come_back_after(24h) }
+  expect tab.value("Day of the visit") == shown
+}
+
+test "the mark goes back to the first line when the day turns" {
+  tab = open_three()
+  tab.press("j")
+  come_back_after(24h)
+  expect at_mark(tab) == ["Cy"]
 }
 
 test "after a sleep, Undo and U leave the day before alone" {

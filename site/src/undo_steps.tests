@@ -126,3 +126,24 @@ test "Undo keeps what another tab has logged since, for that day or another" {
   expect tab.texts(css(".ledger b")).join(" ") == left
   expect tab.has_text(css("body"), "nothing was taken back") == (date == "2027-03-01")
 }
+
+test "once Undo has refused, a second one takes out the other tab's finding" {
+  tab = open_three(at: "/sites/cy")
+  for button in ["Changed", "Same"] { tab.click(button) }
+  open_tab("/sites/cy").click("Failed")
+  wait(1s)
+  tab.click("Undo")
+  expect tab.has_text(css(".toast"), "nothing was taken back")
+  expect saved_on(tab, "cy", march_1) == "failed"
+  tab.click("Undo")
+  expect saved_on(tab, "cy", march_1) == ""
+}
+
+test "a finding goes back ahead of the move that followed it, though an earlier one is struck out" {
+  tab = open_three(at: "/sites/cy")
+  log_move(tab, "first.example")
+  tab.click("Changed")
+  log_move(tab, "second.example")
+  for target in ["Same", in_row("to first.example", "Strike out"), "Undo"] { tab.click(target) }
+  expect saved_on(tab, "cy", march_1) == "changed moved"
+}

@@ -1,5 +1,7 @@
 import test_tabs { css, in_row, open_tab, role, wait }
-import ../books { neighbors, open_book, round_names, site_named }
+import ../books {
+  neighbors, open_book, open_three, round_names, saved_site, site_named, table_names,
+}
 
 with test_tabs
 
@@ -86,4 +88,16 @@ test "two tabs that edit any two fields keep both edits, and the later wins if i
   expected[second] = later[second]
   tabs[0].click("Edit")
   expect fields.map(field => tabs[0].value(field)) == expected
+}
+
+test "a blank name becomes the address, and a note is trimmed and can be searched for" {
+  tab = open_three(at: "/sites/cy")
+  tab.click("Edit")
+  tab.type("Name", "   ")
+  tab.type("Note", "  Ferns and mosses  ")
+  tab.click("Save")
+  expect tab.texts(css("h1")) == ["cy.example"] and saved_site(tab, "cy").note == "Ferns and mosses"
+  tab.click("Sites")
+  tab.type(css("input[type=search]"), "ferns")
+  expect table_names(tab) == ["cy.example"]
 }

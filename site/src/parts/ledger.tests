@@ -79,12 +79,13 @@ test "a finding on the day last read is measured from it, until that's struck ou
   expect ledger(tab) == before
 }
 
-test "an entry isn't put back over a finding that was logged since" {
+test "an entry isn't put back over a finding that was logged since, even one that's alike" {
   tab = open_three(at: "/sites/cy")
-  for target in ["Same", in_row("Mar 1, 2027", "Strike out"), "Changed", "Put it back"] {
+  since = each("Changed", "Same")
+  for target in ["Same", in_row("Mar 1, 2027", "Strike out"), since, "Put it back"] {
     tab.click(target)
   }
 
-  expect saved_on(tab, "cy", march_1) == "changed"
+  expect saved_on(tab, "cy", march_1) == since.lower_ascii()
   expect tab.has_text(css("body"), "That day has another finding now, so nothing was changed.")
 }

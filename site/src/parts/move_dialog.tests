@@ -1,4 +1,4 @@
-import test_tabs { in_row, role }
+import test_tabs { css, in_row, role }
 import ../books { march_1, neighbors, open_book, open_three, pressed, round_names, saved_on }
 import ../steps { finish_move, log_move, type_move }
 
@@ -43,4 +43,13 @@ test "after a double click on either button, the next key logs the site that was
   tab.press("s")
   expect ["cy", "ada", "busy"].map(id => saved_on(tab, id, march_1))
     == ["changed", "changed", logged]
+}
+
+test "a site can move back to an old address, but not to where it lives" {
+  tab = open_three(at: "/sites/cy")
+  for to in ["new.example", "cy.example"] { log_move(tab, to) }
+  expect tab.texts(css(".addresses li")) == ["cy.example", "new.example", "cy.example"]
+  log_move(tab, "cy.example")
+  expect tab.texts(role(:alert)) == ["That’s where it already lives."]
+  expect saved_on(tab, "cy", march_1) == "moved moved"
 }

@@ -1,10 +1,11 @@
-import test_tabs { BrowserTab, css, in_row }
+import test_tabs { BrowserTab, css, in_row, open_tab }
 import ../books {
-  ada, at_mark, busy, cy, listed_as_put_off, neighbors, open_book, open_short_evening, pressed,
-  round_names, site_named,
+  ada, at_mark, backup_of, busy, cy, listed_as_put_off, march_1, neighbors, open_book,
+  open_short_evening, pressed, round_names, site_named,
 }
 import ../laptop { Laptop, Lid, come_back_after }
 import ../rules/history { Outcome }
+import ../rules/site { Settings, Site }
 import ../steps {
   edit_site, log_move, put_off_until, restore_backup, restore_on_phone, take_backup,
 }
@@ -232,4 +233,12 @@ test "a retry that's put off waits for that day, and gains no strike" {
   come_back_after(24h)
   expect round_names(tab) == ["Di", "Cy"] and tab.texts(css(".why .badge")) == ["Retry"]
   expect tab.name_of(css(".strikes")) == "Strike 1 of 4" and listed_as_put_off(tab).is_empty()
+}
+
+test "a backup may have a site put off for more than 90 days" {
+  tab = open_tab("/about")
+  sites = [ada(), busy(), Site { ..cy(), put_off_until: march_1 + 120 }]
+  restore_backup(tab, backup_of(sites, settings: Settings { max_gap: 180 }))
+  tab.click("Tonight")
+  expect round_names(tab) == ["Ada", "Busy"] and listed_as_put_off(tab) == ["Cy Until Jun 29, 2027"]
 }

@@ -109,3 +109,11 @@ test "wherever a comma is inside an address, the whole line is left as it was ty
   line = each(written, "1. {written} Moss", "Moss {written}", "{written} {written}")
   expect read(line, []) == Intake { unreadable: [line] }
 }
+
+test "a lone http:// or https:// outranks a bare address, and only a known bullet is dropped" {
+  expect newcomers("a.example https://b.example") == ["a.example at https://b.example"]
+  expect newcomers("Node.js moss.example")
+    == ["node.js at https://node.js", "moss.example at https://moss.example"]
+  expect newcomers("1984. Notes https://moss.example") == ["Notes at https://moss.example"]
+  expect newcomers("a) https://moss.example") == ["a) at https://moss.example"]
+}

@@ -1,5 +1,5 @@
 import test_tabs { BrowserTab, css, in_row, role, wait }
-import ../books { neighbors, open_book, site_named }
+import ../books { ada, busy, neighbors, open_book, open_evening, site_named }
 import ../laptop { Laptop, Lid, come_back_after }
 import ../rules/history { Outcome }
 import ../rules/site { Site }
@@ -133,4 +133,14 @@ test "Remove asks first, and declining leaves the site with every entry" {
   wait(1m)
   tab.reload()
   expect tab.texts(css(".ledger b")) == ["changed", "moved", "same"]
+}
+
+test "an entry that's dated after today says so, and counts for nothing" {
+  tab = open_evening([ada(), busy(), site_named("Cy", [(20, :same), (-4, :changed)])])
+  expect tab.texts(in_row("cy.example", css(".why")))
+    == ["49% likely changed · seen 20 days ago · worth 4.3 days · 3 min"]
+  tab.click("Cy")
+  expect tab.texts(css(".ledger li"))[0]
+    == "Mar 5, 2027 changed dated after today, so it doesn’t count yet"
+  expect figures(tab)[2..4] == ["0", "20 days ago"]
 }
