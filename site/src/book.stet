@@ -6,7 +6,7 @@ import widgets/dialog
 import widgets/toasts
 import ./rules/backup { Backup }
 import ./rules/freshness
-import ./rules/history { Day, DayTaken, Outcome, Visit }
+import ./rules/history { Day, DayTaken, Finding, Visit }
 import ./rules/intake { Newcomer }
 import ./rules/moving { Refusal }
 import ./rules/profile
@@ -34,10 +34,10 @@ pub live sites = shelf.sites.sorted_by(site => (unicode.lower(site.name), site.i
 // is kept whole, for the keeper to mend.
 pub live flaw = register.first_flaw(@sites)
 
-pub live profiles = @sites.map(site => profile.of(site, today.day, @settings.max_gap))
-pub live standings = @sites.map(site => standing.at_start_of(today.day, site, @settings.max_gap))
+pub live profiles = @sites.map(site => profile.of(site, today.shown, @settings.max_gap))
+pub live standings = @sites.map(site => standing.at_start_of(today.shown, site, @settings.max_gap))
 pub live stops = round.plan(@standings, @settings.evening, @settings.aim)
-pub live fresh_now = freshness.on(today.day, @profiles)
+pub live fresh_now = freshness.on(today.shown, @profiles)
 
 pub fn find(id: Str) -> Site? { shelf.find(id) }
 
@@ -65,20 +65,25 @@ fn revise_among(all_sites: [Site], id: Str, change: Revision) {
   shelf.put(revised)
 }
 
-pub fn log(id: Str, when: When, outcome: Outcome) {
+pub fn log_finding(id: Str, when: When, outcome: Finding) {
   site = find(id) else return
-  visit = Visit { day: when.day(today.catch_up()), outcome }
-  if visit.is_finding() {
-    @trails.get_or_insert((site.id, visit.day), Trail()).note(site.history, visit)
-  }
+  finding = Visit { day: when.at_this_press(), outcome }
+  @trails.get_or_insert((site.id, finding.day), Trail()).note(site.history, finding)
+  revise(id, :log(finding))
+}
 
-  revise(id, :log(visit))
+// Fails with a Refusal if the site can't move to what was typed.
+pub fn log_move(id: Str, when: When, typed: Str) {
+  site = find(id) else return
+  day = when.at_this_press()
+  to = moving.destination(typed, site, day, @sites)
+  revise(id, :log(Visit { day, outcome: :moved(to) }))
 }
 
 // Takes back the latest entry that was logged for that day, and gives back any that it replaced.
 pub fn take_back(id: Str, when: When) {
   site = find(id) else return
-  day = when.day(today.catch_up())
+  day = when.at_this_press()
   edit trail = @trails.get_or_insert((site.id, day), Trail())
   change = trail.step_back(site.history, day) catch refusal {
     toasts.show(refusal.explain(), kind: :error)
@@ -129,7 +134,7 @@ fn admit(arrivals: [Site]) -> List<Site> {
 }
 
 pub fn add(newcomers: [Newcomer], minutes: Minutes, last_read: Day?) {
-  day = today.catch_up()
+  day = today.at_this_press()
   _ = admit(newcomers.map(one => one.as_site(page.uuid(), day, minutes, last_read)))
 }
 
@@ -189,6 +194,6 @@ pub fn replace_with(backup: Backup) -> Bool {
 
 pub live has_sample = @sites.any(site => sample.is_sample(site))
 
-pub fn add_sample() { _ = admit(sample.sites(today.catch_up())) }
+pub fn add_sample() { _ = admit(sample.sites(today.at_this_press())) }
 
 pub fn remove_sample() { discard(@sites.filter(site => sample.is_sample(site))) }

@@ -119,7 +119,7 @@ test "a move whose dialog was left open is for the day on which it's logged" {
 
 test "an earlier day that he chose outlasts a sleep, and the day that was today doesn't" {
   set_time_limit(120s)
-  (date, meant, shown) =
+  (date, meant, in_field) =
     each(("2027-02-28", march_1 - 1, "2027-02-28"), ("2027-03-01", march_1 + 1, "2027-03-02"))
   button = each("Same", "Moved")
   tab = open_three(at: "/sites/cy")
@@ -128,16 +128,17 @@ test "an earlier day that he chose outlasts a sleep, and the day that was today 
   tab.click(button)
   if button == "Moved" { finish_move(tab, "new.example", by: "Log the move") }
   expect saved_on(tab, "cy", meant) == button.lower_ascii()
-  expect saved_site(tab, "cy").history.visits.size == 2 and tab.value("Day of the visit") == shown
+  expect saved_site(tab, "cy").history.visits.size == 2
+    and tab.value("Day of the visit") == in_field
 }
 
 test "a day that he typed too soon is today once it comes, and a blank field stays blank" {
-  (typed, shown) = each(("2027-03-02", "2027-03-03"), ("", ""))
+  (typed, in_field) = each(("2027-03-02", "2027-03-03"), ("", ""))
   tab = open_three(at: "/sites/cy")
   tab.type("Day of the visit", typed)
   tab.focus("Edit")  // A field keeps what's typed for as long as it has the focus.
   for _ in 0..2 { come_back_after(24h) }
-  expect tab.value("Day of the visit") == shown
+  expect tab.value("Day of the visit") == in_field
 }
 
 test "the mark goes back to the first line when the day turns" {

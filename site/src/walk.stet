@@ -3,10 +3,10 @@ import page
 import widgets/shortcuts { Command }
 import ./book
 import ./parts/move_dialog { ask_where_it_moved }
-import ./rules/history { Outcome }
-import ./today
+import ./rules/history { Finding }
+import ./today { Stamp }
 
-pub type Step = open | log(Outcome) | move | put_off | undo | next | previous
+pub type Step = open | log(Finding) | move | put_off | undo | next | previous
 
 pub const commands: List<Command<Step>> = [
   Command { id: :open, label: "Open the marked site", keys: "o" },
@@ -21,13 +21,12 @@ pub const commands: List<Command<Step>> = [
 ]
 
 // The site that was last touched. The mark moves on once that has a finding, which a move isn't,
-// unless the keeper has turned back to it and has yet to correct the entry. Its day is the real
-// one, which the page may not have caught up with.
-data Touched { id: Text, day: Int, holds_mark: Bool }
+// unless the keeper has turned back to it and has yet to correct the entry.
+data Touched { id: Text, stamp: Stamp, holds_mark: Bool }
 
 var touched: Touched? = none
 
-live touched_at = if @touched is some(it) and it.day >= today.day {
+live touched_at = if @touched is some(it) and not it.stamp.has_expired() {
   book.stops.find_where(stop => stop.id == it.id)
 } else {
   none
@@ -43,7 +42,7 @@ pub live marked: Int? = if @touched_at is some(position)
 
 fn has_finding(id: Str) -> Bool {
   site = book.find(id) else return false
-  site.history.on(today.day).any(visit => visit.is_finding())
+  site.history.on(today.shown).any(visit => visit.is_finding())
 }
 
 fn first_to_visit(from: Int) -> Int? {
@@ -56,9 +55,7 @@ pub fn turn_to(id: Str) { touch(id, holds_mark: has_finding(id)) }
 pub fn move_on_from(id: Str) { touch(id, holds_mark: false) }
 
 // This doesn't draw the new day, or the lines would move between a press and its click.
-fn touch(id: Str, holds_mark: Bool) {
-  @touched = Touched { id, day: today.current_day(), holds_mark }
-}
+fn touch(id: Str, holds_mark: Bool) { @touched = Touched { id, stamp: today.stamp(), holds_mark } }
 
 // The mark stays on the site, even if that gives it an earlier finding back.
 fn take_back(id: Str) {
@@ -68,7 +65,7 @@ fn take_back(id: Str) {
 
 // Puts a site off until tomorrow, unless it has been visited.
 pub fn not_tonight(id: Str) {
-  day = today.catch_up()
+  day = today.at_this_press()
   site = book.find(id) else return
   if site.history.has_visit_on(day) { return }
 
@@ -102,7 +99,7 @@ fn run(step: Step) {
     :move => if turn_to_position(position) is some(id) { ask_where_it_moved(id, :today) }
     :put_off => if turn_to_position(position) is some(id) { not_tonight(id) }
     :log(outcome) => if turn_to_position(position) is some(id) {
-      book.log(id, :today, outcome)
+      book.log_finding(id, :today, outcome)
       move_on_from(id)
     }
   }

@@ -64,7 +64,7 @@ view Form() {
         <input
           type="date"
           min="{today.earliest_visit}"
-          max="{words.date_of(today.day)}"
+          max="{words.date_of(today.shown)}"
           value={edit @last_read}
         />
       </label>

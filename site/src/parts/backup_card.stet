@@ -13,11 +13,13 @@ import ../words
 
 fn download_backup() {
   text = backup.write(Backup { settings: book.settings, sites: book.sites })
-  Files.download(File([text], "visiting-book-{words.date_of(today.day)}.json"))
+  Files.download(File([text], "visiting-book-{words.date_of(today.shown)}.json"))
 }
 
 fn download_visits() {
-  Files.download(File([backup.visits_as_csv(book.sites)], "visits-{words.date_of(today.day)}.csv"))
+  Files.download(
+    File([backup.visits_as_csv(book.sites)], "visits-{words.date_of(today.shown)}.csv")
+  )
 }
 
 action restore(file: File) {

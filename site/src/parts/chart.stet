@@ -19,7 +19,7 @@ fn Span.ticks(self) -> List<Day> { List.filled_by(5, i => @day_at(F64(i) / 4.0))
 // `pointed` follows the pointer, or the arrow keys from today. `children` is drawn over the lines.
 pub view Chart(span: Span, label: Str, edit pointed: Day?, lines: view(), children: view()) {
   fn step(days: Int) {
-    @pointed = ((@pointed else today.day) + days).clamp(span.from, span.to)
+    @pointed = ((@pointed else today.shown) + days).clamp(span.from, span.to)
   }
 
   <div class="chart">

@@ -5,7 +5,7 @@ import ../book
 import ../today
 
 live to_read_again = book.sites.filter(
-  site => site.history.on(today.day).any(visit => visit.outcome is (:changed | :moved(_)))
+  site => site.history.on(today.shown).any(visit => visit.outcome is (:changed | :moved(_)))
 )
 
 action copy_addresses() {

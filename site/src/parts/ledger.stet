@@ -41,7 +41,7 @@ pub view Ledger(site: Site) {
 }
 
 fn remark(visit: Visit, site: Site) -> Text {
-  if visit.day > today.day { return "dated after today, so it doesn’t count yet" }
+  if visit.day > today.shown { return "dated after today, so it doesn’t count yet" }
   match visit.outcome {
     :failed => "says nothing about changes"
     :moved(to) => "to {address.short(to)}"

@@ -2,13 +2,13 @@
 // click does no harm, and pressing another corrects the entry.
 import icons { Icon }
 import ../book
-import ../rules/history { Outcome, Visit }
+import ../rules/history { Finding, Visit }
 import ../rules/site { Site }
 import ../today { When }
 import ./move_dialog { ask_where_it_moved }
 
 pub view LogButtons(site: Site, when: When, on.finding, on.undo, children: view()) {
-  live logged = site.history.on(when.day(today.day))
+  live logged = site.history.on(when.shown())
 
   <div class="log-buttons" role="group" aria-label="What you found at {site.name}">
     <OutcomeButton site={site} when={when} outcome={:changed} on.press={on.finding()}>
@@ -33,7 +33,7 @@ pub view LogButtons(site: Site, when: When, on.finding, on.undo, children: view(
       class="ghost icon undo"
       aria-label="Undo"
       data-tip="Take this entry back"
-      disabled={not site.history.has_visit_on(when.day(today.day))}
+      disabled={not site.history.has_visit_on(when.shown())}
       on.click={
         if event.click_count <= 1 { book.take_back(site.id, when) }
         on.undo()
@@ -45,15 +45,15 @@ pub view LogButtons(site: Site, when: When, on.finding, on.undo, children: view(
   </div>
 }
 
-view OutcomeButton(site: Site, when: When, outcome: Outcome, on.press, children: view()) {
-  live visit = Visit { day: when.day(today.day), outcome }
+view OutcomeButton(site: Site, when: When, outcome: Finding, on.press, children: view()) {
+  live visit = Visit { day: when.shown(), outcome }
 
   <button
     class="outcome"
     data-outcome={outcome.word()}
     aria-pressed={site.history.visits.has(@visit)}
     on.click={
-      book.log(site.id, when, outcome)
+      book.log_finding(site.id, when, outcome)
       on.press()
     }
   >

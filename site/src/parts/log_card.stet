@@ -6,16 +6,16 @@ import ../words
 import ./log_buttons { LogButtons }
 
 pub view LogCard(site: Site) {
-  var date: time.Date? = words.date_of(today.day)
+  var date: time.Date? = words.date_of(today.shown)
 
   // What the field holds if the keeper hasn't chosen another day.
-  var unchosen = words.date_of(today.day)
+  var unchosen = words.date_of(today.shown)
 
   task follow_today {
-    restart on today.day
+    restart on today.shown
 
-    if @date == @unchosen { @date = words.date_of(today.day) }
-    @unchosen = words.date_of(today.day)
+    if @date == @unchosen { @date = words.date_of(today.shown) }
+    @unchosen = words.date_of(today.shown)
   }
 
   <section class="card stack">
@@ -25,13 +25,13 @@ pub view LogCard(site: Site) {
       <input
         type="date"
         min="{today.earliest_visit}"
-        max="{words.date_of(today.day)}"
+        max="{words.date_of(today.shown)}"
         value={edit @date}
       />
     </label>
     if @date is some(chosen)
         and chosen >= today.earliest_visit
-        and chosen.day_number() <= today.day {
+        and chosen.day_number() <= today.shown {
       when: When = if chosen == @unchosen { :today } else { :on(chosen.day_number()) }
       <div class="two-by-two"><LogButtons site={site} when={when}/></div>
     } else {

@@ -25,7 +25,7 @@ pub view OverdueNote() {
 pub view UnreachableCard() {
   live unreachable = book.profiles
     .filter(profile => profile.condition() is :unreachable)
-    .sorted_by(profile => putting_off.retry_day(profile, profile.outage else return 0, today.day))
+    .sorted_by(profile => putting_off.retry_day(profile, profile.outage else return 0, today.shown))
 
   if not @unreachable.is_empty() {
     <section class="card stack" aria-label="Not answering">
@@ -33,11 +33,11 @@ pub view UnreachableCard() {
       <ul class="list">
         for profile in @unreachable key profile.site.id {
           outage = profile.outage else continue
-          due_on = putting_off.retry_day(profile, outage, today.day)
+          due_on = putting_off.retry_day(profile, outage, today.shown)
           <li>
             <div>
               <a href="/sites/{profile.site.id}">{profile.site.name}</a>
-              <small>"Retry due {words.days_ahead(due_on - today.day)}"</small>
+              <small>"Retry due {words.days_ahead(due_on - today.shown)}"</small>
             </div>
             <Strikes outage={outage}/>
           </li>

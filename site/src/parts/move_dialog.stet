@@ -2,7 +2,6 @@
 import widgets/dialog
 import ../book
 import ../rules/address
-import ../rules/moving
 import ../rules/site { Site }
 import ../today { When }
 import ../walk
@@ -32,13 +31,11 @@ view Form(site: Site, when: When) {
   var problem: Text? = none
 
   fn log_move() {
-    day = when.day(today.catch_up())
-    to = moving.destination(@typed, site, day, book.sites) catch refusal {
+    book.log_move(site.id, when, @typed) catch refusal {
       @problem = refusal.explain()
       return
     }
 
-    book.log(site.id, when, :moved(to))
     hold_mark(site.id, when)  // The day may have turned while the dialog was open.
     @asking_about = none
   }
@@ -46,7 +43,7 @@ view Form(site: Site, when: When) {
   <form on.submit={log_move()}>
     <h2>"Where has {site.name} moved?"</h2>
     <p class="muted">
-      "It was at {address.short(site.address_on(when.day(today.day)))}, and its history goes with it. "
+      "It was at {address.short(site.address_on(when.shown()))}, and its history goes with it. "
       "If you can tell whether its pages had changed too, log that afterward."
     </p>
     <label>

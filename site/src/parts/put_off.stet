@@ -11,7 +11,7 @@ pub view PutOffCard(profile: Profile) {
   var problem: Text? = none
 
   fn put_off() {
-    day = putting_off.allowed_day(@date?.day_number(), today.catch_up()) catch refusal {
+    day = putting_off.allowed_day(@date?.day_number(), today.at_this_press()) catch refusal {
       @problem = refusal.explain()
       return
     }
@@ -35,7 +35,7 @@ pub view PutOffCard(profile: Profile) {
       <button>"Put off"</button>
     </form>
     if @problem is some(message) { <p class="danger" role="alert">{message}</p> }
-    if putting_off.absence(profile, today.day) is some(absence) {
+    if putting_off.absence(profile, today.shown) is some(absence) {
       <p class="absence" role="status">
         <b>"Put off until {words.date(absence.chosen)}"</b>
         if why_sooner(absence) is some(why) {
@@ -75,12 +75,12 @@ pub view PutOffList() {
 data Entry { key id: Text, name: Text, absence: Absence }
 
 fn entry_for(profile: Profile) -> Entry? {
-  absence = try putting_off.absence(profile, today.day)
+  absence = try putting_off.absence(profile, today.shown)
   Entry { id: profile.site.id, name: profile.site.name, absence }
 }
 
 fn why_sooner(absence: Absence) -> Text? {
   if absence.back_on == absence.chosen { return none }
-  if absence.back_on == today.day { return "It’s past its maximum gap, so it still comes first." }
+  if absence.back_on == today.shown { return "It’s past its maximum gap, so it still comes first." }
   "It’s back on {words.date(absence.back_on)}, as it will be past its maximum gap."
 }

@@ -12,7 +12,7 @@ import ./log_buttons { LogButtons }
 import ./site_link { SiteLink }
 
 pub view Stop(site: Site, standing: Standing, ...li) {
-  live past = site.history.at_start_of(today.day)
+  live past = site.history.at_start_of(today.shown)
 
   // This line may have slid or come into view under the second half of a double click, which a
   // pointerdown couldn't tell.

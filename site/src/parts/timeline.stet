@@ -9,12 +9,12 @@ import ./chart { Area, Chart, Line, Span }
 pub view Timeline(profile: Profile) {
   var pointed: Day? = none
   live span = Span {
-    from: today.day - (today.day - profile.site.first_day()).clamp(28, 365),
-    to: today.day,
+    from: today.shown - (today.shown - profile.site.first_day()).clamp(28, 365),
+    to: today.shown,
   }
 
   live readings = freshness.readings([profile], @span.from, @span.to)
-  live day = @pointed else today.day
+  live day = @pointed else today.shown
 
   <section class="card stack timeline">
     <h2>"The chance that your copy is fresh"</h2>

@@ -10,6 +10,7 @@ pub type Day = time.DayNumber
 // `last_read` is the day that the keeper gave when he added the site. It's kept among the visits,
 // but he didn't log it, and it says nothing of the days before.
 pub type Outcome = changed | same | moved(to: Address) | failed | last_read
+pub type Finding = Outcome where it is (:changed | :same | :failed)
 pub data Visit { day: Day, outcome: Outcome }
 pub Visit is Json
 

@@ -39,19 +39,20 @@ pub view Freshness() at "/freshness" in Layout {
 }
 
 view Outlook(now: F64) {
-  live if_kept = freshness.forecast(book.profiles, book.settings, today.day, today.day + days_ahead)
-  live if_stopped = freshness.readings_ahead(book.profiles, today.day, today.day + days_ahead)
+  live last_day = today.shown + days_ahead
+  live if_kept = freshness.forecast(book.profiles, book.settings, today.shown, @last_day)
+  live if_stopped = freshness.readings_ahead(book.profiles, today.shown, @last_day)
   live needed = freshness.minutes_to_keep_up(book.profiles, book.settings)
 
   <dl class="stats">
     <div><dt>"Fresh now"</dt><dd>{words.percent(now)}</dd></div>
     <div>
       <dt>"In two weeks, with your rounds"</dt>
-      <dd>{words.percent_on(today.day + days_ahead, @if_kept)}</dd>
+      <dd>{words.percent_on(@last_day, @if_kept)}</dd>
     </div>
     <div>
       <dt>"In two weeks, if you stop"</dt>
-      <dd>{words.percent_on(today.day + days_ahead, @if_stopped)}</dd>
+      <dd>{words.percent_on(@last_day, @if_stopped)}</dd>
     </div>
     <div>
       <dt>"To keep within every gap"</dt>
@@ -64,15 +65,15 @@ view Outlook(now: F64) {
 view FreshnessChart(if_kept: [Reading], if_stopped: [Reading]) {
   var period = Period.quarter
   var pointed: Day? = none
-  live span = Span { from: today.day - @period.days, to: today.day + days_ahead }
-  live past = freshness.readings(book.profiles, @span.from, today.day)
-  live day = @pointed else today.day
+  live span = Span { from: today.shown - @period.days, to: today.shown + days_ahead }
+  live past = freshness.readings(book.profiles, @span.from, today.shown)
+  live day = @pointed else today.shown
 
   <section class="card stack">
     <div class="row">
       <p class="readout" role="status">
         <b>"{words.date(@day)}: "</b>
-        if @day <= today.day {
+        if @day <= today.shown {
           "{words.percent_on(@day, @past)} fresh"
         } else {
           "{words.percent_on(@day, if_kept)} with your rounds, {words.percent_on(@day, if_stopped)} without"
@@ -93,7 +94,7 @@ view FreshnessChart(if_kept: [Reading], if_stopped: [Reading]) {
         <Line span={@span} readings={if_kept} class="if-kept"/>
         <Line span={@span} readings={@past} class="so-far"/>
       }
-      <div class="future" style.left="{@span.place(today.day)}%"><span>"Today"</span></div>
+      <div class="future" style.left="{@span.place(today.shown)}%"><span>"Today"</span></div>
     </Chart>
     <div class="row legend">
       <span class="so-far">"So far"</span>

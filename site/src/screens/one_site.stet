@@ -27,7 +27,7 @@ pub view OneSite(id: Text) at "/sites/{id}" in Layout {
     <title>"{profile.site.name} · Visiting Book"</title>
     <Heading profile={profile}/>
     if profile.outage is some(outage) {
-      <OutageNote outage={outage} due_on={putting_off.retry_day(profile, outage, today.day)}/>
+      <OutageNote outage={outage} due_on={putting_off.retry_day(profile, outage, today.shown)}/>
     }
     <Figures profile={profile}/>
     <Timeline profile={profile}/>
@@ -95,7 +95,7 @@ view OutageNote(outage: Outage, due_on: Int) {
       if outage.gone_on() is some(day) {
         ", and was called gone on {words.date(day)}. It’s out of your rounds until you log a move, or a visit on which it loads."
       } else {
-        ". A retry is due {words.days_ahead(due_on - today.day)}."
+        ". A retry is due {words.days_ahead(due_on - today.shown)}."
       }
     </p>
   </div>

@@ -34,7 +34,7 @@ view Evening() {
     <header>
       <hgroup>
         <h1>"Tonight’s round"</h1>
-        <p>{locale.date(words.date_of(today.day), :full)}</p>
+        <p>{locale.date(words.date_of(today.shown), :full)}</p>
       </hgroup>
       <AddSitesButton/>
     </header>
@@ -61,7 +61,7 @@ fn go_to(id: Str) {
 
 fn plot_for(stop: Standing) -> Plot? {
   site = try book.find(stop.id)
-  found = site.history.visits.last_where(visit => visit.was_logged_on(today.day))?.outcome
+  found = site.history.visits.last_where(visit => visit.was_logged_on(today.shown))?.outcome
   Plot { id: site.id, name: site.name, chance: stop.chance, found }
 }
 
