@@ -8,14 +8,16 @@ import ./log_buttons { LogButtons }
 pub view LogCard(site: Site) {
   var date: time.Date? = words.date_of(today.shown)
 
-  // What the field holds if the keeper hasn't chosen another day.
-  var unchosen = words.date_of(today.shown)
+  // Unless the keeper has typed something other than today, a visit is for the day of his press.
+  var has_chosen = false
 
+  fn note_choice() { @has_chosen = @date != words.date_of(today.shown) }
+
+  // A day that he typed too soon is no longer a choice once it has come.
   task follow_today {
     restart on today.shown
 
-    if @date == @unchosen { @date = words.date_of(today.shown) }
-    @unchosen = words.date_of(today.shown)
+    if @has_chosen { note_choice() } else { @date = words.date_of(today.shown) }
   }
 
   <section class="card stack">
@@ -27,12 +29,11 @@ pub view LogCard(site: Site) {
         min="{today.earliest_visit}"
         max="{words.date_of(today.shown)}"
         value={edit @date}
+        on.input={note_choice()}
       />
     </label>
-    if @date is some(chosen)
-        and chosen >= today.earliest_visit
-        and chosen.day_number() <= today.shown {
-      when: When = if chosen == @unchosen { :today } else { :on(chosen.day_number()) }
+    if @date is some(date) and today.earliest_visit <= date <= words.date_of(today.shown) {
+      when: When = if @has_chosen { :on(date.day_number()) } else { :today }
       <div class="two-by-two"><LogButtons site={site} when={when}/></div>
     } else {
       <p class="danger" role="alert">"Choose a day from 1991 up to today."</p>
