@@ -6,8 +6,8 @@ import widgets/dialog
 import widgets/toasts
 import widgets/tooltips
 import ../book
+import ../keys
 import ../shelf
-import ../walk
 import ./add_sites { AddSitesDialog }
 import ./double_clicks { drop_stray_clicks }
 import ./move_dialog { MoveDialog }
@@ -20,7 +20,7 @@ pub view Layout(children: view()) {
   <div
     class="shell"
     on.mount={drop_stray_clicks(element)}
-    on.keydown={if @section == "" { walk.press(event) }}
+    on.keydown={if @section == "" { keys.hear(event) }}
   >
     <header>
       <a class="brand" href="/"><Icon name={icons.book_open}/>"Small Web Visiting Book"</a>

@@ -1,43 +1,38 @@
 // The buttons that log what a visit found. They stay in place once one is pressed, so a second
 // click does no harm, and pressing another corrects the entry.
 import icons { Icon }
-import ../book
+import ../presses { Place }
 import ../rules/history { Finding, Visit }
 import ../rules/site { Site }
-import ../today { When }
-import ./move_dialog { ask_where_it_moved }
 
-pub view LogButtons(site: Site, when: When, on.finding, on.undo, children: view()) {
-  live logged = site.history.on(when.shown())
+pub view LogButtons(site: Site, place: Place, children: view()) {
+  live day = place.when().shown()
 
   <div class="log-buttons" role="group" aria-label="What you found at {site.name}">
-    <OutcomeButton site={site} when={when} outcome={:changed} on.press={on.finding()}>
+    <FindingButton site={site} place={place} outcome={:changed}>
       <Icon name={icons.sparkles}/>"Changed"
-    </OutcomeButton>
-    <OutcomeButton site={site} when={when} outcome={:same} on.press={on.finding()}>
+    </FindingButton>
+    <FindingButton site={site} place={place} outcome={:same}>
       <Icon name={icons.equal}/>"Same"
-    </OutcomeButton>
+    </FindingButton>
     <button
       class="outcome"
       data-outcome="moved"
-      aria-pressed={@logged.any(visit => visit.is_move())}
-      on.click={ask_where_it_moved(site.id, when)}
+      aria-pressed={site.history.on(@day).any(visit => visit.is_move())}
+      on.click={presses.begin_move(site.id, place)}
     >
       <Icon name={icons.truck}/>"Moved"
     </button>
-    <OutcomeButton site={site} when={when} outcome={:failed} on.press={on.finding()}>
+    <FindingButton site={site} place={place} outcome={:failed}>
       <Icon name={icons.unplug}/>"Failed"
-    </OutcomeButton>
+    </FindingButton>
     // A day can have several entries, so the second half of a double click is ignored.
     <button
       class="ghost icon undo"
       aria-label="Undo"
       data-tip="Take this entry back"
-      disabled={not site.history.has_visit_on(when.shown())}
-      on.click={
-        if event.click_count <= 1 { book.take_back(site.id, when) }
-        on.undo()
-      }
+      disabled={not site.history.has_visit_on(@day)}
+      on.click={if event.click_count <= 1 { presses.undo(site.id, place) }}
     >
       <Icon name={icons.undo_2}/>
     </button>
@@ -45,17 +40,14 @@ pub view LogButtons(site: Site, when: When, on.finding, on.undo, children: view(
   </div>
 }
 
-view OutcomeButton(site: Site, when: When, outcome: Finding, on.press, children: view()) {
-  live visit = Visit { day: when.shown(), outcome }
+view FindingButton(site: Site, place: Place, outcome: Finding, children: view()) {
+  live visit = Visit { day: place.when().shown(), outcome }
 
   <button
     class="outcome"
     data-outcome={outcome.word()}
     aria-pressed={site.history.visits.has(@visit)}
-    on.click={
-      book.log_finding(site.id, when, outcome)
-      on.press()
-    }
+    on.click={presses.log_finding(site.id, place, outcome)}
   >
     children()
   </button>

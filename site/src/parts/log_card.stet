@@ -34,7 +34,7 @@ pub view LogCard(site: Site) {
     </label>
     if @date is some(date) and today.earliest_visit <= date <= words.date_of(today.shown) {
       when: When = if @has_chosen { :on(date.day_number()) } else { :today }
-      <div class="two-by-two"><LogButtons site={site} when={when}/></div>
+      <div class="two-by-two"><LogButtons site={site} place={:own_page(when)}/></div>
     } else {
       <p class="danger" role="alert">"Choose a day from 1991 up to today."</p>
     }

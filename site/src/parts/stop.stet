@@ -1,10 +1,10 @@
 // One line of the round: a site, why it's there, and the buttons that log the visit.
 import ../book
+import ../presses
 import ../rules/outage
 import ../rules/site { Site }
 import ../rules/standing { Standing }
 import ../today
-import ../walk
 import ../words
 import ./house { House }
 import ./importance_badge { ImportanceBadge }
@@ -19,14 +19,14 @@ pub view Stop(site: Site, standing: Standing, ...li) {
   <li
     class="stop"
     class.done={standing.is_done}
-    on.mousedown={if event.click_count <= 1 { walk.turn_to(site.id) }}
+    on.mousedown={if event.click_count <= 1 { presses.pick(site.id) }}
     ...
   >
     <House id={site.id} chance={standing.chance} class="portrait"/>
     <div class="about">
       <div class="title">
         <a class="name" href="/sites/{site.id}">{site.name}</a>
-        <SiteLink site={site} on.click={walk.turn_to(site.id)}/>
+        <SiteLink site={site} on.click={presses.pick(site.id)}/>
       </div>
       <p class="why">
         if standing.status is :overdue { <span class="badge warning">"Overdue"</span> " " }
@@ -49,14 +49,9 @@ pub view Stop(site: Site, standing: Standing, ...li) {
       }
       if not site.note.is_empty() { <p class="note">{site.note}</p> }
     </div>
-    <LogButtons
-      site={site}
-      when={:today}
-      on.finding={walk.move_on_from(site.id)}
-      on.undo={walk.turn_to(site.id)}
-    >
+    <LogButtons site={site} place={:tonight}>
       if not standing.is_done {
-        <button class="ghost not-tonight" on.click={walk.not_tonight(site.id)}>
+        <button class="ghost not-tonight" on.click={presses.not_tonight(site.id)}>
           "Not tonight"
         </button>
       }

@@ -2,6 +2,8 @@
 import locale
 import widgets/shortcuts
 import ../book
+import ../keys
+import ../mark
 import ../parts/add_sites { AddSitesButton }
 import ../parts/aim_picker { AimPicker }
 import ../parts/evening_slider { EveningSlider }
@@ -12,10 +14,10 @@ import ../parts/put_off { PutOffList }
 import ../parts/stop { Stop }
 import ../parts/street { Plot, Street }
 import ../parts/welcome { Welcome }
+import ../presses
 import ../rules/round
 import ../rules/standing { Standing }
 import ../today
-import ../walk
 import ../words
 
 pub view Tonight() at "/" in Layout {
@@ -28,7 +30,7 @@ pub view Tonight() at "/" in Layout {
 view Evening() {
   <Street
     plots={book.stops.filter_map(stop => plot_for(stop))}
-    keeper_at={walk.marked else book.stops.size}
+    keeper_at={mark.position else book.stops.size}
     on.pick={go_to(value)}
   >
     <header>
@@ -48,14 +50,14 @@ view Evening() {
       <PutOffList/>
       <UnreachableCard/>
       <details class="keys wide-only">
-        <summary>"Take the round by keyboard"</summary><shortcuts.Sheet commands={walk.commands}/>
+        <summary>"Take the round by keyboard"</summary><shortcuts.Sheet commands={keys.commands}/>
       </details>
     </aside>
   </div>
 }
 
 fn go_to(id: Str) {
-  walk.turn_to(id)
+  presses.pick(id)
   Window.scroll_into_view("stop-{id}")
 }
 
@@ -92,7 +94,7 @@ view Round() {
             id="stop-{site.id}"
             site={site}
             standing={stop}
-            aria-current={if walk.marked == i { "step" }}
+            aria-current={if mark.position == i { "step" }}
           />
         }
       </ol>
