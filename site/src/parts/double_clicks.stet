@@ -1,9 +1,14 @@
-// A click in a dialog, a menu or a toast usually closes it, so the rest of a double click would
-// fall on whatever was behind. Stet drops that click if it's on a control, but the press would
-// still move the mark, the focus or a slider.
+// The second half of a double click must do nothing that the keeper didn't mean. Stet drops it if
+// another control has come under the pointer, and this file deals with the rest.
 import browser
 
-// A click outside a dialog has the dialog itself for its target.
+// Three things act only on a first click. Undo (log_buttons.stet) would otherwise take back the
+// day's next entry too, and Strike out (ledger.stet) the entry that has slid up. A line of the
+// round (stop.stet) would take the mark when it has only slid or come into view.
+pub fn is_first_click(event: PointerEvent) -> Bool { event.click_count <= 1 }
+
+// A click in a dialog, a menu or a toast usually closes it, and the second press could then move
+// the focus or a slider behind. A click outside a dialog has the dialog itself for its target.
 const closes_something = "dialog, :is(dialog, [role=menu], .toast) :is(button, button *)"
 
 var drops_repeats = false

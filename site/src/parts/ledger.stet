@@ -7,6 +7,7 @@ import ../rules/history { Visit }
 import ../rules/site { Site }
 import ../today
 import ../words
+import ./double_clicks { is_first_click }
 
 pub view Ledger(site: Site) {
   <section aria-label="Visits" tabindex="-1">
@@ -24,13 +25,11 @@ pub view Ledger(site: Site) {
             {visit.outcome.word()}
           </b>
           <span class="remark">{remark(visit, site)}</span>
-          // The next entry slides under the pointer, so the second half of a double click is
-          // ignored.
           <button
             class="ghost icon small"
             aria-label="Strike out"
             data-tip="Strike out"
-            on.click={if event.click_count <= 1 { strike_out(site.id, position, visit) }}
+            on.click={if is_first_click(event) { strike_out(site.id, position, visit) }}
           >
             <Icon name={icons.eraser}/>
           </button>

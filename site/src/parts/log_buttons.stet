@@ -4,6 +4,7 @@ import icons { Icon }
 import ../presses { Place }
 import ../rules/history { Finding, Visit }
 import ../rules/site { Site }
+import ./double_clicks { is_first_click }
 
 pub view LogButtons(site: Site, place: Place, children: view()) {
   live day = place.when().shown()
@@ -26,13 +27,12 @@ pub view LogButtons(site: Site, place: Place, children: view()) {
     <FindingButton site={site} place={place} outcome={:failed}>
       <Icon name={icons.unplug}/>"Failed"
     </FindingButton>
-    // A day can have several entries, so the second half of a double click is ignored.
     <button
       class="ghost icon undo"
       aria-label="Undo"
       data-tip="Take this entry back"
       disabled={not site.history.has_visit_on(@day)}
-      on.click={if event.click_count <= 1 { presses.undo(site.id, place) }}
+      on.click={if is_first_click(event) { presses.undo(site.id, place) }}
     >
       <Icon name={icons.undo_2}/>
     </button>

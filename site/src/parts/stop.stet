@@ -6,6 +6,7 @@ import ../rules/site { Site }
 import ../rules/standing { Standing }
 import ../today
 import ../words
+import ./double_clicks { is_first_click }
 import ./house { House }
 import ./importance_badge { ImportanceBadge }
 import ./log_buttons { LogButtons }
@@ -14,12 +15,11 @@ import ./site_link { SiteLink }
 pub view Stop(site: Site, standing: Standing, ...li) {
   live past = site.history.at_start_of(today.shown)
 
-  // This line may have slid or come into view under the second half of a double click, which a
-  // pointerdown couldn't tell.
+  // This is a mousedown, since a pointerdown doesn't count clicks.
   <li
     class="stop"
     class.done={standing.is_done}
-    on.mousedown={if event.click_count <= 1 { presses.pick(site.id) }}
+    on.mousedown={if is_first_click(event) { presses.pick(site.id) }}
     ...
   >
     <House id={site.id} chance={standing.chance} class="portrait"/>
