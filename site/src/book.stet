@@ -68,8 +68,9 @@ fn revise_among(all_sites: [Site], id: Str, change: Revision) {
 pub fn log_finding(id: Str, when: When, outcome: Finding) {
   site = find(id) else return
   finding = Visit { day: when.at_this_press(), outcome }
-  @trails.get_or_insert((site.id, finding.day), Trail()).note(site.history, finding)
-  revise(id, :log(finding))
+  edit trail = @trails.get_or_insert((site.id, finding.day), Trail())
+  change = trail.step_forward(site.history, finding)
+  revise(id, change)
 }
 
 // Fails with a Refusal if the site can't move to what was typed.

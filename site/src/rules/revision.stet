@@ -9,10 +9,14 @@ pub type Revision =
   | strike_out(position: Int, visit: Visit)
   | put_back(position: Int, visit: Visit)
   // Strikes out a finding, and puts back the one that it replaced.
-  | swap_back(position: Int, visit: Visit, earlier_position: Int, earlier: Visit)
+  | swap_back(position: Int, visit: Visit, replaced: Replaced)
   | describe(Details)
   | prefer(Preference)
   | put_off_until(Day?)
+
+// A finding that another has replaced. The order within a day matters, and the new finding goes
+// last, so the old one may have stood some places earlier in the history than the new one does.
+pub data Replaced { finding: Visit, places_earlier: Int }
 
 // The site after a revision, which is refused if it brings an address that another site has had,
 // or puts back a finding on a day that has one.
@@ -72,8 +76,7 @@ pub fn apply(revision: Revision, site: Site, sites: [Site]) -> Site {
   claim if fails {
     (revision.address() is some(wanted)
         and sites.any(other => other.id != site.id and other.has_had(wanted)))
-      or (revision is (:put_back(_, visit) | :swap_back(_, _, _, visit))
-        and site.history.visits.any(it => visit.corrects(it)))
+      or (revision.puts_back() is some(visit) and site.history.visits.any(it => visit.corrects(it)))
   }
 
   var revised = copy site
@@ -81,9 +84,9 @@ pub fn apply(revision: Revision, site: Site, sites: [Site]) -> Site {
     :log(visit) => revised.history.log(visit)
     :strike_out(position, visit) => revised.history.strike_out(position, visit)
     :put_back(position, visit) => revised.history.put_back(position, visit)
-    :swap_back(position, visit, earlier_position, earlier) => {
+    :swap_back(position, visit, replaced) => {
       revised.history.strike_out(position, visit)
-      revised.history.put_back(earlier_position, earlier)
+      revised.history.put_back(position - replaced.places_earlier, replaced.finding)
     }
     :describe(details) => revised.describe(details)
     :prefer(preference) => revised.prefer(preference)
@@ -117,21 +120,22 @@ pub proof fn undo_takes_back_just_the_preference(
 spec fn Revision.may_remove(self, entry: Visit) -> Bool {
   match self {
     :log(visit) => entry.day == visit.day and entry.is_finding() and visit.is_finding()
-    :strike_out(_, visit) | :swap_back(_, visit, _, _) => entry == visit
+    :strike_out(_, visit) | :swap_back(_, visit, _) => entry == visit
     :put_back(_, _) | :describe(_) | :prefer(_) | :put_off_until(_) => false
+  }
+}
+
+spec fn Revision.puts_back(self) -> Visit? {
+  match self {
+    :put_back(_, visit) => visit
+    :swap_back(_, _, replaced) => replaced.finding
+    :log(_) | :strike_out(_, _) | :describe(_) | :prefer(_) | :put_off_until(_) => none
   }
 }
 
 // The address that it gives the site.
 spec fn Revision.address(self) -> Address? {
-  match self {
-    :log(visit) | :put_back(_, visit) | :swap_back(_, _, _, visit) => if visit.outcome
-        is :moved(to) {
-      to
-    } else {
-      none
-    }
-    :describe(details) => details.first_address
-    :strike_out(_, _) | :prefer(_) | :put_off_until(_) => none
-  }
+  if self is :describe(details) { return details.first_address }
+  entered = if self is :log(visit) { visit } else { try @puts_back() }
+  if entered.outcome is :moved(to) { to } else { none }
 }

@@ -1,31 +1,34 @@
 // Taking back what was logged for one day of one site.
 import ./history { Day, History, Visit }
-import ./revision { Revision }
+import ./revision { Replaced, Revision }
 import ./site { Site }
 
 part lemmas/undo
 
-// A finding that was logged. The order within a day matters, so if it replaced another, this also
-// has how many of the day's entries came after that one.
-data Press { finding: Visit, replaced: (Visit, Int)? }
+// A finding that was logged, and any that it replaced.
+data Press { finding: Visit, replaced: Replaced? }
 
 // The findings that were logged for the day and haven't been taken back, oldest first.
 pub type Trail { presses: List<Press> = [] }
 
 pub fn Trail.new() -> Trail { Trail {} }
 
-// Notes a finding that's about to be logged.
-pub fn Trail.note(edit self, history: History, finding: Visit) {
+// The revision that logs a finding. The trail gives it out, since it first has to note what that
+// will replace, which the history won't have afterward.
+pub fn Trail.step_forward(edit self, history: History, finding: Visit) -> Revision {
   is_repeat = @presses.last()?.finding == finding and history.on(finding.day).last() == finding
   if not is_repeat {
     @presses.push(Press { finding, replaced: replaced_by(finding, history) })
   }
+
+  :log(finding)
 }
 
-fn replaced_by(finding: Visit, history: History) -> (Visit, Int)? {
+fn replaced_by(finding: Visit, history: History) -> Replaced? {
   position = try history.visits.find_last_where(other => finding.corrects(other))
-  end = history.visits.find_where(other => other.day > finding.day) else history.visits.size
-  (history.visits[position], end - 1 - position)
+  day_end = history.visits.find_where(other => other.day > finding.day) else history.visits.size
+  last_of_day = day_end - 1
+  Replaced { finding: history.visits[position], places_earlier: last_of_day - position }
 }
 
 pub data Superseded {}
@@ -47,8 +50,8 @@ pub fn Trail.step_back(edit self, history: History, day: Day) -> Revision? {
     fail Superseded {}
   }
 
-  (earlier, entries_after) = press.replaced else return :strike_out(position, visit)
-  :swap_back(position, visit, position - entries_after, earlier)
+  replaced = press.replaced else return :strike_out(position, visit)
+  :swap_back(position, visit, replaced)
 }
 
 // Undo after a finding that isn't the one pressed last leaves the whole site just as it was. It
@@ -61,8 +64,8 @@ pub fn is_undone_exactly(trail: Trail, site: Site, finding: Visit, sites: [Site]
   spec visits = site.history.visits
   spec end = visits.find_where(other => other.day > finding.day) else visits.size
   var noted = copy trail
-  noted.note(site.history, finding)
-  logged = revision.apply(:log(finding), site, sites) catch _ { return false }
+  logging = noted.step_forward(site.history, finding)
+  logged = revision.apply(logging, site, sites) catch _ { return false }
   spec after = logged.history.visits
   prove after == history.in_its_place(finding, visits.filter(other => not finding.corrects(other)))
   proof logging_replaces_in_place(site.history, finding)
@@ -78,7 +81,7 @@ pub fn is_undone_exactly(trail: Trail, site: Site, finding: Visit, sites: [Site]
   change = (noted.step_back(logged.history, finding.day) catch _ { return false }) else return false
   prove noted == trail
   prove if visits.find_last_where(other => finding.corrects(other)) is some(at) {
-    change == :swap_back(end - 1, finding, at, visits[at])
+    change == :swap_back(end - 1, finding, Replaced { finding: visits[at], places_earlier: end - 1 - at })
       and after[..end - 1] + after[end..] == visits[..at] + visits[at + 1..]
   } else {
     change == :strike_out(end, finding)
