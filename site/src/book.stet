@@ -2,7 +2,6 @@
 import page
 import storage
 import unicode
-import widgets/dialog
 import widgets/toasts
 import ./rules/backup { Backup }
 import ./rules/freshness
@@ -40,6 +39,9 @@ pub live stops = round.plan(@standings, @settings.evening, @settings.aim)
 pub live fresh_now = freshness.on(today.shown, @profiles)
 
 pub fn find(id: Str) -> Site? { shelf.find(id) }
+
+// Leaves out any that are no longer in the book.
+pub fn find_all(ids: [Text]) -> List<Site> { ids.filter_map(id => find(id)) }
 
 pub fn set_evening(minutes: Evening) { @saved_settings.change(it => it.evening = minutes) }
 
@@ -104,31 +106,14 @@ pub fn put_off(id: Str, day: Day) { revise(id, :put_off_until(day)) }
 
 pub fn bring_back(id: Str) { revise(id, :put_off_until(none)) }
 
-// Sets one thing for all of these sites. Its Undo lasts long enough to go and see what that did.
-pub action prefer(ids: List<Text>, preference: Preference) {
-  overlap if running
-
-  chosen = ids.filter_map(id => find(id))
-  if chosen.is_empty() { return }
-  earlier = Map.of(chosen, site => (site.id, site.replaced_by(preference)))
-  prefer_each(Map.of(chosen, site => (site.id, preference)))
-  what: Text = match preference {
-    :importance(importance) => "Made {named(chosen)} {importance.label}."
-    :own_gap(some(days)) => "Gave {named(chosen)} a gap of {days} days."
-    :own_gap(none) => "Put {named(chosen)} on the book’s gap."
-  }
-
-  if await toasts.show_with_button(what, "Undo", duration: 5m) { prefer_each(earlier) }
-}
-
 // No address changes here, so the book needn't be sorted again after each site.
-fn prefer_each(preferences: Map<Text, Preference>) {
+pub fn prefer_each(preferences: Map<Text, Preference>) {
   all_sites = copy @sites
   for id, preference in preferences { revise_among(all_sites, id, :prefer(preference)) }
 }
 
 // Every site joins the book through here. It returns those that clash with one that's there.
-fn admit(arrivals: [Site]) -> List<Site> {
+pub fn admit(arrivals: [Site]) -> List<Site> {
   Admission { admitted, refused } = register.admit(arrivals, @sites)
   for site in admitted { shelf.put(site) }
   refused
@@ -139,47 +124,9 @@ pub fn add(newcomers: [Newcomer], minutes: Minutes, last_read: Day?) {
   _ = admit(newcomers.map(one => one.as_site(page.uuid(), day, minutes, last_read)))
 }
 
-// Asks first if the sites have any entries, and returns false if the keeper declines.
-pub fn remove(ids: List<Text>) -> Bool {
-  chosen = ids.filter_map(id => find(id))
-  if chosen.all(site => site.history.visits.is_empty()) {
-    discard(chosen)
-    return true
-  }
-
-  entries = chosen.sum(site => site.history.visits.size).with_noun("entry", "entries")
-  if not await dialog.confirm(
-    "Remove {named(chosen)}?",
-    detail: "{chosen.size.with_noun("site", "sites")} and {entries} would go from the book.",
-    accept: "Remove",
-    is_destructive: true,
-  ) {
-    return false
-  }
-
-  // Another tab may have logged a visit meanwhile, which Undo has to put back too.
-  discard(ids.filter_map(id => find(id)))
-  true
-}
-
-action discard(removed: List<Site>) {
-  overlap if running
-
-  if removed.is_empty() { return }
-  for site in removed { shelf.remove(site) }
-  if not await toasts.show_with_button("Removed {named(removed)}.", "Undo") { return }
-
-  // This is the only copy of their visits, so the keeper gets time to clear the way.
-  var refused = admit(removed)
-  while not refused.is_empty() {
-    why = "{named(refused)} couldn’t be put back, since the book would have the same site twice."
-    if not await toasts.show_with_button(why, "Try again", kind: :error, duration: 5m) { return }
-    refused = admit(refused)
-  }
-}
-
-fn named(sites: [Site]) -> Text {
-  if sites is [only] { only.name } else { sites.size.with_noun("site", "sites") }
+// Claims in app.stet say when the keeper has to be asked first.
+pub fn remove(leaving: [Site]) {
+  for site in leaving { shelf.remove(site) }
 }
 
 // Waits for the book to be saved, and returns false if it couldn't be.
@@ -196,5 +143,3 @@ pub fn replace_with(backup: Backup) -> Bool {
 pub live has_sample = @sites.any(site => sample.is_sample(site))
 
 pub fn add_sample() { _ = admit(sample.sites(today.at_this_press())) }
-
-pub fn remove_sample() { discard(@sites.filter(site => sample.is_sample(site))) }

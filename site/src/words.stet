@@ -4,6 +4,7 @@ import time
 import ./rules/freshness { Reading }
 import ./rules/history { Day }
 import ./rules/pace { Pace }
+import ./rules/site { Site }
 
 pub fn date_of(day: Day) -> time.Date { time.Date.from_day_number(day) }
 
@@ -40,4 +41,9 @@ pub fn how_often(pace: Pace) -> Text {
   if days < 60.0 { return "every {days.to_fixed(0)} days" }
   if days < 730.0 { return "every {(days / 30.44).to_fixed(0)} months" }
   "every {(days / 365.25).to_fixed(0)} years"
+}
+
+// As in "Moss" for one, or "3 sites".
+pub fn sites(named: [Site]) -> Text {
+  if named is [only] { only.name } else { named.size.with_noun("site", "sites") }
 }

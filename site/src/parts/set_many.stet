@@ -2,7 +2,10 @@
 import icons { Icon }
 import widgets/dialog
 import widgets/menus
+import widgets/toasts
+import ../book
 import ../rules/site { Importance, Preference, read_own_gap }
+import ../words
 import ./gap_field { GapField }
 
 pub view SetMany(count: Int, on.choose: Preference) {
@@ -48,4 +51,21 @@ view GapDialog(count: Int, on.choose: Preference, on.close) {
       </footer>
     </form>
   </dialog.Dialog>
+}
+
+// Sets one thing for all of these sites. Its Undo lasts long enough to go and see what that did.
+pub action apply(ids: List<Text>, preference: Preference) {
+  overlap if running
+
+  chosen = book.find_all(ids)
+  if chosen.is_empty() { return }
+  earlier = Map.of(chosen, site => (site.id, site.replaced_by(preference)))
+  book.prefer_each(Map.of(chosen, site => (site.id, preference)))
+  what: Text = match preference {
+    :importance(importance) => "Made {words.sites(chosen)} {importance.label}."
+    :own_gap(some(days)) => "Gave {words.sites(chosen)} a gap of {days} days."
+    :own_gap(none) => "Put {words.sites(chosen)} on the book’s gap."
+  }
+
+  if await toasts.show_with_button(what, "Undo", duration: 5m) { book.prefer_each(earlier) }
 }

@@ -1,6 +1,7 @@
 // What an empty book shows, and the note that goes over the sample.
 import ../book
 import ./add_sites { AddSitesButton }
+import ./removal { remove_sample }
 import ./street { Plot, Street }
 
 const showcase = List.filled_by(13, i => Plot {
@@ -43,7 +44,7 @@ pub view SampleNote() {
   if book.has_sample {
     <p class="sample-note">
       "The sample’s sites are made up, so their links lead nowhere. "
-      <button class="link" on.click={book.remove_sample()}>"Remove the sample"</button>
+      <button class="link" on.click={remove_sample()}>"Remove the sample"</button>
     </p>
   }
 }

@@ -10,6 +10,7 @@ import ../parts/layout { Layout }
 import ../parts/ledger { Ledger }
 import ../parts/log_card { LogCard }
 import ../parts/put_off { PutOffCard }
+import ../parts/removal { remove_sites }
 import ../parts/site_link { SiteLink }
 import ../parts/strikes { Strikes }
 import ../parts/timeline { Timeline }
@@ -51,7 +52,7 @@ view Heading(profile: Profile) {
   var is_editing = false
 
   fn remove() {
-    if await book.remove([profile.site.id]) { router.replace("/sites") }
+    if await remove_sites([profile.site.id]) { router.replace("/sites") }
   }
 
   site = profile.site

@@ -6,6 +6,7 @@ import ../parts/add_sites { AddSitesButton }
 import ../parts/condition_badge { ConditionBadge }
 import ../parts/house { House }
 import ../parts/layout { Layout }
+import ../parts/removal { remove_sites }
 import ../parts/set_many { SetMany }
 import ../rules/address
 import ../rules/pace { Pace }
@@ -93,11 +94,11 @@ pub view Sites(
   )
 
   fn remove_selected() {
-    if await book.remove(@table.selected_rows().map(row => row.id)) { @table.clear_selection() }
+    if await remove_sites(@table.selected_rows().map(row => row.id)) { @table.clear_selection() }
   }
 
   fn set_selected(preference: Preference) {
-    book.prefer(@table.selected_rows().map(row => row.id), preference)
+    set_many.apply(@table.selected_rows().map(row => row.id), preference)
     @table.clear_selection()
   }
 
