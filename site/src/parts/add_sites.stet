@@ -38,7 +38,7 @@ view Form() {
     Intake { newcomers, unreadable, .. } = copy @found
     book.add(newcomers, @minutes else return, @last_read?.day_number())
     toasts.show("Added {newcomers.size.with_noun("site", "sites")}.", kind: :success)
-    @pasted = unreadable.join("\n")
+    @pasted = unreadable.map(it => it.line).join("\n")
     @is_open = not unreadable.is_empty()
   }
 
@@ -80,8 +80,8 @@ view Form() {
 
 view Preview(found: Intake) {
   live shown = found.newcomers[..min(most_previewed, found.newcomers.size)].map(it => it)
-  live with_commas = found.unreadable.filter(line => intake.has_comma_in_address(line))
-  live unclear = found.unreadable.filter(line => not intake.has_comma_in_address(line))
+  live with_commas = found.unreadable.filter(it => it.why is :comma_in_address)
+  live unclear = found.unreadable.filter(it => it.why is :no_clear_address)
 
   <ul class="preview" aria-live="polite">
     if found == Intake {} {
@@ -100,12 +100,12 @@ view Preview(found: Intake) {
     }
     if @with_commas.first() is some(first) {
       <li class="danger">
-        "A comma is inside the address in “{first}”{and_others(@with_commas.size)}"
+        "A comma is inside the address in “{first.line}”{and_others(@with_commas.size)}"
       </li>
       <li class="muted">"Put a space after the comma, or write it as %2C."</li>
     }
     if @unclear.first() is some(first) {
-      <li class="danger">"No clear address in “{first}”{and_others(@unclear.size)}"</li>
+      <li class="danger">"No clear address in “{first.line}”{and_others(@unclear.size)}"</li>
       <li class="muted">"Give each line one address, and try starting it with https://."</li>
     }
   </ul>

@@ -20,11 +20,16 @@ pub fn Newcomer.as_site(self, id: Text, today: Day, minutes: Minutes, last_read:
   site
 }
 
+// A comma may be part of the address, or may end it as in a CSV file. Only the keeper knows.
+pub type Refusal = comma_in_address | no_clear_address
+
+pub data Unreadable { line: Text, why: Refusal }
+
 pub data Intake {
   newcomers: List<Newcomer> = [],
   // These are in the book under this address or an earlier one, or are higher up the list.
   known: List<Address> = [],
-  unreadable: List<Text> = [],
+  unreadable: List<Unreadable> = [],
 }
 
 pub fn read(pasted: Str, sites: [Site]) -> Intake {
@@ -32,8 +37,11 @@ pub fn read(pasted: Str, sites: [Site]) -> Intake {
   var seen = Set.of(sites.flat_map(site => site.keys()))
   for line in pasted.lines() {
     if line.is_blank() { continue }
-    found = read_line(line)
-    if found.is_empty() { intake.unreadable.push(line.trim()) }
+    found = read_line(line) catch why {
+      intake.unreadable.push(Unreadable { line: line.trim(), why })
+      continue
+    }
+
     for newcomer in found {
       key = address.key(newcomer.address)
       if seen.has(key) {
@@ -50,22 +58,19 @@ pub fn read(pasted: Str, sites: [Site]) -> Intake {
 }
 
 fn read_line(line: Str) -> List<Newcomer> {
-  if has_comma_in_address(line) { return [] }
   words = words_of(line)
   positions = positions_of_addresses(words)
+  if positions.any(position => without_last_comma(words[position]).has(',')) {
+    fail Refusal.comma_in_address
+  }
+
   addresses = positions.filter_map(position => read_word(words[position]))
-  if addresses.size < positions.size { return [] }
+  if addresses.size < positions.size { fail Refusal.no_clear_address }
   name: Text = if positions is [position] { name_around(position, words) } else { "" }
   addresses.map(found => Newcomer {
     address: found,
     name: if name.is_empty() { address.short(found) } else { name },
   })
-}
-
-// Such a comma may be part of the address, or may end it as in a CSV file. Only the keeper knows.
-pub fn has_comma_in_address(line: Str) -> Bool {
-  words = words_of(line)
-  positions_of_addresses(words).any(position => without_last_comma(words[position]).has(','))
 }
 
 fn words_of(line: Str) -> List<Str> {
@@ -80,31 +85,33 @@ fn is_bullet(word: Str) -> Bool {
   not number.is_empty() and number.bytes.all(c => c.is_digit())
 }
 
-// A name may have a word such as "Node.js" in it, so a word with a scheme is the better guess. If
-// two words are as likely, it's for the keeper to say, unless the line has nothing else.
-fn positions_of_addresses(words: [Str]) -> List<Int> {
-  with_scheme = positions_where(words, word => begins_with_scheme(word))
-  if with_scheme.size == 1 { return with_scheme }
-  if words.all(word => may_be_address(word)) { return positions_where(words, _ => true) }
+// What a word has before "://". A name may have a word such as "Node.js" in it, so these go from
+// the best sign of an address to the worst. A word such as "(https://moss.example)" is `other`: it
+// can't be read, but no word of the name is taken in its place.
+type Scheme = web | other | missing
 
-  // One such as "(https://moss.example)" can't be read, but no other word is taken in its place.
-  has_scheme = words.any(word => word.contains("://"))
-  likely = positions_where(words, word => if has_scheme {
-    word.contains("://")
-  } else {
-    may_be_address(word)
+fn scheme_of(word: Str) -> Scheme {
+  (before, some(_)) = word.cut_text("://") else return :missing
+  if before.lower_ascii() is ("http" | "https") { :web } else { :other }
+}
+
+// A line of nothing but addresses is several sites, unless just one has http:// or https://.
+// Otherwise the address is the likeliest word, and if two are as likely, the keeper has to say.
+fn positions_of_addresses(words: [Str]) -> List<Int> {
+  schemes = words.map(word => scheme_of(word))
+  best = schemes.min_by(scheme => Int(scheme)) else fail Refusal.no_clear_address
+  positions = List.filled_by(words.size, i => i)
+  if schemes.count(scheme => scheme is :web) != 1 and words.all(word => may_be_address(word)) {
+    return positions
+  }
+
+  likeliest = positions.filter(i => match best {
+    :web | :other => schemes[i] == best
+    :missing => may_be_address(words[i])
   })
 
-  if likely.size == 1 { likely } else { [] }
-}
-
-fn begins_with_scheme(word: Str) -> Bool {
-  lower = word.lower_ascii()
-  lower.starts_with("http://") or lower.starts_with("https://")
-}
-
-fn positions_where(words: [Str], is_wanted: fn(Str) -> Bool) -> List<Int> {
-  List.filled_by(words.size, i => i).filter(i => is_wanted(words[i]))
+  if likeliest.size != 1 { fail Refusal.no_clear_address }
+  likeliest
 }
 
 // The other words, less a dash that parts them from the address.

@@ -4,6 +4,10 @@ fn newcomers(pasted: Str) -> List<Text> {
   read(pasted, []).newcomers.map(found => "{found.name} at {found.address}")
 }
 
+fn left_to_mend(line: Str, why: Refusal) -> Intake {
+  Intake { unreadable: [Unreadable { line, why }] }
+}
+
 test "a name may come before its address, after it or not at all" {
   expect newcomers(
     "moss.example\tMoss & Fern\r\n\nAnn on Node.js, http://ann.example\nwww.bo.example/"
@@ -25,7 +29,7 @@ test "a site isn't added again under another spelling, or under an address that 
   intake = read("http://old.example/\nnew.example\nbo.example\nwww.bo.example\nno address", [moved])
   expect intake.newcomers.map(found => found.name) == ["bo.example"]
   expect intake.known == ["http://old.example/", "https://new.example", "https://www.bo.example"]
-  expect intake.unreadable == ["no address"]
+  expect intake.unreadable == [Unreadable { line: "no address", why: :no_clear_address }]
 }
 
 test "a line isn't given an address that it didn't mean" {
@@ -36,7 +40,7 @@ test "a line isn't given an address that it didn't mean" {
     "https://a.example and https://b.example",
     "Moss (moss.example)",
   )
-  expect read(unclear, []) == Intake { unreadable: [unclear] }
+  expect read(unclear, []) == left_to_mend(unclear, :no_clear_address)
 }
 
 test "a line gives the address that it meant or is left to mend, and a clear one is always read" {
@@ -54,7 +58,7 @@ test "a line gives the address that it meant or is left to mend, and a clear one
     == if is_clear {
       Intake { newcomers: [Newcomer { address: "https://{place}", name }] }
     } else {
-      Intake { unreadable: [line] }
+      left_to_mend(line, :no_clear_address)
     }
 }
 
@@ -107,7 +111,7 @@ test "wherever a comma is inside an address, the whole line is left as it was ty
   at = each(place.size - 8..place.size)
   written = "{place[..at]},{place[at..]}{each("", ",")}"
   line = each(written, "1. {written} Moss", "Moss {written}", "{written} {written}")
-  expect read(line, []) == Intake { unreadable: [line] }
+  expect read(line, []) == left_to_mend(line, :comma_in_address)
 }
 
 test "a lone http:// or https:// outranks a bare address, and only a known bullet is dropped" {
@@ -116,4 +120,15 @@ test "a lone http:// or https:// outranks a bare address, and only a known bulle
     == ["node.js at https://node.js", "moss.example at https://moss.example"]
   expect newcomers("1984. Notes https://moss.example") == ["Notes at https://moss.example"]
   expect newcomers("a) https://moss.example") == ["a) at https://moss.example"]
+}
+
+test "a comma is only blamed if it's in a word that would have been taken for an address" {
+  (line, why) = each(
+    ("(https://moss.example/1,2) Node.js", Refusal.comma_in_address),
+    ("ftp://a.example b.example/1,2", :comma_in_address),
+    ("ftp://a.example and b.example/1,2", :no_clear_address),
+    ("https://a.example/1,2 and https://b.example", :no_clear_address),
+    ("-", :no_clear_address),
+  )
+  expect read(" {line} ", []) == left_to_mend(line, why)
 }
