@@ -81,8 +81,10 @@ pub fn is_undone_exactly(trail: Trail, site: Site, finding: Visit, sites: [Site]
   change = (noted.step_back(logged.history, finding.day) catch _ { return false }) else return false
   prove noted == trail
   prove if visits.find_last_where(other => finding.corrects(other)) is some(at) {
-    change == :swap_back(end - 1, finding, Replaced { finding: visits[at], places_earlier: end - 1 - at })
-      and after[..end - 1] + after[end..] == visits[..at] + visits[at + 1..]
+    change == :swap_back(end - 1, finding, Replaced {
+      finding: visits[at],
+      places_earlier: end - 1 - at,
+    }) and after[..end - 1] + after[end..] == visits[..at] + visits[at + 1..]
   } else {
     change == :strike_out(end, finding)
   }

@@ -1,7 +1,92 @@
-// Why importance never sets a site back: the sites that it then ranks behind are the first few of
-// those that it ranked behind before, and what the round takes from them hasn't changed.
+// Why the claims in round.stet and specs/round.stet hold.
 part of round
 
+// Whatever is taken from a ranked list is all that `plan` claims. Each of the lemmas that this
+// cites goes down the list a site at a time.
+proof fn taking_makes_a_good_round(ranked: [Standing], evening: Evening, aim: Aim) {
+  require has_overdue_first(ranked) and is_in_order(ranked) and is_ranked(ranked, aim)
+
+  spec spare = evening - minutes_spent(ranked)
+  spec stops = taken_from(ranked, spare)
+  claim minutes_of(stops) <= max(evening, minutes_spent(ranked))
+  claim every stop in stops { ranked.has(stop) and (stop.is_done or stop.is_wanted()) }
+  claim if has_each_once(ranked) { has_each_once(stops) }
+  claim every one in ranked {
+    is_fair_to(one, stops, evening) and keeps_its_turn(one, stops, evening)
+  }
+
+  claim has_overdue_first(stops) and is_in_order(stops) and is_ranked(stops, aim)
+
+  taking_fits(ranked, spare)
+  taking_keeps_the_order(ranked, spare)
+  taking_keeps_the_ranking(ranked, spare, aim)
+  taking_is_fair(ranked, spare)
+  taking_goes_by_turns(ranked, spare)
+}
+
+proof fn taking_fits(ranked: [Standing], spare: Int) {
+  spec stops = taken_from(ranked, spare)
+  claim minutes_of(stops) == minutes_spent(ranked) + minutes_to_go(stops)
+  claim minutes_to_go(stops) <= max(0, spare)
+  claim every stop in stops { ranked.has(stop) and (stop.is_done or stop.is_wanted()) }
+
+  if not ranked.is_empty() { taking_fits(ranked[..ranked.size - 1], spare) }
+}
+
+proof fn taking_keeps_the_order(ranked: [Standing], spare: Int) {
+  require has_overdue_first(ranked) and is_in_order(ranked)
+
+  spec stops = taken_from(ranked, spare)
+  claim has_overdue_first(stops) and is_in_order(stops)
+  claim if has_each_once(ranked) { has_each_once(stops) }
+
+  if not ranked.is_empty() {
+    taking_keeps_the_order(ranked[..ranked.size - 1], spare)
+    taking_fits(ranked[..ranked.size - 1], spare)
+  }
+}
+
+proof fn taking_keeps_the_ranking(ranked: [Standing], spare: Int, aim: Aim) {
+  require is_ranked(ranked, aim)
+  claim is_ranked(taken_from(ranked, spare), aim)
+  claim every stop in taken_from(ranked, spare) { holds(ranked, stop) }
+
+  if not ranked.is_empty() {
+    taking_keeps_the_ranking(ranked[..ranked.size - 1], spare, aim)
+  }
+}
+
+proof fn taking_is_fair(ranked: [Standing], spare: Int) {
+  require has_overdue_first(ranked)
+  claim every one in ranked {
+    is_fair_to(one, taken_from(ranked, spare), spare + minutes_spent(ranked))
+  }
+
+  if not ranked.is_empty() {
+    taking_is_fair(ranked[..ranked.size - 1], spare)
+    taking_fits(ranked[..ranked.size - 1], spare)
+  }
+}
+
+proof fn taking_goes_by_turns(ranked: [Standing], spare: Int) {
+  require is_in_order(ranked)
+  claim every one in ranked {
+    keeps_its_turn(one, taken_from(ranked, spare), spare + minutes_spent(ranked))
+  }
+
+  if not ranked.is_empty() {
+    spec earlier = ranked[..ranked.size - 1]
+    spec last = ranked[ranked.size - 1]
+    spec ahead = taken_from(earlier, spare)
+    taking_goes_by_turns(earlier, spare)
+    taking_fits(earlier, spare)
+    prove every stop in ahead { not belongs_before(last, stop) }
+    prove minutes_ahead_of(last, ahead) == minutes_of(ahead)
+  }
+}
+
+// The rest is why importance never sets a site back: the sites that it then ranks behind are the
+// first few of those that it ranked behind before, and what the round takes from them is the same.
 proof fn taking_only_adds(ranked: [Standing], end: Int, spare: Int) {
   require 0 <= end <= ranked.size
 
@@ -113,16 +198,6 @@ proof fn raising_brings_a_site_forward(one: Standing, raised: Standing, aim: Aim
   require identical(raised, Standing { ..one, importance: raised.importance })
   require raised.importance.weight > one.importance.weight
   claim sort_key(raised, aim) < sort_key(one, aim)
-}
-
-proof fn taking_keeps_the_ranking(ranked: [Standing], spare: Int, aim: Aim) {
-  require is_ranked(ranked, aim)
-  claim is_ranked(taken_from(ranked, spare), aim)
-  claim every stop in taken_from(ranked, spare) { holds(ranked, stop) }
-
-  if not ranked.is_empty() {
-    taking_keeps_the_ranking(ranked[..ranked.size - 1], spare, aim)
-  }
 }
 
 proof fn raising_spends_no_time(standings: [Standing], raised: [Standing], which: Int) {
