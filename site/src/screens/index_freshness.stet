@@ -5,8 +5,10 @@ import ../parts/chart { Area, Chart, Line, Span }
 import ../parts/evening_slider { EveningSlider }
 import ../parts/layout { Layout }
 import ../parts/town { Town }
+import ../rules/forecast
 import ../rules/freshness { Reading }
 import ../rules/history { Day }
+import ../rules/upkeep
 import ../today
 import ../words
 
@@ -40,9 +42,9 @@ pub view Freshness() at "/freshness" in Layout {
 
 view Outlook(now: F64) {
   live last_day = today.shown + days_ahead
-  live if_kept = freshness.forecast(book.profiles, book.settings, today.shown, @last_day)
-  live if_stopped = freshness.readings_ahead(book.profiles, today.shown, @last_day)
-  live needed = freshness.minutes_to_keep_up(book.profiles, book.settings)
+  live if_kept = forecast.with_rounds(book.profiles, book.settings, today.shown, @last_day)
+  live if_stopped = forecast.without_rounds(book.profiles, today.shown, @last_day)
+  live needed = upkeep.minutes_to_keep_up(book.profiles, book.settings)
 
   <dl class="stats">
     <div><dt>"Fresh now"</dt><dd>{words.percent(now)}</dd></div>

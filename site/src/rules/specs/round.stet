@@ -1,4 +1,4 @@
-// What round.stet's claims mean, and what's proved of two rounds. None of this runs in the page.
+// What round.stet's claims mean, and what's proved of two rounds.
 part of round
 
 // Nobody is sent to a site that's gone or waiting for its retry, and spare time isn't padded out.
