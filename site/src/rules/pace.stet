@@ -5,6 +5,8 @@
 // too low. The estimate is instead the rate that makes the whole record most likely.
 import ./history { History, Visit }
 
+part specs/pace
+
 // Every estimate starts from a third of an update in ten days. That's once a month, held so
 // loosely that a few visits outweigh it, and it keeps the rate from being zero or infinite.
 const assumed_updates = 1.0 / 3.0
@@ -60,21 +62,6 @@ fn stretches_between(looks: [Visit]) -> List<Stretch> {
   found
 }
 
-// Each finding ends a stretch, which began at the last look on an earlier day. But one that's for
-// the very day that the site was last read is measured from that, and so has no days in it.
-spec fn stretches_ending_in(looks: [Visit], all_looks: [Visit]) -> [Stretch] {
-  latest = looks.last() else return []
-  earlier = looks[..looks.size - 1]
-  if latest.outcome is (:changed | :same)
-      and not all_looks.has(Visit { day: latest.day, outcome: :last_read })
-      and earlier.last_where(look => look.day < latest.day) is some(start) {
-    stretches_ending_in(earlier, all_looks)
-      + [Stretch { days: latest.day - start.day, has_changed: latest.outcome == :changed }]
-  } else {
-    stretches_ending_in(earlier, all_looks)
-  }
-}
-
 pub data Pace { updates_a_day: F64 }
 
 pub fn estimate(evidence: [Stretch]) -> Pace {
@@ -84,21 +71,6 @@ pub fn estimate(evidence: [Stretch]) -> Pace {
   crossing(slowest, fastest, pace => {
     assumed_updates + pace.updates_behind(evidence) > pace.updates_a_day * watched
   })
-}
-
-// Moves and failures make no difference to the estimate, however many there are.
-pub proof fn moves_and_failures_are_not_evidence(one: History, other: History) {
-  require one.differs_only_in_moves_and_failures(other)
-  claim identical(estimate(stretches(one)), estimate(stretches(other)))
-}
-
-// A site that has just moved has all the evidence that it had, and so keeps its pace.
-pub proof fn a_move_keeps_the_estimate(before: History, after: History, move: Visit) {
-  require move.is_move() and after.visits == before.visits + [move]
-  claim stretches(after) == stretches(before)
-  claim identical(estimate(stretches(after)), estimate(stretches(before)))
-
-  prove after.looks() == before.looks()
 }
 
 // The slowest and the fastest pace that the evidence leaves plausible.
