@@ -3,7 +3,7 @@ import json { Json }
 import time
 import ./address { Address }
 
-part lemmas/history
+part specs/history, lemmas/history
 
 pub type Day = time.DayNumber
 
@@ -104,11 +104,6 @@ pub fn History.log(edit self, visit: Visit) {
   @visits.insert(position, visit)
 }
 
-pub spec fn in_its_place(visit: Visit, others: [Visit]) -> [Visit] {
-  position = others.find_where(other => other.day > visit.day) else others.size
-  others[..position] + [visit] + others[position..]
-}
-
 fn History.drop_corrected_by(edit self, visit: Visit) {
   claim identical(@visits, (old @visits).filter(other => not visit.corrects(other)))
   claim if not (old @visits).any(other => visit.corrects(other)) { identical(@visits, old @visits) }
@@ -120,10 +115,6 @@ fn History.drop_corrected_by(edit self, visit: Visit) {
   proof corrections_spare_moves(@visits, visit)
   proof corrections_spare_looks(@visits, visit)
   @visits.retain(other => not visit.corrects(other))
-}
-
-spec fn moves_among(visits: [Visit]) -> [Address] {
-  visits.filter_map(visit => if visit.outcome is :moved(to) { some(to) } else { none })
 }
 
 // Takes out an entry that was made by mistake. It goes by its position, since a day's moves can be
@@ -168,27 +159,6 @@ fn History.has_place_for(self, position: Int, visit: Visit) -> Bool {
     and (position == @visits.size or visit.day <= @visits[position].day)
 }
 
-// Striking out an entry and putting it back leaves the history just as it was.
-pub fn is_undone_by_putting_back(history: History, position: Int) -> Bool {
-  proved require 0 <= position < history.visits.size and history.has_one_finding_a_day()
-  claim result
-
-  var changed = copy history
-  changed.strike_out(position, history.visits[position])
-  changed.put_back(position, history.visits[position]) catch _ { return false }
-  changed == history
-}
-
-pub spec fn History.has_one_finding_a_day(self) -> Bool {
-  every later in 0..@visits.size {
-    every earlier in 0..later {
-      @visits[earlier].day != @visits[later].day
-        or @visits[earlier].outcome is (:moved(_) | :last_read)
-        or @visits[later].outcome is (:moved(_) | :last_read)
-    }
-  }
-}
-
 pub fn History.day_with_several_findings(self) -> Day? {
   claim (result is none) == @has_one_finding_a_day()
 
@@ -231,16 +201,6 @@ pub fn History.at_start_of(self, day: Int) -> History {
 
 fn Visit.is_known_at_start_of(self, day: Int) -> Bool { @day <= day and not @was_logged_on(day) }
 
-// Entries that are dated after today make no difference to how a history stood this morning.
-pub proof fn cut_short_twice(history: History, today: Day) {
-  spec mornings = history.at_start_of(today)
-  claim identical(history.through(today).at_start_of(today), mornings)
-  claim history.has_visit_on(today) or identical(history.through(today), mornings)
-  claim history.through(today).has_visit_on(today) == history.has_visit_on(today)
-
-  filters_merge(history.visits, today)
-}
-
 pub fn History.on(self, day: Int) -> List<Visit> { @visits.filter(visit => visit.day == day) }
 
 pub fn History.has_visit_on(self, day: Int) -> Bool {
@@ -275,29 +235,6 @@ pub fn History.last_look(self) -> Day? {
   }
 
   @visits.last_where(visit => visit.is_look())?.day
-}
-
-pub spec fn Visit.is_move_or_failure(self) -> Bool { @outcome is (:moved(_) | :failed) }
-
-spec fn without_moves_or_failures(visits: [Visit]) -> [Visit] {
-  visits.filter(visit => not visit.is_move_or_failure())
-}
-
-// Each may have any number of them, on any days and in any order.
-pub spec fn History.differs_only_in_moves_and_failures(self, other: History) -> Bool {
-  identical(without_moves_or_failures(@visits), without_moves_or_failures(other.visits))
-}
-
-// Histories that differ only in their moves and failures had the same looks on any day.
-pub proof fn moves_and_failures_hide_no_looks(one: History, other: History, day: Int) {
-  require one.differs_only_in_moves_and_failures(other)
-  claim identical(one.through(day).looks(), other.through(day).looks())
-  claim one.through(day).last_look() == other.through(day).last_look()
-  claim identical(one.at_start_of(day).looks(), other.at_start_of(day).looks())
-  claim one.at_start_of(day).last_look() == other.at_start_of(day).last_look()
-
-  filters_commute(one.visits, day)
-  filters_commute(other.visits, day)
 }
 
 // The addresses that the site has moved to, oldest first.
