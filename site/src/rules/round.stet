@@ -70,6 +70,7 @@ fn fill(ranked: [Standing], evening: Evening) -> List<Standing> {
 
   var stops = List<Standing>(), minutes_left = evening - minutes_spent(ranked)
   for at, one in ranked {
+    // So far it has taken just what the spec function takes.
     invariant identical(stops, taken_from(ranked[..at], spare))
     invariant minutes_left == spare - minutes_to_go(stops)
 

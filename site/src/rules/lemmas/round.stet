@@ -267,6 +267,8 @@ proof fn a_raised_stop_is_no_later(
     spec ids = standings.map(one => one.id)
     prove identical(raised.map(one => one.id), ids) and has_each_once(raised)
     ranking_is_strict(standings, aim)
+
+    // It has the sites that it was given.
     ranking_keeps_the_members(standings, aim)
 
     // The same holds of the new ranking.

@@ -56,9 +56,5 @@ proof fn logging_replaces_in_place(before: History, finding: Visit) {
 
   if visits.find_last_where(other => finding.corrects(other)) is some(at) {
     prove kept == visits[..at] + visits[at + 1..]
-    prove at < end
-    prove (kept.find_where(other => other.day > finding.day) else kept.size) == end - 1
-  } else {
-    filter_all(visits, other => not finding.corrects(other))
   }
 }
