@@ -1,10 +1,31 @@
 import test_tabs { css, open_tab }
-import ./books { backup_of, march_1, neighbors, open_book, round_names, site_named }
+import ./books {
+  at_mark, backup_of, march_1, neighbors, open_book, pressed, round_names, site_named,
+}
 import ./rules/history { Outcome }
 import ./rules/site { Site }
-import ./steps { restore_backup }
+import ./steps { add_sites, restore_backup }
 
 with test_tabs
+
+test "README.md's first round goes as it says" {
+  tab = open_tab("/")
+  add_sites(tab, "https://moss.example Moss and Fern\nann.example Ann\ntilde.example/~bo Bo")
+  expect round_names(tab) == ["Ann", "Bo", "Moss and Fern"] and at_mark(tab) == ["Ann"]
+  expect tab.texts(css(".progress")) == ["3 visits to go, about 9 minutes"]
+  expect tab.texts(css(".why")) == List.filled(3, "Never seen · worth 30.0 days · 3 min")
+
+  for key in ["c", "s", "f"] { tab.press(key) }
+  expect pressed(tab) == ["Changed", "Same", "Failed"]
+  expect tab.texts(css(".progress")) == ["That’s the round done"]
+  expect tab.texts(css("a.freshness")) == ["67% of your index is probably fresh"]
+  expect tab.is_visible("1 site has changed or moved.")
+  expect tab.texts(css("aside li")) == ["Moss and Fern Retry due tomorrow"]
+
+  tab.press("u")
+  expect tab.texts(css(".progress")) == ["1 visit to go, about 3 minutes"]
+  expect pressed(tab) == ["Changed", "Same"] and at_mark(tab) == ["Moss and Fern"]
+}
 
 test "every screen fits a phone, even with a long name and address" {
   set_time_limit(120s)
